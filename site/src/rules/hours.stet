@@ -1,0 +1,44 @@
+// The opening hours, which say how long the lights are on each day.
+import json { Json }
+import ./calendar { Day, Period, weekday }
+
+pub type Hundredths = Decimal(2)
+pub type Hours = Hundredths where 0 <= it.units <= 2400, "Enter from 0 to 24 hours."
+
+// The hours of each day, from Monday to Sunday.
+pub type Week = List<Hours> where it.size == 7
+
+// New hours begin on a date, so that they don't rewrite the light that was received before it.
+pub data Timetable is Json { key from: Day, week: Week }
+
+// Days that don't follow the week, such as a closure or a run of late nights.
+pub data SpecialDays is Json { key id: Int, reason: Text, period: Period, hours: Hours }
+
+pub data OpeningHours is Json {
+  // This holds on every day before the first timetable, so no day is left without hours.
+  first_week: Week,
+  timetables: List<Timetable> = [],
+  special_days: List<SpecialDays> = [],
+}
+
+pub fn OpeningHours.daily(hours: Hours) -> OpeningHours {
+  OpeningHours { first_week: List.filled(7, hours) }
+}
+
+// The timetable that's in force on a day, or none while the first week is.
+pub fn OpeningHours.timetable_on(self, day: Int) -> read Timetable? {
+  latest = try @timetables.max_by(it => (it.from <= day, it.from))
+  if latest.from <= day { latest } else { none }
+}
+
+// Where special days overlap, the longest hours count, so that light is never left out.
+pub fn OpeningHours.on(self, day: Int) -> Hours {
+  var longest: Hours? = none
+  for special in @special_days {
+    if special.period.has(day) and special.hours >= (longest else 0) { longest = special.hours }
+  }
+
+  if longest is some(hours) { return hours }
+  timetable = @timetable_on(day) else return @first_week[weekday(day)]
+  timetable.week[weekday(day)]
+}
