@@ -1,6 +1,8 @@
 // Short ways for tests to write the register's values.
 import time
 import ./calendar { Day, Period }
+import ./hours { OpeningHours }
+import ./lighting { Case, CaseId, Lighting, Lux, Reading }
 
 pub fn day(text: Str) -> Day {
   date = time.Date.parse(text) else panic("not a date")
@@ -8,3 +10,24 @@ pub fn day(text: Str) -> Day {
 }
 
 pub fn period(first: Str, last: Str) -> Period { Period { first: day(first), last: day(last) } }
+
+pub fn reading(id: Int, first: Str, last: Str, lux: Lux) -> Reading {
+  Reading { id, period: period(first, last), lux }
+}
+
+pub const bright = CaseId(1)
+pub const dim = CaseId(2)
+pub const unmeasured = CaseId(3)
+
+// The lights are on for 10 hours every day. So a day gives 1,000 lux hours in the bright case, 250
+// in the dim one, and an assumed 2,000 in the one that was never measured.
+pub fn three_cases() -> Lighting {
+  Lighting {
+    hours: OpeningHours.daily(10),
+    cases: [
+      Case { id: bright, name: "Bright", readings: [reading(1, "2020-01-01", "2039-12-31", 100)] },
+      Case { id: dim, name: "Dim", readings: [reading(2, "2020-01-01", "2039-12-31", 25)] },
+      Case { id: unmeasured, name: "Unmeasured" },
+    ],
+  }
+}

@@ -1,0 +1,101 @@
+// Display cases, their light readings, and the light that a day in each one gives.
+import json { Json }
+import ./calendar { Period }
+import ./hours { OpeningHours }
+
+pub type CaseId = distinct Int
+
+// Nothing in a museum is brighter than direct sunlight.
+pub type Lux = Int where 0 <= it <= 150_000, "Enter a whole number from 0 to 150,000."
+pub type AssumedLux = Int where 1 <= it <= 150_000, "Enter a whole number from 1 to 150,000."
+
+// Light is counted in hundredths of a lux hour, so that no total is ever rounded.
+pub const units_per_lux_hour = 100
+
+// A reading is taken on the first day of its period, and is trusted until the last.
+pub data Reading is Json { key id: Int, period: Period, lux: Lux }
+
+pub data Case is Json {
+  key id: CaseId,
+  name: Text,
+  gallery: Text = "",
+  readings: List<Reading> = [],
+}
+
+pub data Lighting is Json {
+  cases: List<Case> = [],
+  hours: OpeningHours = OpeningHours.daily(8),
+  least_assumed_lux: AssumedLux = 200,
+}
+
+// The newest reading that covers the day counts. Of two from the same day, the brighter does.
+pub fn Case.reading_on(self, day: Int) -> Reading? {
+  claim (result is none) == every reading in @readings { not reading.period.has(day) }
+  claim if result is some(found) { @readings.has(found) and found.period.has(day) }
+  claim every other in @readings {
+    if other.period.has(day) and result is some(found) {
+      other.period.first < found.period.first
+        or (other.period.first == found.period.first and other.lux <= found.lux)
+    }
+  }
+
+  var newest: Reading? = none
+  for reading in @readings {
+    if not reading.period.has(day) { continue }
+    if newest is some(held)
+        and (held.period.first, held.lux) >= (reading.period.first, reading.lux) {
+      continue
+    }
+
+    newest = reading
+  }
+
+  newest
+}
+
+pub fn Case.unmeasured_days(self, period: Period) -> Int {
+  var count = 0
+  for day in period.first..=period.last {
+    if @reading_on(day) is none { count += 1 }
+  }
+
+  count
+}
+
+pub fn Lighting.case(self, id: CaseId) -> read Case? { @cases.first_where(case => case.id == id) }
+
+// A case with no reading is taken to be as bright as it has ever been, and at least as bright as
+// the museum's own figure.
+pub fn Lighting.assumed_lux(self, case: Case) -> AssumedLux {
+  claim result >= @least_assumed_lux
+  claim every reading in case.readings { result >= reading.lux }
+
+  var brightest = @least_assumed_lux
+  for reading in case.readings {
+    if reading.lux > brightest { brightest = reading.lux }
+  }
+
+  brightest
+}
+
+pub fn Lighting.lux_on(self, id: CaseId, day: Int) -> Lux {
+  case = @case(id) else return @least_assumed_lux
+  case.reading_on(day)?.lux else @assumed_lux(case)
+}
+
+// The light that falls in a case over one day.
+pub fn Lighting.dose_on(self, id: CaseId, day: Int) -> Int {
+  claim result >= 0
+
+  @lux_on(id, day) * @hours.on(day).units
+}
+
+// A day with no reading is never darkness, even in a case that the register doesn't know.
+pub proof fn a_gap_is_never_dark(lighting: Lighting, id: CaseId, day: Int) {
+  require every case in lighting.cases {
+    case.id != id or every reading in case.readings { not reading.period.has(day) }
+  }
+
+  claim lighting.dose_on(id, day) >= lighting.least_assumed_lux * lighting.hours.on(day).units
+  claim if lighting.hours.on(day) > 0 { lighting.dose_on(id, day) > 0 }
+}

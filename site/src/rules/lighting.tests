@@ -1,0 +1,35 @@
+import ./fixtures { bright, day, period, reading, three_cases, unmeasured }
+
+fn with_readings(take readings: List<Reading>) -> Lighting {
+  Lighting { cases: [Case { id: bright, name: "Case", readings }] }
+}
+
+expect three_cases().dose_on(bright, day("2027-03-01")) == 1000 * units_per_lux_hour
+expect three_cases().dose_on(unmeasured, day("2027-03-01")) == 2000 * units_per_lux_hour
+
+test "the days before, between and after readings are counted at the assumed brightness" {
+  lighting = with_readings([
+    reading(1, "2026-01-01", "2026-06-30", 50),
+    reading(2, "2026-08-01", "2026-12-31", 40),
+  ])
+  days = ["2025-12-31", "2026-01-01", "2026-06-30", "2026-07-01", "2026-08-01", "2027-01-01"]
+  expect days.map(it => lighting.lux_on(bright, day(it))) == [200, 50, 50, 200, 40, 200]
+  expect lighting.cases[0].unmeasured_days(period("2026-01-01", "2026-12-31")) == 31
+}
+
+test "a case that has been brighter than the museum's figure is assumed to be so again" {
+  lighting = with_readings([reading(1, "2026-01-01", "2026-06-30", 320)])
+  expect lighting.lux_on(bright, day("2027-01-01")) == 320
+}
+
+test "a newer reading takes over, and the brighter wins a tie" {
+  var readings: List<Reading> = [
+    reading(1, "2026-01-01", "2026-12-31", 90),
+    reading(2, "2026-06-01", "2026-06-30", 40),
+    reading(3, "2026-06-01", "2026-06-10", 45),
+  ]
+  if each(false, true) { readings.reverse() }
+  lighting = with_readings(readings)
+  days = ["2026-05-31", "2026-06-01", "2026-06-11", "2026-07-01"]
+  expect days.map(it => lighting.lux_on(bright, day(it))) == [90, 45, 40, 90]
+}
