@@ -2,6 +2,7 @@
 import time
 import ./calendar { Day, Period }
 import ./hours { OpeningHours }
+import ./ledger { Ledger }
 import ./lighting { Case, CaseId, Lighting, Lux, Reading }
 
 pub fn day(text: Str) -> Day {
@@ -30,4 +31,10 @@ pub fn three_cases() -> Lighting {
       Case { id: unmeasured, name: "Unmeasured" },
     ],
   }
+}
+
+pub fn ledger_from(first: Int, days: [Int]) -> Ledger {
+  var entered = Ledger(first)
+  for light in days { entered.enter_next_day(light) }
+  entered
 }

@@ -1,0 +1,76 @@
+// A ledger has the light that one surface gets, day by day. It keeps running totals, so the light
+// in any span takes one subtraction.
+
+pub type Ledger { pub readonly first: Int, totals: List<Int> }
+  claim @totals.size >= 1
+
+// The light in a run of days, which includes both of its ends.
+pub data Span { first: Int, last: Int, light: Int }
+
+// What was entered for a day. Claims use this and `total`, and code uses `on` and `between`.
+pub spec fn Ledger.entry(self, day: Int) -> Int {
+  at = day - @first
+  if 0 <= at < @totals.size - 1 { @totals[at + 1] - @totals[at] } else { 0 }
+}
+
+pub spec fn Ledger.total(self, first: Int, last: Int) -> Int {
+  range_list(first, last + 1).sum(day => @entry(day))
+}
+
+pub fn Ledger.new(first: Int) -> Ledger { Ledger { first, totals: [0] } }
+
+// The day after the last one that was entered. There's no light from then on.
+pub fn Ledger.end(self) -> Int { @first + @totals.size - 1 }
+
+pub fn Ledger.enter_next_day(edit self, light: Int) {
+  claim @first == old @first and @end() == old @end() + 1
+  claim every day: Int {
+    @entry(day) == if day == old @end() { light } else { (old self).entry(day) }
+  }
+
+  @totals.push(@totals[@totals.size - 1] + light)
+}
+
+pub fn Ledger.on(self, day: Int) -> Int {
+  claim result == @entry(day)
+
+  @between(day, day)
+}
+
+pub fn Ledger.between(self, first: Int, last: Int) -> Int {
+  claim result == @total(first, last)
+
+  if last < first { return 0 }
+  proof running_totals_add_up(self, first, last)
+  top = @totals.size - 1
+  @totals[(last + 1 - @first).clamp(0, top)] - @totals[(first - @first).clamp(0, top)]
+}
+
+spec fn Ledger.before(self, day: Int) -> Int {
+  @totals[max(0, min(day - @first, @totals.size - 1))]
+}
+
+proof fn running_totals_add_up(ledger: Ledger, first: Int, last: Int) {
+  require first <= last + 1
+  decreases last + 1 - first
+  claim ledger.total(first, last) == ledger.before(last + 1) - ledger.before(first)
+
+  if first <= last { running_totals_add_up(ledger, first, last - 1) }
+}
+
+// The fullest of all the spans of this length that include a day between `from` and `to`. Of
+// equally full ones it gives the latest, which begins on a day with light if any does.
+pub fn Ledger.fullest(self, days: Int, from: Int, to: Int) -> Span {
+  require days >= 1 and from <= to
+  claim result.last - result.first + 1 == days and result.last >= from and result.first <= to
+  claim result.light == @total(result.first, result.last)
+  claim every first in from - days + 1..=to { @total(first, first + days - 1) <= result.light }
+
+  var best = from, most = @between(from, from + days - 1)
+  for first in from - days + 1..=to {
+    light = @between(first, first + days - 1)
+    if light >= most { (best, most) = (first, light) }
+  }
+
+  Span { first: best, last: best + days - 1, light: most }
+}
