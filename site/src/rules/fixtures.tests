@@ -1,7 +1,9 @@
 // Short ways for tests to write the register's values.
 import time
+import ./allowance { Allowance }
 import ./calendar { Day, Period }
 import ./hours { OpeningHours }
+import ./item { ExhibitionId, Item, ItemId, Opening, OpeningId, Showing }
 import ./ledger { Ledger }
 import ./lighting { Case, CaseId, Lighting, Lux, Reading }
 
@@ -37,4 +39,41 @@ pub fn ledger_from(first: Int, days: [Int]) -> Ledger {
   var entered = Ledger(first)
   for light in days { entered.enter_next_day(light) }
   entered
+}
+
+pub const spring = ExhibitionId(1)
+pub const roses = OpeningId(1)
+pub const tulips = OpeningId(2)
+
+pub fn showing(case: CaseId, first: Str, last: Str, opening: OpeningId? = none) -> Showing {
+  Showing { exhibition: spring, case, period: period(first, last), opening }
+}
+
+// It may have 30 days in the bright case in any 366.
+pub fn heron(take showings: List<Showing> = []) -> Item {
+  allowance = Allowance { lux_hours: 30_000, years: 1 }
+  Item {
+    id: ItemId(1),
+    title: "Heron",
+    medium: :watercolor,
+    allowance,
+    companion_set: "Birds",
+    showings,
+  }
+}
+
+// Each opening may have 20 days in the bright case in any 366, and the binding 35.
+pub fn herbal(take showings: List<Showing> = []) -> Item {
+  allowance = Allowance { lux_hours: 20_000, years: 1 }
+  Item {
+    id: ItemId(2),
+    title: "Herbal",
+    medium: :book,
+    allowance: Allowance { lux_hours: 35_000, years: 1 },
+    openings: [
+      Opening { id: roses, label: "Roses", allowance },
+      Opening { id: tulips, label: "Tulips", allowance },
+    ],
+    showings,
+  }
 }

@@ -1,0 +1,65 @@
+// The objects in the collection, and their showings. The page says "object", and the code "item".
+import json { Json }
+import ./allowance { Allowance }
+import ./calendar { Period }
+import ./lighting { CaseId }
+
+pub type ItemId = distinct Int
+pub type OpeningId = distinct Int
+pub type ExhibitionId = distinct Int
+
+// A medium's allowance is only where the form starts. The curator decides each object's own.
+pub table Medium | label: Str   | usual_allowance: Allowance {
+  watercolor     | "Watercolor" | Allowance { lux_hours: 60_000, years: 4 }
+  textile        | "Textile"    | Allowance { lux_hours: 75_000, years: 5 }
+  print          | "Print"      | Allowance { lux_hours: 45_000, years: 3 }
+  photograph     | "Photograph" | Allowance { lux_hours: 36_000, years: 3 }
+  book           | "Book"       | Allowance { lux_hours: 150_000, years: 5 }
+  other          | "Other"      | Allowance { lux_hours: 75_000, years: 5 }
+}
+
+pub data Opening is Json { key id: OpeningId, label: Text, allowance: Allowance }
+
+pub data Showing is Json {
+  exhibition: ExhibitionId,
+  case: CaseId,
+  period: Period,
+  // This is none for a book that's shown closed, and for anything that isn't a book.
+  opening: OpeningId? = none,
+}
+
+pub data Item is Json {
+  key id: ItemId,
+  title: Text,
+  maker: Text = "",
+  number: Text = "",
+  medium: Medium,
+  // For a book, this is the allowance of its binding.
+  allowance: Allowance,
+  // Objects in the same set can stand in for each other.
+  companion_set: Text = "",
+  openings: List<Opening> = [],
+  showings: List<Showing> = [],
+}
+
+// A part of an object that has its own allowance. With no opening, it's the whole object, or a
+// book's binding.
+pub data Surface { opening: OpeningId?, allowance: Allowance }
+
+pub fn Item.whole(self) -> Surface { Surface { opening: none, allowance: @allowance } }
+
+pub fn Opening.surface(self) -> Surface { Surface { opening: @id, allowance: @allowance } }
+
+pub fn Item.surfaces(self) -> List<Surface> {
+  claim result.size == @openings.size + 1
+  claim result[0] == Surface { opening: none, allowance: @allowance }
+  claim every i, it in @openings {
+    result[i + 1] == Surface { opening: it.id, allowance: it.allowance }
+  }
+
+  [@whole()] + @openings.map(opening => opening.surface())
+}
+
+pub fn Showing.lights(self, surface: Surface) -> Bool {
+  surface.opening is none or surface.opening == @opening
+}
