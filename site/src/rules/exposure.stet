@@ -1,23 +1,33 @@
 // Works out the light that showings give a surface.
-import ./calendar { Day, Period }
+import ./calendar { Period }
 import ./item { Showing, Surface }
 import ./ledger { Ledger }
 import ./lighting { Lighting }
 
 // This is what "the light that a surface gets on a day" means in every claim. A binding counts all
 // of the book's showings, and an opening counts just those at which the book lay open there.
-pub spec fn light_on(lighting: Lighting, showings: [Showing], surface: Surface, day: Day) -> Int {
+pub spec fn light_on(lighting: Lighting, showings: [Showing], surface: Surface, day: Int) -> Int {
   showings.sum(showing => share_of(lighting, showing, surface, day))
 }
 
-spec fn share_of(lighting: Lighting, showing: Showing, surface: Surface, day: Day) -> Int {
+pub spec fn light_between(
+  lighting: Lighting,
+  showings: [Showing],
+  surface: Surface,
+  first: Int,
+  last: Int,
+) -> Int {
+  range_list(first, last + 1).sum(day => light_on(lighting, showings, surface, day))
+}
+
+spec fn share_of(lighting: Lighting, showing: Showing, surface: Surface, day: Int) -> Int {
   if day < showing.period.first or day > showing.period.last { return 0 }
   if surface.opening is some(opening) and showing.opening != opening { return 0 }
   lighting.dose_on(showing.case, day)
 }
 
 pub fn ledger_of(lighting: Lighting, showings: [Showing], surface: Surface) -> Ledger {
-  claim every day: Day {
+  claim every day: Int {
     result.entry(day) == light_on(lighting, showings, surface, day)
   }
 
@@ -25,7 +35,7 @@ pub fn ledger_of(lighting: Lighting, showings: [Showing], surface: Surface) -> L
   var days = Ledger(period.first)
   for day in period.first..=period.last {
     invariant days.first == period.first and days.end() == day
-    invariant every done: Day {
+    invariant every done: Int {
       days.entry(done) == if done < day { light_on(lighting, showings, surface, done) } else { 0 }
     }
 
@@ -35,7 +45,7 @@ pub fn ledger_of(lighting: Lighting, showings: [Showing], surface: Surface) -> L
   days
 }
 
-fn dose_on(lighting: Lighting, showings: [Showing], surface: Surface, day: Day) -> Int {
+fn dose_on(lighting: Lighting, showings: [Showing], surface: Surface, day: Int) -> Int {
   claim result == light_on(lighting, showings, surface, day)
 
   var dose = 0

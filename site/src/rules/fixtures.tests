@@ -12,6 +12,9 @@ pub fn day(text: Str) -> Day {
   calendar.day_of(date) else panic("outside the register's years")
 }
 
+// This Monday is also the date in a page test.
+pub const today = day("2027-03-01")
+
 pub fn period(first: Str, last: Str) -> Period { Period { first: day(first), last: day(last) } }
 
 pub fn reading(id: Int, first: Str, last: Str, lux: Lux) -> Reading {

@@ -1,0 +1,108 @@
+// Decides whether an object's showings may be changed.
+import ./calendar { Day }
+import ./exposure { ledger_of, light_between, light_on }
+import ./item { Item, Showing, Surface }
+import ./lighting { Lighting }
+
+// Whether the span that ends on this day is within the surface's allowance.
+pub spec fn is_within(
+  lighting: Lighting,
+  showings: [Showing],
+  surface: Surface,
+  last: Int,
+) -> Bool {
+  first = last - surface.allowance.span_days() + 1
+  light_between(lighting, showings, surface, first, last) <= surface.allowance.lux_hours * 100
+}
+
+// Whether every span that gains light, today or later, ends up within the allowance.
+pub spec fn spares(
+  lighting: Lighting,
+  before: [Showing],
+  after: [Showing],
+  surface: Surface,
+  today: Day,
+) -> Bool {
+  every day: Int {
+    if day >= today
+        and light_on(lighting, after, surface, day) > light_on(lighting, before, surface, day) {
+      every last in day..day + surface.allowance.span_days() {
+        is_within(lighting, after, surface, last)
+      }
+    }
+  }
+}
+
+pub spec fn are_apart(showings: [Showing]) -> Bool {
+  every later in 0..showings.size {
+    every earlier in 0..later {
+      not showings[earlier].period.overlaps(showings[later].period)
+    }
+  }
+}
+
+pub spec fn is_acceptable(lighting: Lighting, before: [Showing], item: Item, today: Day) -> Bool {
+  are_apart(item.showings)
+    and every surface in item.surfaces() { spares(lighting, before, item.showings, surface, today) }
+}
+
+// Whether an object whose showings were `before` may have those that `item` has.
+pub fn allows(lighting: Lighting, before: [Showing], item: Item, today: Day) -> Bool {
+  claim result == is_acceptable(lighting, before, item, today)
+
+  clash(item.showings) is none
+    and not item.surfaces()
+      .any(surface => overexposes(lighting, before, item.showings, surface, today))
+}
+
+pub fn overexposes(
+  lighting: Lighting,
+  before: [Showing],
+  after: [Showing],
+  surface: Surface,
+  today: Day,
+) -> Bool {
+  claim result == not spares(lighting, before, after, surface, today)
+
+  was = ledger_of(lighting, before, surface)
+  now = ledger_of(lighting, after, surface)
+  prove every last: Int {
+    surface.allowance.is_exceeded(now, last) == not is_within(lighting, after, surface, last)
+  }
+  surface.allowance.forbids(was, now, today)
+}
+
+// Two showings that would put an object in two places at once.
+pub fn clash(showings: [Showing]) -> (Showing, Showing)? {
+  claim (result is none) == are_apart(showings)
+
+  for later in 0..showings.size {
+    for earlier in 0..later {
+      if showings[earlier].period.overlaps(showings[later].period) {
+        return (showings[earlier], showings[later])
+      }
+    }
+  }
+
+  none
+}
+
+// The harm that must never happen: a surface was within its allowance, and a plan put it over.
+pub proof fn planning_never_breaks_an_allowance(
+  lighting: Lighting,
+  before: [Showing],
+  after: [Showing],
+  surface: Surface,
+  today: Day,
+  last: Int,
+) {
+  require spares(lighting, before, after, surface, today)
+  require every day: Int {
+    if day < today {
+      light_on(lighting, after, surface, day) == light_on(lighting, before, surface, day)
+    }
+  }
+
+  require is_within(lighting, before, surface, last)
+  claim is_within(lighting, after, surface, last)
+}
