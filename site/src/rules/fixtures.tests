@@ -6,6 +6,7 @@ import ./hours { OpeningHours }
 import ./item { ExhibitionId, Item, ItemId, Opening, OpeningId, Showing }
 import ./ledger { Ledger }
 import ./lighting { Case, CaseId, Lighting, Lux, Reading }
+import ./register { Exhibition, Register }
 
 pub fn day(text: Str) -> Day {
   date = time.Date.parse(text) else panic("not a date")
@@ -79,4 +80,15 @@ pub fn herbal(take showings: List<Showing> = []) -> Item {
     ],
     showings,
   }
+}
+
+// Its one exhibition runs through April 2027.
+pub fn museum(take items: List<Item>) -> Register {
+  exhibition = Exhibition {
+    id: spring,
+    title: "Spring",
+    period: period("2027-04-01", "2027-04-30"),
+  }
+
+  Register { items, exhibitions: [exhibition], lighting: three_cases() }
 }

@@ -63,3 +63,33 @@ pub fn Item.surfaces(self) -> List<Surface> {
 pub fn Showing.lights(self, surface: Surface) -> Bool {
   surface.opening is none or surface.opening == @opening
 }
+
+pub fn Item.opening(self, id: OpeningId) -> read Opening? {
+  @openings.first_where(it => it.id == id)
+}
+
+// A showing that carries straight on from another just like it is joined to that one.
+pub fn Item.add(edit self, showing: Showing) {
+  for edit earlier in @showings {
+    if earlier.period.last + 1 == showing.period.first
+        and earlier.during(showing.period) == showing {
+      earlier.period.last = showing.period.last
+      return
+    }
+  }
+
+  @showings.push(showing)
+  @showings.sort_by(it => it.period.first)
+}
+
+pub fn Showing.during(self, period: Period) -> Showing { Showing { ..self, period } }
+
+// The part of a showing that's over when this day begins.
+pub fn Showing.before(self, day: Int) -> Showing? {
+  @during(try Period.between(@period.first, min(@period.last, day - 1)))
+}
+
+// The part of a showing that's still to come when this day begins.
+pub fn Showing.since(self, day: Int) -> Showing? {
+  @during(try Period.between(max(@period.first, day), @period.last))
+}

@@ -69,6 +69,7 @@ pub fn overexposes(
   prove every last: Int {
     surface.allowance.is_exceeded(now, last) == not is_within(lighting, after, surface, last)
   }
+
   surface.allowance.forbids(was, now, today)
 }
 

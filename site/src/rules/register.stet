@@ -1,0 +1,98 @@
+// The whole register. A change is made to a copy, which `accept` then takes or refuses.
+import json { Json }
+import ./calendar { Day, Period }
+import ./item { ExhibitionId, Item, ItemId, Showing }
+import ./lighting { CaseId, Lighting }
+import ./objections { allows, is_acceptable }
+
+pub data Exhibition is Json { key id: ExhibitionId, title: Text, period: Period }
+
+pub data Register is Json { items: List<Item>, exhibitions: List<Exhibition>, lighting: Lighting }
+
+pub data Booking { item: ItemId, showing: Showing }
+
+// Why a change wasn't made, in words for the curator.
+pub data Refusal { reason: Text }
+
+pub const changed_elsewhere = Refusal {
+  reason: "That has been changed in another tab. Close this and try again.",
+}
+
+pub fn Register.new() -> Register {
+  Register { items: [], exhibitions: [], lighting: Lighting {} }
+}
+
+pub fn Register.item(self, id: ItemId) -> edit Item? {
+  @items[try @items.find_where(it => it.id == id)]
+}
+
+pub fn Register.exhibition(self, id: ExhibitionId) -> read Exhibition? {
+  @exhibitions.first_where(it => it.id == id)
+}
+
+pub fn Register.exhibition_title(self, id: ExhibitionId) -> Text { @exhibition(id)?.title else "" }
+
+pub fn Register.case_name(self, id: CaseId) -> Text { @lighting.case(id)?.name else "" }
+
+pub fn Register.showings_of(self, id: ItemId) -> List<Showing> {
+  claim any it in @items { it.id == id and it.showings == result }
+    or (result.is_empty() and every it in @items { it.id != id })
+
+  @items.first_where(it => it.id == id)?.showings else []
+}
+
+// Every showing of every object, by its first day.
+pub fn Register.bookings(self) -> List<Booking> {
+  @items
+    .flat_map(it => it.showings.map(showing => Booking { item: it.id, showing }))
+    .sorted_by(it => it.showing.period.first)
+}
+
+// The old showings and the new are both judged by the proposed readings, hours and allowances. So
+// correcting one of those facts is never refused, even if it shows that an object is overexposed.
+pub fn Register.permits(self, proposed: Register, today: Day) -> Bool {
+  claim result == every it in proposed.items {
+    it.showings == @showings_of(it.id)
+      or is_acceptable(proposed.lighting, @showings_of(it.id), it, today)
+  }
+
+  proposed.items.all(it => {
+    before = @showings_of(it.id)
+    it.showings == before or allows(proposed.lighting, before, it, today)
+  })
+}
+
+pub fn Register.accept(edit self, take proposed: Register, today: Day) {
+  claim succeeds == (old self).permits(proposed, today)
+  claim if succeeds { identical(self, proposed) } else { identical(self, old self) }
+
+  if not @permits(proposed, today) {
+    fail Refusal { reason: "That would overexpose an object, or put it in two places at once." }
+  }
+
+  self = proposed
+}
+
+pub fn Register.book(edit self, booking: Booking) {
+  showing = booking.showing
+  run = @exhibition(showing.exhibition)?.period else fail changed_elsewhere
+  if run.shared_with(showing.period) != showing.period {
+    fail Refusal { reason: "A showing has to be within its exhibition's dates." }
+  }
+
+  if @lighting.case(showing.case) is none { fail changed_elsewhere }
+  edit booked = @item(booking.item) else fail changed_elsewhere
+  if showing.opening is some(id) and booked.opening(id) is none { fail changed_elsewhere }
+  booked.add(showing)
+}
+
+// Gives up a booking's days, beginning with `from`.
+pub fn Register.release(edit self, booking: Booking, from: Day) {
+  edit booked = @item(booking.item) else fail changed_elsewhere
+  at = booked.showings.find(booking.showing) else fail changed_elsewhere
+  if booking.showing.before(from) is some(kept) {
+    booked.showings[at] = kept
+  } else {
+    _ = booked.showings.remove(at)
+  }
+}
