@@ -40,3 +40,9 @@ pub fn Period.overlaps(self, other: Period) -> Bool {
 pub fn Period.shared_with(self, other: Period) -> Period? {
   Period.between(max(@first, other.first), min(@last, other.last))
 }
+
+pub fn Period.sum(self, amount_on: fn(Int) -> Int) -> Int {
+  var total = 0
+  for day in @first..=@last { total += amount_on(day) }
+  total
+}

@@ -42,3 +42,7 @@ pub fn OpeningHours.on(self, day: Int) -> Hours {
   timetable = @timetable_on(day) else return @first_week[weekday(day)]
   timetable.week[weekday(day)]
 }
+
+pub fn OpeningHours.during(self, period: Period) -> Hundredths {
+  Hundredths.units(period.sum(day => @on(day).units))
+}

@@ -93,3 +93,8 @@ pub fn Showing.before(self, day: Int) -> Showing? {
 pub fn Showing.since(self, day: Int) -> Showing? {
   @during(try Period.between(max(@period.first, day), @period.last))
 }
+
+// A book is shown at one of its openings, and anything else is shown whole.
+pub fn Item.ways_to_show(self) -> List<OpeningId?> {
+  if @openings.is_empty() { [none] } else { @openings.map(opening => some(opening.id)) }
+}

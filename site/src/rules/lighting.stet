@@ -54,12 +54,7 @@ pub fn Case.reading_on(self, day: Int) -> Reading? {
 }
 
 pub fn Case.unmeasured_days(self, period: Period) -> Int {
-  var count = 0
-  for day in period.first..=period.last {
-    if @reading_on(day) is none { count += 1 }
-  }
-
-  count
+  period.sum(day => if @reading_on(day) is none { 1 } else { 0 })
 }
 
 pub fn Lighting.case(self, id: CaseId) -> read Case? { @cases.first_where(case => case.id == id) }
@@ -88,6 +83,10 @@ pub fn Lighting.dose_on(self, id: CaseId, day: Int) -> Int {
   claim result >= 0
 
   @lux_on(id, day) * @hours.on(day).units
+}
+
+pub fn Lighting.dose_during(self, id: CaseId, period: Period) -> Int {
+  period.sum(day => @dose_on(id, day))
 }
 
 // A day with no reading is never darkness, even in a case that the register doesn't know.

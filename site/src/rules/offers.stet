@@ -1,0 +1,120 @@
+// What can be done instead, when a showing doesn't fit.
+import unicode
+import ./calendar { Day, Period }
+import ./item { Item, Showing }
+import ./lighting { Lighting }
+import ./objections { allows }
+import ./register { Booking, Register }
+
+pub type Remedy = leave_early | join_late | dimmer_case | other_opening | companion
+
+pub data Offer { remedy: Remedy, booking: Booking }
+
+// Whether an object can have this showing as well as those that it has.
+pub fn fits(lighting: Lighting, item: Item, showing: Showing, today: Day) -> Bool {
+  allows(lighting, item.showings, Item { ..item, showings: item.showings + [showing] }, today)
+}
+
+pub fn can_book(register: Register, booking: Booking, today: Day) -> Bool {
+  item = register.item(booking.item) else return false
+  fits(register.lighting, item, booking.showing, today)
+}
+
+pub fn offers_for(register: Register, wanted: Booking, today: Day) -> List<Offer> {
+  claim every offer in result { can_book(register, offer.booking, today) }
+
+  ideas(register, wanted, today).filter(offer => can_book(register, offer.booking, today))
+}
+
+fn ideas(register: Register, wanted: Booking, today: Day) -> List<Offer> {
+  item = register.item(wanted.item) else return []
+  var found = List<Offer>()
+  if leaving_early(register.lighting, item, wanted.showing, today) is some(showing) {
+    found.push(offer_of(:leave_early, item, showing))
+  }
+
+  // The other remedies would change days that have already passed.
+  if wanted.showing.period.first < today { return found }
+
+  if joining_late(register.lighting, item, wanted.showing, today) is some(showing) {
+    found.push(offer_of(:join_late, item, showing))
+  }
+
+  found
+    + in_dimmer_cases(register.lighting, item, wanted.showing)
+    + stand_ins(register, item, wanted.showing)
+}
+
+fn offer_of(remedy: Remedy, item: Item, showing: Showing) -> Offer {
+  Offer { remedy, booking: Booking { item: item.id, showing } }
+}
+
+fn in_dimmer_cases(lighting: Lighting, item: Item, wanted: Showing) -> List<Offer> {
+  too_much = lighting.dose_during(wanted.case, wanted.period)
+  lighting.cases
+    .filter(case => lighting.dose_during(case.id, wanted.period) < too_much)
+    .map(case => offer_of(:dimmer_case, item, Showing { ..wanted, case: case.id }))
+}
+
+// A book's other openings, and then the other objects in its companion set.
+fn stand_ins(register: Register, item: Item, wanted: Showing) -> List<Offer> {
+  var found = item.openings
+    .filter(opening => wanted.opening != opening.id)
+    .map(opening => offer_of(:other_opening, item, Showing { ..wanted, opening: opening.id }))
+  for companion in companions_of(register, item) {
+    for opening in companion.ways_to_show() {
+      found.push(offer_of(:companion, companion, Showing { ..wanted, opening }))
+    }
+  }
+
+  found
+}
+
+pub fn companions_of(register: Register, item: Item) -> List<Item> {
+  if item.companion_set.is_blank() { return [] }
+  set = unicode.name_key(item.companion_set)
+  register.items.filter(
+    other => other.id != item.id and unicode.name_key(other.companion_set) == set
+  )
+}
+
+// The longest showing that fits and begins when the wanted one does.
+pub fn leaving_early(lighting: Lighting, item: Item, wanted: Showing, today: Day) -> Showing? {
+  longest_part(
+    lighting,
+    item,
+    wanted.period,
+    today,
+    days => wanted.before(wanted.period.first + days),
+  )
+}
+
+// The longest showing that fits and ends when the wanted one does.
+pub fn joining_late(lighting: Lighting, item: Item, wanted: Showing, today: Day) -> Showing? {
+  longest_part(
+    lighting,
+    item,
+    wanted.period,
+    today,
+    days => wanted.since(wanted.period.last - days + 1),
+  )
+}
+
+// Fewer days never give more light, so this can search by halves. A part in which the museum never
+// opens would fit, but is no use to anyone.
+fn longest_part(
+  lighting: Lighting,
+  item: Item,
+  whole: Period,
+  today: Day,
+  part_of: fn(Int) -> Showing?,
+) -> Showing? {
+  var fitting = 0, too_long = whole.days() + 1
+  while too_long - fitting > 1 {
+    days = (fitting + too_long) / 2
+    if fits(lighting, item, try part_of(days), today) { fitting = days } else { too_long = days }
+  }
+
+  part = try part_of(fitting)
+  if lighting.hours.during(part.period) > 0 { part } else { none }
+}

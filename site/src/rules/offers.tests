@@ -1,0 +1,52 @@
+import ./fixtures { bright, dim, herbal, heron, museum, roses, showing, three_cases, today, tulips }
+import ./hours { OpeningHours }
+import ./item { ItemId }
+
+const april = showing(bright, "2027-04-01", "2027-04-30")
+
+fn bird(id: Int, set: Str, take showings: List<Showing>) -> Item {
+  Item { ..heron(showings), id: ItemId(id), companion_set: set }
+}
+
+test "a tired object is offered fewer days, a dimmer case, and only a companion that's rested and free" {
+  tired = heron([showing(bright, "2027-01-01", "2027-01-20")])
+  rested = bird(5, " birds", [showing(bright, "2025-01-01", "2025-01-30")])
+  also_tired = bird(6, "Birds", [showing(bright, "2027-12-01", "2027-12-01")])
+  elsewhere = bird(7, "Birds", [showing(dim, "2027-04-30", "2027-04-30")])
+  register = museum([tired, rested, also_tired, elsewhere, bird(8, "Fish", [])])
+  expect offers_for(register, Booking { item: tired.id, showing: april }, today) == [
+    offer_of(:leave_early, tired, showing(bright, "2027-04-01", "2027-04-10")),
+    offer_of(:join_late, tired, showing(bright, "2027-04-21", "2027-04-30")),
+    offer_of(:dimmer_case, tired, Showing { ..april, case: dim }),
+    offer_of(:companion, rested, april),
+  ]
+}
+
+test "a book is offered another opening only if its binding can take it" {
+  book = herbal([showing(bright, "2027-01-01", "2027-01-20", opening: roses)])
+  (last, expected) = each(("2027-04-15", 1), ("2027-04-16", 0))
+  wanted = Booking { item: book.id, showing: showing(bright, "2027-04-01", last, opening: roses) }
+  found = offers_for(museum([book]), wanted, today)
+  expect found.size == expected
+  expect found.all(it => it.remedy == :other_opening and it.booking.showing.opening == tulips)
+}
+
+test "objects with no set aren't each other's companions" {
+  expect companions_of(museum([bird(1, "", []), bird(2, "", [])]), bird(1, "", [])).is_empty()
+}
+
+test "a showing on closed days alone isn't offered" {
+  lighting = Lighting { ..three_cases(), hours: OpeningHours { first_week: [0, 9, 9, 9, 9, 9, 9] } }
+  spent = heron([showing(bright, "2027-01-01", "2027-02-28")])
+  expect leaving_early(lighting, spent, showing(bright, "2027-03-08", "2027-03-31"), today) is none
+}
+
+test "a shorter showing is the longest that fits" (ago: u8, shown: u8, asked: u8) {
+  first = today - 150 - Int(ago)
+  item = heron([april.during(Period { first, last: first + shown % 40 })])
+  wanted = april.during(Period { first: today, last: today + asked % 50 })
+  parts =
+    List.filled_by(wanted.period.days(), i => wanted.before(today + i + 1)).filter_map(it => it)
+  longest = parts.last_where(part => fits(three_cases(), item, part, today))
+  expect leaving_early(three_cases(), item, wanted, today) == longest
+}
