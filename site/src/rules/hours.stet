@@ -46,3 +46,9 @@ pub fn OpeningHours.on(self, day: Int) -> Hours {
 pub fn OpeningHours.during(self, period: Period) -> Hundredths {
   Hundredths.units(period.sum(day => @on(day).units))
 }
+
+// After this day, every week is the same.
+pub fn OpeningHours.last_change(self) -> Day {
+  changes = @timetables.map(it => it.from) + @special_days.map(it => it.period.last)
+  changes.max() else calendar.earliest_day
+}

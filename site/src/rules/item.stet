@@ -60,9 +60,11 @@ pub fn Item.surfaces(self) -> List<Surface> {
   [@whole()] + @openings.map(opening => opening.surface())
 }
 
-pub fn Showing.lights(self, surface: Surface) -> Bool {
-  surface.opening is none or surface.opening == @opening
+pub fn Surface.is_lit_at(self, opening: OpeningId?) -> Bool {
+  @opening is none or @opening == opening
 }
+
+pub fn Showing.lights(self, surface: Surface) -> Bool { surface.is_lit_at(@opening) }
 
 pub fn Item.opening(self, id: OpeningId) -> read Opening? {
   @openings.first_where(it => it.id == id)

@@ -1,0 +1,56 @@
+import ./fixtures { bright, day, herbal, heron, roses, showing, three_cases, today, tulips }
+import ./item { Showing }
+import ./offers { fits }
+
+// This is 14,000 lux hours, the same as a fortnight in the bright case.
+const fortnight = Trial { weeks: 2, lux: 100 }
+
+fn next_fortnight(item: Item) -> Day? { next_showing(three_cases(), item, fortnight, today) }
+
+expect next_fortnight(heron()) == today
+expect next_showing(three_cases(), heron(), Trial { weeks: 5, lux: 100 }, today) is none
+
+// Two dim years are more than one allowance, but no single span of them is.
+expect next_showing(three_cases(), heron(), Trial { weeks: 104, lux: 8 }, today) == today
+
+test "a spent object returns as its old light begins to leave the span" {
+  expect next_fortnight(heron([showing(bright, "2027-01-01", "2027-01-30")])) == day("2028-01-02")
+}
+
+test "an object that has never been shown waits for a future booking" {
+  expect next_fortnight(heron([showing(bright, "2027-06-01", "2027-06-30")])) == day("2028-06-01")
+}
+
+test "an object with light to spare still waits until it's free" {
+  expect next_fortnight(heron([showing(bright, "2027-03-10", "2027-03-11")])) == day("2027-03-12")
+}
+
+test "each opening has its own date" {
+  book = herbal([showing(bright, "2027-01-01", "2027-01-20", opening: roses)])
+  expect next_showing_at(three_cases(), book, roses, fortnight, today) == day("2028-01-02")
+  expect next_showing_at(three_cases(), book, tulips, fortnight, today) == today
+  expect next_fortnight(book) == today
+}
+
+fn in_bright_case(first: Int, days: Int) -> Showing {
+  showing(bright, "2027-01-01", "2027-01-01").during(Period { first, last: first + days - 1 })
+}
+
+test "the date is the first that the booking rule would accept" (
+  ago: u8,
+  ahead: u8,
+  shown: u8,
+  booked: u8,
+) {
+  item = heron([
+    in_bright_case(today - 40 - Int(ago), 1 + shown % 35),
+    in_bright_case(today + 2 * Int(ahead), 1 + booked % 35),
+  ])
+  first = next_fortnight(item) else panic("a fortnight fits after a rest")
+  expect fits(three_cases(), item, in_bright_case(first, 14), today)
+  for earlier in [today, (today + first) / 2, first - 1] {
+    if today <= earlier < first {
+      expect not fits(three_cases(), item, in_bright_case(earlier, 14), today)
+    }
+  }
+}
