@@ -74,3 +74,15 @@ pub fn Ledger.fullest(self, days: Int, from: Int, to: Int) -> Span {
 
   Span { first: best, last: best + days - 1, light: most }
 }
+
+// The first and last days on which two ledgers differ.
+pub fn Ledger.differences(self, other: Ledger) -> (Int, Int)? {
+  claim (result is none) == every day: Int { @entry(day) == other.entry(day) }
+
+  var found: (Int, Int)? = none
+  for day in min(@first, other.first)..max(@end(), other.end()) {
+    if @on(day) != other.on(day) { found = (found?.0 else day, day) }
+  }
+
+  found
+}

@@ -1,0 +1,94 @@
+// Finds every object that a change would affect, whatever kind of change it is.
+import ./calendar { Day }
+import ./exposure { ledger_of, light_on }
+import ./item { Item, Showing, Surface }
+import ./objections { clash }
+import ./register { Register }
+import ./standing { Standing, standing_in }
+
+// How a change leaves the fullest of the spans that it touches.
+pub data Effect {
+  after: Standing,
+  // The light in the fullest of those spans before the change.
+  light_before: Int,
+  // This is negative if the change takes light that was received off the record.
+  received_change: Int,
+}
+
+pub data Impact { item: Item, effects: List<Effect>, dropped: List<Showing>, added: List<Showing> }
+
+pub fn Impact.is_over(self) -> Bool { @effects.any(effect => effect.after.is_over()) }
+
+pub fn Impact.is_troubled(self) -> Bool { @is_over() or clash(@item.showings) is not none }
+
+pub fn impacts(before: Register, after: Register, today: Day) -> List<Impact> {
+  claim result.map(it => it.item) == after.items.filter(item => is_affected(before, after, item))
+
+  after.items
+    .filter(item => is_affected(before, after, item))
+    .map(item => impact_on(before, after, item, today))
+}
+
+spec fn is_lit_alike(before: Register, after: Register, item: Item, surface: Surface) -> Bool {
+  every day: Int {
+    light_on(before.lighting, before.showings_of(item.id), surface, day)
+      == light_on(after.lighting, item.showings, surface, day)
+  }
+}
+
+fn is_affected(before: Register, after: Register, item: Item) -> Bool {
+  claim result
+    == (item.showings != before.showings_of(item.id) or any surface in item.surfaces() {
+      has_new_allowance(before, item, surface) or not is_lit_alike(before, after, item, surface)
+    })
+
+  item.showings != before.showings_of(item.id) or item.surfaces().any(surface => {
+    has_new_allowance(before, item, surface)
+      or changed_days(before, after, item, surface) is not none
+  })
+}
+
+fn has_new_allowance(before: Register, item: Item, surface: Surface) -> Bool {
+  earlier = before.item(item.id) else return false
+  item.showings.any(showing => showing.lights(surface)) and not earlier.surfaces().has(surface)
+}
+
+// The first and last days on which a surface's light would change.
+fn changed_days(before: Register, after: Register, item: Item, surface: Surface) -> (Int, Int)? {
+  claim (result is none) == is_lit_alike(before, after, item, surface)
+
+  was = ledger_of(before.lighting, before.showings_of(item.id), surface)
+  was.differences(ledger_of(after.lighting, item.showings, surface))
+}
+
+fn impact_on(before: Register, after: Register, item: Item, today: Day) -> Impact {
+  earlier = before.showings_of(item.id)
+  Impact {
+    item,
+    effects: item.surfaces().filter_map(surface => effect_on(before, after, item, surface, today)),
+    dropped: earlier.filter(showing => not item.showings.has(showing)),
+    added: item.showings.filter(showing => not earlier.has(showing)),
+  }
+}
+
+fn effect_on(
+  before: Register,
+  after: Register,
+  item: Item,
+  surface: Surface,
+  today: Day,
+) -> Effect? {
+  was = ledger_of(before.lighting, before.showings_of(item.id), surface)
+  now = ledger_of(after.lighting, item.showings, surface)
+  (from, to) = if has_new_allowance(before, item, surface) {
+    (now.first, now.end())
+  } else {
+    try was.differences(now)
+  }
+
+  Effect {
+    after: standing_in(now, surface, from, to, today),
+    light_before: standing_in(was, surface, from, to, today).span.light,
+    received_change: now.between(from, today - 1) - was.between(from, today - 1),
+  }
+}

@@ -1,0 +1,33 @@
+import ./fixtures { bright, dim, herbal, heron, museum, reading, roses, showing, today, unmeasured }
+import ./item { ItemId }
+
+const january = showing(bright, "2027-01-01", "2027-01-20")
+
+test "a corrected reading lists the objects that were in the case" {
+  elsewhere = Item { ..heron([Showing { ..january, case: dim }]), id: ItemId(9) }
+  before = museum([heron([january]), elsewhere, herbal([Showing { ..january, opening: roses }])])
+  var after = copy before
+  after.lighting.cases[0].readings[0].lux = 120
+  found = impacts(before, after, today)
+  expect found.map(it => (it.item.title, it.is_over(), it.effects.size))
+    == [("Heron", false, 1), ("Herbal", true, 2)]
+  effect = found[0].effects[0]
+  expect (effect.light_before, effect.after.span.light, effect.received_change)
+    == (2_000_000, 2_400_000, 400_000)
+}
+
+test "a bright reading affects an object that was in the case during a gap years before" {
+  before = museum([heron([Showing { ..january, case: unmeasured }])])
+  var after = copy before
+  after.lighting.cases[2].readings.push(reading(7, "2030-01-01", "2030-01-01", 300))
+  expect impacts(before, after, today).map(it => it.effects[0].after.span.light) == [6_000_000]
+}
+
+test "a new allowance is listed, and a new title isn't" {
+  before = museum([heron([january])])
+  var after = copy before
+  after.items[0].title = "Grey Heron"
+  expect impacts(before, after, today).is_empty()
+  after.items[0].allowance.lux_hours = 19_999
+  expect impacts(before, after, today).map(it => it.is_over()) == [true]
+}
