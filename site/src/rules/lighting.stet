@@ -53,11 +53,27 @@ pub fn Case.reading_on(self, day: Int) -> Reading? {
   newest
 }
 
-pub fn Case.unmeasured_days(self, period: Period) -> Int {
-  period.sum(day => if @reading_on(day) is none { 1 } else { 0 })
+pub fn Lighting.case(self, id: CaseId) -> read Case? { @cases.first_where(case => case.id == id) }
+
+// The runs of days in a period for which a case has no reading.
+pub fn Lighting.gaps(self, id: CaseId, period: Period) -> List<Period> {
+  case = @case(id) else return [period]
+  var found = List<Period>()
+  for day in period.first..=period.last {
+    if case.reading_on(day) is not none { continue }
+    if found.last()?.last == day - 1 {
+      found[found.size - 1].last = day
+    } else {
+      found.push(Period { first: day, last: day })
+    }
+  }
+
+  found
 }
 
-pub fn Lighting.case(self, id: CaseId) -> read Case? { @cases.first_where(case => case.id == id) }
+pub fn Lighting.unmeasured_days(self, id: CaseId, period: Period) -> Int {
+  @gaps(id, period).sum(gap => gap.days())
+}
 
 // A case with no reading is taken to be as bright as it has ever been, and at least as bright as
 // the museum's own figure.

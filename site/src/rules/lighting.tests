@@ -14,7 +14,9 @@ test "the days before, between and after readings are counted at the assumed bri
   ])
   days = ["2025-12-31", "2026-01-01", "2026-06-30", "2026-07-01", "2026-08-01", "2027-01-01"]
   expect days.map(it => lighting.lux_on(bright, day(it))) == [200, 50, 50, 200, 40, 200]
-  expect lighting.cases[0].unmeasured_days(period("2026-01-01", "2026-12-31")) == 31
+  expect lighting.unmeasured_days(bright, period("2026-01-01", "2026-12-31")) == 31
+  expect lighting.gaps(bright, period("2026-06-01", "2027-01-02"))
+    == [period("2026-07-01", "2026-07-31"), period("2027-01-01", "2027-01-02")]
 }
 
 test "a case that has been brighter than the museum's figure is assumed to be so again" {

@@ -1,4 +1,3 @@
-import ./allowance { Allowance }
 import ./calendar { Period }
 import ./fixtures {
   bright, day, dim, herbal, heron, roses, showing, spring, three_cases, today, tulips, unmeasured,

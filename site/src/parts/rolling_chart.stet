@@ -1,0 +1,106 @@
+// A chart of the light in the span that ends on each day. The allowance holds wherever the curve is
+// under its line.
+import ../desk
+import ../rules/exposure { ledger_of }
+import ../rules/item { Item }
+import ../rules/ledger { Ledger, Span }
+import ../rules/standing { Standing }
+import ../words
+import ./scale { Scale }
+import ./timeline { Axis, Gridlines, Lane }
+
+const most_points = 240
+
+data Point { x: F64, light: Int }
+
+// `standing` has the surface to draw, and the span to mark until the pointer picks another.
+pub view RollingChart(item: Item, standing: Standing) {
+  var pointed: Int? = none
+
+  live days = standing.surface.allowance.span_days()
+  live limit = standing.surface.allowance.limit()
+  live lit = item.showings.filter(it => it.lights(standing.surface))
+  live ledger = ledger_of(desk.register.lighting, @lit, standing.surface)
+  live scale = scale_for(@ledger, standing.span, desk.today)
+  live total = curve(@ledger, @days, @scale, @scale.last)
+  live received = curve(@ledger, @days, @scale, desk.today - 1)
+  live top = max(@limit, @total.map(it => it.light).max() else 0) * 6 / 5
+  live marked = if @pointed is some(last) { span_to(@ledger, @days, last) } else { standing.span }
+
+  <figure class="rolling">
+    <figcaption>
+      <strong>{words.light(@marked.light)}</strong>
+      " in the span {words.dates(@marked.first, @marked.last)}"
+    </figcaption>
+    <div
+      class="plot"
+      on.pointermove={@pointed = @scale.day_at(event.x / event.width)}
+      on.pointerleave={@pointed = none}
+    >
+      <span
+        class="marked"
+        style.left="{@scale.at(@marked.first)}%"
+        style.width="{@scale.width(@marked.first, @marked.last)}%"
+      ></span>
+      <Gridlines scale={@scale}/>
+      <svg
+        viewBox="0 0 100 100"
+        preserveAspectRatio="none"
+        role="img"
+        aria-label="The light in the span that ends on each day"
+      >
+        <polygon class="total" points={outline(@total, 0, @top)}/>
+        <polygon class="past" points={outline(@received, 0, @top)}/>
+        <polygon class="excess" points={outline(@total, @limit, @top)}/>
+      </svg>
+      <span class="limit" style.bottom="{F64(@limit) * 100.0 / F64(@top)}%">
+        "Allowance: {words.allowed(standing.surface.allowance)}"
+      </span>
+    </div>
+    <Lane scale={@scale} item={item} showings={@lit}/>
+    <Axis scale={@scale}/>
+  </figure>
+}
+
+fn span_to(light: Ledger, days: Int, last: Int) -> Span {
+  Span { first: last - days + 1, last, light: light.between(last - days + 1, last) }
+}
+
+// The chart runs on until the last of the light has left the span.
+fn scale_for(light: Ledger, marked: Span, today: Int) -> Scale {
+  days = marked.last - marked.first + 1
+  margin = days / 12
+  if light.end() == light.first {
+    return Scale { first: today - margin, last: today + days + margin }
+  }
+
+  Scale { first: min(light.first, today) - margin, last: max(light.end() + days, today) + margin }
+}
+
+// Each point is the highest of the days that it stands for, so that no peak is smoothed away. Light
+// after the day `until` is left out.
+fn curve(light: Ledger, days: Int, along: Scale, until: Int) -> List<Point> {
+  step = along.days().ceil_div(most_points)
+  var points = List<Point>(), highest = 0
+  for day in along.first..=along.last {
+    highest = max(highest, light.between(day - days + 1, min(day, until)))
+    if (day - along.first) % step == 0 or day == along.last {
+      points.push(Point { x: along.at(day), light: highest })
+      highest = 0
+    }
+  }
+
+  points
+}
+
+// The shape between a curve and a floor, wherever the curve is the higher.
+fn outline(points: [Point], floor: Int, top: Int) -> Text {
+  (some(first), some(last)) = (points.first(), points.last()) else return ""
+  corners = [Point { x: first.x, light: floor }] + points + [Point { x: last.x, light: floor }]
+  corners
+    .map(it => {
+      y = 100.0 - F64(max(it.light, floor)) * 100.0 / F64(top)
+      "{it.x.to_fixed(2)},{y.to_fixed(2)}"
+    })
+    .join(" ")
+}

@@ -1,0 +1,71 @@
+// The pieces that every drawing of time shares.
+import ../desk
+import ../rules/calendar { Period }
+import ../rules/item { Item, Showing }
+import ../words
+import ./scale { Scale }
+
+pub view Axis(scale: Scale) {
+  <div class="axis" aria-hidden="true">
+    for tick in scale.ticks() {
+      <span style.left="{scale.at(tick.day)}%">{tick.label}</span>
+    }
+  </div>
+}
+
+pub view Gridlines(scale: Scale) {
+  for tick in scale.ticks() {
+    <span class="gridline" style.left="{scale.at(tick.day)}%"></span>
+  }
+  if scale.has(desk.today) {
+    <span class="gridline today" style.left="{scale.at(desk.today)}%"></span>
+  }
+}
+
+// Showings as bars, which are hatched wherever their case has no reading.
+pub view Lane(scale: Scale, item: Item, showings: [Showing]) {
+  <div class="lane">
+    <Gridlines scale={scale}/>
+    for i, showing in showings key i {
+      tip = describe(item, showing)
+      if showing.before(desk.today) is some(past) {
+        <Bar scale={scale} days={past.period} class="received" data-tip={tip}/>
+      }
+      if showing.since(desk.today) is some(rest) {
+        <Bar scale={scale} days={rest.period} class="planned" data-tip={tip}/>
+      }
+      for gap in desk.register.lighting.gaps(showing.case, showing.period) key gap.first {
+        <Bar scale={scale} days={gap} class="assumed" data-tip="No reading: {words.period(gap)}"/>
+      }
+    }
+  </div>
+}
+
+pub view Bar(scale: Scale, days: Period, ...span) {
+  if days.last >= scale.first and days.first <= scale.last {
+    <span
+      class="bar"
+      style.left="{scale.at(days.first)}%"
+      style.width="{scale.width(days.first, days.last)}%"
+      ...
+    ></span>
+  }
+}
+
+pub view Legend() {
+  <p class="legend">
+    <span><i class="received"></i>"Received"</span>
+    <span><i class="planned"></i>"Planned"</span>
+    <span><i class="assumed"></i>"No reading"</span>
+    <span><i class="today"></i>"Today"</span>
+  </p>
+}
+
+fn describe(object: Item, showing: Showing) -> Text {
+  words.joined([
+    desk.register.exhibition_title(showing.exhibition),
+    words.shown_at(object, showing.opening),
+    desk.register.case_name(showing.case),
+    words.period(showing.period),
+  ])
+}

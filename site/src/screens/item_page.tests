@@ -1,0 +1,58 @@
+import test_tabs { BrowserTab, css }
+import ../rules/fixtures { bright, dim, herbal, heron, museum, roses, showing, tulips, unmeasured }
+import ../visits { open_with, texts }
+
+with test_tabs
+
+// How high a shape in the chart reaches, as a percentage of the chart's height.
+fn peak(tab: BrowserTab, shape: Str) -> Text {
+  points = tab.attribute(css(shape), "points") else panic("no shape")
+  heights = points.words().list().filter_map(point => (try point.cut(',').1).to_float())
+  (100.0 - (heights.min() else 100.0)).to_fixed(0)
+}
+
+test "an object's page totals its past and planned light, and says what's assumed" {
+  item = heron([
+    showing(unmeasured, "2027-01-01", "2027-01-03"),
+    showing(bright, "2027-04-01", "2027-04-12"),
+  ])
+  tab = open_with(museum([item]), "/objects/1")
+  expect texts(tab, ".stats dd") == ["6,000 lx·h", "12,000 lx·h", "12,000 lx·h"]
+  expect texts(tab, "figcaption") == ["18,000 lx·h in the span 1 Jan 2027 – 1 Jan 2028"]
+  expect texts(tab, ".dates") == ["1 Jan – 3 Jan 2027", "1 Apr – 12 Apr 2027"]
+  expect texts(tab, ".dose") == ["6,000 lx·h", "12,000 lx·h"]
+  expect texts(tab, "td .warning") == ["3 days assumed"]
+
+  // The chart is 36,000 lux hours high, so the allowance is at 83%.
+  expect [".past", ".total", ".excess"].map(it => peak(tab, it)) == ["17", "50", "83"]
+  expect [".bar.received", ".bar.planned", ".bar.assumed"].all(it => tab.count(css(it)) == 1)
+}
+
+test "an excess rises above the allowance's line" {
+  tab = open_with(museum([heron([showing(unmeasured, "2027-04-01", "2027-04-30")])]), "/objects/1")
+  expect texts(tab, ".stats .danger") == ["30,000 lx·h"]
+  expect peak(tab, ".excess") == "83"
+  expect (tab.attribute(css(".limit"), "style") else "").contains("41.66")
+}
+
+test "an excess in a span that has ended is still told" {
+  tab = open_with(museum([heron([showing(bright, "2021-01-01", "2021-01-31")])]), "/objects/1")
+  expect texts(tab, ".alert")
+    == ["It was 1,000 lx·h over this allowance in the span 1 Jan 2021 – 1 Jan 2022."]
+}
+
+test "a book has a total for its binding and for each opening" {
+  book = herbal([
+    showing(bright, "2027-01-01", "2027-01-05", opening: roses),
+    showing(dim, "2027-04-01", "2027-04-08", opening: tulips),
+  ])
+  tab = open_with(museum([book]), "/objects/2")
+  expect texts(tab, "[role=tab]") == ["Binding 20%", "Roses 25%", "Tulips 10%"]
+  expect texts(tab, ".stats dd") == ["5,000 lx·h", "2,000 lx·h", "28,000 lx·h"]
+  tab.click("Tulips 10%")
+  expect texts(tab, ".stats dd") == ["0 lx·h", "2,000 lx·h", "18,000 lx·h"]
+}
+
+test "an object that has gone says so" {
+  expect open_with(museum([]), "/objects/1").is_visible("That isn't in the register")
+}

@@ -1,0 +1,53 @@
+// How the page writes dates and amounts.
+import time
+import ./rules/allowance { Allowance }
+import ./rules/calendar { Period, date_of }
+import ./rules/item { Item, OpeningId }
+import ./rules/lighting { units_per_lux_hour }
+
+pub fn day(number: Int) -> Text {
+  date = date_of(number)
+  "{date.day} {month(date.month)} {date.year}"
+}
+
+pub fn month(number: time.Month) -> Text { time.month_names[number - 1].first_bytes(3) }
+
+pub fn dates(first: Int, last: Int) -> Text {
+  if first == last { return day(first) }
+  start = date_of(first)
+  if start.year != date_of(last).year { return "{day(first)} – {day(last)}" }
+  "{start.day} {month(start.month)} – {day(last)}"
+}
+
+pub fn period(days: Period) -> Text { dates(days.first, days.last) }
+
+// Light is rounded up, and what's left of an allowance is rounded down.
+pub fn light(units: Int) -> Text { "{units.ceil_div(units_per_lux_hour).with_commas()} lx·h" }
+
+pub fn light_left(units: Int) -> Text { light(units - units.floor_mod(units_per_lux_hour)) }
+
+pub fn allowed(limit: Allowance) -> Text {
+  "{light(limit.limit())} in {limit.years.with_noun("year", "years")}"
+}
+
+// The name of a book's opening or binding. It's empty for anything that has no openings.
+pub fn surface(object: Item, opening: OpeningId?) -> Text {
+  if opening is some(id) { return object.opening(id)?.label else "" }
+  if object.openings.is_empty() { "" } else { "Binding" }
+}
+
+// How a book lies in a showing. It's empty for anything that has no openings.
+pub fn shown_at(object: Item, opening: OpeningId?) -> Text {
+  if opening is none and not object.openings.is_empty() {
+    "Closed"
+  } else {
+    surface(object, opening)
+  }
+}
+
+pub fn joined(parts: [Text]) -> Text { parts.filter(part => not part.is_empty()).join(" · ") }
+
+expect dates(0, 0) == "1 Jan 1970"
+expect dates(0, 40) == "1 Jan – 10 Feb 1970"
+expect dates(-1, 0) == "31 Dec 1969 – 1 Jan 1970"
+expect (light(123_401), light_left(123_499)) == ("1,235 lx·h", "1,234 lx·h")
