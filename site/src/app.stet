@@ -1,7 +1,11 @@
 // The frame round every screen.
 import icons { Icon }
 import router
+import widgets/dialog
+import widgets/toasts
 import widgets/tooltips
+import ./desk
+import ./forms/editor { Editors }
 import ./screens/item_page
 import ./screens/items
 
@@ -16,8 +20,31 @@ pub view Layout(children: view()) {
           <Icon name={icons.image}/>"Objects"
         </a>
       </nav>
+      <div class="row tools">
+        <button
+          class="ghost icon"
+          aria-label="Undo"
+          data-tip="Undo"
+          disabled={not desk.history.can_undo()}
+          on.click={desk.step_back()}
+        >
+          <Icon name={icons.undo_2}/>
+        </button>
+        <button
+          class="ghost icon"
+          aria-label="Redo"
+          data-tip="Redo"
+          disabled={not desk.history.can_redo()}
+          on.click={desk.step_forward()}
+        >
+          <Icon name={icons.redo_2}/>
+        </button>
+      </div>
     </header>
     <main class="flow">children()</main>
+    <Editors/>
+    <dialog.ConfirmDialog/>
+    <toasts.ToastList/>
     <tooltips.Tooltips/>
   </div>
 }

@@ -1,15 +1,24 @@
 // The page's state: the saved register, and what's worked out from it.
 import locale
 import storage
+import extra/undo
 import ./rules/calendar { Day, day_of }
+import ./rules/register { Register, changed_elsewhere }
 import ./rules/rest { Trial }
 import ./rules/sample { sample_register }
 import ./rules/summary { summarize }
 
 pub var today = current_day()
 pub var trial = Trial {}
+pub var history = undo.History<Register>.new(max_steps: 50)
 
-live saved = storage.slot("register", sample_register(@today), area: :unsent)
+// Undo is forgotten when another tab saves, since it would erase that tab's work.
+live saved = storage.slot(
+  "register",
+  sample_register(@today),
+  area: :unsent,
+  on.outside_change: @history.clear(),
+)
 
 pub live register = @saved.value
 
@@ -31,3 +40,24 @@ task follow_the_date {
 }
 
 pub fn set_trial(wanted: Trial) { @trial = wanted }
+
+// `after` was made from `before`, so it would erase whatever another tab has saved since.
+pub fn accept(before: Register, after: Register) {
+  day = current_day()
+  @saved.change(newest => {
+    if newest != before { fail changed_elsewhere }
+    newest.accept(after, day)
+  })
+
+  if after != before { @history.record(before) }
+}
+
+pub fn step_back() {
+  var restored = copy @register
+  if @history.undo(edit restored) { @saved.set(restored) }
+}
+
+pub fn step_forward() {
+  var restored = copy @register
+  if @history.redo(edit restored) { @saved.set(restored) }
+}

@@ -4,6 +4,7 @@ import ./rules/allowance { Allowance }
 import ./rules/calendar { Period, date_of }
 import ./rules/item { Item, OpeningId }
 import ./rules/lighting { units_per_lux_hour }
+import ./rules/standing { Standing }
 
 pub fn day(number: Int) -> Text {
   date = date_of(number)
@@ -28,6 +29,10 @@ pub fn light_left(units: Int) -> Text { light(units - units.floor_mod(units_per_
 
 pub fn allowed(limit: Allowance) -> Text {
   "{light(limit.limit())} in {limit.years.with_noun("year", "years")}"
+}
+
+pub fn excess(over: Standing) -> Text {
+  "{light(-over.left())} over its allowance in the span {dates(over.span.first, over.span.last)}"
 }
 
 // The name of a book's opening or binding. It's empty for anything that has no openings.

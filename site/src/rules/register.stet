@@ -15,7 +15,7 @@ pub data Booking { item: ItemId, showing: Showing }
 pub data Refusal { reason: Text }
 
 pub const changed_elsewhere = Refusal {
-  reason: "That has been changed in another tab. Close this and try again.",
+  reason: "The register has changed in another tab. Look again before you save.",
 }
 
 pub fn Register.new() -> Register {

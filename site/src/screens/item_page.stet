@@ -1,5 +1,8 @@
+import router
+import widgets/dialog
 import widgets/tabs
 import ../app { Layout, NotFound }
+import ../changes
 import ../desk
 import ../parts/item_name { Emblem, ItemName }
 import ../parts/meter { Meter }
@@ -7,6 +10,7 @@ import ../parts/rolling_chart { RollingChart }
 import ../parts/showings_table { ShowingsTable }
 import ../parts/timeline { Legend }
 import ../parts/trial_fields { TrialFields, when_ready }
+import ../rules/edits
 import ../rules/exposure { ledger_of }
 import ../rules/item { Item, ItemId, OpeningId }
 import ../rules/offers { companions_of }
@@ -20,6 +24,21 @@ view ItemPage(id: Int) at "/objects/{id}" in Layout {
     <Details object={object}/>
   } else {
     <NotFound/>
+  }
+}
+
+action delete(id: ItemId) {
+  skip if running
+
+  detail = "Its showings and its record of light go with it."
+  if await dialog.confirm(
+    "Delete this object?",
+    detail: detail,
+    accept: "Delete it",
+    is_destructive: true,
+  ) {
+    changes.propose("The object is deleted.", it => edits.remove_item(edit it, id))
+    router.push("/objects")
   }
 }
 
@@ -37,6 +56,10 @@ view Details(object: Item) {
           }
         </p>
       </hgroup>
+    </div>
+    <div class="row">
+      <button class="ghost" on.click={delete(object.id)}>"Delete"</button>
+      <button on.click={changes.open(:item(object))}>"Edit"</button>
     </div>
   </header>
   <Surfaces item={object}/>
@@ -108,9 +131,7 @@ view Exposure(item: Item, standing: Standing) {
       </small>
     </div>
     if @excess is some(past) and not standing.is_over() {
-      <p class="alert warning">
-        "It was {words.light(-past.left())} over this allowance in the span {words.dates(past.span.first, past.span.last)}."
-      </p>
+      <p class="alert warning">"It was {words.excess(past)}."</p>
     }
     <div class="card row spread ready">
       <p>"Can go on show: " <strong class="next">{when_ready(@next)}</strong></p>

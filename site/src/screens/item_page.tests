@@ -38,7 +38,7 @@ test "an excess rises above the allowance's line" {
 test "an excess in a span that has ended is still told" {
   tab = open_with(museum([heron([showing(bright, "2021-01-01", "2021-01-31")])]), "/objects/1")
   expect texts(tab, ".alert")
-    == ["It was 1,000 lx·h over this allowance in the span 1 Jan 2021 – 1 Jan 2022."]
+    == ["It was 1,000 lx·h over its allowance in the span 1 Jan 2021 – 1 Jan 2022."]
 }
 
 test "a book has a total for its binding and for each opening" {

@@ -2,6 +2,7 @@ import fields { Fields }
 import time
 import extra/data_table { DataTable, column }
 import ../app { Layout }
+import ../changes
 import ../desk
 import ../parts/item_name { ItemName }
 import ../parts/meter { Meter }
@@ -52,6 +53,7 @@ view Items() at "/objects" in Layout {
       <h1>"Objects"</h1>
       <p>"Each bar is the object's fullest span that hasn't ended, with its bookings counted."</p>
     </hgroup>
+    <button class="primary" on.click={changes.open(:item(none))}>"Add an object"</button>
   </header>
   <DataTable table={@table} label="Objects" empty="There are no objects yet.">
     view filters() { <TrialFields/> }

@@ -1,0 +1,64 @@
+// Every change goes the same way: from a form, to a review of the objects that it affects, and then
+// into the register.
+import router
+import widgets/toasts
+import ./desk
+import ./forms/editor { Editor }
+import ./rules/impact { Impact, impacts }
+import ./rules/register { Refusal, Register }
+
+// `done` is what the page says once the change is saved.
+pub data Proposal { done: Text, before: Register, after: Register, impacts: List<Impact> }
+
+pub var open_editor: Editor? = none
+pub var in_review: Proposal? = none
+pub var refusal = ""
+
+pub fn open(take wanted: Editor) {
+  close()
+  @open_editor = wanted
+}
+
+pub fn close() { (@open_editor, @in_review, @refusal) = (none, none, "") }
+
+// The form stays open under its review, so going back finds it as it was left.
+pub fn leave_review() { @in_review = none }
+
+task close_on_leaving {
+  restart on router.url
+
+  close()
+}
+
+// Ids are random, so that two tabs never give out the same one.
+pub fn new_id() -> Int { Random.below(1 << 48) }
+
+// A change that affects no object is saved at once.
+pub fn propose(done: Str, change: fn(edit Register) fails Refusal) {
+  var after = copy desk.register
+  change(edit after) catch refused { return tell(refused) }
+  proposal = Proposal {
+    done,
+    before: desk.register,
+    impacts: impacts(desk.register, after, desk.today),
+    after,
+  }
+
+  @refusal = ""
+  if proposal.impacts.is_empty() { save(proposal) } else { @in_review = proposal }
+}
+
+pub fn save(proposal: Proposal) {
+  desk.accept(proposal.before, proposal.after) catch refused { return tell(refused) }
+  toasts.show(proposal.done, kind: :success)
+  close()
+}
+
+fn tell(refused: Refusal) {
+  @in_review = none
+  if @open_editor is none {
+    toasts.show(refused.reason, kind: :error)
+  } else {
+    @refusal = refused.reason
+  }
+}

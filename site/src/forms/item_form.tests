@@ -1,0 +1,72 @@
+import test_tabs { open_tab }
+import ../rules/fixtures { bright, herbal, heron, museum, roses, showing }
+import ../visits { open_with, texts }
+
+with test_tabs
+
+test "a new book is saved with its openings, and is still there after a reload" {
+  tab = open_with(museum([]), "/objects")
+  tab.click("Add an object")
+  tab.click("Save")
+  expect tab.is_visible("Enter a title.")
+  tab.type("Title", " Atlas ")
+  tab.type(test_tabs.css("dialog select"), "Book")
+  expect tab.value("Binding's lux hours") == "150000"
+  tab.click("Add an opening")
+  tab.type("Opening 1", "Europe")
+  tab.click("Save")
+  tab.reload()
+  tab.click("Atlas")
+  expect texts(tab, "[role=tab]") == ["Binding 0%", "Europe 0%"]
+}
+
+test "a smaller allowance is reviewed first, and can be undone and redone" {
+  tab = open_with(museum([heron([showing(bright, "2027-01-01", "2027-01-20")])]), "/objects/1")
+  tab.click("Edit")
+  tab.type("Lux hours allowed", "16000")
+  tab.click("Save")
+  expect texts(tab, ".review .danger")
+    == ["4,000 lx·h over its allowance in the span 1 Jan 2027 – 1 Jan 2028"]
+  tab.click("Go back")
+  expect tab.value("Lux hours allowed") == "16000"
+  tab.click("Save")
+  tab.click("Confirm")
+  expect texts(tab, ".percent") == ["125%"]
+  tab.click("Undo")
+  expect texts(tab, ".percent") == ["67%"] and tab.is_disabled("Undo")
+  tab.click("Redo")
+  expect texts(tab, ".percent") == ["125%"]
+}
+
+test "an opening that has been shown can't be removed" {
+  tab = open_with(
+    museum([herbal([showing(bright, "2027-01-01", "2027-01-02", opening: roses)])]),
+    "/objects/2",
+  )
+  tab.click("Edit")
+  tab.click("Remove opening 1")
+  tab.click("Save")
+  expect texts(tab, "dialog [role=alert]")
+    == ["An opening that has showings can't be removed, since its light would be lost."]
+  tab.click("Cancel")
+  tab.click("Edit")
+  expect tab.value("Opening 1") == "Roses" and texts(tab, "dialog [role=alert]").is_empty()
+}
+
+test "a review that another tab has overtaken isn't saved over that tab's work" {
+  first = open_with(
+    museum([heron([showing(bright, "2027-01-01", "2027-01-20")]), herbal()]),
+    "/objects/1",
+  )
+  first.click("Edit")
+  first.type("Lux hours allowed", "40000")
+  first.click("Save")
+  second = open_tab("/objects/2")
+  second.click("Delete")
+  second.click("Delete it")
+  first.click("Confirm")
+  expect first.is_visible("The register has changed in another tab. Look again before you save.")
+  first.click("Save")
+  first.click("Confirm")
+  expect texts(second, "tbody a") == ["Heron"] and texts(second, ".percent") == ["50%"]
+}

@@ -1,0 +1,22 @@
+// The changes that a curator makes to the register's records. Each is made to a copy, so one that
+// fails partway does no harm.
+import ./item { Item, ItemId }
+import ./register { Refusal, Register }
+
+// An object keeps the showings that the register has for it, which may be newer than the form's.
+pub fn save_item(edit draft: Register, details: Item) {
+  saved = Item { ..details, showings: draft.showings_of(details.id) }
+  if saved.showings.any(it => it.opening is some(id) and saved.opening(id) is none) {
+    fail Refusal {
+      reason: "An opening that has showings can't be removed, since its light would be lost.",
+    }
+  }
+
+  put(edit draft.items, saved, it => it.id == details.id)
+}
+
+pub fn remove_item(edit draft: Register, id: ItemId) { draft.items.retain(it => it.id != id) }
+
+fn put<T>(edit list: List<T>, take value: T, is_replaced: fn(T) -> Bool) {
+  if list.find_where(is_replaced) is some(at) { list[at] = value } else { list.push(value) }
+}
