@@ -6,18 +6,19 @@ import widgets/toasts
 import widgets/tooltips
 import ./desk
 import ./forms/editor { Editors }
+import ./screens/case_page
+import ./screens/cases
 import ./screens/item_page
 import ./screens/items
 
 pub view Layout(children: view()) {
-  live section = router.segments().first() else ""
-
   <div class="shell side">
     <header>
       <a class="brand" href="/"><Icon name={icons.sun_dim}/>"Light Register"</a>
       <nav>
-        <a href="/objects" aria-current={if @section == "objects" { "page" }}>
-          <Icon name={icons.image}/>"Objects"
+        <a href="/objects" aria-current={current("objects")}><Icon name={icons.image}/>"Objects"</a>
+        <a href="/cases" aria-current={current("cases")}>
+          <Icon name={icons.lamp_ceiling}/>"Cases"
         </a>
       </nav>
       <div class="row tools">
@@ -47,6 +48,10 @@ pub view Layout(children: view()) {
     <toasts.ToastList/>
     <tooltips.Tooltips/>
   </div>
+}
+
+fn current(section: Str) -> Literal? {
+  if (router.segments().first() else "") == section { "page" } else { none }
 }
 
 view Elsewhere() at else in Layout { <NotFound/> }

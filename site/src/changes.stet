@@ -1,6 +1,7 @@
 // Every change goes the same way: from a form, to a review of the objects that it affects, and then
 // into the register.
 import router
+import widgets/dialog
 import widgets/toasts
 import ./desk
 import ./forms/editor { Editor }
@@ -52,6 +53,10 @@ pub fn save(proposal: Proposal) {
   desk.accept(proposal.before, proposal.after) catch refused { return tell(refused) }
   toasts.show(proposal.done, kind: :success)
   close()
+}
+
+pub fn confirm_deletion(question: Str, detail: Str) -> Bool {
+  await dialog.confirm(question, detail: detail, accept: "Delete it", is_destructive: true)
 }
 
 fn tell(refused: Refusal) {

@@ -22,6 +22,8 @@ live saved = storage.slot(
 
 pub live register = @saved.value
 
+pub live bookings = @register.bookings()
+
 pub live summaries = Map.of(@register.items, it => {
   (Int(it.id), summarize(@register.lighting, it, @trial, @today))
 })

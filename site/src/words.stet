@@ -27,6 +27,10 @@ pub fn light(units: Int) -> Text { "{units.ceil_div(units_per_lux_hour).with_com
 
 pub fn light_left(units: Int) -> Text { light(units - units.floor_mod(units_per_lux_hour)) }
 
+pub fn brightness(lux: Int, is_assumed: Bool) -> Text {
+  if is_assumed { "{lux.with_commas()} lux assumed" } else { "{lux.with_commas()} lux" }
+}
+
 pub fn allowed(limit: Allowance) -> Text {
   "{light(limit.limit())} in {limit.years.with_noun("year", "years")}"
 }

@@ -2,16 +2,21 @@
 import widgets/dialog
 import ../changes
 import ../rules/item { Item }
+import ../rules/lighting { Case, CaseId, Reading }
+import ./case_forms { AssumptionForm, CaseForm, ReadingForm }
 import ./item_form { ItemForm }
 import ./review { Review }
 
 // A form is given none when it's adding a record.
-pub type Editor = item(Item?)
+pub type Editor = item(Item?) | case(Case?) | reading(CaseId, Reading?) | assumption
 
 pub view Editors() {
   if changes.open_editor is some(open) {
     match open {
       :item(saved) => <ItemForm key={saved?.id} saved={saved}/>
+      :case(saved) => <CaseForm key={saved?.id} saved={saved}/>
+      :reading(case, saved) => <ReadingForm key={saved?.id} case={case} saved={saved}/>
+      :assumption => <AssumptionForm/>
     }
   }
   if changes.in_review is some(proposal) { <Review proposal={proposal}/> }

@@ -8,6 +8,7 @@ import ../rules/standing { standings_around, tightest }
 import ../words
 import ./item_name { ItemName }
 import ./meter { Meter }
+import ./short_table { ShortTable }
 
 // What a table's showings have in common, which then needs no column.
 pub type Subject = item | exhibition | case
@@ -39,14 +40,13 @@ pub view ShowingsTable(bookings: List<Booking>, subject: Subject, empty: Str) {
   live rows = List.filled_by(bookings.size, at => row_for(at, bookings[at]))
   live table = data_table.table(@rows, row => "{row.at}", @columns, default_sort: "first")
 
-  <data_table.Table table={@table} label="Showings" empty={empty} class="showings">
+  <ShortTable table={@table} label="Showings" empty={empty}>
     view cell(row, field) {
       if bookings.get(row.at) is some(booking) {
         <Cell booking={booking} row={row} field={field} subject={subject}/>
       }
     }
-  </data_table.Table>
-  if @table.page_count > 1 { <data_table.Footer table={@table}/> }
+  </ShortTable>
 }
 
 view Cell(booking: Booking, row: Row, field: Str, subject: Subject) {

@@ -1,7 +1,8 @@
 // The changes that a curator makes to the register's records. Each is made to a copy, so one that
 // fails partway does no harm.
 import ./item { Item, ItemId }
-import ./register { Refusal, Register }
+import ./lighting { Case, CaseId, Reading }
+import ./register { Refusal, Register, changed_elsewhere }
 
 // An object keeps the showings that the register has for it, which may be newer than the form's.
 pub fn save_item(edit draft: Register, details: Item) {
@@ -19,4 +20,29 @@ pub fn remove_item(edit draft: Register, id: ItemId) { draft.items.retain(it => 
 
 fn put<T>(edit list: List<T>, take value: T, is_replaced: fn(T) -> Bool) {
   if list.find_where(is_replaced) is some(at) { list[at] = value } else { list.push(value) }
+}
+
+pub fn save_case(edit draft: Register, id: CaseId, name: Str, gallery: Str) {
+  readings = copy (draft.lighting.case(id)?.readings else [])
+  put(edit draft.lighting.cases, Case { id, name, gallery, readings }, it => it.id == id)
+}
+
+pub fn remove_case(edit draft: Register, id: CaseId) {
+  if draft.bookings().any(it => it.showing.case == id) {
+    fail Refusal {
+      reason: "A case that has showings can't be deleted, since their light depends on it.",
+    }
+  }
+
+  draft.lighting.cases.retain(it => it.id != id)
+}
+
+pub fn save_reading(edit draft: Register, case: CaseId, reading: Reading) {
+  at = draft.lighting.cases.find_where(it => it.id == case) else fail changed_elsewhere
+  put(edit draft.lighting.cases[at].readings, reading, it => it.id == reading.id)
+}
+
+pub fn remove_reading(edit draft: Register, case: CaseId, id: Int) {
+  at = draft.lighting.cases.find_where(it => it.id == case) else fail changed_elsewhere
+  draft.lighting.cases[at].readings.retain(it => it.id != id)
 }

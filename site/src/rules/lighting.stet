@@ -28,6 +28,8 @@ pub data Lighting is Json {
   least_assumed_lux: AssumedLux = 200,
 }
 
+pub data Stretch { period: Period, lux: Lux, is_assumed: Bool }
+
 // The newest reading that covers the day counts. Of two from the same day, the brighter does.
 pub fn Case.reading_on(self, day: Int) -> Reading? {
   claim (result is none) == every reading in @readings { not reading.period.has(day) }
@@ -55,20 +57,24 @@ pub fn Case.reading_on(self, day: Int) -> Reading? {
 
 pub fn Lighting.case(self, id: CaseId) -> read Case? { @cases.first_where(case => case.id == id) }
 
-// The runs of days in a period for which a case has no reading.
-pub fn Lighting.gaps(self, id: CaseId, period: Period) -> List<Period> {
-  case = @case(id) else return [period]
-  var found = List<Period>()
+// Splits a period into the runs of days over which a case's brightness stays the same.
+pub fn Lighting.stretches(self, id: CaseId, period: Period) -> List<Stretch> {
+  var found = List<Stretch>()
   for day in period.first..=period.last {
-    if case.reading_on(day) is not none { continue }
-    if found.last()?.last == day - 1 {
-      found[found.size - 1].last = day
+    (lux, is_assumed) = (@lux_on(id, day), @case(id)?.reading_on(day) is none)
+    if found.last() is some(run) and run.lux == lux and run.is_assumed == is_assumed {
+      found[found.size - 1].period.last = day
     } else {
-      found.push(Period { first: day, last: day })
+      found.push(Stretch { period: Period { first: day, last: day }, lux, is_assumed })
     }
   }
 
   found
+}
+
+// The runs of days in a period for which a case has no reading.
+pub fn Lighting.gaps(self, id: CaseId, period: Period) -> List<Period> {
+  @stretches(id, period).filter(it => it.is_assumed).map(it => it.period)
 }
 
 pub fn Lighting.unmeasured_days(self, id: CaseId, period: Period) -> Int {

@@ -1,5 +1,4 @@
 import router
-import widgets/dialog
 import widgets/tabs
 import ../app { Layout, NotFound }
 import ../changes
@@ -30,12 +29,9 @@ view ItemPage(id: Int) at "/objects/{id}" in Layout {
 action delete(id: ItemId) {
   skip if running
 
-  detail = "Its showings and its record of light go with it."
-  if await dialog.confirm(
+  if await changes.confirm_deletion(
     "Delete this object?",
-    detail: detail,
-    accept: "Delete it",
-    is_destructive: true,
+    "Its showings and its record of light go with it.",
   ) {
     changes.propose("The object is deleted.", it => edits.remove_item(edit it, id))
     router.push("/objects")

@@ -1,0 +1,69 @@
+import fields { Fields }
+import time
+import extra/data_table { column }
+import ../app { Layout }
+import ../changes
+import ../desk
+import ../parts/short_table { ShortTable }
+import ../rules/calendar { date_of }
+import ../rules/lighting { Case }
+import ../words
+
+data Row { id: Int, name: Text, gallery: Text, lux: Int, until: time.Date?, objects: Int }
+Row is Fields
+
+fn row_for(case: Case) -> Row {
+  Row {
+    id: Int(case.id),
+    name: case.name,
+    gallery: case.gallery,
+    lux: desk.register.lighting.lux_on(case.id, desk.today),
+    until: case.reading_on(desk.today).map(it => date_of(it.period.last)),
+    objects: desk.bookings.count(
+      it => it.showing.case == case.id and it.showing.period.has(desk.today)
+    ),
+  }
+}
+
+view Cases() at "/cases" in Layout {
+  live columns = [
+    column("name", "Case"),
+    column("gallery", "Gallery"),
+    column("lux", "Brightness today"),
+    column("until", "Reading holds until"),
+    column("objects", "Objects in it"),
+  ]
+  live rows = desk.register.lighting.cases.map(it => row_for(it))
+  live table = data_table.table(@rows, row => "{row.id}", @columns, default_sort: "lux")
+
+  <title>"Cases · Light Register"</title>
+  <header>
+    <hgroup>
+      <h1>"Cases"</h1>
+      <p>"The walls and cases where objects are shown, and how bright each one is."</p>
+    </hgroup>
+    <button class="primary" on.click={changes.open(:case(none))}>"Add a case"</button>
+  </header>
+  <ShortTable table={@table} label="Cases" empty="There are no cases yet.">
+    view cell(row, field) {
+      match field {
+        "name" => <a class="row-link" href="/cases/{row.id}">{row.name}</a>
+        "lux" => "{words.brightness(row.lux, row.until is none)}"
+        "until" => if row.until is some(date) {
+          "{words.day(date.day_number())}"
+        } else {
+          <span class="badge warning">"No reading"</span>
+        }
+        else => "{@table.cell_text(row, field)}"
+      }
+    }
+  </ShortTable>
+  <div class="card row spread">
+    <span>
+      "A day with no reading is never counted as dark. It counts as "
+      <strong>"{desk.register.lighting.least_assumed_lux.with_commas()} lux"</strong>
+      ", or as the case's highest reading if that's more."
+    </span>
+    <button on.click={changes.open(:assumption)}>"Change this"</button>
+  </div>
+}

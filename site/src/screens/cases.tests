@@ -1,0 +1,76 @@
+import test_tabs
+import ../rules/fixtures { bright, dim, herbal, heron, museum, roses, showing, unmeasured }
+import ../visits { open_with, texts }
+
+with test_tabs
+
+const january = museum([
+  heron([showing(bright, "2027-01-01", "2027-01-10")]),
+  herbal([
+    showing(bright, "2027-01-01", "2027-01-20", opening: roses),
+    showing(dim, "2027-03-01", "2027-03-04"),
+  ]),
+])
+
+test "cases are listed from the dimmest, and one with no reading says so" {
+  tab = open_with(january, "/cases")
+  expect texts(tab, "tbody td:nth-child(3)") == ["25 lux", "100 lux", "200 lux assumed"]
+  expect texts(tab, "tbody td:nth-child(4)") == ["31 Dec 2039", "31 Dec 2039", "No reading"]
+  expect texts(tab, "tbody td:nth-child(5)") == ["1", "0", "0"]
+}
+
+test "correcting a reading lists every object that was in the case" {
+  tab = open_with(january, "/cases/1")
+  tab.click("Options for the reading of 1 Jan 2020")
+  tab.click("Correct")
+  tab.type("Brightness in lux", "110")
+  tab.click("Save")
+  expect texts(tab, ".review li strong") == ["Herbal", "Heron"]
+  expect texts(tab, ".change") == [
+    "Binding · Fullest span: 21,000 lx·h → 23,000 lx·h",
+    "Roses · Fullest span: 20,000 lx·h → 22,000 lx·h",
+    "Fullest span: 10,000 lx·h → 11,000 lx·h",
+  ]
+  tab.click("Confirm")
+  expect texts(tab, ".dose") == ["11,000 lx·h", "22,000 lx·h"]
+}
+
+test "removing a reading adds light, and doesn't take it away" {
+  tab = open_with(january, "/cases/1")
+  tab.click("Options for the reading of 1 Jan 2020")
+  tab.click("Remove")
+  expect texts(tab, ".change").has("Fullest span: 10,000 lx·h → 20,000 lx·h")
+}
+
+test "a new case is assumed to be bright until it's measured, and again once that reading lapses" {
+  tab = open_with(museum([]), "/cases")
+  tab.click("Add a case")
+  tab.type("Name", "Drawer")
+  tab.click("Save")
+  tab.click("Drawer")
+  expect tab.is_visible("200 lux assumed today")
+  tab.click("Add a reading")
+  tab.click("Save")
+  expect tab.is_visible("Enter the brightness.")
+  tab.type("Brightness in lux", "15")
+  tab.type("Holds until", "2027-02-01")
+  tab.click("Save")
+  expect tab.is_visible("The last day can't be before the first.")
+  tab.type("Holds until", "2027-06-01")
+  tab.click("Save")
+  expect texts(tab, ".stretch") == ["15", "200"] and texts(tab, ".stretch.assumed") == ["200"]
+  tab.click("Delete")
+  tab.click("Delete it")
+  expect texts(tab, "tbody a") == ["Dim", "Bright", "Unmeasured"]
+}
+
+test "the assumed brightness can be lowered, but not to darkness" {
+  tab = open_with(museum([heron([showing(unmeasured, "2027-01-01", "2027-01-10")])]), "/cases")
+  tab.click("Change this")
+  tab.type("Least lux to assume", "0")
+  tab.click("Save")
+  expect texts(tab, ".review").is_empty() and texts(tab, ".card strong") == ["200 lux"]
+  tab.type("Least lux to assume", "150")
+  tab.click("Save")
+  expect tab.is_visible("This takes 5,000 lx·h of past light off its record.")
+}
