@@ -5,15 +5,15 @@ import widgets/dialog
 import widgets/toasts
 import ./desk
 import ./forms/editor { Editor }
-import ./rules/impact { Impact, impacts }
+import ./rules/proposal { Proposal }
 import ./rules/register { Refusal, Register }
-
-// `done` is what the page says once the change is saved.
-pub data Proposal { done: Text, before: Register, after: Register, impacts: List<Impact> }
 
 pub var open_editor: Editor? = none
 pub var in_review: Proposal? = none
 pub var refusal = ""
+
+// What the page says once the change is saved.
+var when_saved = ""
 
 pub fn open(take wanted: Editor) {
   close()
@@ -38,20 +38,14 @@ pub fn new_id() -> Int { Random.below(1 << 48) }
 pub fn propose(done: Str, change: fn(edit Register) fails Refusal) {
   var after = copy desk.register
   change(edit after) catch refused { return tell(refused) }
-  proposal = Proposal {
-    done,
-    before: desk.register,
-    impacts: impacts(desk.register, after, desk.today),
-    after,
-  }
-
-  @refusal = ""
-  if proposal.impacts.is_empty() { save(proposal) } else { @in_review = proposal }
+  (@refusal, @when_saved) = ("", done)
+  proposed = Proposal(desk.register, after, desk.today)
+  if proposed.impacts.is_empty() { save(proposed.before, after) } else { @in_review = proposed }
 }
 
-pub fn save(proposal: Proposal) {
-  desk.accept(proposal.before, proposal.after) catch refused { return tell(refused) }
-  toasts.show(proposal.done, kind: :success)
+pub fn save(before: Register, after: Register) {
+  desk.accept(before, after) catch refused { return tell(refused) }
+  toasts.show(@when_saved, kind: :success)
   close()
 }
 

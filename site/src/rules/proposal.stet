@@ -1,0 +1,31 @@
+// A change that's waiting for the curator's decision, with the ways in which it could be saved.
+import ./calendar { Day }
+import ./impact { Impact, impacts }
+import ./register { Register }
+import ./shortening { shortened }
+
+pub data Proposal {
+  before: Register,
+  impacts: List<Impact>,
+  // The change just as it was asked for, unless the rules forbid that.
+  as_asked: Register?,
+  // The change with showings cut back to fit, if any need to be and that's enough.
+  cut_back: Register?,
+}
+
+pub fn Proposal.new(before: Register, after: Register, today: Day) -> Proposal {
+  affected = impacts(before, after, today).sorted_by(it => not it.is_troubled())
+  var cut = copy after
+  for edit item in cut.items {
+    if affected.any(it => it.item.id == item.id and it.is_troubled()) {
+      item = shortened(after.lighting, item, before.showings_of(item.id), today)
+    }
+  }
+
+  Proposal {
+    before,
+    impacts: affected,
+    as_asked: if before.permits(after, today) { after } else { none },
+    cut_back: if cut != after and before.permits(cut, today) { cut } else { none },
+  }
+}
