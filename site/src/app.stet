@@ -8,6 +8,8 @@ import ./desk
 import ./forms/editor { Editors }
 import ./screens/case_page
 import ./screens/cases
+import ./screens/exhibition_page
+import ./screens/exhibitions
 import ./screens/item_page
 import ./screens/items
 
@@ -17,6 +19,9 @@ pub view Layout(children: view()) {
       <a class="brand" href="/"><Icon name={icons.sun_dim}/>"Light Register"</a>
       <nav>
         <a href="/objects" aria-current={current("objects")}><Icon name={icons.image}/>"Objects"</a>
+        <a href="/exhibitions" aria-current={current("exhibitions")}>
+          <Icon name={icons.landmark}/>"Exhibitions"
+        </a>
         <a href="/cases" aria-current={current("cases")}>
           <Icon name={icons.lamp_ceiling}/>"Cases"
         </a>

@@ -36,11 +36,25 @@ pub fn new_id() -> Int { Random.below(1 << 48) }
 
 // A change that affects no object is saved at once.
 pub fn propose(done: Str, change: fn(edit Register) fails Refusal) {
-  var after = copy desk.register
-  change(edit after) catch refused { return tell(refused) }
-  (@refusal, @when_saved) = ("", done)
+  after = drafted(done, change) else return
   proposed = Proposal(desk.register, after, desk.today)
   if proposed.impacts.is_empty() { save(proposed.before, after) } else { @in_review = proposed }
+}
+
+// Saves a change with no review, when the curator has already seen what it does.
+pub fn make(done: Str, change: fn(edit Register) fails Refusal) {
+  if drafted(done, change) is some(after) { save(desk.register, after) }
+}
+
+fn drafted(done: Str, change: fn(edit Register) fails Refusal) -> Register? {
+  (@refusal, @when_saved) = ("", done)
+  var draft = copy desk.register
+  change(edit draft) catch refused {
+    tell(refused)
+    return none
+  }
+
+  draft
 }
 
 pub fn save(before: Register, after: Register) {

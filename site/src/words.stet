@@ -2,6 +2,7 @@
 import time
 import ./rules/allowance { Allowance }
 import ./rules/calendar { Period, date_of }
+import ./rules/hours { Hundredths }
 import ./rules/item { Item, OpeningId }
 import ./rules/lighting { units_per_lux_hour }
 import ./rules/standing { Standing }
@@ -31,6 +32,12 @@ pub fn brightness(lux: Int, is_assumed: Bool) -> Text {
   if is_assumed { "{lux.with_commas()} lux assumed" } else { "{lux.with_commas()} lux" }
 }
 
+pub fn duration(lit: Hundredths) -> Text {
+  (whole, part) = ((lit.units / 100).with_commas(), lit.units % 100)
+  if part == 0 { return "{whole} h" }
+  if part % 10 == 0 { "{whole}.{part / 10} h" } else { "{whole}.{part.zero_pad(2)} h" }
+}
+
 pub fn allowed(limit: Allowance) -> Text {
   "{light(limit.limit())} in {limit.years.with_noun("year", "years")}"
 }
@@ -56,6 +63,7 @@ pub fn shown_at(object: Item, opening: OpeningId?) -> Text {
 
 pub fn joined(parts: [Text]) -> Text { parts.filter(part => not part.is_empty()).join(" · ") }
 
+expect [duration(7), duration(7.5), duration(7.05)] == ["7 h", "7.5 h", "7.05 h"]
 expect dates(0, 0) == "1 Jan 1970"
 expect dates(0, 40) == "1 Jan – 10 Feb 1970"
 expect dates(-1, 0) == "31 Dec 1969 – 1 Jan 1970"

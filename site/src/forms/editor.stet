@@ -3,12 +3,19 @@ import widgets/dialog
 import ../changes
 import ../rules/item { Item }
 import ../rules/lighting { Case, CaseId, Reading }
+import ../rules/register { Exhibition }
 import ./case_forms { AssumptionForm, CaseForm, ReadingForm }
+import ./exhibition_form { ExhibitionForm }
 import ./item_form { ItemForm }
 import ./review { Review }
 
 // A form is given none when it's adding a record.
-pub type Editor = item(Item?) | case(Case?) | reading(CaseId, Reading?) | assumption
+pub type Editor =
+  | item(Item?)
+  | case(Case?)
+  | reading(CaseId, Reading?)
+  | assumption
+  | exhibition(Exhibition?)
 
 pub view Editors() {
   if changes.open_editor is some(open) {
@@ -17,6 +24,7 @@ pub view Editors() {
       :case(saved) => <CaseForm key={saved?.id} saved={saved}/>
       :reading(case, saved) => <ReadingForm key={saved?.id} case={case} saved={saved}/>
       :assumption => <AssumptionForm/>
+      :exhibition(saved) => <ExhibitionForm key={saved?.id} saved={saved}/>
     }
   }
   if changes.in_review is some(proposal) { <Review proposal={proposal}/> }

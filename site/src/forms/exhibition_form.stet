@@ -1,0 +1,49 @@
+import ../changes
+import ../desk
+import ../rules/item { ExhibitionId }
+import ../rules/register { Exhibition }
+import ../rules/scheduling { save_exhibition }
+import ./editor { FormDialog }
+import ./entries { PeriodEntry, PeriodFields, named }
+
+pub view ExhibitionForm(saved: Exhibition?) {
+  var id = saved?.id else ExhibitionId(changes.new_id())
+  var title: Text = saved?.title else ""
+  var days = saved.map(it => PeriodEntry.of(it.period))
+    else PeriodEntry.starting(desk.today, desk.trial.days())
+
+  fn save() {
+    changes.propose("The exhibition is saved.", it => {
+      save_exhibition(edit it, Exhibition {
+        id: @id,
+        title: named(@title, "a title"),
+        period: @days.entered(),
+      })
+    })
+  }
+
+  <FormDialog
+    title={if saved is none { "New exhibition" } else { "Edit exhibition" }}
+    on.save={save()}
+  >
+    <label>"Title" <input value={edit @title}/></label>
+    <PeriodFields entry={edit @days} first="Opens" last="Closes"/>
+    if saved is not none {
+      <div class="row">
+        "Extend by"
+        for weeks in [1, 2, 4, 8] {
+          <button
+            type="button"
+            class="small"
+            on.click={@days.last = @days.last?.plus_days(7 * weeks)}
+          >
+            {weeks.with_noun("week", "weeks")}
+          </button>
+        }
+      </div>
+      <small class="muted">
+        "Showings that open or close with the exhibition follow its dates. You'll see each object that's affected before anything is saved."
+      </small>
+    }
+  </FormDialog>
+}

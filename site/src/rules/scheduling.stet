@@ -1,0 +1,51 @@
+// Changes to exhibitions, and how their showings follow.
+import ./calendar { Day, Period }
+import ./item { ExhibitionId, Showing }
+import ./register { Exhibition, Refusal, Register }
+
+pub fn save_exhibition(edit draft: Register, saved: Exhibition) {
+  at = draft.exhibitions.find_where(it => it.id == saved.id)
+    else return draft.exhibitions.push(saved)
+  was = replace(edit draft.exhibitions[at], saved).period
+  for edit object in draft.items {
+    object.showings = object.showings
+      .filter_map(it => if it.exhibition == saved.id {
+        following(it, was, saved.period)
+      } else {
+        some(it)
+      })
+      .sorted_by(it => it.period.first)
+  }
+}
+
+// If an exhibition moves as a whole, so do its showings. Otherwise a showing follows whichever ends
+// it shared with the exhibition, and loses any days that fall outside the new dates.
+fn following(showing: Showing, was: Period, now: Period) -> Showing? {
+  claim if result is some(moved) {
+    now.first <= moved.period.first and moved.period.last <= now.last
+  }
+
+  claim if was == now and was.first <= showing.period.first and showing.period.last <= was.last {
+    result == showing
+  }
+
+  shift = if was.days() == now.days() { now.first - was.first } else { 0 }
+  first = if showing.period.first == was.first { now.first } else { showing.period.first + shift }
+  last = if showing.period.last == was.last { now.last } else { showing.period.last + shift }
+  showing.during(try Period.between(max(first, now.first), min(last, now.last)))
+}
+
+pub fn can_remove(register: Register, id: ExhibitionId, today: Day) -> Bool {
+  register.items.all(
+    object => object.showings.all(it => it.exhibition != id or it.period.first >= today)
+  )
+}
+
+pub fn remove_exhibition(edit draft: Register, id: ExhibitionId, today: Day) {
+  if not can_remove(draft, id, today) {
+    fail Refusal { reason: "Objects have had light in this exhibition, so it stays on the record." }
+  }
+
+  draft.exhibitions.retain(it => it.id != id)
+  for edit object in draft.items { object.showings.retain(it => it.exhibition != id) }
+}

@@ -1,0 +1,64 @@
+import router
+import ../app { Layout, NotFound }
+import ../changes
+import ../desk
+import ../parts/scale { Scale }
+import ../parts/schedule { Schedule }
+import ../parts/showings_table { ShowingsTable }
+import ../rules/item { ExhibitionId, Item }
+import ../rules/register { Exhibition }
+import ../rules/scheduling { can_remove, remove_exhibition }
+import ../words
+import ./exhibitions { Stage }
+
+view ExhibitionPage(id: Int) at "/exhibitions/{id}" in Layout {
+  if desk.register.exhibition(ExhibitionId(id)) is some(exhibition) {
+    <Details exhibition={exhibition}/>
+  } else {
+    <NotFound/>
+  }
+}
+
+action delete(id: ExhibitionId) {
+  skip if running
+
+  if await changes.confirm_deletion("Delete this exhibition?", "All its bookings are canceled.") {
+    changes.make("The exhibition is deleted.", it => remove_exhibition(edit it, id, desk.today))
+    if desk.register.exhibition(id) is none { router.push("/exhibitions") }
+  }
+}
+
+view Details(exhibition: Exhibition) {
+  live run = exhibition.period
+  live bookings = desk.bookings.filter(it => it.showing.exhibition == exhibition.id)
+  live lineup = desk.register.items
+    .map(object => Item {
+      ..object,
+      showings: object.showings.filter(it => it.exhibition == exhibition.id),
+    })
+    .filter(object => not object.showings.is_empty())
+
+  <title>"{exhibition.title} · Light Register"</title>
+  <header>
+    <hgroup>
+      <h1>{exhibition.title}</h1>
+      <p>
+        "{words.period(@run)} · {words.duration(desk.register.lighting.hours.during(@run))} of light "
+        <Stage run={@run}/>
+      </p>
+    </hgroup>
+    <div class="row">
+      if can_remove(desk.register, exhibition.id, desk.today) {
+        <button class="ghost" on.click={delete(exhibition.id)}>"Delete"</button>
+      }
+      <button on.click={changes.open(:exhibition(exhibition))}>"Extend or edit"</button>
+    </div>
+  </header>
+  if not @lineup.is_empty() {
+    <Schedule scale={Scale { first: @run.first, last: @run.last }} items={@lineup}/>
+  }
+  <section>
+    <h2>"Showings"</h2>
+    <ShowingsTable bookings={@bookings} subject={:exhibition} empty="Nothing is booked yet."/>
+  </section>
+}

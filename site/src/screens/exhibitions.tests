@@ -1,0 +1,81 @@
+import test_tabs { css }
+import ../rules/fixtures { bright, dim, herbal, heron, museum, period, roses, showing, tulips }
+import ../rules/item { ExhibitionId, Item, ItemId, Showing }
+import ../rules/register { Exhibition }
+import ../visits { open_with, texts }
+
+with test_tabs
+
+const april = museum([
+  herbal([
+    showing(dim, "2027-04-01", "2027-04-15", opening: roses),
+    showing(dim, "2027-04-16", "2027-04-30", opening: tulips),
+  ]),
+  heron([showing(bright, "2027-04-04", "2027-04-30")]),
+  Item { ..heron([showing(bright, "2027-04-01", "2027-04-29")]), id: ItemId(3), title: "Egret" },
+])
+
+test "an extension lists every object that stays on, and takes one off when its light runs out" {
+  tab = open_with(april, "/exhibitions/1")
+  tab.click("Extend or edit")
+  tab.click("2 weeks")
+  tab.click("Save")
+  expect texts(tab, ".review li strong") == ["Heron", "Herbal"]
+  expect texts(tab, ".change") == [
+    "Fullest span: 27,000 lx·h → 41,000 lx·h",
+    "Binding · Fullest span: 7,500 lx·h → 11,000 lx·h",
+    "Tulips · Fullest span: 3,750 lx·h → 7,250 lx·h",
+  ]
+  expect texts(tab, ".review button") == ["Go back", "Shorten and save"]
+  tab.click("Shorten and save")
+  expect texts(tab, "hgroup p") == ["1 Apr – 14 May 2027 · 440 h of light Planned"]
+  expect texts(tab, ".dates")
+    == ["1 Apr – 15 Apr 2027", "1 Apr – 29 Apr 2027", "4 Apr – 3 May 2027", "16 Apr – 14 May 2027"]
+}
+
+test "an extension can't keep an object that's due somewhere else" {
+  summer = Exhibition {
+    id: ExhibitionId(2),
+    title: "Summer",
+    period: period("2027-05-05", "2027-05-10"),
+  }
+
+  var saved = museum([
+    heron([
+      showing(dim, "2027-04-01", "2027-04-30"),
+      Showing { exhibition: summer.id, case: dim, period: summer.period },
+    ]),
+  ])
+  saved.exhibitions.push(summer)
+  tab = open_with(saved, "/exhibitions/1")
+  tab.click("Extend or edit")
+  tab.click("1 week")
+  tab.click("Save")
+  expect tab.is_visible("It would be in both Spring and Summer on 5 May 2027.")
+  expect texts(tab, ".cut") == ["To fit: shorten its showing in Spring to 1 Apr – 4 May 2027."]
+}
+
+test "each bar lies along its own days" {
+  tab = open_with(april, "/exhibitions/1")
+  lane = tab.bounding_boxes(css(".lane"))[0]
+  days = tab.bounding_boxes(css(".bar")).map(bar => {
+    (((bar.x - lane.x) * 30.0 / lane.width).round(), (bar.width * 30.0 / lane.width).round())
+  })
+
+  expect days == [(0.0, 15.0), (15.0, 15.0), (3.0, 27.0), (0.0, 29.0)]
+}
+
+test "an exhibition is added, and deleting one frees its objects" {
+  tab = open_with(april, "/exhibitions")
+  tab.click("Add an exhibition")
+  tab.type("Title", "Now")
+  tab.double_click("Save")
+  expect texts(tab, "tbody .badge") == ["Planned", "Open"]
+  expect texts(tab, ".lineup") == ["3 objects", "0 objects"]
+  tab.click("Spring")
+  tab.click("Delete")
+  tab.click("Delete it")
+  expect texts(tab, "tbody a") == ["Now"]
+  tab.visit("/objects")
+  expect texts(tab, ".percent") == ["0%", "0%", "0%"]
+}
