@@ -1,0 +1,63 @@
+// What would happen if a showing were booked.
+import ./calendar { Day }
+import ./item { Item, Showing }
+import ./offers { Offer, Remedy, can_book, offers_for }
+import ./register { Booking, Register, changed_elsewhere }
+import ./standing { Standing, standings_around, tightest }
+
+const most_of_each_remedy = 3
+
+// An offer, with how it would leave its object.
+pub data Choice { offer: Offer, standing: Standing }
+
+pub data Forecast {
+  // The object, with the showing among its others.
+  item: Item,
+  showing: Showing,
+  standings: List<Standing>,
+  // Another showing that it would meet.
+  clash: Showing?,
+  fits: Bool,
+  // A booking that doesn't fit can still be saved if it only takes light away.
+  can_save: Bool,
+  choices: List<Choice>,
+}
+
+// `cleared` is the saved register without whatever the booking replaces.
+pub fn Forecast.new(saved: Register, cleared: Register, wanted: Booking, today: Day) -> Forecast {
+  var after = copy cleared
+  after.book(wanted)
+  item = after.item(wanted.item) else fail changed_elsewhere
+  fits = can_book(cleared, wanted, today)
+  Forecast {
+    item,
+    showing: wanted.showing,
+    standings: standings_around(after.lighting, item, wanted.showing, today),
+    clash: cleared.showings_of(item.id)
+      .first_where(it => it.period.overlaps(wanted.showing.period)),
+    fits,
+    can_save: fits or (after != saved and saved.permits(after, today)),
+    choices: if fits { [] } else { best_choices(cleared, wanted, today) },
+  }
+}
+
+// The gentlest few of each remedy.
+fn best_choices(register: Register, wanted: Booking, today: Day) -> List<Choice> {
+  all = offers_for(register, wanted, today)
+    .filter_map(offer => weigh(register, offer, today))
+    .sorted_by(it => it.standing.percent())
+  Remedy.all.flat_map(remedy => {
+    var alike = all.filter(it => it.offer.remedy == remedy)
+    alike.truncate(most_of_each_remedy)
+    alike
+  })
+}
+
+fn weigh(register: Register, offer: Offer, today: Day) -> Choice? {
+  var item = copy (try register.item(offer.booking.item))
+  item.add(offer.booking.showing)
+  Choice {
+    offer,
+    standing: tightest(standings_around(register.lighting, item, offer.booking.showing, today)),
+  }
+}
