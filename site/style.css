@@ -31,7 +31,8 @@ h2 { font-family: var(--font-heading); font-size: 1.4rem; font-weight: 500; }
 
 dialog.editor { width: min(34rem, 100vw - 1rem); }
 dialog.review { width: min(44rem, 100vw - 1rem); max-width: none; }
-dialog.broad { width: min(62rem, 100vw - 1rem); max-width: none; }
+/* This one changes height as it's filled in, so its top stays put. */
+dialog.broad { margin-top: 5vh; width: min(62rem, 100vw - 1rem); max-width: none; }
 dialog.editor form { max-width: none; }
 .pair { display: grid; grid-template-columns: repeat(2, minmax(0, 1fr)); gap: 1rem 0.75rem; align-items: start; }
 .pair > label { margin: 0; }

@@ -3,7 +3,8 @@ import widgets/dialog
 import ../changes
 import ../rules/item { Item }
 import ../rules/lighting { Case, CaseId, Reading }
-import ../rules/register { Exhibition }
+import ../rules/register { Booking, Exhibition }
+import ./booking_form { BookingEntry, BookingForm }
 import ./case_forms { AssumptionForm, CaseForm, ReadingForm }
 import ./exhibition_form { ExhibitionForm }
 import ./item_form { ItemForm }
@@ -16,6 +17,7 @@ pub type Editor =
   | reading(CaseId, Reading?)
   | assumption
   | exhibition(Exhibition?)
+  | booking(start: BookingEntry, replaced: Booking?)
 
 pub view Editors() {
   if changes.open_editor is some(open) {
@@ -24,6 +26,7 @@ pub view Editors() {
       :case(saved) => <CaseForm key={saved?.id} saved={saved}/>
       :reading(case, saved) => <ReadingForm key={saved?.id} case={case} saved={saved}/>
       :assumption => <AssumptionForm/>
+      :booking(start, replaced) => <BookingForm start={start} replaced={replaced}/>
       :exhibition(saved) => <ExhibitionForm key={saved?.id} saved={saved}/>
     }
   }

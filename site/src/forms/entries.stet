@@ -8,14 +8,20 @@ pub fn filled<T>(take entry: T?, what: Str) -> T {
   entry else fail Refusal { reason: "Enter {what}." }
 }
 
+pub fn chosen<T>(take entry: T?, what: Str) -> T {
+  entry else fail Refusal { reason: "Choose {what}." }
+}
+
 pub fn named(entry: Str, what: Str) -> Text {
   name = unicode.trim(entry)
   if name.is_empty() { fail Refusal { reason: "Enter {what}." } }
   name
 }
 
+// A date field gives none for a year that's half typed, as well as when it's blank.
 pub fn dated(entry: time.Date?) -> Day {
-  day_of(filled(entry, "each date")) else fail Refusal { reason: "Enter dates from 1900 to 2199." }
+  if entry is some(date) and day_of(date) is some(day) { return day }
+  fail Refusal { reason: "Enter dates from 1900 to 2199." }
 }
 
 pub data PeriodEntry { first: time.Date?, last: time.Date? }

@@ -1,6 +1,6 @@
 import fields { Fields }
 import time
-import extra/data_table { column }
+import extra/data_table { actions_column, column }
 import ../desk
 import ../rules/calendar { date_of }
 import ../rules/register { Booking }
@@ -9,6 +9,7 @@ import ../words
 import ./item_name { ItemName }
 import ./meter { Meter }
 import ./short_table { ShortTable }
+import ./showing_menu { ShowingMenu }
 
 // What a table's showings have in common, which then needs no column.
 pub type Subject = item | exhibition | case
@@ -36,6 +37,7 @@ pub view ShowingsTable(bookings: List<Booking>, subject: Subject, empty: Str) {
     column("first", "Dates"),
     column("light", "Light"),
     column("span", "Fullest span", numeric: true, has_data: false),
+    actions_column("Options"),
   ].filter(it => it.field != subject.name)
   live rows = List.filled_by(bookings.size, at => row_for(at, bookings[at]))
   live table = data_table.table(@rows, row => "{row.at}", @columns, default_sort: "first")
@@ -74,6 +76,10 @@ view Cell(booking: Booking, row: Row, field: Str, subject: Subject) {
         }
       </span>
     }
+    "actions" => <ShowingMenu
+      booking={booking}
+      subject="{object.title} from {words.day(showing.period.first)}"
+    />
     else => <Meter
       standing={tightest(standings_around(desk.register.lighting, object, showing, desk.today))}
     />

@@ -5,9 +5,12 @@ import ../rules/item { Item, Showing }
 import ../words
 import ./scale { Scale }
 
+// A label further along than this, in percent, would be cut off.
+const last_label_at = 93.0
+
 pub view Axis(scale: Scale) {
   <div class="axis" aria-hidden="true">
-    for tick in scale.ticks() {
+    for tick in scale.ticks() if scale.at(tick.day) < last_label_at {
       <span style.left="{scale.at(tick.day)}%">{tick.label}</span>
     }
   </div>

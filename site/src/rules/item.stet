@@ -86,6 +86,8 @@ pub fn Item.add(edit self, showing: Showing) {
 
 pub fn Showing.during(self, period: Period) -> Showing { Showing { ..self, period } }
 
+pub fn Showing.is_under_way(self, today: Int) -> Bool { @period.first < today <= @period.last }
+
 // The part of a showing that's over when this day begins.
 pub fn Showing.before(self, day: Int) -> Showing? {
   @during(try Period.between(@period.first, min(@period.last, day - 1)))

@@ -2,6 +2,7 @@ import router
 import ../app { Layout, NotFound }
 import ../changes
 import ../desk
+import ../forms/booking_form { BookingEntry }
 import ../parts/scale { Scale }
 import ../parts/schedule { Schedule }
 import ../parts/showings_table { ShowingsTable }
@@ -52,6 +53,12 @@ view Details(exhibition: Exhibition) {
         <button class="ghost" on.click={delete(exhibition.id)}>"Delete"</button>
       }
       <button on.click={changes.open(:exhibition(exhibition))}>"Extend or edit"</button>
+      <button
+        class="primary"
+        on.click={changes.open(:booking(BookingEntry {}.with_exhibition(exhibition.id), none))}
+      >
+        "Book an object"
+      </button>
     </div>
   </header>
   if not @lineup.is_empty() {

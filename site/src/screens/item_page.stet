@@ -3,6 +3,7 @@ import widgets/tabs
 import ../app { Layout, NotFound }
 import ../changes
 import ../desk
+import ../forms/booking_form { BookingEntry }
 import ../parts/item_name { Emblem, ItemName }
 import ../parts/meter { Meter }
 import ../parts/rolling_chart { RollingChart }
@@ -56,6 +57,12 @@ view Details(object: Item) {
     <div class="row">
       <button class="ghost" on.click={delete(object.id)}>"Delete"</button>
       <button on.click={changes.open(:item(object))}>"Edit"</button>
+      <button
+        class="primary"
+        on.click={changes.open(:booking(BookingEntry {}.with_item(object.id), none))}
+      >
+        "Book a showing"
+      </button>
     </div>
   </header>
   <Surfaces item={object}/>

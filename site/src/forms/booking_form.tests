@@ -1,0 +1,127 @@
+import test_tabs { BrowserTab, css }
+import ../rules/fixtures { bright, herbal, heron, museum, period, roses, showing }
+import ../rules/item { Item }
+import ../visits { open_with, texts }
+
+with test_tabs
+
+const tired_heron = heron([showing(bright, "2027-01-01", "2027-01-20")])
+const egret = Item { ..heron(), id: ItemId(3), title: "Egret" }
+
+fn try_in_bright_case(take items: List<Item>, title: Str) -> BrowserTab {
+  tab = open_with(museum(items), "/exhibitions/1")
+  tab.click("Book an object")
+  tab.type(css("dialog [role=combobox]"), title)
+  tab.press("enter")
+  expect tab.is_visible("Choose a case.") and tab.is_disabled("Book it")
+  tab.type("Display case", "Bright · 100 lux")
+  tab
+}
+
+test "a showing that doesn't fit can't be booked, and each offer can" {
+  set_time_limit(120s)
+  tab = try_in_bright_case([tired_heron, egret], "her")
+  expect texts(tab, ".verdict")
+    == ["This leaves it 20,000 lx·h over its allowance in the span 1 Jan 2027 – 1 Jan 2028."]
+  expect texts(tab, ".sum") == ["30 days · 300 h lit · 30,000 lx·h"]
+  expect texts(tab, ".offer .percent") == ["100%", "100%", "92%", "100%"]
+  expect tab.is_disabled("Book it")
+  (offer, dose) = each(
+    ("Take it off early: 1 Apr – 10 Apr 2027 (10 days)", "10,000 lx·h"),
+    ("Put it up later: 21 Apr – 30 Apr 2027 (10 days)", "10,000 lx·h"),
+    ("Dimmer case: Dim", "7,500 lx·h"),
+    ("Rested companion: Egret", "30,000 lx·h"),
+  )
+  tab.click(css(".what", text: offer))
+  tab.double_click("Book it")
+  expect texts(tab, ".dose") == ["20,000 lx·h", dose]
+}
+
+test "a book's forecast has both its opening and its binding" {
+  tab = try_in_bright_case(
+    [herbal([showing(bright, "2027-01-01", "2027-01-20", opening: roses)])],
+    "Herbal",
+  )
+  tab.type("Open at", "Tulips")
+  tab.type("Last day", "2027-04-16")
+  expect texts(tab, ".surface") == ["Binding 103%", "Tulips 80%"]
+  expect texts(tab, ".verdict")[0].starts_with("This leaves the binding 1,000 lx·h over")
+  tab.type("Last day", "2027-04-14")
+  expect texts(tab, ".verdict") == ["This fits, with 1,000 lx·h to spare."]
+}
+
+test "a slip in the form is explained, and nothing can be booked" {
+  tab = try_in_bright_case([heron([showing(bright, "2027-04-30", "2027-04-30")])], "Heron")
+  expect texts(tab, ".verdict") == ["It's already in Spring, 30 Apr 2027."]
+  (last, reason) = each(
+    ("2027-05-01", "A showing has to be within its exhibition's dates."),
+    ("2027-03-01", "The last day can't be before the first."),
+    ("2207-04-10", "Enter dates from 1900 to 2199."),
+    ("0202-04-10", "Enter dates from 1900 to 2199."),
+  )
+  tab.type("Last day", last)
+  expect tab.is_visible(reason) and tab.is_disabled("Book it")
+}
+
+test "a companion fills the rest of the run" {
+  tab = open_with(
+    museum([
+      heron([
+        showing(bright, "2027-01-01", "2027-01-20"),
+        showing(bright, "2027-04-01", "2027-04-10"),
+      ]),
+      egret,
+    ]),
+    "/exhibitions/1",
+  )
+  tab.click("Options for Heron from 1 Apr 2027")
+  tab.click("Fill the rest of the run")
+  tab.click(css(".what", text: "Rested companion: Egret"))
+  tab.click("Book it")
+  expect texts(tab, ".dates").last() == "11 Apr – 30 Apr 2027"
+}
+
+// The heron has had 10 of its 30 days.
+fn open_menu_of_current_showing() -> BrowserTab {
+  var saved = museum([heron([showing(bright, "2027-02-19", "2027-03-20")])])
+  saved.exhibitions[0].period = period("2027-02-19", "2027-03-20")
+  tab = open_with(saved, "/objects/1")
+  tab.click("Options for Heron from 19 Feb 2027")
+  tab
+}
+
+test "a move to a dimmer case keeps the light already received, unless it's a correction" {
+  tab = open_menu_of_current_showing()
+  tab.click("Change")
+  tab.type("Display case", "Dim · 25 lux")
+  if each(false, true) {
+    tab.click("Also correct the days that have passed")
+    tab.click("Save")
+    expect tab.is_visible("This takes 7,500 lx·h of past light off its record.")
+    tab.click("Confirm")
+    expect texts(tab, ".dose") == ["7,500 lx·h"]
+  } else {
+    tab.click("Save")
+    expect texts(tab, ".dose") == ["10,000 lx·h", "5,000 lx·h"]
+  }
+}
+
+test "taking an object off show keeps its past days" {
+  tab = open_menu_of_current_showing()
+  tab.click("Take off show")
+  tab.click("Confirm")
+  expect texts(tab, ".dates") == ["19 Feb – 28 Feb 2027"]
+}
+
+test "a past showing is recorded even though it was too bright" {
+  var saved = museum([heron()])
+  saved.exhibitions[0].period = period("2027-01-01", "2027-01-31")
+  tab = open_with(saved, "/objects/1")
+  tab.click("Book a showing")
+  tab.type("In exhibition", "Spring")
+  tab.type("Display case", "Unmeasured · 200 lux assumed")
+  expect texts(tab, ".sum") == ["31 days · 310 h lit · 62,000 lx·h · no reading for 31 days"]
+  tab.click("Book it")
+  tab.click("Confirm")
+  expect texts(tab, ".stats dd") == ["62,000 lx·h", "0 lx·h", "32,000 lx·h"]
+}

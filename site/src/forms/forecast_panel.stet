@@ -1,0 +1,102 @@
+import ../desk
+import ../parts/meter { Meter }
+import ../parts/rolling_chart { RollingChart }
+import ../rules/forecast { Forecast }
+import ../rules/offers { Offer }
+import ../rules/register { Booking }
+import ../rules/standing { tightest }
+import ../words
+
+// Says whether a showing fits, and offers what would. Choosing an offer only fills in the form.
+pub view ForecastPanel(forecast: Forecast, on.choose: Booking) {
+  live worst = tightest(forecast.standings)
+  live tone: Literal = if not forecast.can_save {
+    "danger"
+  } else if @worst.is_over() {
+    "warning"
+  } else {
+    "success"
+  }
+
+  <div class="stack forecast" tabindex="-1">
+    <p class="alert verdict {@tone}" role="status">{verdict(forecast)}</p>
+    <p class="sum muted">{reckoning(forecast)}</p>
+    if forecast.clash is none {
+      <RollingChart item={forecast.item} standing={@worst}/>
+      if forecast.standings.size > 1 {
+        <div class="row spread">
+          for i, each in forecast.standings key i {
+            <span class="surface">
+              "{words.surface(forecast.item, each.surface.opening)} " <Meter standing={each}/>
+            </span>
+          }
+        </div>
+      }
+    }
+    if not forecast.fits {
+      <div class="offers">
+        <h3>
+          if forecast.choices.is_empty() {
+            "No shorter showing, dimmer case or companion would fit"
+          } else {
+            "These would fit"
+          }
+        </h3>
+        for i, choice in forecast.choices key i {
+          (kind, detail) = describe(choice.offer)
+          <button type="button" class="plain offer" on.click={on.choose(choice.offer.booking)}>
+            <span class="what"><strong>"{kind}: "</strong> {detail}</span>
+            <Meter standing={choice.standing}/>
+          </button>
+        }
+      </div>
+    }
+  </div>
+}
+
+fn verdict(found: Forecast) -> Text {
+  if found.clash is some(other) {
+    return "It's already in {desk.register.exhibition_title(other.exhibition)}, {words.period(other.period)}."
+  }
+
+  worst = found.standings.min_by(it => it.left()) else panic("a showing lights something")
+  if not worst.is_over() {
+    return "This fits, with {words.light_left(worst.left())} to spare."
+  }
+
+  part = if found.item.openings.is_empty() {
+    "it"
+  } else if worst.surface.opening is none {
+    "the binding"
+  } else {
+    "this opening"
+  }
+
+  anyway = if found.can_save { " It can be saved, since it plans no more light there." } else { "" }
+  "This leaves {part} {words.excess(worst)}.{anyway}"
+}
+
+fn reckoning(found: Forecast) -> Text {
+  (lighting, case, period) = (desk.register.lighting, found.showing.case, found.showing.period)
+  unmeasured = lighting.unmeasured_days(case, period)
+  words.joined([
+    period.days().with_noun("day", "days"),
+    "{words.duration(lighting.hours.during(period))} lit",
+    words.light(lighting.dose_during(case, period)),
+    if unmeasured == 0 { "" } else { "no reading for {unmeasured.with_noun("day", "days")}" },
+  ])
+}
+
+fn describe(offer: Offer) -> (Text, Text) {
+  showing = offer.booking.showing
+  object = desk.register.item(offer.booking.item) else return ("", "")
+  opening = words.shown_at(object, showing.opening)
+  days = "{words.period(showing.period)} ({showing.period.days().with_noun("day", "days")})"
+  match offer.remedy {
+    :leave_early => ("Take it off early", days)
+    :join_late => ("Put it up later", days)
+    :dimmer_case => ("Dimmer case", desk.register.case_name(showing.case))
+    :other_opening => ("Another opening", opening)
+    :companion => ("Rested companion", words.joined([object.title, opening]))
+  }
+}
