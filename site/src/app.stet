@@ -12,6 +12,7 @@ import ./screens/exhibition_page
 import ./screens/exhibitions
 import ./screens/item_page
 import ./screens/items
+import ./screens/opening_hours
 
 pub view Layout(children: view()) {
   <div class="shell side">
@@ -25,6 +26,7 @@ pub view Layout(children: view()) {
         <a href="/cases" aria-current={current("cases")}>
           <Icon name={icons.lamp_ceiling}/>"Cases"
         </a>
+        <a href="/hours" aria-current={current("hours")}><Icon name={icons.clock}/>"Hours"</a>
       </nav>
       <div class="row tools">
         <button

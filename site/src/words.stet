@@ -7,6 +7,8 @@ import ./rules/item { Item, OpeningId }
 import ./rules/lighting { units_per_lux_hour }
 import ./rules/standing { Standing }
 
+pub const weekdays: List<Text> = ["Mon", "Tue", "Wed", "Thu", "Fri", "Sat", "Sun"]
+
 pub fn day(number: Int) -> Text {
   date = date_of(number)
   "{date.day} {month(date.month)} {date.year}"

@@ -1,12 +1,14 @@
 // The form that's open, and the frame that all the forms share.
 import widgets/dialog
 import ../changes
+import ../rules/hours { SpecialDays, Timetable }
 import ../rules/item { Item }
 import ../rules/lighting { Case, CaseId, Reading }
 import ../rules/register { Booking, Exhibition }
 import ./booking_form { BookingEntry, BookingForm }
 import ./case_forms { AssumptionForm, CaseForm, ReadingForm }
 import ./exhibition_form { ExhibitionForm }
+import ./hours_forms { FirstWeekForm, SpecialDaysForm, TimetableForm }
 import ./item_form { ItemForm }
 import ./review { Review }
 
@@ -16,6 +18,9 @@ pub type Editor =
   | case(Case?)
   | reading(CaseId, Reading?)
   | assumption
+  | first_week
+  | timetable(Timetable?)
+  | special_days(SpecialDays?)
   | exhibition(Exhibition?)
   | booking(start: BookingEntry, replaced: Booking?)
 
@@ -26,6 +31,9 @@ pub view Editors() {
       :case(saved) => <CaseForm key={saved?.id} saved={saved}/>
       :reading(case, saved) => <ReadingForm key={saved?.id} case={case} saved={saved}/>
       :assumption => <AssumptionForm/>
+      :first_week => <FirstWeekForm/>
+      :timetable(saved) => <TimetableForm key={saved?.from} saved={saved}/>
+      :special_days(saved) => <SpecialDaysForm key={saved?.id} saved={saved}/>
       :booking(start, replaced) => <BookingForm start={start} replaced={replaced}/>
       :exhibition(saved) => <ExhibitionForm key={saved?.id} saved={saved}/>
     }

@@ -1,5 +1,7 @@
 // The changes that a curator makes to the register's records. Each is made to a copy, so one that
 // fails partway does no harm.
+import ./calendar { Day }
+import ./hours { SpecialDays, Timetable }
 import ./item { Item, ItemId }
 import ./lighting { Case, CaseId, Reading }
 import ./register { Refusal, Register, changed_elsewhere }
@@ -45,4 +47,19 @@ pub fn save_reading(edit draft: Register, case: CaseId, reading: Reading) {
 pub fn remove_reading(edit draft: Register, case: CaseId, id: Int) {
   at = draft.lighting.cases.find_where(it => it.id == case) else fail changed_elsewhere
   draft.lighting.cases[at].readings.retain(it => it.id != id)
+}
+
+// `replaced` is the day on which the timetable began, if it's being changed.
+pub fn save_timetable(edit draft: Register, saved: Timetable, replaced: Day?) {
+  edit timetables = draft.lighting.hours.timetables
+  timetables.retain(it => it.from != replaced)
+  if timetables.any(it => it.from == saved.from) {
+    fail Refusal { reason: "Other hours already begin on that day." }
+  }
+
+  timetables.push(saved)
+}
+
+pub fn save_special_days(edit draft: Register, saved: SpecialDays) {
+  put(edit draft.lighting.hours.special_days, saved, it => it.id == saved.id)
 }

@@ -31,6 +31,10 @@ pub fn OpeningHours.timetable_on(self, day: Int) -> read Timetable? {
   if latest.from <= day { latest } else { none }
 }
 
+pub fn OpeningHours.week_on(self, day: Int) -> read Week {
+  if @timetable_on(day) is some(timetable) { timetable.week } else { @first_week }
+}
+
 // Where special days overlap, the longest hours count, so that light is never left out.
 pub fn OpeningHours.on(self, day: Int) -> Hours {
   var longest: Hours? = none
@@ -39,8 +43,7 @@ pub fn OpeningHours.on(self, day: Int) -> Hours {
   }
 
   if longest is some(hours) { return hours }
-  timetable = @timetable_on(day) else return @first_week[weekday(day)]
-  timetable.week[weekday(day)]
+  @week_on(day)[weekday(day)]
 }
 
 pub fn OpeningHours.during(self, period: Period) -> Hundredths {
