@@ -13,12 +13,14 @@ import ./screens/exhibitions
 import ./screens/item_page
 import ./screens/items
 import ./screens/opening_hours
+import ./screens/overview
 
 pub view Layout(children: view()) {
   <div class="shell side">
     <header>
       <a class="brand" href="/"><Icon name={icons.sun_dim}/>"Light Register"</a>
       <nav>
+        <a href="/" aria-current={current("")}><Icon name={icons.chart_gantt}/>"Overview"</a>
         <a href="/objects" aria-current={current("objects")}><Icon name={icons.image}/>"Objects"</a>
         <a href="/exhibitions" aria-current={current("exhibitions")}>
           <Icon name={icons.landmark}/>"Exhibitions"

@@ -35,9 +35,9 @@ pub fn brightness(lux: Int, is_assumed: Bool) -> Text {
 }
 
 pub fn duration(lit: Hundredths) -> Text {
-  (whole, part) = ((lit.units / 100).with_commas(), lit.units % 100)
-  if part == 0 { return "{whole} h" }
-  if part % 10 == 0 { "{whole}.{part / 10} h" } else { "{whole}.{part.zero_pad(2)} h" }
+  (whole, rest) = ((lit.units / 100).with_commas(), lit.units % 100)
+  if rest == 0 { return "{whole} h" }
+  if rest % 10 == 0 { "{whole}.{rest / 10} h" } else { "{whole}.{rest.zero_pad(2)} h" }
 }
 
 pub fn allowed(limit: Allowance) -> Text {
@@ -52,6 +52,16 @@ pub fn excess(over: Standing) -> Text {
 pub fn surface(object: Item, opening: OpeningId?) -> Text {
   if opening is some(id) { return object.opening(id)?.label else "" }
   if object.openings.is_empty() { "" } else { "Binding" }
+}
+
+// What a sentence about an object calls the surface that a standing is for.
+pub fn part(object: Item, of: Standing) -> Text {
+  if object.openings.is_empty() { return "it" }
+  if of.surface.opening is none {
+    "the binding"
+  } else {
+    "the opening {surface(object, of.surface.opening)}"
+  }
 }
 
 // How a book lies in a showing. It's empty for anything that has no openings.

@@ -64,16 +64,8 @@ fn verdict(found: Forecast) -> Text {
     return "This fits, with {words.light_left(worst.left())} to spare."
   }
 
-  part = if found.item.openings.is_empty() {
-    "it"
-  } else if worst.surface.opening is none {
-    "the binding"
-  } else {
-    "this opening"
-  }
-
   anyway = if found.can_save { " It can be saved, since it plans no more light there." } else { "" }
-  "This leaves {part} {words.excess(worst)}.{anyway}"
+  "This leaves {words.part(found.item, worst)} {words.excess(worst)}.{anyway}"
 }
 
 fn reckoning(found: Forecast) -> Text {

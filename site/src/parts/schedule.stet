@@ -8,7 +8,9 @@ import ./timeline { Axis, Lane, Legend }
 // A row for each object, with its showings along it.
 pub view Schedule(scale: Scale, items: [Item]) {
   <div class="schedule">
-    <div class="line heading"><div class="days"><Axis scale={scale}/></div></div>
+    <div class="line heading">
+      <div class="days"><Axis scale={scale}/></div><small class="used">"Allowance used"</small>
+    </div>
     for object in items {
       summary = desk.summaries.get(Int(object.id)) else continue
       <div class="line">

@@ -84,6 +84,10 @@ pub fn Item.add(edit self, showing: Showing) {
   @showings.sort_by(it => it.period.first)
 }
 
+pub fn Item.without(self, showing: Showing) -> Item {
+  Item { ..self, showings: @showings.filter(it => it != showing) }
+}
+
 pub fn Showing.during(self, period: Period) -> Showing { Showing { ..self, period } }
 
 pub fn Showing.is_under_way(self, today: Int) -> Bool { @period.first < today <= @period.last }

@@ -4,6 +4,7 @@ import ../app { Layout, NotFound }
 import ../changes
 import ../desk
 import ../forms/booking_form { BookingEntry }
+import ../parts/attention { Attention }
 import ../parts/item_name { Emblem, ItemName }
 import ../parts/meter { Meter }
 import ../parts/rolling_chart { RollingChart }
@@ -65,6 +66,7 @@ view Details(object: Item) {
       </button>
     </div>
   </header>
+  <Attention items={[object]}/>
   <Surfaces item={object}/>
   <section>
     <h2>"Showings"</h2>

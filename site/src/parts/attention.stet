@@ -1,0 +1,56 @@
+import ../changes
+import ../desk
+import ../forms/booking_form { change_booking }
+import ../rules/concerns { Concern, concerns_about }
+import ../rules/item { Item }
+import ../rules/register { Booking }
+import ../words
+import ./item_name { ItemName }
+
+data Notice { item: Item, concern: Concern }
+
+fn notices_for(item: Item) -> List<Notice> {
+  summary = desk.summaries.get(Int(item.id)) else return []
+  concerns_about(desk.register.lighting, item, summary.standing, desk.today)
+    .map(concern => Notice { item, concern })
+}
+
+// What needs attention among these objects, with the excesses first.
+pub view Attention(items: [Item]) {
+  live notices =
+    items.flat_map(it => notices_for(it)).sorted_by(it => it.concern is :unmeasured(_, _))
+
+  if not @notices.is_empty() {
+    <ul class="attention" aria-label="Needs attention">
+      for i, notice in @notices key i { <Line item={notice.item} concern={notice.concern}/> }
+    </ul>
+  }
+}
+
+view Line(item: Item, concern: Concern) {
+  <li class.grave={concern is not :unmeasured(_, _)}>
+    <ItemName item={item} detail={explain(item, concern)}/>
+    match concern {
+      :misfit(showing, _) => <button on.click={change_booking(Booking { item: item.id, showing })}>
+        "Find a remedy"
+      </button>
+      :unmeasured(showing, _) => <button on.click={changes.open(:reading(showing.case, none))}>
+        "Add a reading"
+      </button>
+      :overexposed(_) => {}
+    }
+  </li>
+}
+
+fn explain(object: Item, concern: Concern) -> Text {
+  match concern {
+    :misfit(showing, standing) => {
+      "{desk.register.exhibition_title(showing.exhibition)} would leave {words.part(object, standing)} {words.excess(standing)}."
+    }
+    :overexposed(standing) =>
+      "Past showings have left {words.part(object, standing)} {words.excess(standing)}."
+    :unmeasured(showing, days) => {
+      "{desk.register.case_name(showing.case)} has no reading for {days.with_noun("day", "days")} of its showing, so that light is assumed."
+    }
+  }
+}

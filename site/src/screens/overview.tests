@@ -1,0 +1,48 @@
+import test_tabs { css, open_tab, wait }
+import ../rules/fixtures { bright, herbal, heron, museum, roses, showing, unmeasured }
+import ../visits { open_with, texts }
+
+with test_tabs
+
+test "a first visit has the sample, whose one excess is mended by a dimmer case" {
+  tab = open_tab("/")
+  expect texts(tab, ".stats dd") == ["4", "6", "1", "1"]
+  expect texts(tab, ".schedule a").first() == "Court Mantua"
+  tab.click("Find a remedy")
+  expect tab.is_disabled("Save")
+  tab.click(css(".what", text: "Dimmer case: Curtained alcove"))
+  tab.click("Save")
+  expect texts(tab, ".stats dd") == ["4", "6", "1", "0"]
+  expect texts(tab, ".attention a") == ["Fern, a Cyanotype"]
+}
+
+test "a reading clears the concerns that came from its absence, but not a past excess" {
+  tab = open_with(
+    museum([
+      heron([showing(unmeasured, "2027-04-01", "2027-04-20")]),
+      herbal([showing(bright, "2027-01-01", "2027-01-22", opening: roses)]),
+    ]),
+    "/",
+  )
+  expect texts(tab, ".attention small") == [
+    "Spring would leave it 10,000 lx·h over its allowance in the span 1 Apr 2027 – 31 Mar 2028.",
+    "Past showings have left the opening Roses 2,000 lx·h over its allowance in the span 1 Jan 2027 – 1 Jan 2028.",
+    "Unmeasured has no reading for 20 days of its showing, so that light is assumed.",
+  ]
+  tab.click("Add a reading")
+  tab.type("Brightness in lux", "50")
+  tab.click("Save")
+  tab.click("Confirm")
+  expect texts(tab, ".attention a") == ["Herbal"]
+}
+
+test "a page that's left open overnight moves on to the new day" {
+  tab = open_with(museum([heron([showing(bright, "2027-03-02", "2027-03-03")])]), "/")
+  expect texts(tab, ".stats dd") == ["0", "1", "0", "0"]
+  wait(16h)
+  expect texts(tab, ".stats dd") == ["1", "0", "0", "0"]
+}
+
+test "an empty register says how to begin" {
+  expect open_with(museum([]), "/").is_visible("There are no objects yet")
+}
