@@ -14,6 +14,7 @@
 h1 { font-size: 2.1rem; font-weight: 500; letter-spacing: -0.01em; overflow-wrap: anywhere; }
 h2 { font-family: var(--font-heading); font-size: 1.4rem; font-weight: 500; }
 .brand { font-family: var(--font-heading); font-size: 1.25rem; }
+.tools { --gap: 0.1rem; }
 
 .badge.booked { background: light-dark(#e0ecf5, #1f3547); color: light-dark(#28536f, #a9cdea); }
 

@@ -6,6 +6,7 @@ import widgets/toasts
 import widgets/tooltips
 import ./desk
 import ./forms/editor { Editors }
+import ./screens/backups { StorageNotice }
 import ./screens/case_page
 import ./screens/cases
 import ./screens/exhibition_page
@@ -31,6 +32,9 @@ pub view Layout(children: view()) {
         <a href="/hours" aria-current={current("hours")}><Icon name={icons.clock}/>"Hours"</a>
       </nav>
       <div class="row tools">
+        <a class="button ghost" href="/backups" aria-label="Backups">
+          <Icon name={icons.archive}/><span class="wide-only">"Backups"</span>
+        </a>
         <button
           class="ghost icon"
           aria-label="Undo"
@@ -51,7 +55,10 @@ pub view Layout(children: view()) {
         </button>
       </div>
     </header>
-    <main class="flow">children()</main>
+    <main class="flow">
+      <StorageNotice/>
+      children()
+    </main>
     <Editors/>
     <dialog.ConfirmDialog/>
     <toasts.ToastList/>

@@ -59,7 +59,7 @@ fn drafted(done: Str, change: fn(edit Register) fails Refusal) -> Register? {
 
 pub fn save(before: Register, after: Register) {
   desk.accept(before, after) catch refused { return tell(refused) }
-  toasts.show(@when_saved, kind: :success)
+  if not desk.has_failed { toasts.show(@when_saved, kind: :success) }
   close()
 }
 

@@ -17,8 +17,13 @@ live saved = storage.slot(
   "register",
   sample_register(@today),
   area: :unsent,
+  shows_notice: false,
   on.outside_change: @history.clear(),
 )
+
+pub live has_failed = @saved.has_failed
+pub live is_unreadable = @saved.is_unreadable
+pub live is_first_visit = @saved.found is none
 
 pub live register = @saved.value
 
@@ -54,12 +59,20 @@ pub fn accept(before: Register, after: Register) {
   if after != before { @history.record(before) }
 }
 
+// A whole register is taken as it is, and the overview shows any excess that it has.
+pub fn replace_all(other: Register) {
+  @history.record(@register)
+  @saved.set(other)
+}
+
 pub fn step_back() {
+  @saved.read_again()
   var restored = copy @register
   if @history.undo(edit restored) { @saved.set(restored) }
 }
 
 pub fn step_forward() {
+  @saved.read_again()
   var restored = copy @register
   if @history.redo(edit restored) { @saved.set(restored) }
 }

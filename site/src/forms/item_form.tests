@@ -1,3 +1,4 @@
+import json
 import test_tabs { open_tab }
 import ../rules/fixtures { bright, herbal, heron, museum, roses, showing }
 import ../visits { open_with, texts }
@@ -69,4 +70,14 @@ test "a review that another tab has overtaken isn't saved over that tab's work" 
   first.click("Save")
   first.click("Confirm")
   expect texts(second, "tbody a") == ["Heron"] and texts(second, ".percent") == ["50%"]
+}
+
+test "Undo doesn't erase another tab's work, even before this tab has heard of it" {
+  tab = open_with(museum([heron()]), "/objects/1")
+  tab.click("Delete")
+  tab.click("Delete it")
+  tab.store(:unsent, "register", json.encode(museum([herbal()])), is_heard: false)
+  tab.click("Undo")
+  tab.reload()
+  expect texts(tab, "tbody a") == ["Herbal"]
 }

@@ -1,0 +1,53 @@
+import test_tabs { css, open_tab }
+import ../visits { texts }
+
+with test_tabs
+
+test "a backup brings back a register that was emptied" {
+  tab = open_tab("/backups")
+  tab.click("Download a backup")
+  file = tab.downloads()[0]
+  expect file.name == "light-register-2027-03-01.json"
+  tab.click("Empty the register")
+  tab.click("Replace it")
+  expect tab.is_visible("There are no objects yet")
+  tab.click("Backups")
+  tab.add_file("kept.json", "application/json", file.body)
+  tab.type("Open a backup", "kept.json")
+  tab.click("Replace it")
+  expect tab.count(css(".schedule a")) == 13
+}
+
+test "a file that isn't a register changes nothing" {
+  tab = open_tab("/backups")
+  tab.add_file("other.json", "application/json", `{"items": []}`.bytes)
+  tab.type("Open a backup", "other.json")
+  expect tab.is_visible("That file isn't a register, or it's damaged. Nothing was changed.")
+  expect tab.is_disabled("Undo")
+}
+
+test "the sample gives way to one's own register for good" {
+  tab = open_tab("/objects/0")
+  tab.click("Start my own register")
+  tab.reload()
+  expect tab.is_visible("There are no objects yet") and not tab.is_visible("Start my own register")
+}
+
+test "a damaged save isn't passed off as the register" {
+  tab = open_tab("/")
+  tab.store(:unsent, "register", "not JSON")
+  tab.reload()
+  expect tab.is_visible("Restore a backup.")
+}
+
+test "a change that the browser couldn't keep isn't called saved" {
+  tab = open_tab("/cases")
+  is_full = each(false, true)
+  tab.set_storage_full(is_full)
+  tab.click("Add a case")
+  tab.type("Name", "Drawer")
+  tab.click("Save")
+  expect texts(tab, "tbody a").has("Drawer")
+  expect tab.is_visible("Download a backup now.") == is_full
+  expect tab.is_visible("The case is saved.") == not is_full
+}
