@@ -28,8 +28,8 @@ pub fn BookingEntry.of(booking: Booking) -> BookingEntry {
 
 // A book starts at its first opening, so that no page goes uncounted by an oversight.
 pub fn BookingEntry.with_item(self, id: ItemId?) -> BookingEntry {
-  object = desk.register.items.first_where(it => it.id == id)
-  BookingEntry { ..self, item: id, opening: object?.openings.first()?.id }
+  opening = desk.register.items.first_where(it => it.id == id)?.openings.first()?.id
+  BookingEntry { ..self, item: id, opening }
 }
 
 // An object joins an exhibition that's already open from today.

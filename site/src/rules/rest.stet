@@ -30,7 +30,12 @@ pub fn next_showing_at(
   today: Day,
 ) -> Day? {
   lit = item.surfaces().filter(surface => surface.is_lit_at(opening))
-  accounts = lit.map(surface => (surface.allowance, ledger_of(lighting, item.showings, surface)))
+  var accounts = lit.map(surface => Account {
+    allowance: surface.allowance,
+    booked: ledger_of(lighting, item.showings, surface),
+    worst_end: today,
+  })
+
   longest_span = lit.map(surface => surface.allowance.span_days()).max() else 0
 
   // After this day the object is fully rested and the hours are settled, so waiting can't help.
@@ -46,22 +51,43 @@ pub fn next_showing_at(
     }
 
     if item.showings.any(showing => showing.period.overlaps(period)) { continue }
-    if accounts.all(((allowance, booked)) => has_room(allowance, booked, lamp, period)) {
-      return period.first
-    }
+    if all_have_room(edit accounts, lamp, period) { return period.first }
   }
 
   none
 }
 
-// Whether each span can take the lamp's light for as much of the period as falls in it.
-fn has_room(allowance: Allowance, booked: Ledger, lamp: Ledger, period: Period) -> Bool {
-  (days, limit) = (allowance.span_days(), allowance.limit())
-  for last in period.first..period.last + days {
-    first = last - days + 1
-    added = lamp.between(max(first, period.first), min(last, period.last))
-    if added > 0 and booked.between(first, last) + added > limit { return false }
+// One surface's light, and the last day of the span that ruled out the latest try.
+data Account { allowance: Allowance, booked: Ledger, worst_end: Int }
+
+fn all_have_room(edit accounts: List<Account>, lamp: Ledger, period: Period) -> Bool {
+  // A span that rules out one day usually rules out the next, which saves looking at all the
+  // others.
+  if accounts.any(it => it.excess(lamp, period, it.worst_end) > 0) { return false }
+  for edit account in accounts {
+    if account.worst_span_end(lamp, period) is some(last) {
+      account.worst_end = last
+      return false
+    }
   }
 
   true
+}
+
+// The end of the span that the showing would put furthest over, or none if it fits them all.
+fn Account.worst_span_end(self, lamp: Ledger, period: Period) -> Int? {
+  var worst: Int? = none, most = 1
+  for last in period.first..period.last + @allowance.span_days() {
+    excess = @excess(lamp, period, last)
+    if excess >= most { (worst, most) = (last, excess) }
+  }
+
+  worst
+}
+
+// How far over a span would be, if the lamp shone for as much of the period as falls in it.
+fn Account.excess(self, lamp: Ledger, period: Period, last: Int) -> Int {
+  first = last - @allowance.span_days() + 1
+  added = lamp.between(max(first, period.first), min(last, period.last))
+  if added == 0 { 0 } else { @booked.between(first, last) + added - @allowance.limit() }
 }

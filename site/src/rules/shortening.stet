@@ -9,7 +9,7 @@ import ./offers { fits, joining_late, leaving_early }
 pub fn shortened(lighting: Lighting, item: Item, settled: [Showing], today: Day) -> Item {
   var kept = copy item
   for wanted in item.showings.sorted_by(it => (settled.has(it), -it.period.first)) {
-    kept = kept.without(wanted)
+    kept.showings.retain(it => it != wanted)
     if fitting_part(lighting, kept, wanted, today) is some(part) { kept.showings.push(part) }
   }
 
