@@ -16,7 +16,7 @@ fn week_from(typed: [Hours?]) -> Week {
 
 view WeekFields(edit typed: List<Hours?>) {
   <fieldset>
-    <legend>"Hours with the lights on"</legend>
+    <legend>"Hours with the lights on, where 7.5 is seven and a half"</legend>
     <div class="week">
       for i, name in words.weekdays key i {
         <label>{name} <input inputmode="decimal" value={edit @typed[i]}/></label>

@@ -1,12 +1,42 @@
 figure { margin: 0; }
-figcaption { margin-bottom: 0.4rem; color: var(--muted-foreground); font-variant-numeric: tabular-nums; }
+
+figcaption {
+  margin-bottom: 0.4rem;
+  color: var(--muted-foreground);
+  font-variant-numeric: tabular-nums;
+}
+
 strong { color: var(--foreground); }
 
-.plot { position: relative; height: var(--chart-height, 14rem); border-bottom: 1px solid var(--border); isolation: isolate; }
+.plot {
+  position: relative;
+  height: var(--chart-height, 14rem);
+  border-bottom: 1px solid var(--border);
+  isolation: isolate;
+}
+
 svg { position: absolute; inset: 0; width: 100%; height: 100%; }
 .past { fill: var(--received); }
 .total { fill: var(--planned); }
 .excess { fill: var(--over); }
 
-.marked { position: absolute; inset-block: 0; background: color-mix(in srgb, var(--received) 11%, transparent); }
-.limit { position: absolute; inset-inline: 0; border-bottom: 1.5px dashed var(--over); color: var(--over); font-size: 0.78rem; text-align: end; }
+.marked {
+  position: absolute;
+  inset-block: 0;
+  background: color-mix(in srgb, var(--received) 11%, transparent);
+}
+
+.limit {
+  position: absolute;
+  inset-inline: 0;
+  border-bottom: 1.5px dashed var(--over);
+  color: var(--over);
+  text-align: end;
+}
+
+.limit small {
+  padding: 0.1rem 0.3rem;
+  border-radius: 3px;
+  background: var(--background);
+  color: inherit;
+}

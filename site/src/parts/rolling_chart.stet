@@ -54,7 +54,7 @@ pub view RollingChart(item: Item, standing: Standing) {
         <polygon class="excess" points={outline(@total, @limit, @top)}/>
       </svg>
       <span class="limit" style.bottom="{F64(@limit) * 100.0 / F64(@top)}%">
-        "Allowance: {words.allowed(standing.surface.allowance)}"
+        <small>"Allowance: {words.allowed(standing.surface.allowance)}"</small>
       </span>
     </div>
     <Lane scale={@scale} item={item} showings={@lit}/>

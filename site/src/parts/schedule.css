@@ -1,5 +1,13 @@
 .schedule { --emblem-size: 2rem; container-type: inline-size; }
-.line { display: grid; grid-template: "name days meter" / 13.5rem minmax(0, 1fr) 9.5rem; gap: 0 1rem; align-items: center; border-bottom: 1px solid var(--border); }
+
+.line {
+  display: grid;
+  grid-template: "name days meter" / 13.5rem minmax(0, 1fr) 9.5rem;
+  gap: 0 1rem;
+  align-items: center;
+  border-bottom: 1px solid var(--border);
+}
+
 .line:not(.heading) { min-height: 2.7rem; }
 .days { grid-area: days; display: grid; align-self: stretch; }
 .used { grid-area: meter; color: var(--muted-foreground); }

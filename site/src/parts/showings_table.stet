@@ -31,10 +31,10 @@ fn row_for(at: Int, booking: Booking) -> Row {
 
 pub view ShowingsTable(bookings: List<Booking>, subject: Subject, empty: Str) {
   live columns = [
-    column("item", "Object"),
+    column("item", "Object", cell_class: "wrap"),
     column("exhibition", "Exhibition"),
     column("case", "Case"),
-    column("first", "Dates"),
+    column("first", "Dates", cell_class: "wrap"),
     column("light", "Light"),
     column("span", "Fullest span", numeric: true, has_data: false),
     actions_column("Options"),

@@ -118,7 +118,7 @@ view Exposure(item: Item, standing: Standing) {
 
   <div class="stack exposure">
     <dl class="stats">
-      <div><dt>"Received, in its fullest span"</dt><dd>{words.light(standing.received)}</dd></div>
+      <div><dt>"Received in fullest span"</dt><dd>{words.light(standing.received)}</dd></div>
       <div><dt>"Planned in that span"</dt><dd>{words.light(standing.planned())}</dd></div>
       if standing.is_over() {
         <div>
