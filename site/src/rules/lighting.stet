@@ -103,6 +103,13 @@ pub fn Lighting.lux_on(self, id: CaseId, day: Int) -> Lux {
 // The light that falls in a case over one day.
 pub fn Lighting.dose_on(self, id: CaseId, day: Int) -> Int {
   claim result >= 0
+  claim if @case(id) is some(case) and case.reading_on(day) is some(reading) {
+    result == reading.lux * @hours.on(day).units
+  }
+
+  claim if @case(id) is some(case) and case.reading_on(day) is none {
+    every reading in case.readings { result >= reading.lux * @hours.on(day).units }
+  }
 
   @lux_on(id, day) * @hours.on(day).units
 }
