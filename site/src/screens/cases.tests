@@ -74,3 +74,9 @@ test "the assumed brightness can be lowered, but not to darkness" {
   tab.click("Save")
   expect tab.is_visible("This takes 5,000 lx·h of past light off its record.")
 }
+
+test "a case's chart is as high as it's bright" {
+  tab = open_with(january, "/cases/2")
+  heights = tab.bounding_boxes(test_tabs.css(".stretch")).map(it => it.height)
+  expect heights.size == 2 and (heights[0] * 200.0 / heights[1]).round() == 25.0
+}

@@ -1,5 +1,6 @@
 import test_tabs { BrowserTab, css }
 import ../rules/fixtures { bright, dim, herbal, heron, museum, roses, showing, tulips, unmeasured }
+import ../rules/item { Item, ItemId }
 import ../visits { open_with, texts }
 
 with test_tabs
@@ -55,4 +56,48 @@ test "a book has a total for its binding and for each opening" {
 
 test "an object that has gone says so" {
   expect open_with(museum([]), "/objects/1").is_visible("That isn't in the register")
+}
+
+test "a meter's bars are the received and planned shares of the allowance" {
+  item = heron([
+    showing(bright, "2027-01-01", "2027-01-06"),
+    showing(bright, "2027-04-01", "2027-04-15"),
+  ])
+  tab = open_with(museum([item]), "/objects/1")
+  [whole, received, planned] = [".track", ".track .received", ".track .planned"].map(
+    it => tab.bounding_boxes(css(it))[0].width
+  ) else panic("three widths")
+  expect ((received * 100.0 / whole).round(), (planned * 100.0 / whole).round()) == (20.0, 50.0)
+}
+
+test "pointing at the chart totals the span that ends on that day" {
+  tab = open_with(museum([heron([showing(bright, "2027-03-01", "2027-03-14")])]), "/objects/1")
+
+  // The chart has a margin of 30 days, the 14 on show, a span of 366, and another margin.
+  day_width = tab.bounding_box(css(".plot")).width / 441.0
+  tab.point_at(css(".plot"), day_width * 34.5, 20.0)
+  expect texts(tab, "figcaption") == ["5,000 lx·h in the span 5 Mar 2026 – 5 Mar 2027"]
+}
+
+test "companions are listed with their own light" {
+  egret = Item {
+    ..heron([showing(bright, "2027-01-01", "2027-01-03")]),
+    id: ItemId(3),
+    title: "Egret",
+  }
+
+  tab = open_with(museum([heron(), herbal(), egret]), "/objects/1")
+  expect texts(tab, ".list a") == ["Egret"] and texts(tab, ".list .percent") == ["10%"]
+}
+
+test "each opening says when it can be shown" {
+  tab = open_with(
+    museum([herbal([showing(bright, "2027-01-01", "2027-01-20", opening: roses)])]),
+    "/objects/2",
+  )
+  tab.type("Weeks on show", "2")
+  tab.press("enter")
+  expect texts(tab, ".next") == ["Today"]
+  tab.click("Roses 100%")
+  expect texts(tab, ".next") == ["2 Jan 2028"]
 }

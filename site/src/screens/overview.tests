@@ -46,3 +46,22 @@ test "a page that's left open overnight moves on to the new day" {
 test "an empty register says how to begin" {
   expect open_with(museum([]), "/").is_visible("There are no objects yet")
 }
+
+test "the timeline shows the years that are asked for" {
+  tab = open_with(
+    museum([
+      heron([
+        showing(bright, "2019-01-01", "2019-01-10"),
+        showing(bright, "2025-01-01", "2025-01-10"),
+      ]),
+    ]),
+    "/",
+  )
+  expect tab.count(css(".bar")) == 1
+  tab.click("15 years")
+
+  // The case's readings begin in 2020, so the earlier showing is hatched too.
+  expect tab.count(css(".bar.received")) == 2 and tab.count(css(".bar.assumed")) == 1
+  tab.click("2 years")
+  expect tab.count(css(".bar")) == 0
+}
