@@ -125,3 +125,15 @@ test "a past showing is recorded even though it was too bright" {
   tab.click("Confirm")
   expect texts(tab, ".stats dd") == ["62,000 lx·h", "0 lx·h", "32,000 lx·h"]
 }
+
+test "a book joins an open exhibition from today, and at its first opening" {
+  var saved = museum([herbal()])
+  saved.exhibitions[0].period = period("2027-02-01", "2027-03-07")
+  tab = open_with(saved, "/objects/2")
+  tab.click("Book a showing")
+  tab.type("In exhibition", "Spring")
+  tab.type("Display case", "Bright · 100 lux")
+  tab.click("Book it")
+  expect texts(tab, ".dates") == ["1 Mar – 7 Mar 2027"]
+  expect texts(tab, "[role=tab]") == ["Binding 20%", "Roses 35%", "Tulips 0%"]
+}

@@ -1,4 +1,5 @@
 import ./fixtures { bright, day, herbal, heron, roses, showing, three_cases, today, tulips }
+import ./hours { Timetable }
 import ./item { Showing }
 import ./offers { fits }
 
@@ -53,4 +54,12 @@ test "the date is the first that the booking rule would accept" (
       expect not fits(three_cases(), item, in_bright_case(earlier, 14), today)
     }
   }
+}
+
+test "a showing that's too long now can wait for shorter opening hours" {
+  var lighting = three_cases()
+  lighting.hours.timetables.push(Timetable { from: day("2030-01-01"), week: [5, 5, 5, 5, 5, 5, 5] })
+
+  // The 30,000 lux hours are 25 days of the old hours and 10 of the new.
+  expect next_showing(lighting, heron(), Trial { weeks: 5, lux: 100 }, today) == day("2029-12-07")
 }
