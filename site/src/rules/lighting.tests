@@ -24,7 +24,7 @@ test "a case that has been brighter than the museum's figure is assumed to be so
   expect lighting.lux_on(bright, day("2027-01-01")) == 320
 }
 
-test "a newer reading takes over, and the brighter wins a tie" {
+test "a newer reading takes over for good, and the brighter wins a tie" {
   var readings: List<Reading> = [
     reading(1, "2026-01-01", "2026-12-31", 90),
     reading(2, "2026-06-01", "2026-06-30", 40),
@@ -33,5 +33,5 @@ test "a newer reading takes over, and the brighter wins a tie" {
   if each(false, true) { readings.reverse() }
   lighting = with_readings(readings)
   days = ["2026-05-31", "2026-06-01", "2026-06-11", "2026-07-01"]
-  expect days.map(it => lighting.lux_on(bright, day(it))) == [90, 45, 40, 90]
+  expect days.map(it => lighting.lux_on(bright, day(it))) == [90, 45, 40, 200]
 }

@@ -1,5 +1,5 @@
 import test_tabs
-import ../rules/fixtures { bright, dim, herbal, heron, museum, roses, showing, unmeasured }
+import ../rules/fixtures { bright, dim, herbal, heron, museum, reading, roses, showing, unmeasured }
 import ../visits { open_with, texts }
 
 with test_tabs
@@ -17,6 +17,13 @@ test "cases are listed from the dimmest, and one with no reading says so" {
   expect texts(tab, "tbody td:nth-child(3)") == ["25 lux", "100 lux", "200 lux assumed"]
   expect texts(tab, "tbody td:nth-child(4)") == ["31 Dec 2039", "31 Dec 2039", "No reading"]
   expect texts(tab, "tbody td:nth-child(5)") == ["1", "0", "0"]
+}
+
+test "today's reading is only said to hold until its case is next measured" {
+  var saved = museum([])
+  saved.lighting.cases[0].readings.push(reading(3, "2027-06-01", "2027-06-30", 120))
+  tab = open_with(saved, "/cases")
+  expect texts(tab, "tbody td:nth-child(4)") == ["31 Dec 2039", "31 May 2027", "No reading"]
 }
 
 test "correcting a reading lists every object that was in the case" {
