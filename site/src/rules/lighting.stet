@@ -30,15 +30,18 @@ pub data Lighting is Json {
 
 pub data Stretch { period: Period, lux: Lux, is_assumed: Bool }
 
-// The newest reading that covers the day counts. Of two from the same day, the brighter does.
+// A reading holds within its own dates, but never on or after the day of a later one.
+spec fn Case.holds(self, reading: Reading, day: Int) -> Bool {
+  reading.period.first <= day <= reading.period.last
+    and every other in @readings { not (reading.period.first < other.period.first <= day) }
+}
+
+// The brightest reading that holds on the day counts. Only those from one day can hold together.
 pub fn Case.reading_on(self, day: Int) -> Reading? {
-  claim (result is none) == every reading in @readings { not reading.period.has(day) }
-  claim if result is some(found) { @readings.has(found) and found.period.has(day) }
+  claim (result is none) == every reading in @readings { not @holds(reading, day) }
+  claim if result is some(found) { @readings.has(found) and @holds(found, day) }
   claim every other in @readings {
-    if other.period.has(day) and result is some(found) {
-      other.period.first < found.period.first
-        or (other.period.first == found.period.first and other.lux <= found.lux)
-    }
+    if @holds(other, day) and result is some(found) { other.lux <= found.lux }
   }
 
   var newest: Reading? = none
@@ -86,6 +89,7 @@ pub fn Lighting.unmeasured_days(self, id: CaseId, period: Period) -> Int {
 pub fn Lighting.assumed_lux(self, case: Case) -> AssumedLux {
   claim result >= @least_assumed_lux
   claim every reading in case.readings { result >= reading.lux }
+  claim result == @least_assumed_lux or any reading in case.readings { result == reading.lux }
 
   var brightest = @least_assumed_lux
   for reading in case.readings {
@@ -108,7 +112,8 @@ pub fn Lighting.dose_on(self, id: CaseId, day: Int) -> Int {
   }
 
   claim if @case(id) is some(case) and case.reading_on(day) is none {
-    every reading in case.readings { result >= reading.lux * @hours.on(day).units }
+    result == @assumed_lux(case) * @hours.on(day).units
+      and every reading in case.readings { result >= reading.lux * @hours.on(day).units }
   }
 
   @lux_on(id, day) * @hours.on(day).units
@@ -121,9 +126,23 @@ pub fn Lighting.dose_during(self, id: CaseId, period: Period) -> Int {
 // A day with no reading is never darkness, even in a case that the register doesn't know.
 pub proof fn a_gap_is_never_dark(lighting: Lighting, id: CaseId, day: Int) {
   require every case in lighting.cases {
-    case.id != id or every reading in case.readings { not reading.period.has(day) }
+    case.id != id or every reading in case.readings { not case.holds(reading, day) }
   }
 
   claim lighting.dose_on(id, day) >= lighting.least_assumed_lux * lighting.hours.on(day).units
   claim if lighting.hours.on(day) > 0 { lighting.dose_on(id, day) > 0 }
+}
+
+// From the day that a case is measured, its older readings can't pass for that day's or hide a gap,
+// whatever their end dates. It has the same reading, or lack of one, as if they weren't there.
+pub proof fn older_readings_hide_nothing(
+  case: Case,
+  without_older: Case,
+  latest: Reading,
+  day: Int,
+) {
+  require case.readings.has(latest) and latest.period.first <= day
+  require without_older.readings
+    == case.readings.filter(it => it.period.first >= latest.period.first)
+  claim case.reading_on(day)?.lux == without_older.reading_on(day)?.lux
 }
