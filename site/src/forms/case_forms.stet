@@ -44,7 +44,7 @@ pub view ReadingForm(case: CaseId, saved: Reading?) {
   >
     <label>"Brightness in lux" <input inputmode="numeric" value={edit @lux}/></label>
     <PeriodFields entry={edit @days} first="Measured on" last="Holds until"/>
-    <small class="muted">"A later reading takes over from its own date."</small>
+    <small class="muted">"A later reading takes over for good from its own date."</small>
   </FormDialog>
 }
 

@@ -1,6 +1,6 @@
 // Display cases, their light readings, and the light that a day in each one gives.
 import json { Json }
-import ./calendar { Period }
+import ./calendar { Day, Period }
 import ./hours { OpeningHours }
 
 pub type CaseId = distinct Int
@@ -12,7 +12,8 @@ pub type AssumedLux = Int where 1 <= it <= 150_000, "Enter a whole number from 1
 // Light is counted in hundredths of a lux hour, so that no total is ever rounded.
 pub const units_per_lux_hour = 100
 
-// A reading is taken on the first day of its period, and is trusted until the last.
+// A reading is taken on the first day of its period, and is trusted until the last, unless its case
+// is measured again by then. The period stays as it was entered either way.
 pub data Reading is Json { key id: Int, period: Period, lux: Lux }
 
 pub data Case is Json {
@@ -44,18 +45,51 @@ pub fn Case.reading_on(self, day: Int) -> Reading? {
     if @holds(other, day) and result is some(found) { other.lux <= found.lux }
   }
 
-  var newest: Reading? = none
+  // The latest readings end all the earlier ones, even once they have lapsed themselves.
+  latest = try @last_measured(day)
+  var brightest: Reading? = none
   for reading in @readings {
-    if not reading.period.has(day) { continue }
-    if newest is some(held)
-        and (held.period.first, held.lux) >= (reading.period.first, reading.lux) {
-      continue
-    }
-
-    newest = reading
+    if reading.period.first != latest or not reading.period.has(day) { continue }
+    if brightest is some(held) and held.lux >= reading.lux { continue }
+    brightest = reading
   }
 
-  newest
+  brightest
+}
+
+// The last day, up to and including this one, on which the case was measured.
+fn Case.last_measured(self, day: Int) -> Day? {
+  claim if result is some(found) {
+    found <= day and any it in @readings { it.period.first == found }
+  }
+
+  claim every it in @readings {
+    if it.period.first <= day { result is some(found) and it.period.first <= found }
+  }
+
+  var latest: Day? = none
+  for reading in @readings {
+    taken = reading.period.first
+    if taken <= day { latest = max(taken, latest else taken) }
+  }
+
+  latest
+}
+
+// The last day on which a reading holds: its end date, or the day before its case is next measured.
+pub fn Case.holds_until(self, reading: Reading) -> Day {
+  claim every day: Int {
+    @holds(reading, day) == (reading.period.first <= day <= result)
+  }
+
+  claim reading.period.has(result)
+
+  var last = reading.period.last
+  for other in @readings {
+    if reading.period.first < other.period.first <= last { last = other.period.first - 1 }
+  }
+
+  last
 }
 
 pub fn Lighting.case(self, id: CaseId) -> read Case? { @cases.first_where(case => case.id == id) }

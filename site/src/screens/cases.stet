@@ -18,7 +18,7 @@ fn row_for(case: Case) -> Row {
     name: case.name,
     gallery: case.gallery,
     lux: desk.register.lighting.lux_on(case.id, desk.today),
-    until: case.reading_on(desk.today).map(it => date_of(it.period.last)),
+    until: case.reading_on(desk.today).map(it => date_of(case.holds_until(it))),
     objects: desk.bookings.count(
       it => it.showing.case == case.id and it.showing.period.has(desk.today)
     ),
