@@ -92,6 +92,15 @@ pub fn Case.holds_until(self, reading: Reading) -> Day {
   last
 }
 
+// The day on which a later reading takes over from this one, if that costs it any of its days.
+pub fn Case.replaced_on(self, reading: Reading) -> Day? {
+  claim (result is none) == @holds(reading, reading.period.last)
+  claim if result is some(day) { @holds(reading, day - 1) and not @holds(reading, day) }
+
+  last = @holds_until(reading)
+  if last < reading.period.last { last + 1 } else { none }
+}
+
 pub fn Lighting.case(self, id: CaseId) -> read Case? { @cases.first_where(case => case.id == id) }
 
 // Splits a period into the runs of days over which a case's brightness stays the same.

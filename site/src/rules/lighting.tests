@@ -35,3 +35,12 @@ test "a newer reading takes over for good, and the brighter wins a tie" {
   days = ["2026-05-31", "2026-06-01", "2026-06-11", "2026-07-01"]
   expect days.map(it => lighting.lux_on(bright, day(it))) == [90, 45, 40, 200]
 }
+
+test "a reading is only replaced by a later one that's taken by its end date" {
+  june = reading(1, "2026-06-01", "2026-06-30", 50)
+  found = ["2026-05-31", "2026-06-01", "2026-06-02", "2026-06-30", "2026-07-01"].map(taken => {
+    with_readings([june, reading(2, taken, "2026-12-31", 60)]).cases[0].replaced_on(june)
+  })
+
+  expect found == [none, none, day("2026-06-02"), day("2026-06-30"), none]
+}

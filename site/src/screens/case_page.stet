@@ -95,7 +95,12 @@ view Readings(case: Case) {
       reading = case.readings.first_where(it => it.id == row.id) else return
       match field {
         "first" => "{words.day(reading.period.first)}"
-        "last" => "{words.day(reading.period.last)}"
+        "last" => <span class="lines">
+          <span>{words.day(reading.period.last)}</span>
+          if case.replaced_on(reading) is some(day) {
+            <small>"Replaced on {words.day(day)}"</small>
+          }
+        </span>
         "lux" => "{reading.lux.with_commas()} lux"
         else => <RowMenu subject="the reading of {words.day(reading.period.first)}">
           <MenuItem on.click={changes.open(:reading(case.id, reading))}>"Correct"</MenuItem>

@@ -30,6 +30,9 @@ fn add_reading(tab: BrowserTab, lux: Str, first: Str, last: Str) {
 // Each showing's light, any days that are assumed, and its share of the allowance.
 fn figures(tab: BrowserTab) -> List<Text> { texts(tab, ".dose, .dose + .warning, td .percent") }
 
+// Each reading's end date, from the newest, and then any note that it was replaced.
+fn endings(tab: BrowserTab) -> List<Text> { texts(tab, ".readings .lines > *") }
+
 test "a routine reading in the sample shows up a booking that lies beyond it" {
   tab = open_tab("/cases/0")
   tab.click("Add a reading")
@@ -38,6 +41,8 @@ test "a routine reading in the sample shows up a booking that lies beyond it" {
   expect texts(tab, ".review li strong")
     == ["Heron at Low Tide", "Orchard in May", "Snow at the Ferry", "Moon over the Pass"]
   tab.click("Save, and resolve later")
+  expect endings(tab)
+    == ["28 Feb 2028", "17 Dec 2028", "Replaced on 1 Mar 2027", "20 Dec 2026", "17 Aug 2025"]
   tab.click("Overview")
   expect texts(tab, ".attention .grave a").has("Orchard in May")
   expect tab.is_visible(
@@ -75,12 +80,14 @@ test "a booking that only fits by a replaced reading is refused" {
 
 test "removing the later reading gives the earlier one its days back" {
   tab = open_with(measured_twice([april]), "/cases/1")
+  expect endings(tab) == ["10 Apr 2027", "31 Dec 2029", "Replaced on 1 Mar 2027"]
   tab.click("Options for the reading of 1 Mar 2027")
   tab.click("Remove")
   expect texts(tab, ".review li strong") == ["Heron"]
   expect texts(tab, ".change") == ["Fullest span: 32,000 lx·h → 10,000 lx·h"]
   tab.click("Confirm")
   expect figures(tab) == ["10,000 lx·h", "34%"]
+  expect endings(tab) == ["31 Dec 2029"]
 }
 
 test "redating the later reading gives the earlier one the days before it" {
@@ -93,6 +100,7 @@ test "redating the later reading gives the earlier one the days before it" {
 
   // That's 5 days at 50 lux, 5 at 120 and 10 at 200.
   expect figures(tab) == ["28,500 lx·h", "10 days assumed", "95%"]
+  expect endings(tab) == ["10 Apr 2027", "31 Dec 2029", "Replaced on 6 Apr 2027"]
 }
 
 test "the days between a lapsed reading and the next are a gap" {
@@ -100,6 +108,7 @@ test "the days between a lapsed reading and the next are a gap" {
   add_reading(tab, "40", "2027-04-16", "2027-12-31")
   tab.click("Confirm")
   expect figures(tab) == ["24,000 lx·h", "5 days assumed", "80%"]
+  expect endings(tab) == ["31 Dec 2027", "10 Apr 2027", "31 Dec 2029", "Replaced on 1 Mar 2027"]
 }
 
 test "readings from the same day don't end each other" {
@@ -107,6 +116,7 @@ test "readings from the same day don't end each other" {
   add_reading(tab, "80", "2027-03-01", "2027-04-15")
   tab.click("Confirm")
   expect figures(tab) == ["26,000 lx·h", "5 days assumed", "87%"]
+  expect endings(tab) == ["10 Apr 2027", "15 Apr 2027", "31 Dec 2029", "Replaced on 1 Mar 2027"]
 }
 
 test "a replaced reading can still be its case's highest" {
@@ -118,4 +128,5 @@ test "a replaced reading can still be its case's highest" {
   tab.click("Save, and resolve later")
   expect figures(tab) == ["42,000 lx·h", "10 days assumed", "140%"]
   expect tab.is_visible("Hatched days have no reading, and count as 300 lux.")
+  expect endings(tab) == ["10 Apr 2027", "31 Dec 2029", "Replaced on 1 Mar 2027"]
 }
