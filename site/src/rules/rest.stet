@@ -13,11 +13,17 @@ pub data Trial { weeks: Weeks = 12, lux: AssumedLux = 50 }
 
 pub fn Trial.days(self) -> Int { @weeks * 7 }
 
-// For a book, this is the first day on which any of its openings could be shown.
-pub fn next_showing(lighting: Lighting, item: Item, trial: Trial, today: Day) -> Day? {
-  item.ways_to_show()
-    .filter_map(opening => next_showing_at(lighting, item, opening, trial, today))
-    .min()
+// A day on which a trial could begin. The opening is none for anything that has no openings.
+pub data Start { day: Day, opening: OpeningId? }
+
+// For a book, this is the opening that could be shown soonest, or the first in its list if several
+// tie.
+pub fn next_showing(lighting: Lighting, item: Item, trial: Trial, today: Day) -> Start? {
+  starts = item.ways_to_show().filter_map(opening => {
+    next_showing_at(lighting, item, opening, trial, today).map(day => Start { day, opening })
+  })
+
+  starts.min_by(it => it.day)
 }
 
 // The first day on which the trial could begin, without meeting a booking or putting any span over.

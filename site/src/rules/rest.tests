@@ -6,13 +6,13 @@ import ./offers { fits }
 // This is 14,000 lux hours, the same as a fortnight in the bright case.
 const fortnight = Trial { weeks: 2, lux: 100 }
 
-fn next_fortnight(item: Item) -> Day? { next_showing(three_cases(), item, fortnight, today) }
+fn next_fortnight(item: Item) -> Day? { next_showing(three_cases(), item, fortnight, today)?.day }
 
 expect next_fortnight(heron()) == today
 expect next_showing(three_cases(), heron(), Trial { weeks: 5, lux: 100 }, today) is none
 
 // Two dim years are more than one allowance, but no single span of them is.
-expect next_showing(three_cases(), heron(), Trial { weeks: 104, lux: 8 }, today) == today
+expect next_showing(three_cases(), heron(), Trial { weeks: 104, lux: 8 }, today)?.day == today
 
 test "a spent object returns as its old light begins to leave the span" {
   expect next_fortnight(heron([showing(bright, "2027-01-01", "2027-01-30")])) == day("2028-01-02")
@@ -61,5 +61,6 @@ test "a showing that's too long now can wait for shorter opening hours" {
   lighting.hours.timetables.push(Timetable { from: day("2030-01-01"), week: [5, 5, 5, 5, 5, 5, 5] })
 
   // The 30,000 lux hours are 25 days of the old hours and 10 of the new.
-  expect next_showing(lighting, heron(), Trial { weeks: 5, lux: 100 }, today) == day("2029-12-07")
+  expect next_showing(lighting, heron(), Trial { weeks: 5, lux: 100 }, today)?.day
+    == day("2029-12-07")
 }

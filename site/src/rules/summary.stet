@@ -17,7 +17,7 @@ pub data Summary { standing: Standing, state: State, next: Day? }
 
 pub fn summarize(lighting: Lighting, item: Item, trial: Trial, today: Day) -> Summary {
   standing = tightest_now(lighting, item, today)
-  next = next_showing(lighting, item, trial, today)
+  next = next_showing(lighting, item, trial, today)?.day
 
   // An object that can never take the trial rests for as long as any of its light still counts.
   is_ready = if next is some(day) { day == today } else { standing.span.light == 0 }

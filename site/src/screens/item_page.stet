@@ -16,7 +16,7 @@ import ../rules/exposure { ledger_of }
 import ../rules/item { Item, ItemId, OpeningId }
 import ../rules/offers { companions_of }
 import ../rules/register { Booking }
-import ../rules/rest { next_showing, next_showing_at }
+import ../rules/rest { Start, next_showing, next_showing_at }
 import ../rules/standing { Standing, past_excess, standing_now }
 import ../words
 
@@ -109,6 +109,7 @@ view Exposure(item: Item, standing: Standing) {
   live lighting = desk.register.lighting
   live next = if standing.surface.opening is some(opening) {
     next_showing_at(@lighting, item, opening, desk.trial, desk.today)
+      .map(day => Start { day, opening })
   } else {
     next_showing(@lighting, item, desk.trial, desk.today)
   }
@@ -139,7 +140,13 @@ view Exposure(item: Item, standing: Standing) {
       <p class="alert warning">"It was {words.excess(past)}."</p>
     }
     <div class="card row spread ready">
-      <p>"Can go on show: " <strong class="next">{when_ready(@next)}</strong></p>
+      <p>
+        "Can go on show: "
+        <strong class="next">{when_ready(@next?.day)}</strong>
+        if standing.surface.opening is none and @next?.opening is some(opening) {
+          ", open at {words.surface(item, opening)}"
+        }
+      </p>
       <TrialFields/>
     </div>
   </div>

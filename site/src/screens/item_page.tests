@@ -1,4 +1,4 @@
-import test_tabs { BrowserTab, css }
+import test_tabs { BrowserTab, css, open_tab }
 import ../rules/fixtures { bright, dim, herbal, heron, museum, roses, showing, tulips, unmeasured }
 import ../rules/item { Item, ItemId }
 import ../visits { open_with, texts }
@@ -11,6 +11,8 @@ fn peak(tab: BrowserTab, shape: Str) -> Text {
   heights = points.words().list().filter_map(point => (try point.cut(',').1).to_float())
   (100.0 - (heights.min() else 100.0)).to_fixed(0)
 }
+
+fn readiness(tab: BrowserTab) -> Text { texts(tab, ".ready p")[0] }
 
 test "an object's page totals its past and planned light, and says what's assumed" {
   item = heron([
@@ -100,4 +102,30 @@ test "each opening says when it can be shown" {
   expect texts(tab, ".next") == ["Today"]
   tab.click("Roses 100%")
   expect texts(tab, ".next") == ["2 Jan 2028"]
+}
+
+test "the sample herbal's binding names the opening that can be shown soonest" {
+  tab = open_tab("/objects/11")
+  expect readiness(tab) == "Can go on show: 26 Apr 2027, open at Poppy, 90v–91r"
+  tab.click("Poppy, 90v–91r 0%")
+  expect readiness(tab) == "Can go on show: 26 Apr 2027"
+}
+
+test "of openings that tie, the binding names the first in the book's list" {
+  var book = herbal([showing(dim, "2027-01-01", "2027-01-02", opening: tulips)])
+  first = each("Roses", "Tulips")
+  if first == "Tulips" { book.openings.reverse() }
+  tab = open_with(museum([book]), "/objects/2")
+  tab.type("Weeks on show", "2")
+  tab.press("enter")
+  expect readiness(tab) == "Can go on show: Today, open at {first}"
+}
+
+test "no opening is named if none could be shown, or the object has none" {
+  tab = open_with(museum([heron(), herbal()]), "/objects/2")
+  expect readiness(tab) == "Can go on show: Only shorter or dimmer"
+  tab.visit("/objects/1")
+  tab.type("Weeks on show", "2")
+  tab.press("enter")
+  expect readiness(tab) == "Can go on show: Today"
 }
