@@ -1,5 +1,6 @@
 // An allowance limits the light in every rolling span of so many years.
 import json { Json }
+import ./calendar { days_in_years }
 import ./ledger { Ledger }
 import ./lighting { units_per_lux_hour }
 
@@ -13,7 +14,14 @@ pub data Allowance is Json { lux_hours: LuxHours, years: Years }
 pub fn Allowance.limit(self) -> Int { @lux_hours * units_per_lux_hour }
 
 // A span is as long as that many calendar years can ever be, so a leap day never escapes it.
-pub fn Allowance.span_days(self) -> Int { @years * 365 + (@years + 3) / 4 }
+pub fn Allowance.span_days(self) -> Int {
+  claim every year in 1800..2300 { days_in_years(year, @years) <= result }
+
+  // Nor is it any longer than they can be.
+  claim result == days_in_years(2000, @years)
+
+  @years * 365 + (@years + 3) / 4
+}
 
 // Whether the span that ends on this day has too much light.
 pub spec fn Allowance.is_exceeded(self, ledger: Ledger, last: Int) -> Bool {

@@ -19,8 +19,20 @@ pub fn date_of(day: Int) -> time.Date { time.Date.from_day_number(day) }
 pub fn weekday(day: Int) -> Int {
   claim 0 <= result < 7
 
+  // Day 4 is Monday, 5 January 1970.
+  claim (day - result - 4) % 7 == 0
+
   (day.floor_mod(7) + 3) % 7
 }
+
+// The days from a date until its anniversary `count` years on, if the first February that ends in
+// that time is the one in `year`.
+pub spec fn days_in_years(year: Int, count: Int) -> Int {
+  365 * count + leap_years_through(year + count - 1) - leap_years_through(year - 1)
+}
+
+// Every fourth year is a leap year, but of the centuries only every fourth is.
+spec fn leap_years_through(year: Int) -> Int { year / 4 - year / 100 + year / 400 }
 
 // Returns none if the days are out of order, or outside the register's years.
 pub fn Period.between(first: Int, last: Int) -> Period? {

@@ -13,3 +13,8 @@ test "periods that share only their ends overlap" {
   expect march.shared_with(spring) == period("2027-03-31", "2027-03-31")
   expect not march.overlaps(period("2027-04-01", "2027-04-30"))
 }
+
+test "a day is as far into its week as the calendar says" (chosen: Day) {
+  expect day_of(date_of(chosen)) == chosen
+  expect weekday(chosen) == chosen - date_of(chosen).monday().day_number()
+}

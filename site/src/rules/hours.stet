@@ -25,8 +25,16 @@ pub fn OpeningHours.daily(hours: Hours) -> OpeningHours {
   OpeningHours { first_week: List.filled(7, hours) }
 }
 
+// A timetable is in force from its first day until another one begins.
+spec fn OpeningHours.is_in_force(self, timetable: Timetable, day: Int) -> Bool {
+  timetable.from <= day and every other in @timetables { not (timetable.from < other.from <= day) }
+}
+
 // The timetable that's in force on a day, or none while the first week is.
 pub fn OpeningHours.timetable_on(self, day: Int) -> read Timetable? {
+  claim (result is none) == every it in @timetables { day < it.from }
+  claim if result is some(found) { @timetables.has(found) and @is_in_force(found, day) }
+
   latest = try @timetables.max_by(it => (it.from <= day, it.from))
   if latest.from <= day { latest } else { none }
 }
@@ -37,6 +45,19 @@ pub fn OpeningHours.week_on(self, day: Int) -> read Week {
 
 // Where special days overlap, the longest hours count, so that light is never left out.
 pub fn OpeningHours.on(self, day: Int) -> Hours {
+  claim if any it in @special_days { it.period.first <= day <= it.period.last } {
+    any it in @special_days { it.period.has(day) and result == it.hours }
+  } else if any it in @timetables { it.from <= day } {
+    any it in @timetables { @is_in_force(it, day) and result == it.week[weekday(day)] }
+  } else {
+    result == @first_week[weekday(day)]
+  }
+
+  // No closure hides an event's light.
+  claim every it in @special_days {
+    if it.period.has(day) { result >= it.hours }
+  }
+
   var longest: Hours? = none
   for special in @special_days {
     if special.period.has(day) and special.hours >= (longest else 0) { longest = special.hours }
