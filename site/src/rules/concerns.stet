@@ -10,13 +10,33 @@ pub type Concern =
   | overexposed(Standing)                    // An excess that has already been received.
   | unmeasured(showing: Showing, days: Int)  // A showing that hasn't ended, and lacks readings.
 
+spec fn lacks_readings(lighting: Lighting, showing: Showing, today: Day) -> Bool {
+  showing.period.last >= today and any day in showing.period.first..=showing.period.last {
+    lighting.is_unmeasured(showing.case, day)
+  }
+}
+
 // `now` is the standing of the object's most exposed surface.
 pub fn concerns_about(lighting: Lighting, item: Item, now: Standing, today: Day) -> List<Concern> {
+  claim now.is_over() == any it in result { it is not :unmeasured(_, _) }
+  claim every showing in item.showings {
+    if lacks_readings(lighting, showing, today) {
+      any it in result { it is :unmeasured(flagged, _) and flagged == showing }
+    }
+  }
+
+  claim every it in result {
+    if it is :unmeasured(showing, _) {
+      item.showings.has(showing) and lacks_readings(lighting, showing, today)
+    }
+  }
+
   var found = if now.is_over() { misfits(lighting, item, today) } else { [] }
   if now.is_over() and found.is_empty() { found.push(:overexposed(now)) }
   for showing in item.showings {
     if showing.period.last < today { continue }
     days = lighting.unmeasured_days(showing.case, showing.period)
+    prove (days > 0) == lacks_readings(lighting, showing, today)
     if days > 0 { found.push(:unmeasured(showing, days)) }
   }
 

@@ -101,13 +101,52 @@ pub fn Case.replaced_on(self, reading: Reading) -> Day? {
   if last < reading.period.last { last + 1 } else { none }
 }
 
-pub fn Lighting.case(self, id: CaseId) -> read Case? { @cases.first_where(case => case.id == id) }
+pub fn Lighting.case(self, id: CaseId) -> read Case? {
+  claim (result is none) == every case in @cases { case.id != id }
+  claim if result is some(found) { found.id == id and @cases.has(found) }
+
+  @cases.first_where(case => case.id == id)
+}
+
+// No reading holds for the case on this day, so its light is assumed.
+pub spec fn Lighting.is_unmeasured(self, id: CaseId, day: Int) -> Bool {
+  case = @case(id) else return true
+  every reading in case.readings { not case.holds(reading, day) }
+}
+
+spec fn Lighting.is_true_of(self, id: CaseId, run: Stretch) -> Bool {
+  every day in run.period.first..=run.period.last {
+    run.lux == @lux_on(id, day) and run.is_assumed == @is_unmeasured(id, day)
+  }
+}
 
 // Splits a period into the runs of days over which a case's brightness stays the same.
 pub fn Lighting.stretches(self, id: CaseId, period: Period) -> List<Stretch> {
+  claim every day in period.first..=period.last {
+    any run in result { run.period.has(day) }
+  }
+
+  claim every run in result {
+    period.has(run.period.first) and period.has(run.period.last) and @is_true_of(id, run)
+  }
+
+  claim result.sum(run => if run.is_assumed { run.period.days() } else { 0 })
+    == range_list(period.first, period.last + 1).count(day => @is_unmeasured(id, day))
+
   var found = List<Stretch>()
   for day in period.first..=period.last {
+    invariant if found.last() is some(run) {
+      run.period.last == day - 1
+    } else {
+      day == period.first
+    }
+
+    invariant every run in found {
+      period.first <= run.period.first and run.period.last < day and @is_true_of(id, run)
+    }
+
     (lux, is_assumed) = (@lux_on(id, day), @case(id)?.reading_on(day) is none)
+    prove is_assumed == @is_unmeasured(id, day)
     if found.last() is some(run) and run.lux == lux and run.is_assumed == is_assumed {
       found[found.size - 1].period.last = day
     } else {
@@ -120,10 +159,16 @@ pub fn Lighting.stretches(self, id: CaseId, period: Period) -> List<Stretch> {
 
 // The runs of days in a period for which a case has no reading.
 pub fn Lighting.gaps(self, id: CaseId, period: Period) -> List<Period> {
+  claim every day: Int {
+    (any gap in result { gap.has(day) }) == (period.has(day) and @is_unmeasured(id, day))
+  }
+
   @stretches(id, period).filter(it => it.is_assumed).map(it => it.period)
 }
 
 pub fn Lighting.unmeasured_days(self, id: CaseId, period: Period) -> Int {
+  claim result == range_list(period.first, period.last + 1).count(day => @is_unmeasured(id, day))
+
   @gaps(id, period).sum(gap => gap.days())
 }
 
