@@ -2,7 +2,7 @@
 import ./calendar { Day }
 import ./exposure { ledger_of, light_on }
 import ./item { Item, Showing, Surface }
-import ./objections { clash }
+import ./objections { clash, is_within }
 import ./register { Register }
 import ./standing { Standing, standing_in }
 
@@ -23,10 +23,33 @@ pub fn Impact.is_troubled(self) -> Bool { @is_over() or clash(@item.showings) is
 
 pub fn impacts(before: Register, after: Register, today: Day) -> List<Impact> {
   claim result.map(it => it.item) == after.items.filter(item => is_affected(before, after, item))
+  claim every it in result { it.is_over() or stays_within(before, after, it.item) }
 
   after.items
     .filter(item => is_affected(before, after, item))
     .map(item => impact_on(before, after, item, today))
+}
+
+// This is what a review says when it reports no excess.
+spec fn stays_within(before: Register, after: Register, item: Item) -> Bool {
+  every surface in item.surfaces() { changed_spans_are_within(before, after, item, surface) }
+}
+
+spec fn changed_spans_are_within(
+  before: Register,
+  after: Register,
+  item: Item,
+  surface: Surface,
+) -> Bool {
+  every day: Int {
+    if has_new_allowance(before, item, surface)
+        or light_on(before.lighting, before.showings_of(item.id), surface, day)
+          != light_on(after.lighting, item.showings, surface, day) {
+      every last in day..day + surface.allowance.span_days() {
+        is_within(after.lighting, item.showings, surface, last)
+      }
+    }
+  }
 }
 
 spec fn is_lit_alike(before: Register, after: Register, item: Item, surface: Surface) -> Bool {
@@ -48,7 +71,17 @@ fn is_affected(before: Register, after: Register, item: Item) -> Bool {
   })
 }
 
+// The allowance of a surface that has no showings affects nothing.
 fn has_new_allowance(before: Register, item: Item, surface: Surface) -> Bool {
+  claim result
+    == (before.items.first_where(it => it.id == item.id) is some(earlier)
+      and if surface.opening is some(id) {
+        (any it in item.showings { it.opening == id })
+          and every it in earlier.openings { it.id != id or it.allowance != surface.allowance }
+      } else {
+        not item.showings.is_empty() and earlier.allowance != surface.allowance
+      })
+
   earlier = before.item(item.id) else return false
   item.showings.any(showing => showing.lights(surface)) and not earlier.surfaces().has(surface)
 }
@@ -62,6 +95,9 @@ fn changed_days(before: Register, after: Register, item: Item, surface: Surface)
 }
 
 fn impact_on(before: Register, after: Register, item: Item, today: Day) -> Impact {
+  claim result.item == item
+  claim result.is_over() or stays_within(before, after, item)
+
   earlier = before.showings_of(item.id)
   Impact {
     item,
@@ -78,6 +114,9 @@ fn effect_on(
   surface: Surface,
   today: Day,
 ) -> Effect? {
+  claim (result is some(effect) and effect.after.is_over())
+    or changed_spans_are_within(before, after, item, surface)
+
   was = ledger_of(before.lighting, before.showings_of(item.id), surface)
   now = ledger_of(after.lighting, item.showings, surface)
   (from, to) = if has_new_allowance(before, item, surface) {

@@ -31,3 +31,11 @@ test "a new allowance is listed, and a new title isn't" {
   after.items[0].allowance.lux_hours = 19_999
   expect impacts(before, after, today).map(it => it.is_over()) == [true]
 }
+
+test "an opening's new span of years is listed only if that opening has showings" {
+  before = museum([herbal([Showing { ..january, opening: roses }])])
+  (at, listed) = each((0, 1), (1, 0))
+  var after = copy before
+  after.items[0].openings[at].allowance.years = 2
+  expect impacts(before, after, today).size == listed
+}

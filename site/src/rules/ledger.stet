@@ -78,6 +78,9 @@ pub fn Ledger.fullest(self, days: Int, from: Int, to: Int) -> Span {
 // The first and last days on which two ledgers differ.
 pub fn Ledger.differences(self, other: Ledger) -> (Int, Int)? {
   claim (result is none) == every day: Int { @entry(day) == other.entry(day) }
+  claim if result is some((first, last)) {
+    first <= last and every day: Int { first <= day <= last or @entry(day) == other.entry(day) }
+  }
 
   var found: (Int, Int)? = none
   for day in min(@first, other.first)..max(@end(), other.end()) {

@@ -14,6 +14,11 @@ pub data Proposal {
 }
 
 pub fn Proposal.new(before: Register, after: Register, today: Day) -> Proposal {
+  claim identical(result.before, before)
+  claim is_permutation(result.impacts, impacts(before, after, today))
+  claim result.as_asked == if before.permits(after, today) { some(after) } else { none }
+  claim if result.cut_back is some(offered) { before.permits(offered, today) }
+
   affected = impacts(before, after, today).sorted_by(it => not it.is_troubled())
   var cut = copy after
   for edit item in cut.items {
