@@ -44,13 +44,14 @@ pub fn next_showing_at(
 
   longest_span = lit.map(surface => surface.allowance.span_days()).max() else 0
 
-  // After this day the object is fully rested and the hours are settled, so waiting can't help.
+  // From this day the object is fully rested and the hours are settled. So once each day of the
+  // week has been tried, waiting can't help.
   last_booked = extent(item.showings)?.last else today
   horizon = max(today, max(last_booked + longest_span, lighting.hours.last_change() + 1))
 
   // This is the light that a showing would get if it began today and never ended.
   var lamp = Ledger(today)
-  for first in today..=horizon {
+  for first in today..horizon + 7 {
     period = try Period.between(first, first + trial.days() - 1)
     while lamp.end() <= period.last {
       lamp.enter_next_day(trial.lux * lighting.hours.on(lamp.end()).units)

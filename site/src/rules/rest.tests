@@ -1,5 +1,5 @@
 import ./fixtures { bright, day, herbal, heron, roses, showing, three_cases, today, tulips }
-import ./hours { Timetable }
+import ./hours { OpeningHours, Timetable }
 import ./item { Showing }
 import ./offers { fits }
 
@@ -63,4 +63,13 @@ test "a showing that's too long now can wait for shorter opening hours" {
   // The 30,000 lux hours are 25 days of the old hours and 10 of the new.
   expect next_showing(lighting, heron(), Trial { weeks: 5, lux: 100 }, today)?.day
     == day("2029-12-07")
+}
+
+// A span is 52 weeks and 2 days, which is at most 10,500 lux hours unless both of those days are
+// open. Only a showing of 53 weeks that begins on a Sunday has no span with 53 whole weekends.
+test "a showing that's longer than the span may have to wait for its day of the week" {
+  lighting = Lighting { hours: OpeningHours { first_week: [0, 0, 0, 0, 0, 10, 10] } }
+  var item = Item { ..heron(), allowance: Allowance { lux_hours: 10_500, years: 1 } }
+  if each(false, true) { item.add(showing(bright, "2020-01-01", "2020-01-01")) }
+  expect next_showing(lighting, item, Trial { weeks: 53, lux: 10 }, today)?.day == day("2027-03-07")
 }
