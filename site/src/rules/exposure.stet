@@ -20,6 +20,15 @@ pub spec fn light_between(
   range_list(first, last + 1).sum(day => light_on(lighting, showings, surface, day))
 }
 
+// The light that falls on a showing on a day.
+pub spec fn dose_of(lighting: Lighting, showing: Showing, day: Int) -> Int {
+  if showing.period.first <= day <= showing.period.last {
+    lighting.dose_on(showing.case, day)
+  } else {
+    0
+  }
+}
+
 spec fn share_of(lighting: Lighting, showing: Showing, surface: Surface, day: Int) -> Int {
   if day < showing.period.first or day > showing.period.last { return 0 }
   if surface.opening is some(opening) and showing.opening != opening { return 0 }

@@ -33,7 +33,7 @@ spec fn OpeningHours.is_in_force(self, timetable: Timetable, day: Int) -> Bool {
 // The timetable that's in force on a day, or none while the first week is.
 pub fn OpeningHours.timetable_on(self, day: Int) -> read Timetable? {
   claim (result is none) == every it in @timetables { day < it.from }
-  claim if result is some(found) { @timetables.has(found) and @is_in_force(found, day) }
+  claim result == @timetables.first_where(it => @is_in_force(it, day))
 
   latest = try @timetables.max_by(it => (it.from <= day, it.from))
   if latest.from <= day { latest } else { none }
@@ -47,8 +47,8 @@ pub fn OpeningHours.week_on(self, day: Int) -> read Week {
 pub fn OpeningHours.on(self, day: Int) -> Hours {
   claim if any it in @special_days { it.period.first <= day <= it.period.last } {
     any it in @special_days { it.period.has(day) and result == it.hours }
-  } else if any it in @timetables { it.from <= day } {
-    any it in @timetables { @is_in_force(it, day) and result == it.week[weekday(day)] }
+  } else if @timetable_on(day) is some(timetable) {
+    result == timetable.week[weekday(day)]
   } else {
     result == @first_week[weekday(day)]
   }
@@ -71,8 +71,28 @@ pub fn OpeningHours.during(self, period: Period) -> Hundredths {
   Hundredths.units(period.sum(day => @on(day).units))
 }
 
+// By this day every timetable has begun, and all the special days are over.
+pub spec fn OpeningHours.is_settled(self, day: Int) -> Bool {
+  (every it in @timetables { it.from <= day })
+    and every it in @special_days { it.period.last < day }
+}
+
+pub proof fn weeks_repeat(hours: OpeningHours, day: Day) {
+  require hours.is_settled(day)
+  claim hours.on(day + 7) == hours.on(day)
+
+  prove every it in hours.timetables {
+    hours.is_in_force(it, day + 7) == hours.is_in_force(it, day)
+  }
+
+  prove hours.timetable_on(day + 7) == hours.timetable_on(day)
+  prove weekday(day + 7) == weekday(day)
+}
+
 // After this day, every week is the same.
 pub fn OpeningHours.last_change(self) -> Day {
+  claim @is_settled(result + 1)
+
   changes = @timetables.map(it => it.from) + @special_days.map(it => it.period.last)
   changes.max() else calendar.earliest_day
 }

@@ -46,6 +46,14 @@ pub spec fn is_acceptable(lighting: Lighting, before: [Showing], item: Item, tod
     and every surface in item.surfaces() { spares(lighting, before, item.showings, surface, today) }
 }
 
+// Whether one more showing would keep clear of an object's others, and of all its allowances.
+pub spec fn can_add(lighting: Lighting, item: Item, showing: Showing, today: Day) -> Bool {
+  (every other in item.showings { not other.period.overlaps(showing.period) })
+    and every surface in item.surfaces() {
+      spares(lighting, item.showings, item.showings + [showing], surface, today)
+    }
+}
+
 // Whether an object whose showings were `before` may have those that `item` has.
 pub fn allows(lighting: Lighting, before: [Showing], item: Item, today: Day) -> Bool {
   claim result == is_acceptable(lighting, before, item, today)

@@ -3,7 +3,7 @@ import unicode
 import ./calendar { Day, Period }
 import ./item { Item, Showing }
 import ./lighting { Lighting }
-import ./objections { allows, spares }
+import ./objections { allows, are_apart, can_add }
 import ./register { Booking, Register }
 
 pub type Remedy = leave_early | join_late | dimmer_case | other_opening | companion
@@ -12,15 +12,7 @@ pub data Offer { remedy: Remedy, booking: Booking }
 
 // Whether an object can have this showing as well as those that it has.
 pub fn fits(lighting: Lighting, item: Item, showing: Showing, today: Day) -> Bool {
-  claim if result {
-    every other in item.showings { not other.period.overlaps(showing.period) }
-  }
-
-  claim if result {
-    every surface in item.surfaces() {
-      spares(lighting, item.showings, item.showings + [showing], surface, today)
-    }
-  }
+  claim result == (are_apart(item.showings) and can_add(lighting, item, showing, today))
 
   allows(lighting, item.showings, Item { ..item, showings: item.showings + [showing] }, today)
 }

@@ -1,10 +1,13 @@
 // Works out when an object can go on show again.
-import ./allowance { Allowance }
-import ./calendar { Day, Period }
-import ./exposure { extent, ledger_of }
-import ./item { Item, OpeningId }
+import ./calendar { Day, Period, earliest_day, latest_day }
+import ./exposure { extent, light_between }
+import ./hours { weeks_repeat }
+import ./item { Item, OpeningId, Showing, Surface }
 import ./ledger { Ledger }
 import ./lighting { AssumedLux, Lighting }
+import ./room { Room, bears, has_room, only_its_own_days_count }
+
+part proofs/rest
 
 pub type Weeks = Int where 1 <= it <= 520, "Enter from 1 to 520 weeks."
 
@@ -16,9 +19,40 @@ pub fn Trial.days(self) -> Int { @weeks * 7 }
 // A day on which a trial could begin. The opening is none for anything that has no openings.
 pub data Start { day: Day, opening: OpeningId? }
 
+// Whether the trial could begin on a day, without meeting a booking or adding light to a span that
+// would end up over.
+pub spec fn Trial.can_begin(
+  self,
+  lighting: Lighting,
+  item: Item,
+  opening: OpeningId?,
+  first: Day,
+) -> Bool {
+  Period.between(first, first + 7 * @weeks - 1) is some(period)
+    and has_room(lighting, item, opening, period, day => @dose_on(lighting, day))
+}
+
+spec fn Trial.dose_on(self, lighting: Lighting, day: Int) -> Int {
+  if earliest_day <= day <= latest_day { @lux * lighting.hours.on(day).units } else { 0 }
+}
+
 // For a book, this is the opening that could be shown soonest, or the first in its list if several
 // tie.
 pub fn next_showing(lighting: Lighting, item: Item, trial: Trial, today: Day) -> Start? {
+  claim if result is some(start) {
+    start.day >= today
+      and item.ways_to_show().has(start.opening)
+      and trial.can_begin(lighting, item, start.opening, start.day)
+  }
+
+  claim every opening in item.ways_to_show() {
+    every day in today..=latest_day {
+      if trial.can_begin(lighting, item, opening, day) {
+        result is some(start) and start.day <= day
+      }
+    }
+  }
+
   starts = item.ways_to_show().filter_map(opening => {
     next_showing_at(lighting, item, opening, trial, today).map(day => Start { day, opening })
   })
@@ -26,8 +60,7 @@ pub fn next_showing(lighting: Lighting, item: Item, trial: Trial, today: Day) ->
   starts.min_by(it => it.day)
 }
 
-// The first day on which the trial could begin, without meeting a booking or putting any span over.
-// It's none if no amount of rest would be enough.
+// The first day on which the trial could begin. It's none if no amount of rest would be enough.
 pub fn next_showing_at(
   lighting: Lighting,
   item: Item,
@@ -35,66 +68,64 @@ pub fn next_showing_at(
   trial: Trial,
   today: Day,
 ) -> Day? {
-  lit = item.surfaces().filter(surface => surface.is_lit_at(opening))
-  var accounts = lit.map(surface => Account {
-    allowance: surface.allowance,
-    booked: ledger_of(lighting, item.showings, surface),
-    worst_end: today,
-  })
+  claim if result is some(found) {
+    found >= today and trial.can_begin(lighting, item, opening, found)
+  }
 
-  longest_span = lit.map(surface => surface.allowance.span_days()).max() else 0
+  claim every day in today..=latest_day {
+    if trial.can_begin(lighting, item, opening, day) { result is some(found) and found <= day }
+  }
 
-  // From this day the object is fully rested and the hours are settled. So once each day of the
-  // week has been tried, waiting can't help.
-  last_booked = extent(item.showings)?.last else today
-  horizon = max(today, max(last_booked + longest_span, lighting.hours.last_change() + 1))
+  room = Room(lighting, item, opening)
+  horizon = settled_from(lighting, item, opening, today)
 
   // This is the light that a showing would get if it began today and never ended.
-  var lamp = Ledger(today)
+  var lamp = Ledger(today), worst_end: Int = today
   for first in today..horizon + 7 {
+    invariant every day in today..lamp.end() { lamp.entry(day) == trial.dose_on(lighting, day) }
+    invariant every day: Day {
+      if today <= day < first { not trial.can_begin(lighting, item, opening, day) }
+    }
+
     period = try Period.between(first, first + trial.days() - 1)
     while lamp.end() <= period.last {
+      invariant every day in today..lamp.end() { lamp.entry(day) == trial.dose_on(lighting, day) }
+
       lamp.enter_next_day(trial.lux * lighting.hours.on(lamp.end()).units)
     }
 
-    if item.showings.any(showing => showing.period.overlaps(period)) { continue }
-    if all_have_room(edit accounts, lamp, period) { return period.first }
+    proof only_its_own_days_count(
+      lighting,
+      item,
+      opening,
+      period,
+      day => lamp.entry(day),
+      day => trial.dose_on(lighting, day),
+    )
+    if room.takes(lamp, period, edit worst_end) { return period.first }
+  }
+
+  prove every day in today..=latest_day { not trial.can_begin(lighting, item, opening, day) } by {
+    waiting_cannot_help(lighting, item, opening, trial, horizon, day)
   }
 
   none
 }
 
-// One surface's light, and the last day of the span that ruled out the latest try.
-data Account { allowance: Allowance, booked: Ledger, worst_end: Int }
-
-fn all_have_room(edit accounts: List<Account>, lamp: Ledger, period: Period) -> Bool {
-  // A span that rules out one day usually rules out the next, which saves looking at all the
-  // others.
-  if accounts.any(it => it.excess(lamp, period, it.worst_end) > 0) { return false }
-  for edit account in accounts {
-    if account.worst_span_end(lamp, period) is some(last) {
-      account.worst_end = last
-      return false
+// From this day the object is fully rested, and every week has the same hours.
+spec fn is_settled(lighting: Lighting, item: Item, opening: OpeningId?, from: Int) -> Bool {
+  lighting.hours.is_settled(from) and every surface in item.surfaces() {
+    if surface.is_lit_at(opening) {
+      every it in item.showings { it.period.last + surface.allowance.span_days() <= from }
     }
   }
-
-  true
 }
 
-// The end of the span that the showing would put furthest over, or none if it fits them all.
-fn Account.worst_span_end(self, lamp: Ledger, period: Period) -> Int? {
-  var worst: Int? = none, most = 1
-  for last in period.first..period.last + @allowance.span_days() {
-    excess = @excess(lamp, period, last)
-    if excess >= most { (worst, most) = (last, excess) }
-  }
+fn settled_from(lighting: Lighting, item: Item, opening: OpeningId?, today: Day) -> Int {
+  claim result >= today and is_settled(lighting, item, opening, result)
 
-  worst
-}
-
-// How far over a span would be, if the lamp shone for as much of the period as falls in it.
-fn Account.excess(self, lamp: Ledger, period: Period, last: Int) -> Int {
-  first = last - @allowance.span_days() + 1
-  added = lamp.between(max(first, period.first), min(last, period.last))
-  if added == 0 { 0 } else { @booked.between(first, last) + added - @allowance.limit() }
+  lit = item.surfaces().filter(surface => surface.is_lit_at(opening))
+  longest_span = lit.map(surface => surface.allowance.span_days()).max() else 0
+  last_booked = extent(item.showings)?.last else today
+  max(today, max(last_booked + longest_span, lighting.hours.last_change() + 1))
 }

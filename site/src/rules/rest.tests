@@ -2,6 +2,7 @@ import ./fixtures { bright, day, herbal, heron, roses, showing, three_cases, tod
 import ./hours { OpeningHours, Timetable }
 import ./item { Showing }
 import ./offers { fits }
+import ./allowance
 
 // This is 14,000 lux hours, the same as a fortnight in the bright case.
 const fortnight = Trial { weeks: 2, lux: 100 }
@@ -69,7 +70,7 @@ test "a showing that's too long now can wait for shorter opening hours" {
 // open. Only a showing of 53 weeks that begins on a Sunday has no span with 53 whole weekends.
 test "a showing that's longer than the span may have to wait for its day of the week" {
   lighting = Lighting { hours: OpeningHours { first_week: [0, 0, 0, 0, 0, 10, 10] } }
-  var item = Item { ..heron(), allowance: Allowance { lux_hours: 10_500, years: 1 } }
+  var item = Item { ..heron(), allowance: allowance.Allowance { lux_hours: 10_500, years: 1 } }
   if each(false, true) { item.add(showing(bright, "2020-01-01", "2020-01-01")) }
   expect next_showing(lighting, item, Trial { weeks: 53, lux: 10 }, today)?.day == day("2027-03-07")
 }
