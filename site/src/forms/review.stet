@@ -92,11 +92,13 @@ fn dates_of(showings: [Showing]) -> Text {
 }
 
 fn remedy(wanted: Showing, fitting: [Showing]) -> Text {
-  found = fitting.first_where(
-    it => it.exhibition == wanted.exhibition and it.period.overlaps(wanted.period)
-  )
-  part = found else return "cancel its showing in {title_of(wanted)}, {words.period(wanted.period)}"
-  "shorten its showing in {title_of(wanted)} to {words.period(part.period)}"
+  parts =
+    fitting.filter(it => it.exhibition == wanted.exhibition and it.period.overlaps(wanted.period))
+  if parts.is_empty() {
+    return "cancel its showing in {title_of(wanted)}, {words.period(wanted.period)}"
+  }
+
+  "shorten its showing in {title_of(wanted)} to {parts.map(it => words.period(it.period)).join(" and ")}"
 }
 
 view Change(item: Item, effect: Effect) {

@@ -1,5 +1,7 @@
 import test_tabs { BrowserTab }
-import ../rules/fixtures { bright, heron, museum, showing }
+import ../rules/fixtures { bright, dim, heron, museum, showing }
+import ../rules/item { ExhibitionId }
+import ../rules/register { Exhibition, Register }
 import ../visits { open_with, texts }
 
 with test_tabs
@@ -32,4 +34,45 @@ test "a correction can be saved with its bookings left to resolve" {
   expect texts(tab, ".cut") == ["To fit: cancel its showing in Spring, 1 Apr – 20 Apr 2027."]
   tab.click("Save, and resolve later")
   expect texts(tab, ".percent") == ["300%", "300%"]
+}
+
+// The heron has one showing in Spring, and another that's an exhibition of its own.
+fn booked_twice(in_spring: Showing, other: Showing) -> Register {
+  loan = Exhibition { id: ExhibitionId(2), title: "Loan", period: other.period }
+  var saved = museum([heron([in_spring])])
+  saved.exhibitions.push(loan)
+  saved.items[0].add(Showing { ..other, exhibition: loan.id })
+  saved
+}
+
+test "opening an exhibition before another booking keeps its own month, and any days that have passed" {
+  saved =
+    booked_twice(showing(dim, "2027-04-01", "2027-04-30"), showing(dim, "2027-03-10", "2027-03-20"))
+  (opens, kept) = each(
+    ("2027-03-08", "21 Mar – 30 Apr 2027"),
+    ("2027-02-25", "25 Feb – 28 Feb 2027 and 21 Mar – 30 Apr 2027"),
+  )
+  tab = open_with(saved, "/exhibitions/1")
+  tab.click("Extend or edit")
+  tab.type("Opens", opens)
+  tab.click("Save")
+  expect texts(tab, ".cut") == ["To fit: shorten its showing in Spring to {kept}."]
+  tab.click("Shorten and save")
+  expect texts(tab, ".dates").join(" and ") == kept
+}
+
+test "a correction leaves alone a later booking that fits once the earlier one is cut" {
+  saved = booked_twice(
+    showing(bright, "2027-04-01", "2027-04-30"),
+    showing(dim, "2028-04-15", "2028-04-24"),
+  )
+  tab = open_with(saved, "/cases/1")
+  tab.click("Options for the reading of 1 Jan 2020")
+  tab.click("Correct")
+  tab.type("Brightness in lux", "300")
+  tab.click("Save")
+  expect texts(tab, ".cut") == ["To fit: shorten its showing in Spring to 1 Apr – 10 Apr 2027."]
+  tab.click("Shorten and save")
+  tab.visit("/exhibitions/2")
+  expect texts(tab, ".dates") == ["15 Apr – 24 Apr 2028"]
 }

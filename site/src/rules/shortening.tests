@@ -1,5 +1,6 @@
 import ./calendar { Period }
 import ./fixtures { bright, dim, heron, showing, three_cases, today, unmeasured }
+import ./item { ExhibitionId }
 import ./objections { allows }
 
 const july = showing(bright, "2027-07-01", "2027-07-20")
@@ -21,6 +22,50 @@ test "a showing that opens earlier waits until its object is free" {
   item = heron([july, showing(dim, "2027-07-10", "2027-07-31")])
   expect shortened(three_cases(), item, [july], today).showings
     == [july, showing(dim, "2027-07-21", "2027-07-31")]
+}
+
+fn in_summer(booked: Showing) -> Showing { Showing { ..booked, exhibition: ExhibitionId(2) } }
+
+test "opening before another booking doesn't cost a showing the days that it had" {
+  march = in_summer(showing(dim, "2027-03-10", "2027-03-20"))
+  item = heron([showing(dim, "2027-03-08", "2027-04-30"), march])
+  expect shortened(
+    three_cases(),
+    item,
+    [march, showing(dim, "2027-04-01", "2027-04-30")],
+    today,
+  ).showings == [march, showing(dim, "2027-03-21", "2027-04-30")]
+}
+
+test "a showing keeps the days that it had, even if there are more beyond another booking" {
+  may = in_summer(showing(dim, "2027-05-05", "2027-05-10"))
+  item = heron([showing(dim, "2027-04-01", "2027-07-31"), may])
+  expect shortened(
+    three_cases(),
+    item,
+    [showing(dim, "2027-04-01", "2027-04-30"), may],
+    today,
+  ).showings == [showing(dim, "2027-04-01", "2027-05-04"), may]
+}
+
+test "a postponed showing gets the longest run of its new dates" {
+  may = in_summer(showing(dim, "2027-05-01", "2027-05-02"))
+  item = heron([showing(dim, "2027-04-26", "2027-05-25"), may])
+  expect shortened(
+    three_cases(),
+    item,
+    [showing(dim, "2027-04-01", "2027-04-30"), may],
+    today,
+  ).showings == [may, showing(dim, "2027-05-03", "2027-05-25")]
+}
+
+test "a later showing isn't cut for days that an earlier one loses" {
+  var lighting = three_cases()
+  lighting.cases[0].readings[0].lux = 300
+  next_year = showing(dim, "2028-04-15", "2028-04-24")
+  item = heron([showing(bright, "2027-04-01", "2027-04-30"), next_year])
+  expect shortened(lighting, item, item.showings, today).showings
+    == [showing(bright, "2027-04-01", "2027-04-10"), next_year]
 }
 
 test "all that's left of the plans fits, and the past is as it was" (stays: [(u8, u8); 4]) {
