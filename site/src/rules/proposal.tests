@@ -1,0 +1,164 @@
+// Tries "Shorten and save" on generated museums, against a count of light that shares no code with
+// the rules.
+import ./allowance { Allowance }
+import ./calendar { Period }
+import ./fixtures { bright, dim, herbal, museum, roses, today, tulips, unmeasured }
+import ./hours { OpeningHours }
+import ./item { ExhibitionId, OpeningId, Showing }
+import ./register { Exhibition }
+import ./scheduling { save_exhibition }
+
+type Change = correct_reading | lower_allowance | extend | move
+
+// One showing of the herbal, in an exhibition of its own.
+data Stay { rest: u8, days: u8, case: u8, opening: u8 }
+
+// The museum is closed on Mondays. Some showings are days apart, and some about a span.
+fn museum_with(stays: [Stay], ago: Int) -> Register {
+  var saved = Register { ..museum([herbal()]), exhibitions: [] }, first = today - ago
+  saved.lighting.hours = OpeningHours { first_week: [0, 10, 10, 10, 10, 10, 10] }
+  for i, stay in stays {
+    first += stay.rest % 20 + if i > 0 and stay.rest % 3 == 2 { 345 } else { 0 }
+    period = Period { first, last: first + stay.days % 25 }
+    saved.exhibitions.push(Exhibition { id: ExhibitionId(i), title: "Show", period })
+    saved.items[0].showings.push(Showing {
+      exhibition: ExhibitionId(i),
+      case: [bright, dim, unmeasured][stay.case % 3],
+      period,
+      opening: [some(roses), some(tulips), none][stay.opening % 3],
+    })
+
+    first = period.last + 1
+  }
+
+  saved
+}
+
+fn changed(saved: Register, change: Change, which: u8, by: (u8, u8)) -> Register {
+  var draft = copy saved
+  show = saved.exhibitions[which % saved.exhibitions.size]
+  (sooner, later) = (Int(by.0) % 40, Int(by.1) % 40)
+  Period { first, last } = show.period
+  match change {
+    :correct_reading => draft.lighting.cases[which % 2].readings[0].lux = 100 + 2 * Int(by.0)
+    :lower_allowance => draft.items[0].allowance.lux_hours = 500 * (1 + sooner)
+    :extend => save_exhibition(edit draft, Exhibition {
+      ..show,
+      period: Period { first: first - sooner, last: last + later },
+    })
+    :move => save_exhibition(edit draft, Exhibition {
+      ..show,
+      period: Period { first: first + later - sooner, last: last + later - sooner },
+    })
+  }
+
+  draft
+}
+
+// A showing on one of its days.
+data Outing { day: Int, showing: Showing }
+
+fn outings(register: Register) -> List<Outing> {
+  register.items[0].showings
+    .flat_map(it => List.filled_by(it.period.days(), i => {
+      day = it.period.first + i
+      Outing { day, showing: Showing { ..it, period: Period { first: day, last: day } } }
+    }))
+    .sorted_by(it => (it.day, Int(it.showing.exhibition)))
+}
+
+fn Outing.is_open(self) -> Bool { (@day - today) % 7 != 0 }
+
+fn Outing.lux_hours(self, register: Register) -> Int {
+  lux = register.lighting.cases[Int(@showing.case) - 1].readings.first()?.lux else 200
+  if @is_open() { 10 * lux } else { 0 }
+}
+
+fn all_fit(register: Register, days: [Outing]) -> Bool {
+  book = register.items[0]
+  Set.of(days.map(it => it.day)).size == days.size
+    and are_within(register, days, book.allowance)
+    and book.openings.all(
+      page => are_within(register, days.filter(it => it.showing.opening == page.id), page.allowance)
+    )
+}
+
+// Any span that's over can slide forward until it begins on a day on show.
+fn are_within(register: Register, days: [Outing], allowance: Allowance) -> Bool {
+  lit = days.filter(it => it.is_open()).map(it => (it.day, it.lux_hours(register)))
+  lit.all(((first, _)) => {
+    span = lit.filter(it => first <= it.0 < first + 366)
+    span.sum(it => it.1) <= allowance.lux_hours or span.all(it => it.0 < today)
+  })
+}
+
+// No run of a showing's coming days would fit that's better than the one it kept.
+fn expect_longest(saved: Register, asked: Register, kept: [Outing], wanted: Showing) {
+  coming =
+    outings(asked).filter(it => it.showing.exhibition == wanted.exhibition and it.day >= today)
+  (own, others) = (kept.filter(it => coming.has(it)), kept.filter(it => not coming.has(it)))
+  was = saved.items[0].showings[Int(wanted.exhibition)].period
+
+  // An extension isn't asked to give up booked days, nor a showing that's under way to break off.
+  booked = if wanted.period.days() > was.days() { own.filter(it => was.has(it.day)) } else { [] }
+  for from in 0..if wanted.period.first < today and booked.is_empty() { 1 } else { coming.size } {
+    for to in from + 1..=coming.size {
+      run = coming[from..to]
+      is_better = run.count(it => it.is_open()) > own.count(it => it.is_open())
+        or (0 < own.size < run.size and own.all(it => run.has(it)))
+      if is_better and booked.all(it => run.has(it)) {
+        expect not all_fit(asked, others + run)
+        break
+      }
+    }
+  }
+}
+
+test "shortening leaves plans that fit, and cuts no more than it must" (
+  stays: [Stay; 3],
+  ago: u8,
+  change: Change,
+  which: u8,
+  by: (u8, u8),
+) {
+  saved = museum_with(stays, Int(ago) % 60 - 30)
+  asked = changed(saved, change, which, by)
+  proposal = Proposal(saved, asked, today)
+  wanted = outings(asked)
+  past = wanted.filter(it => it.day < today)
+
+  // The only change that can't be saved at all is one that clashes on days that have passed.
+  expect (proposal.as_asked is none and proposal.cut_back is none) == not all_fit(asked, past)
+  cut = proposal.cut_back else {
+    expect all_fit(asked, wanted) or not all_fit(asked, past) or not all_fit(saved, outings(saved))
+    return
+  }
+
+  kept = outings(cut)
+  expect all_fit(asked, kept) and not all_fit(asked, wanted)
+  expect kept.filter(it => it.day < today) == past
+  expect kept.all(it => wanted.has(it))
+  for showing in asked.items[0].showings { expect_longest(saved, asked, kept, showing) }
+}
+
+test "an extension costs no showing a day that it had" (stays: [Stay; 3], which: u8, by: (u8, u8)) {
+  saved = museum_with(stays, -40)
+  proposal = Proposal(saved, changed(saved, :extend, which, by), today)
+  if proposal.cut_back is some(cut) and all_fit(saved, outings(saved)) {
+    kept = outings(cut)
+    expect outings(saved).all(it => kept.has(it))
+  }
+}
+
+test "after a correction, no showing gives way to a later one" (
+  stays: [Stay; 3],
+  ago: u8,
+  lux: u8,
+) {
+  saved = museum_with(stays, Int(ago) % 60 - 30)
+  asked = changed(saved, :correct_reading, 0, (lux, 0))
+  cut = Proposal(saved, asked, today).cut_back else return
+  for showing in asked.items[0].showings {
+    expect_longest(saved, asked, outings(cut).filter(it => it.day <= showing.period.last), showing)
+  }
+}
