@@ -43,6 +43,10 @@ pub fn Period.days(self) -> Int { @last - @first + 1 }
 
 pub fn Period.has(self, day: Int) -> Bool { @first <= day <= @last }
 
+pub fn Period.includes(self, other: Period) -> Bool {
+  @first <= other.first and other.last <= @last
+}
+
 pub fn Period.overlaps(self, other: Period) -> Bool {
   claim result == any day in @first..=@last { other.has(day) }
 
