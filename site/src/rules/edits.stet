@@ -8,6 +8,14 @@ import ./register { Refusal, Register, changed_elsewhere }
 
 // An object keeps the showings that the register has for it, which may be newer than the form's.
 pub fn save_item(edit draft: Register, details: Item) {
+  claim fails == any it in (old draft).showings_of(details.id) {
+    it.opening is some(id) and every kept in details.openings { kept.id != id }
+  }
+
+  claim every i, it in (old draft).items {
+    draft.items[i].id == it.id and draft.items[i].showings == it.showings
+  }
+
   saved = Item { ..details, showings: draft.showings_of(details.id) }
   if saved.showings.any(it => it.opening is some(id) and saved.opening(id) is none) {
     fail Refusal {
@@ -25,11 +33,23 @@ fn put<T>(edit list: List<T>, take value: T, is_replaced: fn(T) -> Bool) {
 }
 
 pub fn save_case(edit draft: Register, id: CaseId, name: Str, gallery: Str) {
+  claim every i, it in (old draft).lighting.cases {
+    draft.lighting.cases[i].id == it.id and draft.lighting.cases[i].readings == it.readings
+  }
+
   readings = copy (draft.lighting.case(id)?.readings else [])
   put(edit draft.lighting.cases, Case { id, name, gallery, readings }, it => it.id == id)
 }
 
 pub fn remove_case(edit draft: Register, id: CaseId) {
+  claim fails == any object in (old draft).items {
+    any it in object.showings { it.case == id }
+  }
+
+  claim every it in (old draft).lighting.cases {
+    draft.lighting.cases.has(it) == (fails or it.id != id)
+  }
+
   if draft.bookings().any(it => it.showing.case == id) {
     fail Refusal {
       reason: "A case that has showings can't be deleted, since their light depends on it.",
@@ -51,6 +71,12 @@ pub fn remove_reading(edit draft: Register, case: CaseId, id: Int) {
 
 // `replaced` is the day on which the timetable began, if it's being changed.
 pub fn save_timetable(edit draft: Register, saved: Timetable, replaced: Day?) {
+  claim every day: Day {
+    if day < saved.from and day < (replaced else saved.from) {
+      draft.lighting.hours.on(day) == (old draft).lighting.hours.on(day)
+    }
+  }
+
   edit timetables = draft.lighting.hours.timetables
   timetables.retain(it => it.from != replaced)
   if timetables.any(it => it.from == saved.from) {

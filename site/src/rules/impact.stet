@@ -1,10 +1,13 @@
 // Finds every object that a change would affect, whatever kind of change it is.
-import ./calendar { Day }
-import ./exposure { ledger_of, light_on }
+import ./calendar { Day, earliest_day }
+import ./exposure { ledger_of, light_between, light_on }
 import ./item { Item, Showing, Surface }
+import ./ledger { Ledger }
 import ./objections { clash, is_within }
 import ./register { Register }
 import ./standing { Standing, standing_in }
+
+part proofs/impact
 
 // How a change leaves the fullest of the spans that it touches.
 pub data Effect {
@@ -24,6 +27,7 @@ pub fn Impact.is_troubled(self) -> Bool { @is_over() or clash(@item.showings) is
 pub fn impacts(before: Register, after: Register, today: Day) -> List<Impact> {
   claim result.map(it => it.item) == after.items.filter(item => is_affected(before, after, item))
   claim every it in result { it.is_over() or stays_within(before, after, it.item) }
+  claim every it in result { it.tells_of_the_past(before, after, today) }
 
   after.items
     .filter(item => is_affected(before, after, item))
@@ -41,7 +45,7 @@ spec fn changed_spans_are_within(
   item: Item,
   surface: Surface,
 ) -> Bool {
-  every day: Int {
+  every day: Day {
     if has_new_allowance(before, item, surface)
         or light_on(before.lighting, before.showings_of(item.id), surface, day)
           != light_on(after.lighting, item.showings, surface, day) {
@@ -50,6 +54,26 @@ spec fn changed_spans_are_within(
       }
     }
   }
+}
+
+// Each surface whose total of past light would change has an effect that says by how much.
+spec fn Impact.tells_of_the_past(self, before: Register, after: Register, today: Day) -> Bool {
+  every surface in @item.surfaces() {
+    change = past_change(before, after, @item, surface, today)
+    change == 0
+      or any it in @effects { it.after.surface == surface and it.received_change == change }
+  }
+}
+
+spec fn past_change(
+  before: Register,
+  after: Register,
+  item: Item,
+  surface: Surface,
+  today: Day,
+) -> Int {
+  light_between(after.lighting, item.showings, surface, earliest_day, today - 1)
+    - light_between(before.lighting, before.showings_of(item.id), surface, earliest_day, today - 1)
 }
 
 spec fn is_lit_alike(before: Register, after: Register, item: Item, surface: Surface) -> Bool {
@@ -95,7 +119,7 @@ fn changed_days(before: Register, after: Register, item: Item, surface: Surface)
 }
 
 fn impact_on(before: Register, after: Register, item: Item, today: Day) -> Impact {
-  claim result.item == item
+  claim result.item == item and result.tells_of_the_past(before, after, today)
   claim result.is_over() or stays_within(before, after, item)
 
   earlier = before.showings_of(item.id)
@@ -114,17 +138,27 @@ fn effect_on(
   surface: Surface,
   today: Day,
 ) -> Effect? {
+  claim (result?.received_change else 0) == past_change(before, after, item, surface, today)
+  claim if result is some(effect) { effect.after.surface == surface }
   claim (result is some(effect) and effect.after.is_over())
     or changed_spans_are_within(before, after, item, surface)
 
   was = ledger_of(before.lighting, before.showings_of(item.id), surface)
   now = ledger_of(after.lighting, item.showings, surface)
+  prove now.total(earliest_day, today - 1) - was.total(earliest_day, today - 1)
+    == past_change(before, after, item, surface, today)
   (from, to) = if has_new_allowance(before, item, surface) {
-    (now.first, now.end())
+    (min(was.first, now.first), now.end())
   } else {
     try was.differences(now)
   }
 
+  prove every day: Int {
+    if day < earliest_day { was.entry(day) == 0 and now.entry(day) == 0 }
+  }
+
+  proof other_spans_are_unchanged(before, after, item, surface, now, from, to)
+  proof earlier_days_cancel(was, now, from, today - 1)
   Effect {
     after: standing_in(now, surface, from, to, today),
     light_before: standing_in(was, surface, from, to, today).span.light,

@@ -39,3 +39,11 @@ test "an opening's new span of years is listed only if that opening has showings
   after.items[0].openings[at].allowance.years = 2
   expect impacts(before, after, today).size == listed
 }
+
+test "lost past light is reported even if the allowance changes too" {
+  april = showing(bright, "2027-04-01", "2027-04-05")
+  var after = museum([heron([april])])
+  after.items[0].allowance.years = 2
+  found = impacts(museum([heron([january, april])]), after, today)
+  expect found[0].effects[0].received_change == -2_000_000
+}

@@ -70,8 +70,37 @@ pub fn Item.opening(self, id: OpeningId) -> read Opening? {
   @openings.first_where(it => it.id == id)
 }
 
+// Whether this has its object on show on a day in the same exhibition and case as `like`, and at
+// the same opening.
+pub spec fn Showing.shows(self, like: Showing, day: Int) -> Bool {
+  @period.first <= day <= @period.last
+    and @exhibition == like.exhibition
+    and @case == like.case
+    and @opening == like.opening
+}
+
+pub spec fn Item.is_shown(self, like: Showing, day: Int) -> Bool {
+  any it in @showings { it.shows(like, day) }
+}
+
+// Both records say the same of each day before this one, however those are split into showings.
+pub spec fn Item.has_same_past(self, other: Item, today: Int) -> Bool {
+  every like: Showing {
+    every day: Int {
+      day >= today or @is_shown(like, day) == other.is_shown(like, day)
+    }
+  }
+}
+
 // A showing that carries straight on from another just like it is joined to that one.
 pub fn Item.add(edit self, showing: Showing) {
+  claim identical(self, Item { ..old self, showings: @showings })
+  claim every like: Showing {
+    every day: Int {
+      @is_shown(like, day) == ((old self).is_shown(like, day) or showing.shows(like, day))
+    }
+  }
+
   for edit earlier in @showings {
     if earlier.period.last + 1 == showing.period.first
         and earlier.during(showing.period) == showing {

@@ -73,7 +73,16 @@ pub fn Register.accept(edit self, take proposed: Register, today: Day) {
   self = proposed
 }
 
+// No object's record of the days before this one differs, and nor does their light.
+pub spec fn Register.has_same_past(self, other: Register, today: Day) -> Bool {
+  @lighting == other.lighting and @items.size == other.items.size and every i, it in @items {
+    it.id == other.items[i].id and it.has_same_past(other.items[i], today)
+  }
+}
+
 pub fn Register.book(edit self, booking: Booking) {
+  claim @has_same_past(old self, booking.showing.period.first)
+
   showing = booking.showing
   run = @exhibition(showing.exhibition)?.period else fail changed_elsewhere
   if run.shared_with(showing.period) != showing.period {
@@ -88,6 +97,8 @@ pub fn Register.book(edit self, booking: Booking) {
 
 // Gives up a booking's days, beginning with `from`.
 pub fn Register.release(edit self, booking: Booking, from: Day) {
+  claim @has_same_past(old self, from)
+
   edit booked = @item(booking.item) else fail changed_elsewhere
   at = booked.showings.find(booking.showing) else fail changed_elsewhere
   if booking.showing.before(from) is some(kept) {

@@ -42,6 +42,12 @@ pub fn can_remove(register: Register, id: ExhibitionId, today: Day) -> Bool {
 }
 
 pub fn remove_exhibition(edit draft: Register, id: ExhibitionId, today: Day) {
+  claim fails == any object in (old draft).items {
+    any it in object.showings { it.exhibition == id and it.period.first < today }
+  }
+
+  claim draft.has_same_past(old draft, today)
+
   if not can_remove(draft, id, today) {
     fail Refusal { reason: "Objects have had light in this exhibition, so it stays on the record." }
   }

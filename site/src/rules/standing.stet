@@ -22,6 +22,15 @@ pub fn Standing.percent(self) -> Int { (@span.light * 100).ceil_div(@surface.all
 
 // The fullest of the spans that include a day from `from` to `to`.
 pub fn standing_in(ledger: Ledger, surface: Surface, from: Int, to: Int, today: Day) -> Standing {
+  claim result.surface == surface
+  claim result.span.last - result.span.first + 1 == surface.allowance.span_days()
+  claim result.span.last >= from and result.span.first <= to
+  claim result.span.light == ledger.total(result.span.first, result.span.last)
+  claim result.received == ledger.total(result.span.first, min(result.span.last, today - 1))
+  claim result.is_over() == any last in from..to + surface.allowance.span_days() {
+    surface.allowance.is_exceeded(ledger, last)
+  }
+
   span = ledger.fullest(surface.allowance.span_days(), from, to)
   Standing { surface, span, received: ledger.between(span.first, min(span.last, today - 1)) }
 }

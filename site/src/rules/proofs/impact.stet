@@ -1,0 +1,55 @@
+// Why an effect only has to look at the days between the first change and the last.
+part of impact
+
+proof fn earlier_days_cancel(was: Ledger, now: Ledger, from: Int, last: Int) {
+  require every day: Int {
+    if day < max(from, earliest_day) { was.entry(day) == now.entry(day) }
+  }
+
+  decreases last + 1 - earliest_day
+  claim now.total(from, last) - was.total(from, last)
+    == now.total(earliest_day, last) - was.total(earliest_day, last)
+
+  if last >= earliest_day { earlier_days_cancel(was, now, from, last - 1) }
+}
+
+proof fn other_spans_are_unchanged(
+  before: Register,
+  after: Register,
+  item: Item,
+  surface: Surface,
+  now: Ledger,
+  from: Int,
+  to: Int,
+) {
+  require every day: Int {
+    now.entry(day) == light_on(after.lighting, item.showings, surface, day)
+  }
+
+  require every day: Int {
+    from <= day <= to
+      or now.entry(day)
+        == if has_new_allowance(before, item, surface) {
+          0
+        } else {
+          light_on(before.lighting, before.showings_of(item.id), surface, day)
+        }
+  }
+
+  claim changed_spans_are_within(before, after, item, surface)
+    or any last in from..to + surface.allowance.span_days() {
+      surface.allowance.is_exceeded(now, last)
+    }
+
+  prove every last: Int {
+    surface.allowance.is_exceeded(now, last)
+      == not is_within(after.lighting, item.showings, surface, last)
+  }
+
+  if has_new_allowance(before, item, surface) {
+    prove every last: Int {
+      from <= last < to + surface.allowance.span_days()
+        or not surface.allowance.is_exceeded(now, last)
+    }
+  }
+}
