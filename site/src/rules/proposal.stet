@@ -2,7 +2,7 @@
 import ./calendar { Day }
 import ./impact { Impact, impacts }
 import ./register { Register }
-import ./shortening { shortened }
+import ./shortening { is_cut_from, shortened }
 
 pub data Proposal {
   before: Register,
@@ -18,6 +18,11 @@ pub fn Proposal.new(before: Register, after: Register, today: Day) -> Proposal {
   claim is_permutation(result.impacts, impacts(before, after, today))
   claim result.as_asked == if before.permits(after, today) { some(after) } else { none }
   claim if result.cut_back is some(offered) { before.permits(offered, today) }
+  claim if result.cut_back is some(offered) {
+    offered.has_same_past(after, today)
+      and offered.exhibitions == after.exhibitions
+      and every i, it in offered.items { is_cut_from(it, after.items[i], today) }
+  }
 
   affected = impacts(before, after, today).sorted_by(it => not it.is_troubled())
   var cut = copy after
