@@ -6,16 +6,17 @@ import ./rules/calendar { Day, day_of }
 import ./rules/register { Register, changed_elsewhere }
 import ./rules/rest { Trial }
 import ./rules/sample { sample_register }
+import ./rules/saved_register { SavedRegister }
 import ./rules/summary { summarize }
 
 pub var today = current_day()
 pub var trial = Trial {}
-pub var history = undo.History<Register>.new(max_steps: 50)
+pub var history = undo.History<SavedRegister>.new(max_steps: 50)
 
 // Undo is forgotten when another tab saves, since it would erase that tab's work.
 live saved = storage.slot(
   "register",
-  sample_register(@today),
+  whole(sample_register(@today)),
   area: :unsent,
   shows_notice: false,
   on.outside_change: @history.clear(),
@@ -25,7 +26,7 @@ pub live has_failed = @saved.has_failed
 pub live is_unreadable = @saved.is_unreadable
 pub live is_first_visit = @saved.found is none
 
-pub live register = @saved.value
+pub live register = @saved.value.register
 
 pub live bookings = @register.bookings()
 
@@ -52,27 +53,31 @@ pub fn set_trial(wanted: Trial) { @trial = wanted }
 pub fn accept(before: Register, after: Register) {
   day = current_day()
   @saved.change(newest => {
-    if newest != before { fail changed_elsewhere }
+    if newest.register != before { fail changed_elsewhere }
     newest.accept(after, day)
   })
 
-  if after != before { @history.record(before) }
+  if after != before { @history.record(whole(before)) }
 }
 
 // A whole register is taken as it is, and the overview shows any excess that it has.
 pub fn replace_all(other: Register) {
-  @history.record(@register)
-  @saved.set(other)
+  @history.record(@saved.value)
+  @saved.set(whole(other))
+}
+
+fn whole(other: Register) -> SavedRegister {
+  SavedRegister.of(other) else panic("only a draft can have an object in two places")
 }
 
 pub fn step_back() {
   @saved.read_again()
-  var restored = copy @register
+  var restored = copy @saved.value
   if @history.undo(edit restored) { @saved.set(restored) }
 }
 
 pub fn step_forward() {
   @saved.read_again()
-  var restored = copy @register
+  var restored = copy @saved.value
   if @history.redo(edit restored) { @saved.set(restored) }
 }

@@ -1,4 +1,4 @@
-// The whole register. A change is made to a copy, which `accept` then takes or refuses.
+// The whole register. A change is made to a copy, which a SavedRegister then takes or refuses.
 import json { Json }
 import ./calendar { Day, Period }
 import ./item { ExhibitionId, Item, ItemId, Showing }
@@ -60,17 +60,6 @@ pub fn Register.permits(self, proposed: Register, today: Day) -> Bool {
     before = @showings_of(it.id)
     it.showings == before or allows(proposed.lighting, before, it, today)
   })
-}
-
-pub fn Register.accept(edit self, take proposed: Register, today: Day) {
-  claim succeeds == (old self).permits(proposed, today)
-  claim if succeeds { identical(self, proposed) } else { identical(self, old self) }
-
-  if not @permits(proposed, today) {
-    fail Refusal { reason: "That would overexpose an object, or put it in two places at once." }
-  }
-
-  self = proposed
 }
 
 // No object's record of the days before this one differs, and nor does their light.

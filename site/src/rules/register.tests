@@ -1,23 +1,7 @@
-import ./fixtures { bright, day, dim, heron, museum, showing, today, unmeasured }
+import ./fixtures { bright, day, dim, heron, museum, showing, today }
 
 fn heron_in(case: CaseId, first: Str, last: Str) -> Booking {
   Booking { item: heron().id, showing: showing(case, first, last) }
-}
-
-test "a booking is accepted only if it fits" {
-  var saved = museum([heron()]), fitting = museum([heron()]), harsh = museum([heron()])
-  fitting.book(heron_in(bright, "2027-04-01", "2027-04-30"))
-  harsh.book(heron_in(unmeasured, "2027-04-01", "2027-04-16"))
-  expect saved.accept(harsh, today) fails Refusal { .. }
-  saved.accept(fitting, today)
-  expect saved.bookings() == [heron_in(bright, "2027-04-01", "2027-04-30")]
-}
-
-test "a corrected reading is accepted even though it puts an object over" {
-  var saved = museum([heron([showing(bright, "2027-04-01", "2027-04-30")])])
-  var corrected = copy saved
-  corrected.lighting.cases[0].readings[0].lux = 900
-  saved.accept(corrected, today)
 }
 
 test "a booking has to be within its exhibition, and in a case that exists" {

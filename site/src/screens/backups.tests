@@ -1,5 +1,6 @@
 import test_tabs { css, open_tab }
-import ../visits { texts }
+import ../rules/fixtures { dim, heron, museum, showing }
+import ../visits { open_with, texts }
 
 with test_tabs
 
@@ -38,6 +39,12 @@ test "a damaged save isn't passed off as the register" {
   tab.store(:unsent, "register", "not JSON")
   tab.reload()
   expect tab.is_visible("Restore a backup.")
+}
+
+test "a save that has an object in two places is treated as damaged" {
+  (first, is_damaged) = each(("2027-04-11", false), ("2027-04-10", true))
+  item = heron([showing(dim, "2027-04-01", "2027-04-10"), showing(dim, first, "2027-04-30")])
+  expect open_with(museum([item]), "/").is_visible("Restore a backup.") == is_damaged
 }
 
 test "a change that the browser couldn't keep isn't called saved" {
