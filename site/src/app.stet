@@ -4,6 +4,7 @@ import router
 import widgets/dialog
 import widgets/toasts
 import widgets/tooltips
+import ./changes
 import ./desk
 import ./forms/editor { Editors }
 import ./screens/backups { StorageNotice }
@@ -15,6 +16,16 @@ import ./screens/item_page
 import ./screens/items
 import ./screens/opening_hours
 import ./screens/overview
+
+// No form can go round the check. Only a whole register, or a step of Undo, is saved without it.
+claim never uses Storage.set except [
+  desk.accept,
+  desk.replace_all,
+  desk.step_back,
+  desk.step_forward,
+]
+
+claim never uses desk.accept except [changes.save]
 
 pub view Layout(children: view()) {
   <div class="shell side">

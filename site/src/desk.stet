@@ -51,6 +51,8 @@ pub fn set_trial(wanted: Trial) { @trial = wanted }
 
 // `after` was made from `before`, so it would erase whatever another tab has saved since.
 pub fn accept(before: Register, after: Register) {
+  claim if succeeds { SavedRegister.accept(proposed: after) returned _ }
+
   day = current_day()
   @saved.change(newest => {
     if newest.register != before { fail changed_elsewhere }
