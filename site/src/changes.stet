@@ -5,6 +5,7 @@ import widgets/dialog
 import widgets/toasts
 import ./desk
 import ./forms/editor { Editor }
+import ./rules/calendar { Day }
 import ./rules/proposal { Proposal }
 import ./rules/register { Refusal, Register }
 
@@ -38,12 +39,16 @@ pub fn new_id() -> Int { Random.below(1 << 48) }
 pub fn propose(done: Str, change: fn(edit Register) fails Refusal) {
   after = drafted(done, change) else return
   proposed = Proposal(desk.register, after, desk.today)
-  if proposed.impacts.is_empty() { save(proposed.before, after) } else { @in_review = proposed }
+  if proposed.impacts.is_empty() {
+    save(proposed.before, after, proposed.today)
+  } else {
+    @in_review = proposed
+  }
 }
 
 // Saves a change with no review, when the curator has already seen what it does.
 pub fn make(done: Str, change: fn(edit Register) fails Refusal) {
-  if drafted(done, change) is some(after) { save(desk.register, after) }
+  if drafted(done, change) is some(after) { save(desk.register, after, desk.today) }
 }
 
 fn drafted(done: Str, change: fn(edit Register) fails Refusal) -> Register? {
@@ -57,8 +62,8 @@ fn drafted(done: Str, change: fn(edit Register) fails Refusal) -> Register? {
   draft
 }
 
-pub fn save(before: Register, after: Register) {
-  desk.accept(before, after) catch refused { return tell(refused) }
+pub fn save(before: Register, after: Register, day: Day) {
+  desk.accept(before, after, day) catch refused { return tell(refused) }
   if not desk.has_failed { toasts.show(@when_saved, kind: :success) }
   close()
 }

@@ -3,7 +3,7 @@ import locale
 import storage
 import extra/undo
 import ./rules/calendar { Day, day_of }
-import ./rules/register { Register, changed_elsewhere }
+import ./rules/register { Refusal, Register, changed_elsewhere }
 import ./rules/rest { Trial }
 import ./rules/sample { sample_register }
 import ./rules/saved_register { SavedRegister }
@@ -49,11 +49,16 @@ task follow_the_date {
 
 pub fn set_trial(wanted: Trial) { @trial = wanted }
 
-// `after` was made from `before`, so it would erase whatever another tab has saved since.
-pub fn accept(before: Register, after: Register) {
-  claim if succeeds { SavedRegister.accept(proposed: after) returned _ }
+// `after` was made from `before`, so it would erase whatever another tab has saved since. It was
+// made on `day`, so on a later one it could erase light that has been received since.
+pub fn accept(before: Register, after: Register, day: Day) {
+  claim if succeeds { SavedRegister.accept(proposed: after, today: day) returned _ }
 
-  day = current_day()
+  @today = current_day()
+  if @today != day {
+    fail Refusal { reason: "A new day has begun. Look again before you save." }
+  }
+
   @saved.change(newest => {
     if newest.register != before { fail changed_elsewhere }
     newest.accept(after, day)

@@ -29,13 +29,13 @@ pub view Review(proposal: Proposal) {
       if proposal.as_asked is some(asked) {
         <button
           class.primary={proposal.cut_back is none}
-          on.click={changes.save(proposal.before, asked)}
+          on.click={changes.save(proposal.before, asked, proposal.today)}
         >
           if proposal.cut_back is none { "Confirm" } else { "Save, and resolve later" }
         </button>
       }
       if proposal.cut_back is some(cut) {
-        <button class="primary" on.click={changes.save(proposal.before, cut)}>
+        <button class="primary" on.click={changes.save(proposal.before, cut, proposal.today)}>
           "Shorten and save"
         </button>
       }

@@ -1,4 +1,4 @@
-import test_tabs { BrowserTab }
+import test_tabs { BrowserTab, wait }
 import ../rules/fixtures { bright, dim, heron, museum, showing }
 import ../rules/item { ExhibitionId }
 import ../rules/register { Exhibition, Register }
@@ -6,18 +6,22 @@ import ../visits { open_with, texts }
 
 with test_tabs
 
+fn correct_in(saved: Register, lux: Str) -> BrowserTab {
+  tab = open_with(saved, "/cases/1")
+  tab.click("Options for the reading of 1 Jan 2020")
+  tab.click("Correct")
+  tab.type("Brightness in lux", lux)
+  tab.click("Save")
+  tab
+}
+
 // The heron has had 10 days in the bright case, and is booked for 20 more.
 fn correct_the_reading(lux: Str) -> BrowserTab {
   item = heron([
     showing(bright, "2027-01-01", "2027-01-10"),
     showing(bright, "2027-04-01", "2027-04-20"),
   ])
-  tab = open_with(museum([item]), "/cases/1")
-  tab.click("Options for the reading of 1 Jan 2020")
-  tab.click("Correct")
-  tab.type("Brightness in lux", lux)
-  tab.click("Save")
-  tab
+  correct_in(museum([item]), lux)
 }
 
 test "a correction can shorten the bookings that no longer fit, in one step of Undo" {
@@ -66,13 +70,22 @@ test "a correction leaves alone a later booking that fits once the earlier one i
     showing(bright, "2027-04-01", "2027-04-30"),
     showing(dim, "2028-04-15", "2028-04-24"),
   )
-  tab = open_with(saved, "/cases/1")
-  tab.click("Options for the reading of 1 Jan 2020")
-  tab.click("Correct")
-  tab.type("Brightness in lux", "300")
-  tab.click("Save")
+  tab = correct_in(saved, "300")
   expect texts(tab, ".cut") == ["To fit: shorten its showing in Spring to 1 Apr – 10 Apr 2027."]
   tab.click("Shorten and save")
   tab.visit("/exhibitions/2")
   expect texts(tab, ".dates") == ["15 Apr – 24 Apr 2028"]
+}
+
+test "a review that's left open overnight doesn't erase the day that has passed" {
+  tab = correct_in(museum([heron([showing(bright, "2027-02-20", "2027-03-10")])]), "400")
+  expect texts(tab, ".cut") == ["To fit: shorten its showing in Spring to 20 Feb – 28 Feb 2027."]
+  wait(16h)
+  tab.click("Shorten and save")
+  expect texts(tab, ".dose") == ["19,000 lx·h"]
+  expect tab.is_visible("A new day has begun. Look again before you save.")
+  tab.click("Save")
+  expect texts(tab, ".cut") == ["To fit: shorten its showing in Spring to 20 Feb – 1 Mar 2027."]
+  tab.click("Shorten and save")
+  expect texts(tab, ".dose") == ["40,000 lx·h"]
 }

@@ -6,6 +6,8 @@ import ./shortening { is_cut_from, shortened }
 
 pub data Proposal {
   before: Register,
+  // The day on which it was worked out.
+  today: Day,
   impacts: List<Impact>,
   // The change just as it was asked for, unless the rules forbid that.
   as_asked: Register?,
@@ -14,7 +16,7 @@ pub data Proposal {
 }
 
 pub fn Proposal.new(before: Register, after: Register, today: Day) -> Proposal {
-  claim identical(result.before, before)
+  claim identical(result.before, before) and result.today == today
   claim is_permutation(result.impacts, impacts(before, after, today))
   claim result.as_asked == if before.permits(after, today) { some(after) } else { none }
   claim if result.cut_back is some(offered) { before.permits(offered, today) }
@@ -34,6 +36,7 @@ pub fn Proposal.new(before: Register, after: Register, today: Day) -> Proposal {
 
   Proposal {
     before,
+    today,
     impacts: affected,
     as_asked: if before.permits(after, today) { after } else { none },
     cut_back: if cut != after and before.permits(cut, today) { cut } else { none },
