@@ -50,3 +50,12 @@ test "a shorter showing is the longest that fits" (ago: u8, shown: u8, asked: u8
   longest = parts.last_where(part => fits(three_cases(), item, part, today))
   expect leaving_early(three_cases(), item, wanted, today) == longest
 }
+
+test "a later start is the earliest that fits" (ago: u8, shown: u8, asked: u8) {
+  first = today - 150 - Int(ago)
+  item = heron([april.during(Period { first, last: first + shown % 40 })])
+  wanted = april.during(Period { first: today, last: today + asked % 50 })
+  parts = List.filled_by(wanted.period.days(), i => wanted.since(today + i)).filter_map(it => it)
+  longest = parts.first_where(part => fits(three_cases(), item, part, today))
+  expect joining_late(three_cases(), item, wanted, today) == longest
+}

@@ -18,7 +18,11 @@ pub fn Standing.left(self) -> Int { @surface.allowance.limit() - @span.light }
 pub fn Standing.is_over(self) -> Bool { @left() < 0 }
 
 // This is rounded up, so it's over 100 exactly when the span is over the allowance.
-pub fn Standing.percent(self) -> Int { (@span.light * 100).ceil_div(@surface.allowance.limit()) }
+pub fn Standing.percent(self) -> Int {
+  claim (result > 100) == @is_over()
+
+  (@span.light * 100).ceil_div(@surface.allowance.limit())
+}
 
 // The fullest of the spans that include a day from `from` to `to`.
 pub fn standing_in(ledger: Ledger, surface: Surface, from: Int, to: Int, today: Day) -> Standing {
@@ -54,8 +58,19 @@ pub fn standing_now(
   standing_in(days, surface, today, max(today, days.end()), today)
 }
 
+// Some part of the object has too much light in a span that hasn't ended.
+pub spec fn has_excess(lighting: Lighting, item: Item, today: Day) -> Bool {
+  any surface in item.surfaces() {
+    any last: Int {
+      last >= today and not is_within(lighting, item.showings, surface, last)
+    }
+  }
+}
+
 // The standing of whichever of an object's surfaces is nearest its limit.
 pub fn tightest_now(lighting: Lighting, item: Item, today: Day) -> Standing {
+  claim result.is_over() == has_excess(lighting, item, today)
+
   tightest(item.surfaces().map(surface => standing_now(lighting, item.showings, surface, today)))
 }
 
@@ -73,6 +88,9 @@ pub fn standings_around(
 }
 
 pub fn tightest(standings: [Standing]) -> Standing {
+  claim standings.has(result)
+  claim result.is_over() == any it in standings { it.is_over() }
+
   standings.max_by(it => it.percent()) else panic("every object has a surface")
 }
 

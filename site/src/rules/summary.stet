@@ -3,7 +3,7 @@ import ./calendar { Day }
 import ./item { Item }
 import ./lighting { Lighting }
 import ./rest { Trial, next_showing }
-import ./standing { Standing, tightest_now }
+import ./standing { Standing, has_excess, tightest_now }
 
 pub table State | label: Str       | tone: Literal {
   over          | "Over allowance" | "danger"
@@ -16,6 +16,9 @@ pub table State | label: Str       | tone: Literal {
 pub data Summary { standing: Standing, state: State, next: Day? }
 
 pub fn summarize(lighting: Lighting, item: Item, trial: Trial, today: Day) -> Summary {
+  claim (result.state == :over) == has_excess(lighting, item, today)
+  claim result.next == next_showing(lighting, item, trial, today)?.day
+
   standing = tightest_now(lighting, item, today)
   next = next_showing(lighting, item, trial, today)?.day
 
