@@ -40,16 +40,14 @@ pub fn Allowance.forbids(self, before: Ledger, after: Ledger, today: Int) -> Boo
   // Neighboring days share nearly all their spans, so each span is only looked at once.
   var unchecked = today
   for day in today..max(before.end(), after.end()) {
+    // The spans that this day skips were found to be within the allowance on an earlier one.
     invariant every last in day..unchecked { not @is_exceeded(after, last) }
 
     if after.on(day) <= before.on(day) { continue }
     for last in max(day, unchecked)..day + @span_days() {
       invariant every earlier in day..last { not @is_exceeded(after, earlier) }
 
-      if after.between(last - @span_days() + 1, last) > @limit() {
-        prove @is_exceeded(after, last)
-        return true
-      }
+      if after.between(last - @span_days() + 1, last) > @limit() { return true }
     }
 
     unchecked = day + @span_days()

@@ -80,13 +80,6 @@ pub spec fn OpeningHours.is_settled(self, day: Int) -> Bool {
 pub proof fn weeks_repeat(hours: OpeningHours, day: Day) {
   require hours.is_settled(day)
   claim hours.on(day + 7) == hours.on(day)
-
-  prove every it in hours.timetables {
-    hours.is_in_force(it, day + 7) == hours.is_in_force(it, day)
-  }
-
-  prove hours.timetable_on(day + 7) == hours.timetable_on(day)
-  prove weekday(day + 7) == weekday(day)
 }
 
 // After this day, every week is the same.

@@ -131,12 +131,6 @@ fn last_that_fits(room: Room, lamp: Ledger, wanted: Showing, run: Period) -> Day
   while too_late - fitting.last > 1 {
     invariant fitting.first == run.first
       and run.last <= fitting.last < too_late <= wanted.period.last + 1
-    invariant can_run(room.lighting, room.item, wanted, fitting)
-    invariant every longer: Period {
-      if longer.first == run.first and too_late <= longer.last <= wanted.period.last {
-        not can_run(room.lighting, room.item, wanted, longer)
-      }
-    }
 
     half = Period { ..run, last: fitting.last + (too_late - fitting.last) / 2 }
     if run_fits(room, lamp, wanted, half, edit worst_end) {

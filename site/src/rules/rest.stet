@@ -89,8 +89,6 @@ pub fn next_showing_at(
 
     period = try Period.between(first, first + trial.days() - 1)
     while lamp.end() <= period.last {
-      invariant every day in today..lamp.end() { lamp.entry(day) == trial.dose_on(lighting, day) }
-
       lamp.enter_next_day(trial.lux * lighting.hours.on(lamp.end()).units)
     }
 

@@ -72,23 +72,7 @@ pub fn Room.new(lighting: Lighting, item: Item, opening: OpeningId?) -> Room {
 pub fn Room.takes(self, lamp: Ledger, period: Period, edit worst_end: Int) -> Bool {
   claim result == has_room(@lighting, @item, @opening, period, day => lamp.entry(day))
 
-  prove every it in @accounts {
-    it.has_room(lamp, period)
-      == bears(@lighting, @item.showings, it.surface, period, day => lamp.entry(day))
-  } by {
-    an_account_tells(it, @lighting, @item.showings, lamp, period)
-  }
-
-  prove every surface in @item.surfaces() {
-    if surface.is_lit_at(@opening) {
-      any it in @accounts { it.surface == surface }
-    }
-  }
-
-  prove has_room(@lighting, @item, @opening, period, day => lamp.entry(day))
-    == ((every it in @item.showings { not it.period.overlaps(period) })
-      and every it in @accounts { it.has_room(lamp, period) })
-
+  proof the_accounts_tell(self, lamp, period)
   if @item.showings.any(it => it.period.overlaps(period)) { return false }
   if @accounts.any(it => it.excess(lamp, period, worst_end) > 0) { return false }
   for account in @accounts {
@@ -108,8 +92,6 @@ fn Account.worst_span_end(self, lamp: Ledger, period: Period) -> Int? {
   var worst: Int? = none, most = 1
   for last in period.first..period.last + @surface.allowance.span_days() {
     invariant if worst is none { most == 1 } else { most >= 1 }
-    invariant (worst is none)
-      == every done in period.first..last { not @goes_over(lamp, period, done) }
 
     excess = @excess(lamp, period, last)
     if excess >= most { (worst, most) = (last, excess) }

@@ -52,7 +52,6 @@ pub fn shortened(lighting: Lighting, item: Item, settled: [Showing], today: Day)
     any plan in plans { plan.wanted == it }
   }
 
-  prove every plan in plans { item.showings.has(plan.wanted) }
   as_planned(item, plans, today)
 }
 

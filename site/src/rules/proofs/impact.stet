@@ -41,11 +41,6 @@ proof fn other_spans_are_unchanged(
       surface.allowance.is_exceeded(now, last)
     }
 
-  prove every last: Int {
-    surface.allowance.is_exceeded(now, last)
-      == not is_within(after.lighting, item.showings, surface, last)
-  }
-
   if has_new_allowance(before, item, surface) {
     prove every last: Int {
       from <= last < to + surface.allowance.span_days()

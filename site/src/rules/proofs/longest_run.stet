@@ -66,10 +66,6 @@ proof fn fewer_days_spare_too(
   prove every day: Int {
     light_on(lighting, fewer, surface, day) <= light_on(lighting, more, surface, day)
   }
-
-  prove every last in earliest_day..latest_day + surface.allowance.span_days() {
-    if is_within(lighting, more, surface, last) { is_within(lighting, fewer, surface, last) }
-  }
 }
 
 proof fn shorter_runs_open_less(hours: OpeningHours, first: Int, last: Int) {

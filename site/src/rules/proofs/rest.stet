@@ -21,7 +21,6 @@ proof fn waiting_cannot_help(
   if first >= horizon + 7 and Period.between(first, first + 7 * trial.weeks - 1) is some(later) {
     waiting_cannot_help(lighting, item, opening, trial, horizon, first - 7)
     earlier = Period { first: first - 7, last: later.last - 7 }
-    prove item.surfaces()[0].is_lit_at(opening)
     prove every surface in item.surfaces() {
       if surface.is_lit_at(opening)
           and bears(lighting, item.showings, surface, later, day => trial.dose_on(lighting, day)) {

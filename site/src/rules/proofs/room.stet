@@ -1,6 +1,25 @@
 // How having room relates to the ledgers, and to the check on every booking.
 part of room
 
+proof fn the_accounts_tell(room: Room, lamp: Ledger, period: Period) {
+  claim has_room(room.lighting, room.item, room.opening, period, day => lamp.entry(day))
+    == ((every it in room.item.showings { not it.period.overlaps(period) })
+      and every it in room.accounts { it.has_room(lamp, period) })
+
+  prove every it in room.accounts {
+    it.has_room(lamp, period)
+      == bears(room.lighting, room.item.showings, it.surface, period, day => lamp.entry(day))
+  } by {
+    an_account_tells(it, room.lighting, room.item.showings, lamp, period)
+  }
+
+  prove every surface in room.item.surfaces() {
+    if surface.is_lit_at(room.opening) {
+      any it in room.accounts { it.surface == surface }
+    }
+  }
+}
+
 proof fn an_account_tells(
   account: Account,
   lighting: Lighting,
@@ -34,14 +53,6 @@ pub proof fn only_its_own_days_count(
   prove every surface in item.surfaces() {
     bears(lighting, item.showings, surface, period, one)
       == bears(lighting, item.showings, surface, period, other)
-  } by {
-    prove every last in period.first..period.last + surface.allowance.span_days() {
-      days = range_list(
-        max(last - surface.allowance.span_days() + 1, period.first),
-        min(last, period.last) + 1,
-      )
-      days.sum(one) == days.sum(other)
-    }
   }
 }
 
