@@ -106,6 +106,26 @@ test "a move to a dimmer case keeps the light already received, unless it's a co
   }
 }
 
+test "a correction that drops all the past days gets a review" {
+  tab = open_menu_of_current_showing()
+  tab.click("Change")
+  tab.click("Also correct the days that have passed")
+  tab.type("First day", "2027-03-01")
+  tab.click("Save")
+  expect tab.is_visible("This takes 10,000 lx·h of past light off its record.")
+}
+
+test "a move on a showing's last day changes only that day" {
+  var saved = museum([heron([showing(bright, "2027-02-19", "2027-03-01")])])
+  saved.exhibitions[0].period = period("2027-02-19", "2027-03-01")
+  tab = open_with(saved, "/objects/1")
+  tab.click("Options for Heron from 19 Feb 2027")
+  tab.click("Change")
+  tab.type("Display case", "Dim · 25 lux")
+  tab.click("Save")
+  expect texts(tab, ".dose") == ["10,000 lx·h", "250 lx·h"]
+}
+
 test "taking an object off show keeps its past days" {
   tab = open_menu_of_current_showing()
   tab.click("Take off show")

@@ -2,7 +2,7 @@
 // the rules.
 import ./allowance { Allowance }
 import ./calendar { Period }
-import ./fixtures { bright, dim, herbal, museum, roses, today, tulips, unmeasured }
+import ./fixtures { bright, dim, herbal, heron, museum, roses, showing, today, tulips, unmeasured }
 import ./hours { OpeningHours }
 import ./item { ExhibitionId, OpeningId, Showing }
 import ./register { Exhibition }
@@ -138,7 +138,7 @@ test "shortening leaves plans that fit, and cuts no more than it must" (
   expect all_fit(asked, kept) and not all_fit(asked, wanted)
   expect kept.filter(it => it.day < today) == past
   expect kept.all(it => wanted.has(it))
-  for showing in asked.items[0].showings { expect_longest(saved, asked, kept, showing) }
+  for booked in asked.items[0].showings { expect_longest(saved, asked, kept, booked) }
 }
 
 test "an extension costs no showing a day that it had" (stays: [Stay; 3], which: u8, by: (u8, u8)) {
@@ -158,7 +158,17 @@ test "after a correction, no showing gives way to a later one" (
   saved = museum_with(stays, Int(ago) % 60 - 30)
   asked = changed(saved, :correct_reading, 0, (lux, 0))
   cut = Proposal(saved, asked, today).cut_back else return
-  for showing in asked.items[0].showings {
-    expect_longest(saved, asked, outings(cut).filter(it => it.day <= showing.period.last), showing)
+  for booked in asked.items[0].showings {
+    expect_longest(saved, asked, outings(cut).filter(it => it.day <= booked.period.last), booked)
   }
+}
+
+test "a change that fits doesn't offer to cut a booking that's over in other years" {
+  saved = museum([
+    heron([showing(dim, "2027-04-01", "2027-04-30"), showing(bright, "2030-04-01", "2030-05-31")]),
+  ])
+  var asked = copy saved
+  asked.lighting.cases[1].readings[0].lux = 30
+  proposal = Proposal(saved, asked, today)
+  expect proposal.impacts.size == 1 and proposal.cut_back is none
 }

@@ -68,6 +68,29 @@ test "a later showing isn't cut for days that an earlier one loses" {
     == [showing(bright, "2027-04-01", "2027-04-10"), next_year]
 }
 
+test "opening earlier doesn't take a showing ahead of one that came before it" {
+  march = in_summer(showing(bright, "2027-03-10", "2027-03-29"))
+  settled = [march, showing(bright, "2027-04-01", "2027-04-20")]
+  item = heron([showing(bright, "2027-03-05", "2027-04-20"), march])
+  expect shortened(three_cases(), item, settled, today).showings
+    == [march, showing(bright, "2027-04-01", "2027-04-10")]
+}
+
+test "a showing that's under way stays one showing" {
+  item = heron([showing(bright, "2027-02-19", "2027-03-31")])
+  expect shortened(three_cases(), item, item.showings, today).showings
+    == [showing(bright, "2027-02-19", "2027-03-20")]
+}
+
+test "a spent object comes off show before its next open day, and doesn't go back on" {
+  var lighting = three_cases()
+  lighting.hours.first_week[0] = 0
+  last_year = in_summer(showing(unmeasured, "2026-03-05", "2026-03-21"))
+  item = heron([last_year, showing(bright, "2027-02-27", "2027-03-31")])
+  expect shortened(lighting, item, item.showings, today).showings
+    == [last_year, showing(bright, "2027-02-27", "2027-03-01")]
+}
+
 test "all that's left of the plans fits, and the past is as it was" (stays: [(u8, u8); 4]) {
   var item = heron(), first = today - 60
   for (rest, days) in stays {
