@@ -36,6 +36,12 @@ spec fn leap_years_through(year: Int) -> Int { year / 4 - year / 100 + year / 40
 
 // Returns none if the days are out of order, or outside the register's years.
 pub fn Period.between(first: Int, last: Int) -> Period? {
+  claim (result is none) == (last < first or first < earliest_day or last > latest_day)
+  claim if result is some(period) {
+    period.days() == range_list(first, last + 1).size
+      and every day: Int { period.has(day) == (first <= day <= last) }
+  }
+
   if earliest_day <= first <= last <= latest_day { Period { first, last } } else { none }
 }
 

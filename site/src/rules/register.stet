@@ -72,6 +72,14 @@ pub spec fn Register.has_same_past(self, other: Register, today: Day) -> Bool {
 pub fn Register.book(edit self, booking: Booking) {
   claim @has_same_past(old self, booking.showing.period.first)
 
+  // No day of the showing goes unrecorded.
+  claim if succeeds {
+    @item(booking.item) is some(it)
+      and every day in booking.showing.period.first..=booking.showing.period.last {
+        it.is_shown(booking.showing, day)
+      }
+  }
+
   showing = booking.showing
   run = @exhibition(showing.exhibition)?.period else fail changed_elsewhere
   if run.shared_with(showing.period) != showing.period {
