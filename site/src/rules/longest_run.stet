@@ -17,6 +17,7 @@ pub spec fn can_run(lighting: Lighting, item: Item, wanted: Showing, run: Period
 }
 
 pub spec fn open_days(hours: OpeningHours, first: Int, last: Int) -> Int {
+  opaque
   range_list(first, last + 1)
     .sum(day => if earliest_day <= day <= latest_day and hours.on(day) > 0 { 1 } else { 0 })
 }
@@ -93,9 +94,15 @@ pub fn longest_run(lighting: Lighting, item: Item, wanted: Showing, held: Period
       continue
     }
 
-    last = last_that_fits(room, lamp, wanted, Period { first, last })
-    (best, most) = (Period { first, last }, open.between(first, last))
+    shortest = Period { first, last }
+    last = last_that_fits(room, lamp, wanted, shortest)
+
+    // The run that was tried beat the best, so this one does too.
     proof shorter_runs_open_less(lighting.hours, first, last)
+    prove most
+      < open_days(lighting.hours, shortest.first, shortest.last)
+      <= open_days(lighting.hours, first, last)
+    (best, most) = (Period { first, last }, open.between(first, last))
   }
 
   best
