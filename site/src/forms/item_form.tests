@@ -81,3 +81,23 @@ test "Undo doesn't erase another tab's work, even before this tab has heard of i
   tab.reload()
   expect texts(tab, "tbody a") == ["Herbal"]
 }
+
+test "a form that was left open doesn't put back an allowance that another tab has lowered" {
+  first = open_with(museum([heron()]), "/objects/1")
+  first.click("Edit")
+  first.type("Title", "Grey Heron")
+  second = open_tab("/objects/1")
+  second.click("Edit")
+  second.type("Lux hours allowed", "10000")
+  second.click("Save")
+  first.click("Save")
+  expect texts(second, ".limit") == ["Allowance: 10,000 lx·h in 1 year"]
+  expect texts(first, "dialog [role=alert]")
+    == ["This has been changed or deleted in another tab. Cancel, and look at it again."]
+  first.click("Cancel")
+  first.click("Edit")
+  first.type("Title", "Grey Heron")
+  first.click("Save")
+  expect texts(second, "h1") == ["Grey Heron"]
+  expect texts(second, ".limit") == ["Allowance: 10,000 lx·h in 1 year"]
+}
