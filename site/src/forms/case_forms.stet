@@ -48,8 +48,8 @@ pub view ReadingForm(case: CaseId, saved: Reading?) {
   </FormDialog>
 }
 
-pub view AssumptionForm() {
-  var lux: AssumedLux? = desk.register.lighting.least_assumed_lux
+pub view AssumptionForm(saved: AssumedLux) {
+  var lux: AssumedLux? = saved
 
   fn save() {
     changes.propose("The assumed brightness is saved.", it => {

@@ -1,10 +1,10 @@
 // The form that's open, and the frame that all the forms share.
 import widgets/dialog
 import ../changes
-import ../rules/hours { SpecialDays, Timetable }
+import ../rules/hours { SpecialDays, Timetable, Week }
 import ../rules/item { Item }
-import ../rules/lighting { Case, CaseId, Reading }
-import ../rules/register { Booking, Exhibition }
+import ../rules/lighting { AssumedLux, Case, CaseId, Reading }
+import ../rules/register { Booking, Exhibition, Register }
 import ./booking_form { BookingEntry, BookingForm }
 import ./case_forms { AssumptionForm, CaseForm, ReadingForm }
 import ./exhibition_form { ExhibitionForm }
@@ -12,17 +12,38 @@ import ./hours_forms { FirstWeekForm, SpecialDaysForm, TimetableForm }
 import ./item_form { ItemForm }
 import ./review { Review }
 
-// A form is given none when it's adding a record.
+// A form is given the record that it edits, or none when it's adding one.
 pub type Editor =
   | item(Item?)
   | case(Case?)
   | reading(CaseId, Reading?)
-  | assumption
-  | first_week
+  | assumption(AssumedLux)
+  | first_week(Week)
   | timetable(Timetable?)
   | special_days(SpecialDays?)
   | exhibition(Exhibition?)
   | booking(start: BookingEntry, replaced: Booking?)
+
+// Whether the register still has the record as the form was given it. If it doesn't, saving the
+// form would undo another tab's work. No form holds an object's showings or a case's readings.
+pub fn Editor.is_current(self, register: Register) -> Bool {
+  lighting = register.lighting
+  match self {
+    :item(some(saved)) =>
+      register.item(saved.id) is some(now) and Item { ..now, showings: saved.showings } == saved
+    :case(some(saved)) =>
+      lighting.case(saved.id) is some(now) and Case { ..now, readings: saved.readings } == saved
+    :reading(case, some(saved)) => lighting.case(case) is some(now) and now.readings.has(saved)
+    :assumption(saved) => lighting.least_assumed_lux == saved
+    :first_week(saved) => lighting.hours.first_week == saved
+    :timetable(some(saved)) => lighting.hours.timetables.has(saved)
+    :special_days(some(saved)) => lighting.hours.special_days.has(saved)
+    :exhibition(some(saved)) => register.exhibitions.has(saved)
+    :booking(_, some(saved)) => register.showings_of(saved.item).has(saved.showing)
+    :item(none) | :case(none) | :reading(_, none) | :timetable(none) => true
+    :special_days(none) | :exhibition(none) | :booking(_, none) => true
+  }
+}
 
 pub view Editors() {
   if changes.open_editor is some(open) {
@@ -30,8 +51,8 @@ pub view Editors() {
       :item(saved) => <ItemForm key={saved?.id} saved={saved}/>
       :case(saved) => <CaseForm key={saved?.id} saved={saved}/>
       :reading(case, saved) => <ReadingForm key={saved?.id} case={case} saved={saved}/>
-      :assumption => <AssumptionForm/>
-      :first_week => <FirstWeekForm/>
+      :assumption(saved) => <AssumptionForm saved={saved}/>
+      :first_week(saved) => <FirstWeekForm saved={saved}/>
       :timetable(saved) => <TimetableForm key={saved?.from} saved={saved}/>
       :special_days(saved) => <SpecialDaysForm key={saved?.id} saved={saved}/>
       :booking(start, replaced) => <BookingForm start={start} replaced={replaced}/>

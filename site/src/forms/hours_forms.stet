@@ -25,8 +25,8 @@ view WeekFields(edit typed: List<Hours?>) {
   </fieldset>
 }
 
-pub view FirstWeekForm() {
-  var typed = entries_of(desk.register.lighting.hours.first_week)
+pub view FirstWeekForm(saved: Week) {
+  var typed = entries_of(saved)
 
   fn save() {
     changes.propose("The hours are saved.", it => it.lighting.hours.first_week = week_from(@typed))

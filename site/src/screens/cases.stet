@@ -64,6 +64,8 @@ view Cases() at "/cases" in Layout {
       <strong>"{desk.register.lighting.least_assumed_lux.with_commas()} lux"</strong>
       ", or as the case's highest reading if that's more."
     </span>
-    <button on.click={changes.open(:assumption)}>"Change this"</button>
+    <button on.click={changes.open(:assumption(desk.register.lighting.least_assumed_lux))}>
+      "Change this"
+    </button>
   </div>
 }

@@ -32,7 +32,7 @@ view HoursPage() at "/hours" in Layout {
   </header>
   <div class="weeks">
     <WeekCard title="From the beginning" week={@kept.first_week} is_in_force={@in_force is none}>
-      <MenuItem on.click={changes.open(:first_week)}>"Correct"</MenuItem>
+      <MenuItem on.click={changes.open(:first_week(@kept.first_week))}>"Correct"</MenuItem>
     </WeekCard>
     for timetable in @kept.timetables.sorted_by(it => it.from) {
       <WeekCard
