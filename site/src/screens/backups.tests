@@ -1,3 +1,4 @@
+import json
 import test_tabs { css, open_tab }
 import ../rules/fixtures { dim, heron, museum, showing }
 import ../visits { open_with, texts }
@@ -57,4 +58,12 @@ test "a change that the browser couldn't keep isn't called saved" {
   expect texts(tab, "tbody a").has("Drawer")
   expect tab.is_visible("Download a backup now.") == is_full
   expect tab.is_visible("The case is saved.") == not is_full
+}
+
+test "a first visit's offer doesn't erase a register that another tab has just saved" {
+  tab = open_tab("/objects")
+  tab.store(:unsent, "register", json.encode(museum([heron()])), is_heard: false)
+  tab.click("Start my own register")
+  tab.visit("/objects")
+  expect texts(tab, "tbody a") == ["Heron"]
 }
