@@ -67,3 +67,27 @@ test "a first visit's offer doesn't erase a register that another tab has just s
   tab.visit("/objects")
   expect texts(tab, "tbody a") == ["Heron"]
 }
+
+test "work that this tab hasn't heard of is never more than one Undo away" {
+  set_time_limit(120s)
+  tab = open_tab("/backups")
+  tab.add_file("kept.json", "application/json", json.encode(museum([])).bytes)
+  unheard = json.encode(museum([heron()]))
+  way = each("Start my own register", "Empty the register", "Load the sample", "Open a backup")
+  tab.store(:unsent, "register", unheard, is_heard: false)
+  if way == "Open a backup" { tab.type(way, "kept.json") } else { tab.click(way) }
+  if way != "Start my own register" {
+    tab.click("Replace it")
+    expect tab.stored(:unsent, "register") != unheard
+    tab.click("Undo")
+  }
+
+  expect tab.stored(:unsent, "register") == unheard
+}
+
+test "a backup has the work that this tab hasn't heard of" {
+  tab = open_with(museum([]), "/backups")
+  tab.store(:unsent, "register", json.encode(museum([heron()])), is_heard: false)
+  tab.click("Download a backup")
+  expect json.decode<Register>(tab.downloads()[0].body.utf8_lossy()) == museum([heron()])
+}
