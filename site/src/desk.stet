@@ -67,8 +67,12 @@ pub fn accept(before: Register, after: Register, day: Day) {
   if after != before { @history.record(whole(before)) }
 }
 
+// Another tab may have saved something that this one hasn't yet heard of.
+pub fn catch_up() { @saved.read_again() }
+
 // A whole register is taken as it is, and the overview shows any excess that it has.
 pub fn replace_all(other: Register) {
+  catch_up()
   @history.record(@saved.value)
   @saved.set(whole(other))
 }
@@ -78,13 +82,13 @@ fn whole(other: Register) -> SavedRegister {
 }
 
 pub fn step_back() {
-  @saved.read_again()
+  catch_up()
   var restored = copy @saved.value
   if @history.undo(edit restored) { @saved.set(restored) }
 }
 
 pub fn step_forward() {
-  @saved.read_again()
+  catch_up()
   var restored = copy @saved.value
   if @history.redo(edit restored) { @saved.set(restored) }
 }

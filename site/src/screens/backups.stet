@@ -11,6 +11,7 @@ import ../rules/register { Register }
 import ../rules/sample { sample_register }
 
 fn download() {
+  desk.catch_up()
   Files.download(File([write_backup(desk.register)], "light-register-{date_of(desk.today)}.json"))
 }
 
@@ -35,6 +36,13 @@ action replace_with(other: Register, name: Text) {
     desk.replace_all(other)
     router.push("/")
   }
+}
+
+// This asks nothing, so it only ever replaces the sample.
+fn leave_the_sample() {
+  desk.catch_up()
+  if desk.is_first_visit { desk.replace_all(Register()) }
+  router.push("/")
 }
 
 view Backups() at "/backups" in Layout {
@@ -94,15 +102,7 @@ pub view StorageNotice() {
       <span>
         "This is an invented museum. Try extending an exhibition, or correcting a reading."
       </span>
-      <button
-        class="small"
-        on.click={
-          desk.replace_all(Register())
-          router.push("/")
-        }
-      >
-        "Start my own register"
-      </button>
+      <button class="small" on.click={leave_the_sample()}>"Start my own register"</button>
     </div>
   }
 }

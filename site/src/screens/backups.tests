@@ -70,7 +70,10 @@ test "a first visit's offer doesn't erase a register that another tab has just s
 
 test "work that this tab hasn't heard of is never more than one Undo away" {
   set_time_limit(120s)
-  tab = open_tab("/backups")
+  tab = open_tab("/")
+
+  // `type` picks a file with no click, and the page drops a question that no click has led to.
+  tab.click("Backups")
   tab.add_file("kept.json", "application/json", json.encode(museum([])).bytes)
   unheard = json.encode(museum([heron()]))
   way = each("Start my own register", "Empty the register", "Load the sample", "Open a backup")
