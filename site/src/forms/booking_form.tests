@@ -157,3 +157,27 @@ test "a book joins an open exhibition from today, and at its first opening" {
   expect texts(tab, ".dates") == ["1 Mar – 7 Mar 2027"]
   expect texts(tab, "[role=tab]") == ["Binding 20%", "Roses 35%", "Tulips 0%"]
 }
+
+test "an object that's away at both ends of an exhibition is offered the days between" {
+  away = heron([
+    showing(bright, "2027-04-01", "2027-04-05"),
+    showing(bright, "2027-04-25", "2027-04-30"),
+  ])
+  tab = try_in_bright_case([away], "Heron")
+  expect texts(tab, ".what")
+    == ["Put it up later and take it off early: 6 Apr – 24 Apr 2027 (19 days)"]
+  tab.click(css(".offer"))
+  tab.click("Book it")
+  expect texts(tab, ".dates") == ["1 Apr – 24 Apr 2027", "25 Apr – 30 Apr 2027"]
+}
+
+test "remedies that aren't tried for a backdated showing aren't said to be no use" {
+  var saved = museum([heron([showing(bright, "2027-02-01", "2027-02-05")])])
+  saved.exhibitions[0].period = period("2027-02-01", "2027-03-20")
+  tab = open_with(saved, "/objects/1")
+  tab.click("Book a showing")
+  tab.type("In exhibition", "Spring")
+  tab.type("Display case", "Bright · 100 lux")
+  tab.type("First day", "2027-02-03")
+  expect texts(tab, ".offers") == ["Remedies are for a showing that begins today or later"]
+}
