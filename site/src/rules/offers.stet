@@ -3,10 +3,17 @@ import unicode
 import ./calendar { Day, Period }
 import ./item { Item, Showing }
 import ./lighting { Lighting }
+import ./longest_run { open_days }
 import ./objections { allows, are_apart, can_add }
 import ./register { Booking, Register }
 
-pub type Remedy = leave_early | join_late | dimmer_case | other_opening | companion
+pub table Remedy | is_shorter: Bool {
+  leave_early    | true
+  join_late      | true
+  dimmer_case    | false
+  other_opening  | false
+  companion      | false
+}
 
 pub data Offer { remedy: Remedy, booking: Booking }
 
@@ -22,8 +29,22 @@ pub fn can_book(register: Register, booking: Booking, today: Day) -> Bool {
   fits(register.lighting, item, booking.showing, today)
 }
 
+// Some run of a showing's days would fit, and the museum opens on at least one of them.
+spec fn has_part_that_fits(lighting: Lighting, item: Item, wanted: Showing, today: Day) -> Bool {
+  are_apart(item.showings) and any run: Period {
+    wanted.period.includes(run)
+      and open_days(lighting.hours, run.first, run.last) > 0
+      and can_add(lighting, item, wanted.during(run), today)
+  }
+}
+
 pub fn offers_for(register: Register, wanted: Booking, today: Day) -> List<Offer> {
   claim every offer in result { can_book(register, offer.booking, today) }
+  claim if wanted.showing.period.first >= today
+      and register.item(wanted.item) is some(item)
+      and has_part_that_fits(register.lighting, item, wanted.showing, today) {
+    any offer in result { offer.remedy.is_shorter }
+  }
 
   ideas(register, wanted, today).filter(offer => can_book(register, offer.booking, today))
 }
