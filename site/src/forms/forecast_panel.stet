@@ -36,10 +36,12 @@ pub view ForecastPanel(forecast: Forecast, on.choose: Booking) {
     if not forecast.fits {
       <div class="offers">
         <h3>
-          if forecast.choices.is_empty() {
-            "No shorter showing, dimmer case or companion would fit"
-          } else {
+          if not forecast.choices.is_empty() {
             "These would fit"
+          } else if forecast.showing.period.first < desk.today {
+            "Remedies are for a showing that begins today or later"
+          } else {
+            "No shorter showing, dimmer case or companion would fit"
           }
         </h3>
         for i, choice in forecast.choices key i {
@@ -87,6 +89,7 @@ fn describe(offer: Offer) -> (Text, Text) {
   match offer.remedy {
     :leave_early => ("Take it off early", days)
     :join_late => ("Put it up later", days)
+    :middle_part => ("Put it up later and take it off early", days)
     :dimmer_case => ("Dimmer case", desk.register.case_name(showing.case))
     :other_opening => ("Another opening", opening)
     :companion => ("Rested companion", words.joined([object.title, opening]))

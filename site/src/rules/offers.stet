@@ -3,13 +3,15 @@ import unicode
 import ./calendar { Day, Period }
 import ./item { Item, Showing }
 import ./lighting { Lighting }
-import ./longest_run { open_days }
+import ./longest_run { can_run, longest_run, open_days }
 import ./objections { allows, are_apart, can_add }
 import ./register { Booking, Register }
+import ./room { the_check_agrees }
 
 pub table Remedy | is_shorter: Bool {
   leave_early    | true
   join_late      | true
+  middle_part    | true
   dimmer_case    | false
   other_opening  | false
   companion      | false
@@ -46,7 +48,34 @@ pub fn offers_for(register: Register, wanted: Booking, today: Day) -> List<Offer
     any offer in result { offer.remedy.is_shorter }
   }
 
-  ideas(register, wanted, today).filter(offer => can_book(register, offer.booking, today))
+  found = ideas(register, wanted, today).filter(offer => can_book(register, offer.booking, today))
+  if found.any(offer => offer.remedy.is_shorter) { return found }
+
+  // Neither end of the showing can be kept, but there may be room between them.
+  item = register.item(wanted.item) else return found
+  showing = longest_anywhere(register.lighting, item, wanted.showing, today) else return found
+  found + [offer_of(:middle_part, item, showing)]
+}
+
+// The longest showing that fits, wherever it lies among the wanted days.
+fn longest_anywhere(lighting: Lighting, item: Item, wanted: Showing, today: Day) -> Showing? {
+  claim if result is some(part) { fits(lighting, item, part, today) }
+  claim if result is none and wanted.period.first >= today {
+    not has_part_that_fits(lighting, item, wanted, today)
+  }
+
+  if wanted.period.first < today { return none }
+  prove every run: Period {
+    if wanted.period.includes(run) {
+      can_run(lighting, item, wanted, run) == can_add(lighting, item, wanted.during(run), today)
+    }
+  } by {
+    the_check_agrees(lighting, item, wanted.during(run), today)
+    the_check_agrees(lighting, item, wanted.during(run), wanted.period.first)
+  }
+
+  part = wanted.during(try longest_run(lighting, item, wanted, none))
+  if fits(lighting, item, part, today) { part } else { none }
 }
 
 fn ideas(register: Register, wanted: Booking, today: Day) -> List<Offer> {

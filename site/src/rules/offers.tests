@@ -22,6 +22,16 @@ test "a tired object is offered fewer days, a dimmer case, and only a companion 
   ]
 }
 
+test "an object with no light to spare at either end is offered the days between" {
+  tired = heron([
+    showing(bright, "2026-04-10", "2026-05-09"),
+    showing(bright, "2028-03-22", "2028-04-20"),
+  ])
+  expect offers_for(museum([tired]), Booking { item: tired.id, showing: april }, today)
+      .filter(it => it.remedy.is_shorter)
+    == [offer_of(:middle_part, tired, showing(bright, "2027-04-11", "2027-04-20"))]
+}
+
 test "a book is offered another opening only if its binding can take it" {
   book = herbal([showing(bright, "2027-01-01", "2027-01-20", opening: roses)])
   (last, expected) = each(("2027-04-15", 1), ("2027-04-16", 0))
