@@ -130,3 +130,15 @@ test "a replaced reading can still be its case's highest" {
   expect tab.is_visible("Hatched days have no reading, and count as 300 lux.")
   expect endings(tab) == ["10 Apr 2027", "31 Dec 2029", "Replaced on 1 Mar 2027"]
 }
+
+test "a list that gets shorter keeps its pages while it has more than one" {
+  var saved = museum([])
+  saved.lighting.cases[0].readings =
+    List.filled_by(26, i => reading(i, "2026-01-{(i + 1).zero_pad(2)}", "2026-12-31", 50))
+  tab = open_with(saved, "/cases/1")
+  tab.type("Rows per page", "10")
+  tab.click("Options for the reading of 26 Jan 2026")
+  tab.click("Remove")
+  expect tab.count(css(".readings tbody tr")) == 10
+  expect tab.has_text(css(".readings"), "1–10 of 25")
+}
