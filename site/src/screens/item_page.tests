@@ -129,3 +129,11 @@ test "no opening is named if none could be shown, or the object has none" {
   tab.press("enter")
   expect readiness(tab) == "Can go on show: Today"
 }
+
+test "the keyboard can pick a day on the chart" {
+  tab = open_with(museum([heron([showing(bright, "2027-03-01", "2027-03-14")])]), "/objects/1")
+  tab.press_in(css(".plot"), "right")
+  expect texts(tab, "figcaption") == ["13,000 lx·h in the span 2 Mar 2027 – 1 Mar 2028"]
+  tab.focus("Weeks on show")
+  expect texts(tab, "figcaption") == ["14,000 lx·h in the span 1 Mar 2027 – 29 Feb 2028"]
+}
