@@ -137,3 +137,18 @@ test "the keyboard can pick a day on the chart" {
   tab.focus("Weeks on show")
   expect texts(tab, "figcaption") == ["14,000 lx·h in the span 1 Mar 2027 – 29 Feb 2028"]
 }
+
+test "the keyboard reaches whichever day the pointer does" {
+  set_time_limit(120s)
+  tab = open_with(museum([heron([showing(bright, "2027-03-01", "2027-03-14")])]), "/objects/1")
+  (day, keys): (F64, List<Text>) = each(
+    (0.0, ["home", "left"]),
+    (32.0, ["home", "pageup", "right", "right"]),
+    (409.0, ["end", "pagedown", "left"]),
+    (440.0, ["end", "right"]),
+  )
+  for key in keys { tab.press_in(css(".plot"), key) }
+  by_keyboard = texts(tab, "figcaption")
+  tab.point_at(css(".plot"), tab.bounding_box(css(".plot")).width * (day + 0.5) / 441.0, 20.0)
+  expect texts(tab, "figcaption") == by_keyboard
+}
