@@ -10,10 +10,12 @@ import ./scale { Scale }
 import ./timeline { Axis, Gridlines, Lane }
 
 const most_points = 240
+const days_in_a_long_step = 30
 
 data Point { x: F64, light: Int }
 
-// `standing` has the surface to draw, and the span to mark until the pointer picks another.
+// `standing` has the surface to draw, and the span to mark until the pointer or a key picks
+// another.
 pub view RollingChart(item: Item, standing: Standing) {
   var pointed: Int? = none
 
@@ -27,6 +29,22 @@ pub view RollingChart(item: Item, standing: Standing) {
   live top = max(@limit, @total.map(it => it.light).max() else 0) * 6 / 5
   live marked = if @pointed is some(last) { span_to(@ledger, @days, last) } else { standing.span }
 
+  fn step(event: KeyEvent) {
+    if event.alt or event.ctrl or event.meta { return }
+    day = match event.key {
+      "ArrowLeft" | "ArrowDown" => @marked.last - 1
+      "ArrowRight" | "ArrowUp" => @marked.last + 1
+      "PageDown" => @marked.last - days_in_a_long_step
+      "PageUp" => @marked.last + days_in_a_long_step
+      "Home" => @scale.first
+      "End" => @scale.last
+      else => return
+    }
+
+    @pointed = day.clamp(@scale.first, @scale.last)
+    event.prevent_default()
+  }
+
   <figure class="rolling">
     <figcaption>
       <strong>{words.light(@marked.light)}</strong>
@@ -34,6 +52,15 @@ pub view RollingChart(item: Item, standing: Standing) {
     </figcaption>
     <div
       class="plot"
+      role="slider"
+      tabindex="0"
+      aria-label="The day on which the span ends"
+      aria-valuemin={@scale.first}
+      aria-valuemax={@scale.last}
+      aria-valuenow={@marked.last}
+      aria-valuetext="{words.day(@marked.last)}: {words.light(@marked.light)}"
+      on.keydown={step(event)}
+      on.blur={@pointed = none}
       on.pointermove={@pointed = @scale.day_at(event.x / event.width)}
       on.pointerleave={@pointed = none}
     >

@@ -133,7 +133,7 @@ view Exposure(item: Item, standing: Standing) {
     <div class="row spread">
       <Legend/>
       <small class="muted">
-        "The curve is the light in the span that ends on each day, in lux hours. Point at any day."
+        "The curve is the light in the span that ends on each day, in lux hours. Point at any day, or use the arrow keys."
       </small>
     </div>
     if @excess is some(past) and not standing.is_over() {
