@@ -3,7 +3,7 @@ import json { Json }
 import ./calendar { Day, Period }
 import ./item { ExhibitionId, Item, ItemId, Showing }
 import ./lighting { CaseId, Lighting }
-import ./objections { allows, is_acceptable }
+import ./objections { allows, are_apart, is_acceptable }
 
 pub data Exhibition is Json { key id: ExhibitionId, title: Text, period: Period }
 
@@ -80,6 +80,13 @@ pub fn Register.book(edit self, booking: Booking) {
       }
   }
 
+  // A booking may be saved with no review, so it must cost no object a day that it had.
+  claim every i, it in (old self).items {
+    every like: Showing {
+      every day: Int { @items[i].is_shown(like, day) or not it.is_shown(like, day) }
+    }
+  }
+
   showing = booking.showing
   run = @exhibition(showing.exhibition)?.period else fail changed_elsewhere
   if run.shared_with(showing.period) != showing.period {
@@ -95,6 +102,20 @@ pub fn Register.book(edit self, booking: Booking) {
 // Gives up a booking's days, beginning with `from`.
 pub fn Register.release(edit self, booking: Booking, from: Day) {
   claim @has_same_past(old self, from)
+  claim every i, it in (old self).items {
+    every other in it.showings {
+      @items[i].showings.has(other) or Booking { item: it.id, showing: other } == booking
+    }
+  }
+
+  // The object is then free on those days.
+  claim if succeeds and (old self).item(booking.item) is some(was) and are_apart(was.showings) {
+    @item(booking.item) is some(it) and every left in it.showings {
+      every day in max(from, booking.showing.period.first)..=booking.showing.period.last {
+        not left.period.has(day)
+      }
+    }
+  }
 
   edit booked = @item(booking.item) else fail changed_elsewhere
   at = booked.showings.find(booking.showing) else fail changed_elsewhere
