@@ -1,5 +1,5 @@
 import test_tabs { BrowserTab, wait }
-import ../rules/fixtures { bright, dim, heron, museum, showing }
+import ../rules/fixtures { bright, dim, heron, museum, museum_around, showing }
 import ../rules/item { ExhibitionId }
 import ../rules/register { Exhibition, Register }
 import ../visits { open_with, texts }
@@ -88,4 +88,36 @@ test "a review that's left open overnight doesn't erase the day that has passed"
   expect texts(tab, ".cut") == ["To fit: shorten its showing in Spring to 20 Feb – 1 Mar 2027."]
   tab.click("Shorten and save")
   expect texts(tab, ".dose") == ["40,000 lx·h"]
+}
+
+fn redate_spring(saved: Register, opens: Str, closes: Str) -> BrowserTab {
+  tab = open_with(saved, "/exhibitions/1")
+  tab.click("Extend or edit")
+  tab.type("Opens", opens)
+  tab.type("Closes", closes)
+  tab.click("Save")
+  tab
+}
+
+test "redating a closed exhibition warns of the days that lose light, whatever others gain" {
+  (opens, closes, warnings, dates): (Str, Str, List<Text>, Str) = each(
+    (
+      "2021-01-01",
+      "2021-01-20",
+      ["This takes 20,000 lx·h of past light off its record, on 1 Jan – 20 Jan 2027."],
+      "1 Jan – 20 Jan 2021",
+    ),
+    (
+      "2026-12-27",
+      "2027-01-15",
+      ["This takes 5,000 lx·h of past light off its record, on 16 Jan – 20 Jan 2027."],
+      "27 Dec 2026 – 15 Jan 2027",
+    ),
+    ("2026-12-27", "2027-01-20", [], "27 Dec 2026 – 20 Jan 2027"),
+  )
+  saved = museum_around(heron([showing(bright, "2027-01-01", "2027-01-20")]))
+  tab = redate_spring(saved, opens, closes)
+  expect texts(tab, ".review .warning") == warnings
+  tab.click("Confirm")
+  expect texts(tab, ".dates") == [dates]
 }

@@ -92,3 +92,10 @@ pub fn museum(take items: List<Item>) -> Register {
 
   Register { items, exhibitions: [exhibition], lighting: three_cases() }
 }
+
+// The exhibition has the same dates as the object's first showing.
+pub fn museum_around(take item: Item) -> Register {
+  var saved = museum([item])
+  saved.exhibitions[0].period = saved.items[0].showings[0].period
+  saved
+}
