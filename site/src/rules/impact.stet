@@ -28,6 +28,7 @@ pub fn impacts(before: Register, after: Register, today: Day) -> List<Impact> {
   claim result.map(it => it.item) == after.items.filter(item => is_affected(before, after, item))
   claim every it in result { it.is_over() or stays_within(before, after, it.item) }
   claim every it in result { it.tells_of_the_past(before, after, today) }
+  claim every it in result { it.tells_of_losses(before, after, today) }
 
   after.items
     .filter(item => is_affected(before, after, item))
@@ -63,6 +64,20 @@ spec fn Impact.tells_of_the_past(self, before: Register, after: Register, today:
     change == 0
       or any it in @effects { it.after.surface == surface and it.received_change == change }
   }
+}
+
+// Each surface that would lose light on any past day has an effect that says how much.
+spec fn Impact.tells_of_losses(self, before: Register, after: Register, today: Day) -> Bool {
+  every surface in @item.surfaces() {
+    lost = range_list(earliest_day, today).sum(day => lost_on(before, after, @item, surface, day))
+    lost == 0 or any it in @effects { it.after.surface == surface and -it.received_change == lost }
+  }
+}
+
+// A day that gains light makes up for none that another loses.
+spec fn lost_on(before: Register, after: Register, item: Item, surface: Surface, day: Int) -> Int {
+  had = light_on(before.lighting, before.showings_of(item.id), surface, day)
+  max(0, had - light_on(after.lighting, item.showings, surface, day))
 }
 
 spec fn past_change(
