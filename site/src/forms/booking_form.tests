@@ -97,7 +97,9 @@ test "a move to a dimmer case keeps the light already received, unless it's a co
   if each(false, true) {
     tab.click("Also correct the days that have passed")
     tab.click("Save")
-    expect tab.is_visible("This takes 7,500 lx·h of past light off its record.")
+    expect tab.is_visible(
+      "This takes 7,500 lx·h of past light off its record, on 19 Feb – 28 Feb 2027."
+    )
     tab.click("Confirm")
     expect texts(tab, ".dose") == ["7,500 lx·h"]
   } else {
@@ -112,7 +114,9 @@ test "a correction that drops all the past days gets a review" {
   tab.click("Also correct the days that have passed")
   tab.type("First day", "2027-03-01")
   tab.click("Save")
-  expect tab.is_visible("This takes 10,000 lx·h of past light off its record.")
+  expect tab.is_visible(
+    "This takes 10,000 lx·h of past light off its record, on 19 Feb – 28 Feb 2027."
+  )
 }
 
 test "a move on a showing's last day changes only that day" {

@@ -112,9 +112,9 @@ view Change(item: Item, effect: Effect) {
     <Meter standing={after}/>
   </div>
   if after.is_over() { <small class="danger">{words.excess(after)}</small> }
-  if effect.received_change < 0 {
+  if effect.lost is some(lost) {
     <small class="warning">
-      "This takes {words.light(-effect.received_change)} of past light off its record."
+      "This takes {words.light(lost.light)} of past light off its record, on {words.dates(lost.first, lost.last)}."
     </small>
   }
 }

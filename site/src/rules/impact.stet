@@ -1,8 +1,8 @@
 // Finds every object that a change would affect, whatever kind of change it is.
-import ./calendar { Day, earliest_day }
-import ./exposure { ledger_of, light_between, light_on }
+import ./calendar { Day }
+import ./exposure { ledger_of, light_on }
 import ./item { Item, Showing, Surface }
-import ./ledger { Ledger }
+import ./ledger { Ledger, Span, is_sum_before }
 import ./objections { clash, is_within }
 import ./register { Register }
 import ./standing { Standing, standing_in }
@@ -14,8 +14,8 @@ pub data Effect {
   after: Standing,
   // The light in the fullest of those spans before the change.
   light_before: Int,
-  // This is negative if the change takes light that was received off the record.
-  received_change: Int,
+  // The light that past days would lose, with the first and last of those days.
+  lost: Span?,
 }
 
 pub data Impact { item: Item, effects: List<Effect>, dropped: List<Showing>, added: List<Showing> }
@@ -27,7 +27,6 @@ pub fn Impact.is_troubled(self) -> Bool { @is_over() or clash(@item.showings) is
 pub fn impacts(before: Register, after: Register, today: Day) -> List<Impact> {
   claim result.map(it => it.item) == after.items.filter(item => is_affected(before, after, item))
   claim every it in result { it.is_over() or stays_within(before, after, it.item) }
-  claim every it in result { it.tells_of_the_past(before, after, today) }
   claim every it in result { it.tells_of_losses(before, after, today) }
 
   after.items
@@ -57,38 +56,35 @@ spec fn changed_spans_are_within(
   }
 }
 
-// Each surface whose total of past light would change has an effect that says by how much.
-spec fn Impact.tells_of_the_past(self, before: Register, after: Register, today: Day) -> Bool {
-  every surface in @item.surfaces() {
-    change = past_change(before, after, @item, surface, today)
-    change == 0
-      or any it in @effects { it.after.surface == surface and it.received_change == change }
-  }
+// Each surface that would lose light on any past day has an effect that says how much, and no
+// effect tells of a loss that there isn't.
+spec fn Impact.tells_of_losses(self, before: Register, after: Register, today: Day) -> Bool {
+  (every it in @effects {
+    is_loss(it.lost, before, after, @item, it.after.surface, today)
+  })
+    and every surface in @item.surfaces() {
+      is_loss(none, before, after, @item, surface, today)
+        or any it in @effects { it.after.surface == surface }
+    }
 }
 
-// Each surface that would lose light on any past day has an effect that says how much.
-spec fn Impact.tells_of_losses(self, before: Register, after: Register, today: Day) -> Bool {
-  every surface in @item.surfaces() {
-    lost = range_list(earliest_day, today).sum(day => lost_on(before, after, @item, surface, day))
-    lost == 0 or any it in @effects { it.after.surface == surface and -it.received_change == lost }
-  }
+// Whether this is all the light that a surface's past days lose, from the first such day to the
+// last.
+spec fn is_loss(
+  lost: Span?,
+  before: Register,
+  after: Register,
+  item: Item,
+  surface: Surface,
+  today: Day,
+) -> Bool {
+  is_sum_before(lost, today, day => lost_on(before, after, item, surface, day))
 }
 
 // A day that gains light makes up for none that another loses.
 spec fn lost_on(before: Register, after: Register, item: Item, surface: Surface, day: Int) -> Int {
   had = light_on(before.lighting, before.showings_of(item.id), surface, day)
   max(0, had - light_on(after.lighting, item.showings, surface, day))
-}
-
-spec fn past_change(
-  before: Register,
-  after: Register,
-  item: Item,
-  surface: Surface,
-  today: Day,
-) -> Int {
-  light_between(after.lighting, item.showings, surface, earliest_day, today - 1)
-    - light_between(before.lighting, before.showings_of(item.id), surface, earliest_day, today - 1)
 }
 
 spec fn is_lit_alike(before: Register, after: Register, item: Item, surface: Surface) -> Bool {
@@ -134,7 +130,7 @@ fn changed_days(before: Register, after: Register, item: Item, surface: Surface)
 }
 
 fn impact_on(before: Register, after: Register, item: Item, today: Day) -> Impact {
-  claim result.item == item and result.tells_of_the_past(before, after, today)
+  claim result.item == item and result.tells_of_losses(before, after, today)
   claim result.is_over() or stays_within(before, after, item)
 
   earlier = before.showings_of(item.id)
@@ -153,30 +149,23 @@ fn effect_on(
   surface: Surface,
   today: Day,
 ) -> Effect? {
-  claim (result?.received_change else 0) == past_change(before, after, item, surface, today)
+  claim is_loss(result?.lost, before, after, item, surface, today)
   claim if result is some(effect) { effect.after.surface == surface }
   claim (result is some(effect) and effect.after.is_over())
     or changed_spans_are_within(before, after, item, surface)
 
   was = ledger_of(before.lighting, before.showings_of(item.id), surface)
   now = ledger_of(after.lighting, item.showings, surface)
-  prove now.total(earliest_day, today - 1) - was.total(earliest_day, today - 1)
-    == past_change(before, after, item, surface, today)
   (from, to) = if has_new_allowance(before, item, surface) {
     (min(was.first, now.first), now.end())
   } else {
     try was.differences(now)
   }
 
-  prove every day: Int {
-    if day < earliest_day { was.entry(day) == 0 and now.entry(day) == 0 }
-  }
-
   proof other_spans_are_unchanged(before, after, item, surface, now, from, to)
-  proof earlier_days_cancel(was, now, from, today - 1)
   Effect {
     after: standing_in(now, surface, from, to, today),
     light_before: standing_in(was, surface, from, to, today).span.light,
-    received_change: now.between(from, today - 1) - was.between(from, today - 1),
+    lost: was.surplus_over(now, today),
   }
 }

@@ -1,4 +1,6 @@
-import ./fixtures { bright, dim, herbal, heron, museum, reading, roses, showing, today, unmeasured }
+import ./fixtures {
+  bright, day, dim, herbal, heron, museum, reading, roses, showing, today, tulips, unmeasured,
+}
 import ./item { ItemId }
 
 const january = showing(bright, "2027-01-01", "2027-01-20")
@@ -12,8 +14,7 @@ test "a corrected reading lists the objects that were in the case" {
   expect found.map(it => (it.item.title, it.is_over(), it.effects.size))
     == [("Heron", false, 1), ("Herbal", true, 2)]
   effect = found[0].effects[0]
-  expect (effect.light_before, effect.after.span.light, effect.received_change)
-    == (2_000_000, 2_400_000, 400_000)
+  expect (effect.light_before, effect.after.span.light, effect.lost) == (2_000_000, 2_400_000, none)
 }
 
 test "a bright reading affects an object that was in the case during a gap years before" {
@@ -45,5 +46,23 @@ test "lost past light is reported even if the allowance changes too" {
   var after = museum([heron([april])])
   after.items[0].allowance.years = 2
   found = impacts(museum([heron([january, april])]), after, today)
-  expect found[0].effects[0].received_change == -2_000_000
+  expect found[0].effects[0].lost?.light == 2_000_000
+}
+
+test "light that moves to another opening is lost to the first, and not to the binding" {
+  at_roses = showing(bright, "2027-02-20", "2027-03-05", opening: roses)
+  turned = Showing { ..at_roses, opening: tulips }
+  found = impacts(museum([herbal([at_roses])]), museum([herbal([turned])]), today)
+  expect found[0].effects.map(it => (it.after.surface.opening, it.lost)) == [
+    (some(roses), some(Span { first: day("2027-02-20"), last: day("2027-02-28"), light: 900_000 })),
+    (some(tulips), none),
+  ]
+}
+
+test "hours that move to another weekday are lost to the days that had them" {
+  before = museum([heron([january])])
+  var after = copy before
+  after.lighting.hours.first_week = [4, 16, 10, 10, 10, 10, 10]
+  expect impacts(before, after, today)[0].effects[0].lost
+    == Span { first: day("2027-01-04"), last: day("2027-01-18"), light: 180_000 }
 }

@@ -89,3 +89,34 @@ pub fn Ledger.differences(self, other: Ledger) -> (Int, Int)? {
 
   found
 }
+
+// Whether this runs from the first day before `end` that has an amount to the last, and adds them
+// up. It's none if no day before `end` has one.
+pub spec fn is_sum_before(found: Span?, end: Int, amount_on: fn(Int) -> Int) -> Bool {
+  span = found else return every day: Int { day >= end or amount_on(day) == 0 }
+  span.first <= span.last < end
+    and amount_on(span.first) > 0
+    and amount_on(span.last) > 0
+    and (every day: Int {
+      day >= end or span.first <= day <= span.last or amount_on(day) == 0
+    })
+    and span.light == range_list(span.first, span.last + 1).sum(amount_on)
+}
+
+// The light that this has and the other lacks, on the days before `end`. Days on which the other
+// has more don't count against it.
+pub fn Ledger.surplus_over(self, other: Ledger, end: Int) -> Span? {
+  claim is_sum_before(result, end, day => max(0, @entry(day) - other.entry(day)))
+
+  var found: Span? = none
+  for day in min(@first, other.first)..min(max(@end(), other.end()), end) {
+    invariant is_sum_before(found, day, it => max(0, @entry(it) - other.entry(it)))
+
+    more = @on(day) - other.on(day)
+    if more > 0 {
+      found = Span { first: found?.first else day, last: day, light: (found?.light else 0) + more }
+    }
+  }
+
+  found
+}

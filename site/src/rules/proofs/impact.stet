@@ -1,18 +1,6 @@
 // Why an effect only has to look at the days between the first change and the last.
 part of impact
 
-proof fn earlier_days_cancel(was: Ledger, now: Ledger, from: Int, last: Int) {
-  require every day: Int {
-    if day < max(from, earliest_day) { was.entry(day) == now.entry(day) }
-  }
-
-  decreases last + 1 - earliest_day
-  claim now.total(from, last) - was.total(from, last)
-    == now.total(earliest_day, last) - was.total(earliest_day, last)
-
-  if last >= earliest_day { earlier_days_cancel(was, now, from, last - 1) }
-}
-
 proof fn other_spans_are_unchanged(
   before: Register,
   after: Register,
