@@ -1,6 +1,7 @@
 import json
-import test_tabs { open_tab }
+import test_tabs { BrowserTab, open_tab }
 import ../rules/fixtures { bright, herbal, heron, museum, roses, showing }
+import ../rules/item { Item, Showing }
 import ../visits { open_with, texts }
 
 with test_tabs
@@ -100,4 +101,59 @@ test "a form that was left open doesn't put back an allowance that another tab h
   first.click("Save")
   expect texts(second, "h1") == ["Grey Heron"]
   expect texts(second, ".limit") == ["Allowance: 10,000 lx·h in 1 year"]
+}
+
+fn without_openings(take showings: List<Showing>) -> Item {
+  var book = herbal(showings)
+  (book.openings, book.allowance.lux_hours) = ([], 100_000)
+  book
+}
+
+fn add_roses(tab: BrowserTab) {
+  tab.click("Edit")
+  tab.click("Add an opening")
+  tab.type("Opening 1", "Roses")
+  tab.type("Lux hours for opening 1", "15000")
+  tab.type("Years for opening 1", "1")
+}
+
+const closed = "Closed, showing only its binding"
+
+test "a book's first opening isn't saved until its past showing is answered for" {
+  book = without_openings([showing(bright, "2027-01-01", "2027-01-20")])
+  tab = open_with(museum([book]), "/objects/2")
+  add_roses(tab)
+  tab.click("Save")
+  expect texts(tab, "dialog [role=alert]")
+    == ["Choose where it lay open, or that it was closed, for each showing."]
+  (answer, placed, excesses, share): (Str, Str, List<Text>, Str) = each(
+    (
+      "Roses",
+      "Roses",
+      ["5,000 lx·h over its allowance in the span 1 Jan 2027 – 1 Jan 2028"],
+      "Roses 134%",
+    ),
+    (closed, "Closed", [], "Roses 0%"),
+  )
+  tab.type("Spring, 1 Jan – 20 Jan 2027", answer)
+  tab.click("Save")
+  expect texts(tab, ".review .moved") == ["1 Jan – 20 Jan 2027: {placed}"]
+  expect texts(tab, ".review .danger") == excesses
+  tab.click("Confirm")
+  expect texts(tab, "[role=tab]") == ["Binding 20%", share]
+  tab.click("Undo")
+  expect tab.stored(:unsent, "register") == json.encode(museum([book]))
+}
+
+test "a booking has to fit the first opening that it's given" {
+  book = without_openings([showing(bright, "2027-04-01", "2027-04-20")])
+  tab = open_with(museum([book]), "/objects/2")
+  add_roses(tab)
+  tab.type("Spring, 1 Apr – 20 Apr 2027", "Roses")
+  tab.click("Save")
+  expect texts(tab, ".review button") == ["Go back", "Shorten and save"]
+  expect texts(tab, ".cut") == ["To fit: shorten its showing in Spring to 1 Apr – 15 Apr 2027."]
+  tab.click("Shorten and save")
+  expect texts(tab, ".dates") == ["1 Apr – 15 Apr 2027"]
+  expect texts(tab, "[role=tab]") == ["Binding 15%", "Roses 100%"]
 }
