@@ -1,8 +1,10 @@
 import json
 import test_tabs { BrowserTab, open_tab }
-import ../rules/fixtures { bright, herbal, heron, museum, roses, showing }
+import ../rules/fixtures { bright, dim, herbal, heron, museum, roses, showing }
 import ../rules/item { Item, Showing }
+import ../rules/register { Register }
 import ../visits { open_with, texts }
+import ../words
 
 with test_tabs
 
@@ -156,4 +158,46 @@ test "a booking has to fit the first opening that it's given" {
   tab.click("Shorten and save")
   expect texts(tab, ".dates") == ["1 Apr – 15 Apr 2027"]
   expect texts(tab, "[role=tab]") == ["Binding 15%", "Roses 100%"]
+}
+
+table Answer | choice: Str | shown_as: Str {
+  first      | "Roses"     | "Roses"
+  second     | "Tulips"    | "Tulips"
+  shut       | closed      | "Closed"
+}
+
+const past_present_and_booked = [
+  showing(dim, "2027-01-01", "2027-01-04"),
+  showing(dim, "2027-02-25", "2027-03-04"),
+  showing(dim, "2027-04-01", "2027-04-04"),
+]
+
+test "first openings are saved only with an answer for every showing, and just as it was given" (
+  answers: [Answer; 3],
+  was_a_book: Bool,
+) {
+  set_time_limit(120s)
+  var object = without_openings(past_present_and_booked)
+  if not was_a_book { object.medium = :other }
+  tab = open_with(museum([object]), "/objects/2")
+  tab.click("Edit")
+  tab.type(test_tabs.css("dialog .pair select"), "Book")
+  for i, name in ["Roses", "Tulips"] {
+    tab.click("Add an opening")
+    tab.type("Opening {i + 1}", name)
+  }
+
+  for i in each([0, 1, 2], [2, 0, 1], [1, 2, 0]) {
+    tab.click("Save")
+    expect tab.stored(:unsent, "register") == json.encode(museum([object]))
+    expect texts(tab, ".review").is_empty()
+    tab.type("Spring, {words.period(object.showings[i].period)}", answers[i].choice)
+  }
+
+  tab.click("Save")
+  tab.click("Confirm")
+  book = json.decode<Register>(tab.stored(:unsent, "register") else "").items[0]
+  expect book.showings.map(it => words.shown_at(book, it.opening))
+    == answers.map(it => Text(it.shown_as))
+  expect book.showings.map(it => Showing { ..it, opening: none }) == object.showings
 }
