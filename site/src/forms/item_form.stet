@@ -4,8 +4,9 @@ import widgets/combobox
 import ../changes
 import ../desk
 import ../rules/allowance { Allowance, LuxHours, Years }
-import ../rules/edits
-import ../rules/item { Item, ItemId, Medium, Opening, OpeningId }
+import ../rules/edits { Answers }
+import ../rules/item { Item, ItemId, Medium, Opening, OpeningId, Showing }
+import ../words
 import ./editor { FormDialog }
 import ./entries { filled, named }
 
@@ -51,6 +52,8 @@ pub view ItemForm(saved: Item?) {
     allowance: entry_of(it.allowance),
   })
 
+  var answers: Answers = Map()
+
   live is_book = @draft.medium == :book
 
   // An allowance that the curator has saved or typed is left alone.
@@ -73,7 +76,10 @@ pub view ItemForm(saved: Item?) {
 
   <FormDialog
     title={if saved is none { "New object" } else { "Edit object" }}
-    on.save={changes.propose("The object is saved.", it => edits.save_item(edit it, entered()))}
+    on.save={changes.propose(
+      "The object is saved.",
+      it => edits.save_item(edit it, entered(), @answers),
+    )}
   >
     <label>"Title" <input value={edit @draft.title}/></label>
     <div class="pair">
@@ -92,7 +98,16 @@ pub view ItemForm(saved: Item?) {
       </label>
       <label>"In any span of years" <input inputmode="numeric" value={edit @limit.years}/></label>
     </div>
-    if @is_book { <Openings entries={edit @openings}/> }
+    if @is_book {
+      <Openings entries={edit @openings}/>
+      if saved is some(was) and was.openings.is_empty() and not @openings.is_empty() {
+        <Questions
+          showings={desk.register.showings_of(was.id)}
+          openings={@openings}
+          answers={edit @answers}
+        />
+      }
+    }
   </FormDialog>
 }
 
@@ -151,4 +166,35 @@ view Openings(edit entries: List<OpeningEntry>) {
     }
     <div><button type="button" on.click={add()}>"Add an opening"</button></div>
   </fieldset>
+}
+
+// Asks how a book that's getting its first openings lay in each of its showings.
+view Questions(showings: [Showing], openings: [OpeningEntry], edit answers: Answers) {
+  live ways: List<OpeningId?> = openings.map(it => some(it.id)) + [none]
+
+  fn chosen_for(showing: Showing) -> Int? { @ways.find(try @answers.get(showing)) }
+
+  fn choose(showing: Showing, way: Int?) {
+    if way is some(at) { @answers[showing] = @ways[at] } else { _ = @answers.swap_remove(showing) }
+  }
+
+  if not showings.is_empty() {
+    <fieldset class="stack">
+      <legend>"Where it lay open, or will, in each showing"</legend>
+      for showing in showings key showing.period.first {
+        <label>
+          "{desk.register.exhibition_title(showing.exhibition)}, {words.period(showing.period)}"
+          <select value={chosen_for(showing)} on.change={choose(showing, value)}>
+            <option value="">"Choose…"</option>
+            for i, opening in openings key opening.id {
+              <option value="{i}">
+                if opening.label.is_blank() { "Opening {i + 1}" } else { {opening.label} }
+              </option>
+            }
+            <option value="{openings.size}">"Closed, showing only its binding"</option>
+          </select>
+        </label>
+      }
+    </fieldset>
+  }
 }

@@ -1,7 +1,7 @@
 import json
 import test_tabs { BrowserTab, open_tab }
 import ../rules/fixtures { bright, dim, herbal, heron, museum, roses, showing }
-import ../rules/item { Item, Showing }
+import ../rules/item { Item, Medium, Showing }
 import ../rules/register { Register }
 import ../visits { open_with, texts }
 import ../words
@@ -172,13 +172,13 @@ const past_present_and_booked = [
   showing(dim, "2027-04-01", "2027-04-04"),
 ]
 
-test "first openings are saved only with an answer for every showing, and just as it was given" (
-  answers: [Answer; 3],
-  was_a_book: Bool,
-) {
+// Each showing has its turn at each answer, and at being the last to be answered.
+test "first openings are saved only with an answer for every showing, and just as it was given" {
   set_time_limit(120s)
+  order = each([0, 1, 2], [2, 0, 1], [1, 2, 0])
+  answers = order.map(it => Answer.all[it])
   var object = without_openings(past_present_and_booked)
-  if not was_a_book { object.medium = :other }
+  object.medium = each(Medium.book, Medium.other)
   tab = open_with(museum([object]), "/objects/2")
   tab.click("Edit")
   tab.type(test_tabs.css("dialog .pair select"), "Book")
@@ -187,7 +187,7 @@ test "first openings are saved only with an answer for every showing, and just a
     tab.type("Opening {i + 1}", name)
   }
 
-  for i in each([0, 1, 2], [2, 0, 1], [1, 2, 0]) {
+  for i in order {
     tab.click("Save")
     expect tab.stored(:unsent, "register") == json.encode(museum([object]))
     expect texts(tab, ".review").is_empty()
@@ -200,4 +200,62 @@ test "first openings are saved only with an answer for every showing, and just a
   expect book.showings.map(it => words.shown_at(book, it.opening))
     == answers.map(it => Text(it.shown_as))
   expect book.showings.map(it => Showing { ..it, opening: none }) == object.showings
+}
+
+const january = showing(bright, "2027-01-01", "2027-01-10")
+const in_january = "Spring, 1 Jan – 10 Jan 2027"
+
+test "only the first openings of an object that has showings ask anything" {
+  (book, questions) =
+    each((without_openings([january]), 1), (without_openings([]), 0), (herbal([january]), 0))
+  tab = open_with(museum([book]), "/objects/2")
+  tab.click("Edit")
+  expect texts(tab, "fieldset select").is_empty()
+  tab.click("Add an opening")
+  tab.type("Opening {book.openings.size + 1}", "Lilies")
+  expect texts(tab, "fieldset select").size == questions
+  tab.click("Save")
+  expect tab.is_visible("Lilies 0%") == (questions == 0)
+}
+
+test "an answer goes with its opening, and no other takes its place" {
+  tab = open_with(museum([without_openings([january])]), "/objects/2")
+  add_roses(tab)
+  tab.click("Add an opening")
+  tab.type("Opening 2", "Tulips")
+  answer = each("Roses", "Tulips")
+  tab.type(in_january, answer)
+  tab.click("Remove opening 1")
+  expect tab.value(in_january) == if answer == "Roses" { "" } else { "0" }
+  tab.click("Save")
+  expect texts(tab, ".moved")
+    == if answer == "Roses" { [] } else { ["1 Jan – 10 Jan 2027: Tulips"] }
+  expect texts(tab, "dialog [role=alert]").size == if answer == "Roses" { 1 } else { 0 }
+}
+
+test "a showing that another tab records while the form is open needs an answer too" {
+  tab = open_with(museum([without_openings([january])]), "/objects/2")
+  add_roses(tab)
+  tab.type(in_january, "Roses")
+  other_tabs = museum([without_openings([january, showing(bright, "2027-02-01", "2027-02-02")])])
+  tab.store(:unsent, "register", json.encode(other_tabs), is_heard: each(true, false))
+  tab.click("Save")
+  if tab.is_visible("Confirm") { tab.click("Confirm") }
+  expect tab.stored(:unsent, "register") == json.encode(other_tabs)
+  tab.type("Spring, 1 Feb – 2 Feb 2027", "Roses")
+  tab.click("Save")
+  tab.click("Confirm")
+  expect texts(tab, "[role=tab]") == ["Binding 12%", "Roses 80%"]
+}
+
+test "a showing that's under way keeps its past days at a first opening, though they're over" {
+  book = without_openings([showing(bright, "2027-02-09", "2027-03-10")])
+  tab = open_with(museum([book]), "/objects/2")
+  add_roses(tab)
+  tab.type("Spring, 9 Feb – 10 Mar 2027", "Roses")
+  tab.click("Save")
+  expect texts(tab, ".review button") == ["Go back", "Shorten and save"]
+  tab.click("Shorten and save")
+  expect texts(tab, ".dates") == ["9 Feb – 28 Feb 2027"]
+  expect texts(tab, "[role=tab]") == ["Binding 20%", "Roses 134%"]
 }

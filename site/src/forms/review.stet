@@ -20,6 +20,7 @@ pub view Review(proposal: Proposal) {
       for each in proposal.impacts key each.item.id {
         <Affected
           impact={each}
+          is_answered={proposal.before.needs_answers(each.item)}
           fitting={proposal.cut_back?.showings_of(each.item.id) else each.item.showings}
         />
       }
@@ -58,12 +59,18 @@ fn verdict(proposed: Proposal) -> Text {
 }
 
 // `fitting` has the showings that the object would be left with if they were cut back.
-view Affected(impact: Impact, fitting: [Showing]) {
+view Affected(impact: Impact, is_answered: Bool, fitting: [Showing]) {
   <li>
     <Emblem item={impact.item}/>
     <div class="details">
       <strong>{impact.item.title}</strong>
-      if impact.dropped != impact.added {
+      if is_answered {
+        for i, showing in impact.item.showings key i {
+          <span class="moved">
+            "{words.period(showing.period)}: {words.shown_at(impact.item, showing.opening)}"
+          </span>
+        }
+      } else if impact.dropped != impact.added {
         <span class="moved">"{dates_of(impact.dropped)} → {dates_of(impact.added)}"</span>
       }
       for i, effect in impact.effects key i { <Change item={impact.item} effect={effect}/> }

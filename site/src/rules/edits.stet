@@ -2,21 +2,47 @@
 // fails partway does no harm.
 import ./calendar { Day }
 import ./hours { SpecialDays, Timetable }
-import ./item { Item, ItemId }
+import ./item { Item, ItemId, OpeningId, Showing }
 import ./lighting { Case, CaseId, Reading }
 import ./register { Refusal, Register, changed_elsewhere }
 
+// Where a book lay open in each showing that has been answered for, or none if it was closed.
+pub type Answers = Map<Showing, OpeningId?>
+
 // An object keeps the showings that the register has for it, which may be newer than the form's.
-pub fn save_item(edit draft: Register, details: Item) {
-  claim fails == any it in (old draft).showings_of(details.id) {
-    it.opening is some(id) and every kept in details.openings { kept.id != id }
+pub fn save_item(edit draft: Register, details: Item, answers: Answers) {
+  spec had = (old draft).showings_of(details.id)
+  spec is_asked = (old draft).needs_answers(details)
+  claim fails == any it in had {
+    if is_asked {
+      as_answered(it, details, answers) is none
+    } else {
+      it.opening is some(id) and every kept in details.openings { kept.id != id }
+    }
   }
 
   claim every i, it in (old draft).items {
-    draft.items[i].id == it.id and draft.items[i].showings == it.showings
+    draft.items[i].id == it.id
+      and (draft.items[i].showings == it.showings or (is_asked and it.id == details.id))
   }
 
-  saved = Item { ..details, showings: draft.showings_of(details.id) }
+  // No showing comes to count as closed unless the curator has said so.
+  claim if succeeds and is_asked {
+    draft.item(details.id) is some(book)
+      and book.openings == details.openings
+      and book.showings.size == had.size
+      and every i, it in book.showings {
+        answers.get(had[i]) == some(it.opening) and it == Showing { ..had[i], opening: it.opening }
+      }
+  }
+
+  var saved = Item { ..details, showings: draft.showings_of(details.id) }
+  if draft.needs_answers(details) {
+    saved.showings = saved.showings.map(it => as_answered(it, details, answers) else fail Refusal {
+      reason: "Choose where it lay open, or that it was closed, for each showing.",
+    })
+  }
+
   if saved.showings.any(it => it.opening is some(id) and saved.opening(id) is none) {
     fail Refusal {
       reason: "An opening that has showings can't be removed, since its light would be lost.",
@@ -24,6 +50,17 @@ pub fn save_item(edit draft: Register, details: Item) {
   }
 
   put(edit draft.items, saved, it => it.id == details.id)
+}
+
+// An opening that has since been taken out of the form is no answer.
+fn as_answered(showing: Showing, book: Item, answers: Answers) -> Showing? {
+  claim (result is not none)
+    == (answers.get(showing) is some(answer)
+      and (answer is none or any it in book.openings { it.id == answer }))
+
+  opening = try answers.get(showing)
+  if opening is some(id) and book.opening(id) is none { return none }
+  Showing { ..showing, opening }
 }
 
 pub fn remove_item(edit draft: Register, id: ItemId) { draft.items.retain(it => it.id != id) }

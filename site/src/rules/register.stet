@@ -41,6 +41,13 @@ pub fn Register.showings_of(self, id: ItemId) -> List<Showing> {
   @items.first_where(it => it.id == id)?.showings else []
 }
 
+// Whether an object that has showings and no openings is being given some. The record doesn't say
+// where it lay open in those showings, so the curator has to.
+pub fn Register.needs_answers(self, edited: Item) -> Bool {
+  saved = @item(edited.id) else return false
+  not saved.showings.is_empty() and saved.openings.is_empty() and not edited.openings.is_empty()
+}
+
 // Every showing of every object, by its first day.
 pub fn Register.bookings(self) -> List<Booking> {
   @items
