@@ -1,6 +1,7 @@
 // The frame round every screen.
 import icons { Icon }
 import router
+import extra/undo
 import widgets/dialog
 import widgets/toasts
 import widgets/tooltips
@@ -26,6 +27,11 @@ claim never uses Storage.set except [
 ]
 
 claim never uses desk.accept except [changes.save]
+
+// No step is recorded, undone or redone by a page that still thinks it's yesterday.
+claim before undo.History.record { desk.check_the_date called }
+claim before undo.History.undo { desk.check_the_date called }
+claim before undo.History.redo { desk.check_the_date called }
 
 pub view Layout(children: view()) {
   <div class="shell side">

@@ -39,11 +39,18 @@ fn current_day() -> Day {
   day_of(date) else panic("the device's clock is centuries out")
 }
 
+// An earlier day's steps are forgotten, since undoing one could erase light received since.
+pub fn check_the_date() {
+  day = current_day()
+  if day != @today { @history.clear() }
+  @today = day
+}
+
 // A register may be left open overnight.
 task follow_the_date {
   loop {
     await sleep(1m)
-    @today = current_day()
+    check_the_date()
   }
 }
 
@@ -54,7 +61,7 @@ pub fn set_trial(wanted: Trial) { @trial = wanted }
 pub fn accept(before: Register, after: Register, day: Day) {
   claim if succeeds { SavedRegister.accept(proposed: after, today: day) returned _ }
 
-  @today = current_day()
+  check_the_date()
   if @today != day {
     fail Refusal { reason: "A new day has begun. Look again before you save." }
   }
@@ -67,8 +74,12 @@ pub fn accept(before: Register, after: Register, day: Day) {
   if after != before { @history.record(whole(before)) }
 }
 
-// Another tab may have saved something that this one hasn't yet heard of.
-pub fn catch_up() { @saved.read_again() }
+// The computer may have only just woken, or another tab may have saved something that this one
+// hasn't yet heard of.
+pub fn catch_up() {
+  check_the_date()
+  @saved.read_again()
+}
 
 // A whole register is taken as it is, and the overview shows any excess that it has.
 pub fn replace_all(other: Register) {

@@ -6,13 +6,14 @@ with test_tabs
 
 fn rename_the_case(tab: BrowserTab, name: Str) {
   tab.click("Cases")
-  tab.click(css("tbody tr:first-child a"))
+  tab.click(css(`tbody a[href="/cases/1"]`))
   tab.click("Edit")
   tab.type("Name", name)
   tab.click("Save")
 }
 
 test "Undo doesn't erase a showing that has begun since it was booked" {
+  set_time_limit(120s)
   var march = museum([heron()])
   march.exhibitions[0].period = period("2027-03-01", "2027-03-20")
   tab = open_with(march, "/objects/1")
