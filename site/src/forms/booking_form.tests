@@ -1,5 +1,5 @@
 import test_tabs { BrowserTab, css }
-import ../rules/fixtures { bright, herbal, heron, museum, period, roses, showing }
+import ../rules/fixtures { bright, herbal, heron, museum, museum_around, period, roses, showing }
 import ../rules/item { Item }
 import ../visits { open_with, texts }
 
@@ -130,11 +130,19 @@ test "a move on a showing's last day changes only that day" {
   expect texts(tab, ".dose") == ["10,000 lx·h", "250 lx·h"]
 }
 
-test "taking an object off show keeps its past days" {
-  tab = open_menu_of_current_showing()
+test "taking an object off show keeps its past days, and today" {
+  saved = museum_around(heron([showing(bright, "2027-02-20", "2027-03-10")]))
+  tab = open_with(saved, "/objects/1")
+  tab.click("Options for Heron from 20 Feb 2027")
   tab.click("Take off show")
+  expect texts(tab, ".review .moved") == ["20 Feb – 10 Mar 2027 → 20 Feb – 1 Mar 2027"]
+  expect texts(tab, ".review .warning").is_empty()
   tab.click("Confirm")
-  expect texts(tab, ".dates") == ["19 Feb – 28 Feb 2027"]
+  expect texts(tab, ".dates") == ["20 Feb – 1 Mar 2027"] and texts(tab, ".dose") == ["10,000 lx·h"]
+  tab.click("Options for Heron from 20 Feb 2027")
+  expect not tab.is_visible("Take off show")
+  tab.click("Fill the rest of the run")
+  expect tab.value("First day") == "2027-03-02"
 }
 
 test "a past showing is recorded even though it was too bright" {
