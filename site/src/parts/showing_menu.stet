@@ -16,8 +16,9 @@ pub view ShowingMenu(booking: Booking, subject: Str) {
         "Fill the rest of the run"
       </MenuItem>
     }
-    if booking.showing.is_under_way(desk.today) {
-      <MenuItem on.click={release("It's off show from today.", desk.today)}>
+    // Objects are taken down after closing, so today's light stays on the record.
+    if booking.showing.period.first <= desk.today < booking.showing.period.last {
+      <MenuItem on.click={release("Today is its last day on show.", desk.today + 1)}>
         "Take off show"
       </MenuItem>
     }

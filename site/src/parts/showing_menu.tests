@@ -22,10 +22,7 @@ test "whatever its dates, a showing comes off show with all its days up to tonig
   if choices.has("Take off show") {
     tab.click("Take off show")
     tab.click("Confirm")
-    left = Register {
-      ..saved,
-      items: [heron([booked.during(Period { first, last: today })])],
-    }
+    left = Register { ..saved, items: [heron([booked.during(Period { first, last: today })])] }
 
     expect tab.stored(:unsent, "register") == json.encode(left)
   }
