@@ -121,3 +121,31 @@ test "redating a closed exhibition warns of the days that lose light, whatever o
   tab.click("Confirm")
   expect texts(tab, ".dates") == [dates]
 }
+
+const april = showing(bright, "2027-04-01", "2027-04-20")
+
+// Spring runs for as long as the heron's showing in April.
+fn with_a_loan(first: Str, last: Str) -> Register {
+  var saved = booked_twice(april, showing(bright, first, last))
+  saved.exhibitions[0].period = april.period
+  saved
+}
+
+test "an extension doesn't cut a booking in other years that was left to resolve later" {
+  tab = redate_spring(with_a_loan("2030-07-01", "2030-08-09"), "2027-04-01", "2027-05-15")
+  expect texts(tab, ".cut") == ["To fit: shorten its showing in Spring to 1 Apr – 30 Apr 2027."]
+  tab.click("Shorten and save")
+  tab.visit("/objects/1")
+  expect texts(tab, ".dates") == ["1 Apr – 30 Apr 2027", "1 Jul – 9 Aug 2030"]
+  tab.click("Overview")
+  expect texts(tab, ".attention small")
+    == ["Loan would leave it 10,000 lx·h over its allowance in the span 1 Jul 2030 – 1 Jul 2031."]
+}
+
+test "an extension into a span that's already over gets no days, and takes none" {
+  tab = redate_spring(with_a_loan("2027-07-01", "2027-07-30"), "2027-04-01", "2027-04-27")
+  tab.click("Shorten and save")
+  expect texts(tab, "hgroup p") == ["1 Apr – 27 Apr 2027 · 270 h of light Planned"]
+  tab.visit("/objects/1")
+  expect texts(tab, ".dates") == ["1 Apr – 20 Apr 2027", "1 Jul – 30 Jul 2027"]
+}
