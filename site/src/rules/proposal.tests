@@ -141,10 +141,18 @@ test "shortening leaves plans that fit, and cuts no more than it must" (
   for booked in asked.items[0].showings { expect_longest(saved, asked, kept, booked) }
 }
 
-test "an extension costs no showing a day that it had" (stays: [Stay; 3], which: u8, by: (u8, u8)) {
-  saved = museum_with(stays, -40)
-  proposal = Proposal(saved, changed(saved, :extend, which, by), today)
-  if proposal.cut_back is some(cut) and all_fit(saved, outings(saved)) {
+test "an extension by coming days costs no showing a day that it had, even one that's over" (
+  stays: [Stay; 3],
+  ago: u8,
+  which: u8,
+  by: (u8, u8),
+) {
+  saved = museum_with(stays, Int(ago) % 60 - 40)
+  asked = changed(saved, :extend, which, by)
+  if outings(asked).any(it => it.day < today and not outings(saved).has(it)) { return }
+  proposal = Proposal(saved, asked, today)
+  expect proposal.as_asked is not none or proposal.cut_back is not none
+  if proposal.cut_back is some(cut) {
     kept = outings(cut)
     expect outings(saved).all(it => kept.has(it))
   }
