@@ -50,10 +50,12 @@ fn verdict(proposed: Proposal) -> Text {
     (false, true) => "It can only be saved with some showings shortened."
     (true, true) =>
       "Some bookings no longer fit. Shorten them now, or look for other remedies later."
-    else => if proposed.impacts.any(it => it.is_over()) {
-      "The excess is in light that has already been received, so it can only be recorded."
-    } else {
+    else => if not proposed.impacts.any(it => it.is_over()) {
       "Every span that it changes stays within its allowance."
+    } else if proposed.cuts == :new_days {
+      "It adds no light to the spans that are already over."
+    } else {
+      "The excess is in light that has already been received, so it can only be recorded."
     }
   }
 }

@@ -1,5 +1,5 @@
 import test_tabs { BrowserTab, wait }
-import ../rules/fixtures { bright, dim, heron, museum, museum_around, showing }
+import ../rules/fixtures { bright, dim, heron, museum, museum_around, period, showing }
 import ../rules/item { ExhibitionId }
 import ../rules/register { Exhibition, Register }
 import ../visits { open_with, texts }
@@ -148,4 +148,18 @@ test "an extension into a span that's already over gets no days, and takes none"
   expect texts(tab, "hgroup p") == ["1 Apr – 27 Apr 2027 · 270 h of light Planned"]
   tab.visit("/objects/1")
   expect texts(tab, ".dates") == ["1 Apr – 20 Apr 2027", "1 Jul – 30 Jul 2027"]
+}
+
+test "an extension that fits offers no cut, even to a showing that's over between its ends" {
+  var saved = museum([
+    heron([
+      showing(dim, "2027-04-01", "2027-04-02"),
+      showing(bright, "2029-01-01", "2029-02-09"),
+      showing(dim, "2030-12-01", "2030-12-02"),
+    ]),
+  ])
+  saved.exhibitions[0].period = period("2027-04-01", "2030-12-02")
+  tab = redate_spring(saved, "2027-03-30", "2030-12-04")
+  expect texts(tab, ".verdict") == ["It adds no light to the spans that are already over."]
+  expect texts(tab, ".review button") == ["Go back", "Confirm"]
 }

@@ -122,6 +122,21 @@ fn has_new_allowance(before: Register, item: Item, surface: Surface) -> Bool {
   item.showings.any(showing => showing.lights(surface)) and not earlier.surfaces().has(surface)
 }
 
+pub fn gains_past_light(before: Register, after: Register, item: Item, today: Day) -> Bool {
+  claim result == any surface in item.surfaces() {
+    any day: Int {
+      day < today
+        and light_on(after.lighting, item.showings, surface, day)
+          > light_on(before.lighting, before.showings_of(item.id), surface, day)
+    }
+  }
+
+  item.surfaces().any(surface => {
+    was = ledger_of(before.lighting, before.showings_of(item.id), surface)
+    ledger_of(after.lighting, item.showings, surface).surplus_over(was, today) is not none
+  })
+}
+
 // The first and last days on which a surface's light would change.
 fn changed_days(before: Register, after: Register, item: Item, surface: Surface) -> (Int, Int)? {
   claim (result is none) == is_lit_alike(before, after, item, surface)

@@ -1,8 +1,9 @@
 // A change that's waiting for the curator's decision, with the ways in which it could be saved.
 import ./calendar { Day }
-import ./impact { Impact, impacts }
+import ./impact { Impact, gains_past_light, impacts }
 import ./register { Register }
-import ./shortening { is_cut_from, shortened }
+import ./scheduling { redating }
+import ./shortening { Cuts, is_cut_from, keeps_booked_days, shortened }
 
 pub data Proposal {
   before: Register,
@@ -13,6 +14,7 @@ pub data Proposal {
   as_asked: Register?,
   // The change with showings cut back to fit, if any need to be and that's enough.
   cut_back: Register?,
+  cuts: Cuts,
 }
 
 pub fn Proposal.new(before: Register, after: Register, today: Day) -> Proposal {
@@ -26,11 +28,25 @@ pub fn Proposal.new(before: Register, after: Register, today: Day) -> Proposal {
       and every i, it in offered.items { is_cut_from(it, after.items[i], today) }
   }
 
+  claim if result.cut_back is some(offered) and result.cuts == :new_days {
+    every i, it in after.items {
+      keeps_booked_days(offered.items[i], it, before.showings_of(it.id))
+    }
+  }
+
+  claim (result.cuts == :new_days)
+    == (redating(before, after) is some(dates)
+      and (dates.only_adds_coming_days(today)
+        or (result.as_asked is none
+          and every it in result.impacts { not gains_past_light(before, after, it.item, today) })))
+
   affected = impacts(before, after, today).sorted_by(it => not it.is_troubled())
+  is_permitted = before.permits(after, today)
+  cuts = cuts_for(before, after, affected, is_permitted, today)
   var cut = copy after
   for edit item in cut.items {
     if affected.any(it => it.item.id == item.id and it.is_troubled()) {
-      item = shortened(after.lighting, item, before.showings_of(item.id), today)
+      item = shortened(after.lighting, item, before.showings_of(item.id), today, cuts)
     }
   }
 
@@ -38,7 +54,26 @@ pub fn Proposal.new(before: Register, after: Register, today: Day) -> Proposal {
     before,
     today,
     impacts: affected,
-    as_asked: if before.permits(after, today) { after } else { none },
+    as_asked: if is_permitted { after } else { none },
     cut_back: if cut != after and before.permits(cut, today) { cut } else { none },
+    cuts,
+  }
+}
+
+// An exhibition's new dates are a plan, so when they don't fit it's they that give way. But light
+// that they add to the past is a fact, and other bookings may have to make room for it.
+fn cuts_for(
+  before: Register,
+  after: Register,
+  affected: [Impact],
+  is_permitted: Bool,
+  today: Day,
+) -> Cuts {
+  dates = redating(before, after) else return :coming_days
+  if dates.only_adds_coming_days(today) { return :new_days }
+  if is_permitted or affected.any(it => gains_past_light(before, after, it.item, today)) {
+    :coming_days
+  } else {
+    :new_days
   }
 }

@@ -2,13 +2,16 @@
 // the rules.
 import ./allowance { Allowance }
 import ./calendar { Period }
-import ./fixtures { bright, dim, herbal, heron, museum, roses, showing, today, tulips, unmeasured }
+import ./fixtures {
+  bright, dim, herbal, heron, museum, museum_around, period, roses, showing, today, tulips,
+  unmeasured,
+}
 import ./hours { OpeningHours }
 import ./item { ExhibitionId, OpeningId, Showing }
 import ./register { Exhibition }
 import ./scheduling { save_exhibition }
 
-type Change = correct_reading | lower_allowance | extend | move
+type Change = correct_reading | lower_allowance | extend | move | stretch_later
 
 // One showing of the herbal, in an exhibition of its own.
 data Stay { rest: u8, days: u8, case: u8, opening: u8 }
@@ -50,6 +53,10 @@ fn changed(saved: Register, change: Change, which: u8, by: (u8, u8)) -> Register
       ..show,
       period: Period { first: first + later - sooner, last: last + later - sooner },
     })
+    :stretch_later => save_exhibition(edit draft, Exhibition {
+      ..show,
+      period: Period { first: first + sooner % 8, last: last + sooner % 8 + 1 + later },
+    })
   }
 
   draft
@@ -74,26 +81,63 @@ fn Outing.lux_hours(self, register: Register) -> Int {
   if @is_open() { 10 * lux } else { 0 }
 }
 
-fn all_fit(register: Register, days: [Outing]) -> Bool {
+// Only days that could be cut count against a span, which leaves out the past and the `fixed` ones.
+fn all_fit(register: Register, days: [Outing], fixed: [Outing] = []) -> Bool {
   book = register.items[0]
   Set.of(days.map(it => it.day)).size == days.size
-    and are_within(register, days, book.allowance)
+    and are_within(register, days, book.allowance, fixed)
     and book.openings.all(
-      page => are_within(register, days.filter(it => it.showing.opening == page.id), page.allowance)
+      page => are_within(
+        register,
+        days.filter(it => it.showing.opening == page.id),
+        page.allowance,
+        fixed,
+      )
     )
 }
 
 // Any span that's over can slide forward until it begins on a day on show.
-fn are_within(register: Register, days: [Outing], allowance: Allowance) -> Bool {
-  lit = days.filter(it => it.is_open()).map(it => (it.day, it.lux_hours(register)))
-  lit.all(((first, _)) => {
+fn are_within(register: Register, days: [Outing], allowance: Allowance, fixed: [Outing]) -> Bool {
+  lit = days
+    .filter(it => it.is_open())
+    .map(it => (it.day, it.lux_hours(register), it.day < today or fixed.has(it)))
+  lit.all(((first, _, _)) => {
     span = lit.filter(it => first <= it.0 < first + 366)
-    span.sum(it => it.1) <= allowance.lux_hours or span.all(it => it.0 < today)
+    span.sum(it => it.1) <= allowance.lux_hours or span.all(it => it.2)
   })
 }
 
+// What the binding, or else an opening, gets on a day.
+fn lux_hours_on(register: Register, days: [Outing], opening: OpeningId?, day: Int) -> Int {
+  days
+    .filter(it => it.day == day and (opening is none or it.showing.opening == opening))
+    .sum(it => it.lux_hours(register))
+}
+
+// The booked days that have to stay, if the change is one that may only lose its new days.
+fn fixed_days(saved: Register, asked: Register, can_be_saved: Bool) -> List<Outing> {
+  at = asked.exhibitions.find_where(it => not saved.exhibitions.has(it)) else return []
+  (was, now) = (saved.exhibitions[at], asked.exhibitions[at])
+  (had, wanted) = (outings(saved), outings(asked))
+  gains_past_light = wanted.any(
+    it => it.day < today
+      and [none, it.showing.opening].any(
+        part => lux_hours_on(asked, wanted, part, it.day) > lux_hours_on(saved, had, part, it.day)
+      )
+  )
+  if gains_past_light or (can_be_saved and not had.all(it => wanted.has(it))) { return [] }
+  has_moved = was.period.days() == now.period.days()
+  had.filter(it => wanted.has(it) and not (has_moved and it.showing.exhibition == now.id))
+}
+
 // No run of a showing's coming days would fit that's better than the one it kept.
-fn expect_longest(saved: Register, asked: Register, kept: [Outing], wanted: Showing) {
+fn expect_longest(
+  saved: Register,
+  asked: Register,
+  kept: [Outing],
+  wanted: Showing,
+  fixed: [Outing] = [],
+) {
   coming =
     outings(asked).filter(it => it.showing.exhibition == wanted.exhibition and it.day >= today)
   (own, others) = (kept.filter(it => coming.has(it)), kept.filter(it => not coming.has(it)))
@@ -107,7 +151,7 @@ fn expect_longest(saved: Register, asked: Register, kept: [Outing], wanted: Show
       is_better = run.count(it => it.is_open()) > own.count(it => it.is_open())
         or (0 < own.size < run.size and own.all(it => run.has(it)))
       if is_better and booked.all(it => run.has(it)) {
-        expect not all_fit(asked, others + run)
+        expect not all_fit(asked, others + run, fixed)
         break
       }
     }
@@ -135,10 +179,12 @@ test "shortening leaves plans that fit, and cuts no more than it must" (
   }
 
   kept = outings(cut)
-  expect all_fit(asked, kept) and not all_fit(asked, wanted)
+  fixed = fixed_days(saved, asked, proposal.as_asked is not none)
+  expect all_fit(asked, kept, fixed) and not all_fit(asked, wanted, fixed)
+  expect fixed.all(it => kept.has(it))
   expect kept.filter(it => it.day < today) == past
   expect kept.all(it => wanted.has(it))
-  for booked in asked.items[0].showings { expect_longest(saved, asked, kept, booked) }
+  for booked in asked.items[0].showings { expect_longest(saved, asked, kept, booked, fixed) }
 }
 
 test "an extension by coming days costs no showing a day that it had, even one that's over" (
@@ -179,4 +225,24 @@ test "a change that fits doesn't offer to cut a booking that's over in other yea
   asked.lighting.cases[1].readings[0].lux = 30
   proposal = Proposal(saved, asked, today)
   expect proposal.impacts.size == 1 and proposal.cut_back is none
+}
+
+// Spring has the heron for 1 to 20 April, and its loan in 2030 is 10 days too long.
+fn redated(first: Str, last: Str) -> Proposal {
+  loan = Showing { ..showing(bright, "2030-07-01", "2030-08-09"), exhibition: ExhibitionId(2) }
+  saved = museum_around(heron([showing(bright, "2027-04-01", "2027-04-20"), loan]))
+  var asked = copy saved
+  save_exhibition(edit asked, Exhibition { ..saved.exhibitions[0], period: period(first, last) })
+  Proposal(saved, asked, today)
+}
+
+test "new dates cut another booking only if they add light to the past" {
+  (opens, kept, loaned) = each(
+    ("2027-02-28", period("2027-02-28", "2027-02-28"), 30),
+    ("2027-03-01", period("2027-03-22", "2027-04-20"), 40),
+    ("2027-04-05", period("2027-04-05", "2027-05-04"), 40),
+  )
+  cut = redated(opens, "2027-05-15").cut_back else panic("no way to save it")
+  expect cut.items[0].showings.last()?.period.days() == loaned
+  expect cut.items[0].showings[0].period == kept
 }

@@ -55,3 +55,26 @@ pub fn remove_exhibition(edit draft: Register, id: ExhibitionId, today: Day) {
   draft.exhibitions.retain(it => it.id != id)
   for edit object in draft.items { object.showings.retain(it => it.exhibition != id) }
 }
+
+// An exhibition's dates, before a change and after it.
+pub data Redating { was: Period, now: Period }
+
+// No change gives more than one exhibition new dates.
+pub fn redating(before: Register, after: Register) -> Redating? {
+  for now in after.exhibitions {
+    if before.exhibition(now.id) is some(was) and was.period != now.period {
+      return Redating { was: was.period, now: now.period }
+    }
+  }
+
+  none
+}
+
+pub fn Redating.only_adds_coming_days(self, today: Day) -> Bool {
+  claim result == (@now.includes(@was)
+    and every day in @now.first..=@now.last { day >= today or @was.has(day) })
+
+  @now.includes(@was)
+    and (@now.first == @was.first or @now.first >= today)
+    and (@now.last == @was.last or @was.last + 1 >= today)
+}

@@ -4,11 +4,24 @@ import ./item { Item, Showing }
 import ./lighting { Lighting }
 import ./longest_run { longest_run }
 
+// Which days may be cut: any that are still to come, or only those that a change adds.
+pub type Cuts = coming_days | new_days
+
 // A showing, and the run of its days from today on that it has been given so far.
 data Plan { wanted: Showing, granted: Period? = none }
 
 spec fn Plan.is_sound(self, today: Day) -> Bool {
   if @granted is some(run) { run.first >= today and @wanted.period.includes(run) } else { true }
+}
+
+spec fn Plan.keeps_promise(self, settled: [Showing], today: Day) -> Bool {
+  every booked in settled {
+    if carries_on(@wanted, booked, settled) and booked.period.last >= today {
+      @granted is some(run)
+        and run.first <= max(booked.period.first, today)
+        and booked.period.last <= run.last
+    }
+  }
 }
 
 // The past is as it was, and each day on show is one that was asked for.
@@ -18,13 +31,40 @@ pub spec fn is_cut_from(cut: Item, asked: Item, today: Day) -> Bool {
   }
 }
 
+// `wanted` has all of `booked`, and no day of another settled showing in its exhibition.
+pub spec fn carries_on(wanted: Showing, booked: Showing, settled: [Showing]) -> Bool {
+  booked.during(wanted.period) == wanted
+    and wanted.period.includes(booked.period)
+    and every other in settled {
+      other == booked
+        or other.exhibition != booked.exhibition
+        or not other.period.overlaps(wanted.period)
+    }
+}
+
+// Each settled showing that was to be left alone or lengthened still has all its days.
+pub spec fn keeps_booked_days(cut: Item, asked: Item, settled: [Showing]) -> Bool {
+  every booked in settled {
+    if any wanted in asked.showings { carries_on(wanted, booked, settled) } {
+      every day in booked.period.first..=booked.period.last { cut.is_shown(booked, day) }
+    }
+  }
+}
+
 // This starts from the past alone, and gives days back for as long as they fit. So no showing is
 // cut to make room for days that another then loses. The days that the `settled` showings had come
 // first, so an extension never takes light that was promised. After that, earlier showings come
 // first.
-pub fn shortened(lighting: Lighting, item: Item, settled: [Showing], today: Day) -> Item {
+pub fn shortened(
+  lighting: Lighting,
+  item: Item,
+  settled: [Showing],
+  today: Day,
+  cuts: Cuts = :coming_days,
+) -> Item {
   claim identical(result, Item { ..item, showings: result.showings })
   claim is_cut_from(result, item, today)
+  claim if cuts == :new_days { keeps_booked_days(result, item, settled) }
 
   var plans = item.showings
     .sorted_by(it => (promised_part(it, settled) else it).period.first)
@@ -33,15 +73,20 @@ pub fn shortened(lighting: Lighting, item: Item, settled: [Showing], today: Day)
   for at in 0..plans.size {
     invariant plans.size == asked.size
       and every i, it in plans { it.wanted == asked[i].wanted and it.is_sound(today) }
+    invariant cuts == :coming_days or every i in 0..at { plans[i].keeps_promise(settled, today) }
 
     if promised_part(plans[at].wanted, settled) is some(promised) {
-      plans[at].granted = widened(lighting, item, plans, at, promised, today)
+      plans[at].granted = match cuts {
+        :coming_days => widened(lighting, item, plans, at, promised, today)
+        :new_days => promised.since(today)?.period
+      }
     }
   }
 
   for at in 0..plans.size {
     invariant plans.size == asked.size
       and every i, it in plans { it.wanted == asked[i].wanted and it.is_sound(today) }
+    invariant cuts == :coming_days or every it in plans { it.keeps_promise(settled, today) }
 
     if not settled.has(plans[at].wanted) {
       plans[at].granted = widened(lighting, item, plans, at, plans[at].wanted, today)
@@ -71,6 +116,7 @@ fn as_planned(item: Item, plans: [Plan], today: Day) -> Item {
 // The days that a showing already had. One that has moved as a whole starts afresh.
 fn promised_part(wanted: Showing, settled: [Showing]) -> Showing? {
   claim if result is some(part) { wanted.period.includes(part.period) }
+  claim every booked in settled { not carries_on(wanted, booked, settled) or result == booked }
 
   earlier = try settled.first_where(
     it => it.during(wanted.period) == wanted and it.period.overlaps(wanted.period)
@@ -93,6 +139,7 @@ fn widened(
     and plans[at].is_sound(today)
     and plans[at].wanted.period.includes(part.period)
   claim Plan { ..plans[at], granted: result }.is_sound(today)
+  claim if plans[at].granted is some(had) { result is some(run) and run.includes(had) }
 
   granted = plans[at].granted
   coming = part.since(today) else return granted
@@ -104,7 +151,23 @@ fn widened(
     granted
   }
 
-  longest_run(lighting, as_planned(item, others, today), coming, held) else granted
+  rest = as_planned(item, others, today)
+  if longest_run(lighting, rest, coming, held) is some(run) { return run }
+
+  // Booked days that stay although they're over may have room beside them, in spans that aren't.
+  booked = try granted
+  sooner = lengthened(lighting, rest, booked, coming.before(booked.first))
+  lengthened(lighting, rest, sooner, coming.since(booked.last + 1))
+}
+
+// Adds as many of the days at one end of a run as fit. Only those days' light is judged.
+fn lengthened(lighting: Lighting, rest: Item, run: Period, beside: Showing?) -> Period {
+  new_days = beside else return run
+  nearest = run.first.clamp(new_days.period.first, new_days.period.last)
+  with_run = Item { ..rest, showings: rest.showings + [new_days.during(run)] }
+  more = longest_run(lighting, with_run, new_days, Period { first: nearest, last: nearest })
+    else return run
+  Period { first: min(run.first, more.first), last: max(run.last, more.last) }
 }
 
 spec fn Plan.keeps(self, like: Showing, day: Int, today: Day) -> Bool {

@@ -105,3 +105,21 @@ test "all that's left of the plans fits, and the past is as it was" (stays: [(u8
   expect cut.showings.filter_map(it => it.before(today)) == past
   expect allows(three_cases(), past, cut, today)
 }
+
+// The span that ends on 1 April 2027 has 31,000 lux hours, and each later one has less.
+const a_year_before = in_summer(showing(unmeasured, "2026-04-01", "2026-04-15"))
+
+test "booked days that are over stay, and are lengthened in the spans that have room" {
+  booked = showing(bright, "2027-04-01", "2027-04-20")
+  item = heron([a_year_before, showing(bright, "2027-03-25", "2027-05-20")])
+  expect shortened(three_cases(), item, [a_year_before, booked], today, cuts: :new_days).showings
+    == [a_year_before, showing(bright, "2027-04-01", "2027-04-30")]
+}
+
+test "booked days that are over can begin sooner, in the spans that have room" {
+  a_year_after = in_summer(showing(unmeasured, "2028-04-06", "2028-04-20"))
+  booked = showing(bright, "2027-04-01", "2027-04-20")
+  item = heron([showing(bright, "2027-03-05", "2027-04-25"), a_year_after])
+  expect shortened(three_cases(), item, [booked, a_year_after], today, cuts: :new_days).showings
+    == [showing(bright, "2027-03-22", "2027-04-20"), a_year_after]
+}
