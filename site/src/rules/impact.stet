@@ -97,14 +97,18 @@ spec fn is_lit_alike(before: Register, after: Register, item: Item, surface: Sur
 // Answers about a book's first openings are reviewed even if they all say that it was closed.
 fn is_affected(before: Register, after: Register, item: Item) -> Bool {
   claim result
-    == (before.needs_answers(item) or item.showings != before.showings_of(item.id) or any surface in item.surfaces() {
-      has_new_allowance(before, item, surface) or not is_lit_alike(before, after, item, surface)
-    })
+    == (before.needs_answers(item)
+      or item.showings != before.showings_of(item.id)
+      or any surface in item.surfaces() {
+        has_new_allowance(before, item, surface) or not is_lit_alike(before, after, item, surface)
+      })
 
-  before.needs_answers(item) or item.showings != before.showings_of(item.id) or item.surfaces().any(surface => {
-    has_new_allowance(before, item, surface)
-      or changed_days(before, after, item, surface) is not none
-  })
+  before.needs_answers(item)
+    or item.showings != before.showings_of(item.id)
+    or item.surfaces().any(surface => {
+      has_new_allowance(before, item, surface)
+        or changed_days(before, after, item, surface) is not none
+    })
 }
 
 // The allowance of a surface that has no showings affects nothing.

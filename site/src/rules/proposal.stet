@@ -2,7 +2,7 @@
 import ./calendar { Day }
 import ./impact { Impact, gains_past_light, impacts }
 import ./register { Register }
-import ./scheduling { redating }
+import ./scheduling { carries_all_on, redating }
 import ./shortening { Cuts, is_cut_from, keeps_booked_days, shortened }
 
 pub data Proposal {
@@ -39,6 +39,20 @@ pub fn Proposal.new(before: Register, after: Register, today: Day) -> Proposal {
       and (dates.only_adds_coming_days(today)
         or (result.as_asked is none
           and every it in result.impacts { not gains_past_light(before, after, it.item, today) })))
+
+  // The harm that must never happen: an extension by coming days costs an object a booked day.
+  claim if redating(before, after) is some(dates)
+      and dates.only_adds_coming_days(today)
+      and carries_all_on(after, before)
+      and result.cut_back is some(offered) {
+    every i, it in before.items {
+      every booked in it.showings {
+        every day in booked.period.first..=booked.period.last {
+          offered.items[i].is_shown(booked, day)
+        }
+      }
+    }
+  }
 
   affected = impacts(before, after, today).sorted_by(it => not it.is_troubled())
   is_permitted = before.permits(after, today)

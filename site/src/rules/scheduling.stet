@@ -1,21 +1,61 @@
 // Changes to exhibitions, and how their showings follow.
 import ./calendar { Day, Period }
 import ./item { ExhibitionId, Showing }
+import ./objections { are_apart }
 import ./register { Exhibition, Refusal, Register }
+import ./shortening { carries_on }
+
+// No id is shared, and each showing is within its exhibition and apart from the others.
+spec fn is_in_order(register: Register) -> Bool {
+  (every it in register.exhibitions { register.exhibition(it.id) == it })
+    and every it in register.items {
+      register.showings_of(it.id) == it.showings
+        and are_apart(it.showings)
+        and every showing in it.showings {
+          register.exhibition(showing.exhibition) is some(run)
+            and run.period.includes(showing.period)
+        }
+    }
+}
+
+// Every showing is still there, as it was or longer.
+pub spec fn carries_all_on(after: Register, before: Register) -> Bool {
+  after.items.size == before.items.size and every i, it in before.items {
+    before.showings_of(after.items[i].id) == it.showings and every booked in it.showings {
+      any wanted in after.items[i].showings { carries_on(wanted, booked, it.showings) }
+    }
+  }
+}
 
 pub fn save_exhibition(edit draft: Register, saved: Exhibition) {
+  claim if is_in_order(old draft)
+      and (old draft).exhibition(saved.id) is some(was)
+      and saved.period.includes(was.period) {
+    carries_all_on(draft, old draft)
+      and (saved.period == was.period
+        or redating(old draft, draft) == Redating { was: was.period, now: saved.period })
+  }
+
   at = draft.exhibitions.find_where(it => it.id == saved.id)
     else return draft.exhibitions.push(saved)
   was = replace(edit draft.exhibitions[at], saved).period
   for edit object in draft.items {
-    object.showings = object.showings
-      .filter_map(it => if it.exhibition == saved.id {
-        following(it, was, saved.period)
-      } else {
-        some(it)
-      })
-      .sorted_by(it => it.period.first)
+    object.showings = all_following(object.showings, saved.id, was, saved.period)
   }
+}
+
+fn all_following(showings: [Showing], id: ExhibitionId, was: Period, now: Period) -> List<Showing> {
+  claim if now.includes(was)
+      and are_apart(showings)
+      and every it in showings { it.exhibition != id or was.includes(it.period) } {
+    every booked in showings {
+      any wanted in result { carries_on(wanted, booked, showings) }
+    }
+  }
+
+  showings
+    .filter_map(it => if it.exhibition == id { following(it, was, now) } else { some(it) })
+    .sorted_by(it => it.period.first)
 }
 
 // If an exhibition moves as a whole, so do its showings. Otherwise a showing follows whichever ends
@@ -71,8 +111,9 @@ pub fn redating(before: Register, after: Register) -> Redating? {
 }
 
 pub fn Redating.only_adds_coming_days(self, today: Day) -> Bool {
-  claim result == (@now.includes(@was)
-    and every day in @now.first..=@now.last { day >= today or @was.has(day) })
+  claim result
+    == (@now.includes(@was)
+      and every day in @now.first..=@now.last { day >= today or @was.has(day) })
 
   @now.includes(@was)
     and (@now.first == @was.first or @now.first >= today)
