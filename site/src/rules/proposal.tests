@@ -246,3 +246,22 @@ test "new dates cut another booking only if they add light to the past" {
   expect cut.items[0].showings.last()?.period.days() == loaned
   expect cut.items[0].showings[0].period == kept
 }
+
+test "a showing that moves onto another's old days is still new" {
+  loan = Showing { ..showing(dim, "2027-04-04", "2027-04-05"), exhibition: ExhibitionId(2) }
+  saved = museum([
+    heron([
+      showing(dim, "2027-04-01", "2027-04-03"),
+      loan,
+      showing(dim, "2027-04-06", "2027-04-20"),
+    ]),
+  ])
+  var asked = copy saved
+  save_exhibition(edit asked, Exhibition {
+    ..saved.exhibitions[0],
+    period: period("2027-03-28", "2027-04-26"),
+  })
+
+  expect Proposal(saved, asked, today).cut_back?.items[0].showings
+    == [showing(dim, "2027-03-28", "2027-03-30"), loan, showing(dim, "2027-04-06", "2027-04-16")]
+}
