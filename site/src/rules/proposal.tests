@@ -265,3 +265,27 @@ test "a showing that moves onto another's old days is still new" {
   expect Proposal(saved, asked, today).cut_back?.items[0].showings
     == [showing(dim, "2027-03-28", "2027-03-30"), loan, showing(dim, "2027-04-06", "2027-04-16")]
 }
+
+// Spring lasts 60 days from `first`, and has the heron three times, in a case that's too bright.
+fn in_rotation(stays: [(u8, u8)], first: Int) -> Register {
+  var saved = museum([heron()]), next = first
+  saved.items[0].allowance.lux_hours = 2_000
+  saved.exhibitions[0].period = Period { first, last: first + 59 }
+  for (rest, days) in stays {
+    run = Period { first: next + 1 + rest % 5, last: next + 1 + rest % 5 + days % 12 }
+    saved.items[0].showings.push(Showing { exhibition: ExhibitionId(1), case: bright, period: run })
+    next = run.last + 1
+  }
+
+  saved
+}
+
+test "where an exhibition moved from makes no difference to what its showings keep" (
+  stays: [(u8, u8); 3],
+  by: u8,
+) {
+  asked = in_rotation(stays, today + 30)
+  from_nearby = Proposal(in_rotation(stays, today + 30 + each(-1, 1) * (1 + by % 30)), asked, today)
+  from_afar = Proposal(in_rotation(stays, today + 1_000), asked, today)
+  expect from_nearby.cut_back == from_afar.cut_back
+}
