@@ -2,7 +2,7 @@
 import ./calendar { Day }
 import ./impact { Impact, gains_past_light, impacts }
 import ./register { Register }
-import ./scheduling { carries_all_on, redating }
+import ./scheduling { carries_all_on, redating, settled_showings }
 import ./shortening { Cuts, is_cut_from, keeps_booked_days, shortened }
 
 pub data Proposal {
@@ -30,7 +30,7 @@ pub fn Proposal.new(before: Register, after: Register, today: Day) -> Proposal {
 
   claim if result.cut_back is some(offered) and result.cuts == :new_days {
     every i, it in after.items {
-      keeps_booked_days(offered.items[i], it, before.showings_of(it.id))
+      keeps_booked_days(offered.items[i], it, settled_showings(before, after, it.id))
     }
   }
 
@@ -60,7 +60,7 @@ pub fn Proposal.new(before: Register, after: Register, today: Day) -> Proposal {
   var cut = copy after
   for edit item in cut.items {
     if affected.any(it => it.item.id == item.id and it.is_troubled()) {
-      item = shortened(after.lighting, item, before.showings_of(item.id), today, cuts)
+      item = shortened(after.lighting, item, settled_showings(before, after, item.id), today, cuts)
     }
   }
 

@@ -1,6 +1,6 @@
 // Changes to exhibitions, and how their showings follow.
 import ./calendar { Day, Period }
-import ./item { ExhibitionId, Showing }
+import ./item { ExhibitionId, ItemId, Showing }
 import ./objections { are_apart }
 import ./register { Exhibition, Refusal, Register }
 import ./shortening { carries_on }
@@ -33,7 +33,7 @@ pub fn save_exhibition(edit draft: Register, saved: Exhibition) {
       and saved.period.includes(was.period) {
     carries_all_on(draft, old draft)
       and (saved.period == was.period
-        or redating(old draft, draft) == Redating { was: was.period, now: saved.period })
+        or redating(old draft, draft) == Redating { exhibition: saved.id, was: was.period, now: saved.period })
   }
 
   at = draft.exhibitions.find_where(it => it.id == saved.id)
@@ -97,13 +97,13 @@ pub fn remove_exhibition(edit draft: Register, id: ExhibitionId, today: Day) {
 }
 
 // An exhibition's dates, before a change and after it.
-pub data Redating { was: Period, now: Period }
+pub data Redating { exhibition: ExhibitionId, was: Period, now: Period }
 
 // No change gives more than one exhibition new dates.
 pub fn redating(before: Register, after: Register) -> Redating? {
   for now in after.exhibitions {
     if before.exhibition(now.id) is some(was) and was.period != now.period {
-      return Redating { was: was.period, now: now.period }
+      return Redating { exhibition: now.id, was: was.period, now: now.period }
     }
   }
 
@@ -118,4 +118,14 @@ pub fn Redating.only_adds_coming_days(self, today: Day) -> Bool {
   @now.includes(@was)
     and (@now.first == @was.first or @now.first >= today)
     and (@now.last == @was.last or @was.last + 1 >= today)
+}
+
+// The showings that an object had before a change, but for those whose exhibition moves as a whole.
+pub fn settled_showings(before: Register, after: Register, id: ItemId) -> List<Showing> {
+  booked = before.showings_of(id)
+  if redating(before, after) is some(dates) and dates.was.days() == dates.now.days() {
+    booked.filter(it => it.exhibition != dates.exhibition)
+  } else {
+    booked
+  }
 }
