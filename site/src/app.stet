@@ -28,10 +28,10 @@ claim never uses Storage.set except [
 
 claim never uses desk.accept except [changes.save]
 
-// No step is recorded, undone or redone by a page that still thinks it's yesterday.
-claim before undo.History.record { desk.check_the_date called }
-claim before undo.History.undo { desk.check_the_date called }
-claim before undo.History.redo { desk.check_the_date called }
+// Only these take steps, and desk.tests tries each as the first of a new day.
+claim never uses undo.History.record except [desk.accept, desk.replace_all]
+claim never uses undo.History.undo except [desk.step_back]
+claim never uses undo.History.redo except [desk.step_forward]
 
 pub view Layout(children: view()) {
   <div class="shell side">

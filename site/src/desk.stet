@@ -40,7 +40,7 @@ fn current_day() -> Day {
 }
 
 // An earlier day's steps are forgotten, since undoing one could erase light received since.
-pub fn check_the_date() {
+fn check_the_date() {
   day = current_day()
   if day != @today { @history.clear() }
   @today = day

@@ -33,7 +33,8 @@ pub fn save_exhibition(edit draft: Register, saved: Exhibition) {
       and saved.period.includes(was.period) {
     carries_all_on(draft, old draft)
       and (saved.period == was.period
-        or redating(old draft, draft) == Redating { exhibition: saved.id, was: was.period, now: saved.period })
+        or redating(old draft, draft)
+          == Redating { exhibition: saved.id, was: was.period, now: saved.period })
   }
 
   at = draft.exhibitions.find_where(it => it.id == saved.id)
