@@ -1,5 +1,5 @@
 import json
-import test_tabs { css, open_tab }
+import test_tabs { BrowserTab, css, open_tab }
 import ../rules/fixtures { dim, heron, museum, showing }
 import ../visits { open_with, texts }
 
@@ -93,4 +93,38 @@ test "a backup has the work that this tab hasn't heard of" {
   tab.store(:unsent, "register", json.encode(museum([heron()])), is_heard: false)
   tab.click("Download a backup")
   expect json.decode<Register>(tab.downloads()[0].body.utf8_lossy()) == museum([heron()])
+}
+
+const why_not =
+  "The saved register can't be read, so nothing can be changed until it's replaced under Backups."
+
+fn open_damaged(address: Str, text: Str = "not JSON") -> BrowserTab {
+  tab = open_tab(address)
+  tab.store(:unsent, "register", text)
+  tab.reload()
+  tab
+}
+
+fn add_a_drawer(tab: BrowserTab) {
+  tab.click("Cases")
+  tab.click("Add a case")
+  tab.type("Name", "Drawer")
+  tab.click("Save")
+}
+
+test "a damaged save is kept, and can be downloaded, until the register is emptied" {
+  tab = open_damaged("/")
+  add_a_drawer(tab)
+  expect texts(tab, "dialog [role=alert]") == [why_not]
+  tab.click("Cancel")
+  expect tab.is_visible("Restore a backup.") and not texts(tab, "tbody a").has("Drawer")
+  tab.reload()
+  tab.click("Download the unread text")
+  expect tab.downloads().map(it => it.text()) == ["not JSON"]
+  tab.click("Restore a backup.")
+  tab.click("Empty the register")
+  tab.click("Replace it")
+  expect not tab.is_visible("Restore a backup.")
+  add_a_drawer(tab)
+  expect texts(tab, "tbody a") == ["Drawer"]
 }
