@@ -128,3 +128,83 @@ test "a damaged save is kept, and can be downloaded, until the register is empti
   add_a_drawer(tab)
   expect texts(tab, "tbody a") == ["Drawer"]
 }
+
+// One edit of the sample for each road into the register.
+table Edit    | address: Str     | clicks: List<Text> {
+  at_once     | "/cases/1"       | ["Edit", "Save"]
+  reviewed    | "/exhibitions/3" | ["Extend or edit", "1 week", "Save"]
+  booked      | "/objects/0"     | ["Options for Heron at Low Tide from 18 Jan 2027", "Change", "Save"]
+  from_a_menu | "/objects/0"     | ["Options for Heron at Low Tide from 18 Jan 2027", "Take off show"]
+  asked_first | "/objects/0"     | ["Delete", "Delete it"]
+  unreviewed  | "/exhibitions/4" | ["Delete", "Delete it"]
+}
+
+test "every edit is refused while the save is damaged, even if this tab hasn't heard of that" {
+  set_time_limit(120s)
+  way = each(Edit.all)
+  tab = open_tab(way.address)
+  is_heard = each(true, false)
+  tab.store(:unsent, "register", "not JSON", is_heard: is_heard)
+  for target in way.clicks { tab.click(target) }
+  if not is_heard and tab.is_visible("Go back") { tab.click(css(".review .primary")) }
+  expect tab.stored(:unsent, "register") == "not JSON"
+  expect tab.is_visible(why_not) and texts(tab, ".review").is_empty()
+  expect tab.is_visible("Restore a backup.") and tab.address() == way.address
+}
+
+test "nothing that was on offer before the damage saves over it" {
+  set_time_limit(120s)
+  tab = open_tab("/objects/0")
+  last_step = each("Start my own register", "Undo", "Redo", "Confirm")
+  if last_step == "Confirm" {
+    for target in Edit.from_a_menu.clicks { tab.click(target) }
+  } else if last_step != "Start my own register" {
+    add_a_drawer(tab)
+    if last_step == "Redo" { tab.click("Undo") }
+  }
+
+  tab.store(:unsent, "register", "not JSON", is_heard: false)
+  tab.click(last_step)
+  expect tab.stored(:unsent, "register") == "not JSON" and tab.is_visible("Restore a backup.")
+}
+
+test "each way of replacing a damaged save asks first, and Undo doesn't then bring in the sample" {
+  set_time_limit(120s)
+  tab = open_damaged("/")
+  tab.click("Backups")
+  tab.add_file("kept.json", "application/json", json.encode(museum([heron()])).bytes)
+  (way, objects) = each(("Empty the register", 0), ("Load the sample", 13), ("Open a backup", 1))
+  if way == "Open a backup" { tab.type(way, "kept.json") } else { tab.click(way) }
+  expect tab.stored(:unsent, "register") == "not JSON"
+  tab.click("Replace it")
+  expect tab.is_disabled("Undo") and not tab.is_visible("Restore a backup.")
+  expect json.decode<Register>(tab.stored(:unsent, "register") else "").items.size == objects
+}
+
+test "a replacement that the browser couldn't keep leaves the damaged text on offer" {
+  tab = open_damaged("/backups")
+  tab.set_storage_full(true)
+  tab.click("Empty the register")
+  tab.click("Replace it")
+  expect tab.stored(:unsent, "register") == "not JSON" and tab.is_visible("Download a backup now.")
+  tab.click("Download the unread text")
+  expect tab.downloads().map(it => it.text()) == ["not JSON"]
+}
+
+test "the unread text is downloaded byte for byte" {
+  clashing =
+    heron([showing(dim, "2027-04-01", "2027-04-10"), showing(dim, "2027-04-10", "2027-04-30")])
+  text: Text =
+    each("", " \{\"items\": [\r\n\t\"Héron 鷺\" \n", "{json.encode(museum([clashing]))}\n")
+  tab = open_damaged("/", text: text)
+  tab.click("Download the unread text")
+  expect tab.downloads().map(it => it.body) == [text.bytes]
+}
+
+test "changes that the browser couldn't keep build on each other" {
+  tab = open_with(museum([]), "/")
+  tab.set_storage_full(true)
+  add_a_drawer(tab)
+  add_a_drawer(tab)
+  expect texts(tab, "tbody a").count(it => it == "Drawer") == 2
+}
