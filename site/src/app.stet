@@ -56,7 +56,7 @@ pub view Layout(children: view()) {
           class="ghost icon"
           aria-label="Undo"
           data-tip="Undo"
-          disabled={not desk.history.can_undo()}
+          disabled={desk.is_unreadable or not desk.history.can_undo()}
           on.click={desk.step_back()}
         >
           <Icon name={icons.undo_2}/>
@@ -65,7 +65,7 @@ pub view Layout(children: view()) {
           class="ghost icon"
           aria-label="Redo"
           data-tip="Redo"
-          disabled={not desk.history.can_redo()}
+          disabled={desk.is_unreadable or not desk.history.can_redo()}
           on.click={desk.step_forward()}
         >
           <Icon name={icons.redo_2}/>

@@ -53,6 +53,11 @@ pub fn make(done: Str, change: fn(edit Register) fails Refusal) {
 
 fn drafted(done: Str, change: fn(edit Register) fails Refusal) -> Register? {
   (@refusal, @when_saved) = ("", done)
+  if desk.is_unreadable {
+    tell(desk.unreadable)
+    return none
+  }
+
   if @open_editor is some(form) and not form.is_current(desk.register) {
     @refusal = "This has been changed or deleted in another tab. Cancel, and look at it again."
     return none

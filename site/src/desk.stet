@@ -1,4 +1,5 @@
 // The page's state: the saved register, and what's worked out from it.
+import json
 import locale
 import storage
 import extra/undo
@@ -9,13 +10,19 @@ import ./rules/sample { sample_register }
 import ./rules/saved_register { SavedRegister }
 import ./rules/summary { summarize }
 
+const storage_key = "register"
+
+pub const unreadable = Refusal {
+  reason: "The saved register can't be read, so nothing can be changed until it's replaced under Backups.",
+}
+
 pub var today = current_day()
 pub var trial = Trial {}
 pub var history = undo.History<SavedRegister>.new(max_steps: 50)
 
 // Undo is forgotten when another tab saves, since it would erase that tab's work.
 live saved = storage.slot(
-  "register",
+  storage_key,
   whole(sample_register(@today)),
   area: :unsent,
   shows_notice: false,
@@ -24,7 +31,7 @@ live saved = storage.slot(
 
 pub live has_failed = @saved.has_failed
 pub live is_unreadable = @saved.is_unreadable
-pub live is_first_visit = @saved.found is none
+pub live is_first_visit = @saved.found is none and not @is_unreadable
 
 pub live register = @saved.value.register
 
@@ -61,7 +68,8 @@ pub fn set_trial(wanted: Trial) { @trial = wanted }
 pub fn accept(before: Register, after: Register, day: Day) {
   claim if succeeds { SavedRegister.accept(proposed: after, today: day) returned _ }
 
-  check_the_date()
+  catch_up()
+  if @is_unreadable { fail unreadable }
   if @today != day {
     fail Refusal { reason: "A new day has begun. Look again before you save." }
   }
@@ -79,12 +87,26 @@ pub fn accept(before: Register, after: Register, day: Day) {
 pub fn catch_up() {
   check_the_date()
   @saved.read_again()
+  if @is_unreadable { @history.clear() }
+}
+
+// What's stored, if it can't be read as a register.
+pub fn unread_text() -> Text? {
+  if @is_unreadable { Storage.get(:unsent, storage_key) } else { none }
 }
 
 // A whole register is taken as it is, and the overview shows any excess that it has.
 pub fn replace_all(other: Register) {
   catch_up()
-  @history.record(@saved.value)
+  if unread_text() is some(text) {
+    // The slot won't write over such text with the sample, or if there's no room for a copy of it.
+    // There's no step of Undo, since it would go back to the sample.
+    _ = Storage.set(:unsent, "{storage_key}.unread", text)
+    if Storage.set(:unsent, storage_key, json.encode(other)) { @saved.read_again() }
+  } else {
+    @history.record(@saved.value)
+  }
+
   @saved.set(whole(other))
 }
 

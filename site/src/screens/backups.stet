@@ -15,6 +15,12 @@ fn download() {
   Files.download(File([write_backup(desk.register)], "light-register-{date_of(desk.today)}.json"))
 }
 
+fn download_unread() {
+  desk.catch_up()
+  text = desk.unread_text() else return
+  Files.download(File([text], "light-register-unread-{date_of(desk.today)}.txt"))
+}
+
 action restore(file: File) {
   skip if running
 
@@ -90,14 +96,17 @@ pub view StorageNotice() {
         <a href="/backups">"Download a backup now."</a>
       </span>
     </p>
-  } else if desk.is_unreadable {
-    <p class="alert danger" role="alert">
+  }
+  if desk.is_unreadable {
+    <div class="alert danger row spread" role="alert">
       <span>
-        "The saved register can't be read, so this is the sample. "
+        "The saved register can't be read, so nothing can be changed. "
+        if not desk.has_failed { "This is the sample. " }
         <a href="/backups">"Restore a backup."</a>
       </span>
-    </p>
-  } else if desk.is_first_visit {
+      <button class="small" on.click={download_unread()}>"Download the unread text"</button>
+    </div>
+  } else if desk.is_first_visit and not desk.has_failed {
     <div class="alert row spread">
       <span>
         "This is an invented museum. Try extending an exhibition, or correcting a reading."

@@ -179,6 +179,11 @@ test "each way of replacing a damaged save asks first, and Undo doesn't then bri
   tab.click("Replace it")
   expect tab.is_disabled("Undo") and not tab.is_visible("Restore a backup.")
   expect json.decode<Register>(tab.stored(:unsent, "register") else "").items.size == objects
+  expect tab.stored(:unsent, "register.unread") == "not JSON"
+  add_a_drawer(tab)
+  tab.click("Undo")
+  expect json.decode<Register>(tab.stored(:unsent, "register") else "").items.size == objects
+  expect tab.is_disabled("Undo")
 }
 
 test "a replacement that the browser couldn't keep leaves the damaged text on offer" {
@@ -207,4 +212,28 @@ test "changes that the browser couldn't keep build on each other" {
   add_a_drawer(tab)
   add_a_drawer(tab)
   expect texts(tab, "tbody a").count(it => it == "Drawer") == 2
+}
+
+test "Undo and Redo go off as soon as the tab hears that the save is damaged" {
+  tab = open_with(museum([]), "/")
+  add_a_drawer(tab)
+  add_a_drawer(tab)
+  tab.click("Undo")
+  expect tab.is_enabled("Undo") and tab.is_enabled("Redo")
+  tab.store(:unsent, "register", "not JSON")
+  expect tab.is_disabled("Undo") and tab.is_disabled("Redo")
+}
+
+test "a damaged save can be replaced even if there's no room to keep a copy of it" {
+  set_time_limit(120s)
+  tab = open_damaged("/backups", text: "x".repeat(4_000_000))
+
+  // Asking about layout moves this to Chromium, whose storage has a real limit.
+  expect not tab.overflows_horizontally(css("html"))
+  tab.click("Empty the register")
+  tab.click("Replace it")
+  expect texts(tab, ".alert").is_empty()
+  add_a_drawer(tab)
+  tab.reload()
+  expect texts(tab, "tbody a") == ["Drawer"]
 }

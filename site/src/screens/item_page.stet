@@ -36,7 +36,7 @@ action delete(id: ItemId) {
     "Its showings and its record of light go with it.",
   ) {
     changes.propose("The object is deleted.", it => edits.remove_item(edit it, id))
-    router.push("/objects")
+    if desk.register.item(id) is none { router.push("/objects") }
   }
 }
 
