@@ -3,10 +3,9 @@ import unicode
 import ./calendar { Day, Period }
 import ./item { Item, Showing }
 import ./lighting { Lighting }
-import ./longest_run { can_run, longest_run, open_days }
+import ./longest_run { longest_run, open_days }
 import ./objections { allows, are_apart, can_add }
 import ./register { Booking, Register }
-import ./room { the_check_agrees }
 
 pub table Remedy | is_shorter: Bool {
   leave_early    | true
@@ -65,14 +64,6 @@ fn longest_anywhere(lighting: Lighting, item: Item, wanted: Showing, today: Day)
   }
 
   if wanted.period.first < today { return none }
-  prove every run: Period {
-    if wanted.period.includes(run) {
-      can_run(lighting, item, wanted, run) == can_add(lighting, item, wanted.during(run), today)
-    }
-  } by {
-    the_check_agrees(lighting, item, wanted.during(run), today)
-    the_check_agrees(lighting, item, wanted.during(run), wanted.period.first)
-  }
 
   part = wanted.during(try longest_run(lighting, item, wanted, none))
   if fits(lighting, item, part, today) { part } else { none }

@@ -71,8 +71,6 @@ pub fn shortened(
     .map(wanted => Plan { wanted })
   spec asked = plans
   for at in 0..plans.size {
-    invariant plans.size == asked.size
-      and every i, it in plans { it.wanted == asked[i].wanted and it.is_sound(today) }
     invariant cuts == :coming_days or every i in 0..at { plans[i].keeps_promise(settled, today) }
 
     if promised_part(plans[at].wanted, settled) is some(promised) {

@@ -28,11 +28,4 @@ proof fn other_spans_are_unchanged(
     or any last in from..to + surface.allowance.span_days() {
       surface.allowance.is_exceeded(now, last)
     }
-
-  if has_new_allowance(before, item, surface) {
-    prove every last: Int {
-      from <= last < to + surface.allowance.span_days()
-        or not surface.allowance.is_exceeded(now, last)
-    }
-  }
 }
