@@ -14,6 +14,7 @@ pub data Proposal {
   as_asked: Register?,
   // The change with showings cut back to fit, if any need to be and that's enough.
   cut_back: Register?,
+  // Which days `cut_back` was allowed to cut.
   cuts: Cuts,
 }
 

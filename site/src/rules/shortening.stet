@@ -54,7 +54,7 @@ pub spec fn keeps_booked_days(cut: Item, asked: Item, settled: [Showing]) -> Boo
 // This starts from the past alone, and gives days back for as long as they fit. So no showing is
 // cut to make room for days that another then loses. The days that the `settled` showings had come
 // first, so an extension never takes light that was promised. After that, earlier showings come
-// first.
+// first. If only new days may be cut, the settled ones are given back whether or not they fit.
 pub fn shortened(
   lighting: Lighting,
   item: Item,
