@@ -79,7 +79,9 @@ test "the assumed brightness can be lowered, but not to darkness" {
   expect texts(tab, ".review").is_empty() and texts(tab, ".card strong") == ["200 lux"]
   tab.type("Least lux to assume", "150")
   tab.click("Save")
-  expect tab.is_visible("This takes 5,000 lx·h of past light off its record.")
+  expect tab.is_visible(
+    "This takes 5,000 lx·h of past light off its record, on 1 Jan – 10 Jan 2027."
+  )
 }
 
 test "a case's chart is as high as it's bright" {
