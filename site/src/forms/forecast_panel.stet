@@ -75,7 +75,7 @@ fn reckoning(found: Forecast) -> Text {
   unmeasured = lighting.unmeasured_days(case, period)
   words.joined([
     period.days().with_noun("day", "days"),
-    "{words.duration(lighting.hours.during(period))} lit",
+    "{words.duration(lighting.hours_in(case).during(period))} lit",
     words.light(lighting.dose_during(case, period)),
     if unmeasured == 0 { "" } else { "no reading for {unmeasured.with_noun("day", "days")}" },
   ])

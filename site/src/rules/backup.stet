@@ -1,5 +1,6 @@
 // A backup is the register as JSON. It may have been edited by hand, so it's checked as it's read.
 import json
+import ./hours { OpeningHours }
 import ./item { Item, Showing }
 import ./objections { clash }
 import ./register { Register }
@@ -12,10 +13,12 @@ pub fn read_backup(text: Str) -> Register? {
 }
 
 pub fn is_consistent(register: Register) -> Bool {
-  has_unique_ids(register) and register.items.all(item => {
-    clash(item.showings) is none
-      and item.showings.all(showing => is_placed(register, item, showing))
-  })
+  has_unique_ids(register)
+    and register.lighting.cases.all(case => register.lighting.has_place(case.place))
+    and register.items.all(item => {
+      clash(item.showings) is none
+        and item.showings.all(showing => is_placed(register, item, showing))
+    })
 }
 
 fn is_placed(register: Register, item: Item, showing: Showing) -> Bool {
@@ -32,8 +35,14 @@ fn has_unique_ids(register: Register) -> Bool {
     and are_unique(register.exhibitions.map(it => Int(it.id)))
     and are_unique(lighting.cases.map(it => Int(it.id)))
     and lighting.cases.all(case => are_unique(case.readings.map(it => it.id)))
-    and are_unique(lighting.hours.timetables.map(it => Int(it.from)))
-    and are_unique(lighting.hours.special_days.map(it => it.id))
+    and are_unique(lighting.venues.map(it => Int(it.id)))
+    and has_unique_entries(lighting.hours)
+    and lighting.venues.all(venue => has_unique_entries(venue.hours))
+}
+
+fn has_unique_entries(hours: OpeningHours) -> Bool {
+  are_unique(hours.timetables.map(it => Int(it.from)))
+    and are_unique(hours.special_days.map(it => it.id))
 }
 
 fn are_unique(ids: [Int]) -> Bool { Set.of(ids).size == ids.size }

@@ -1,4 +1,5 @@
-import ./fixtures { today }
+import ./fixtures { bright, heron, lender, museum_around, period, showing, today }
+import ./hours { SpecialDays }
 import ./item { OpeningId }
 import ./sample { sample_register }
 
@@ -18,4 +19,35 @@ test "a backup whose records don't agree is refused" {
   }
 
   expect read_backup(write_backup(damaged)) is none
+}
+
+expect read_backup(write_backup(lender([]))) == lender([])
+
+test "a backup whose venues don't agree with its cases, or with each other, is refused" {
+  var damaged = lender([])
+  fair = SpecialDays { id: 1, reason: "Fair", period: period("2027-04-01", "2027-04-02"), hours: 9 }
+  match each(0..3) {
+    0 => damaged.lighting.venues.truncate(1)
+    1 => damaged.lighting.venues.push(damaged.lighting.venues[0])
+    else => damaged.lighting.venues[1].hours.special_days = [fair, fair]
+  }
+
+  expect read_backup(write_backup(damaged)) is none
+}
+
+test "a backup from before there were venues has every case at the museum" {
+  text = """
+    \{"items":[\{"id":1,"title":"Heron","maker":"","number":"","medium":"watercolor",
+    "allowance":\{"lux_hours":30000,"years":1},"companion_set":"Birds","openings":[],
+    "showings":[\{"exhibition":1,"case":1,"period":\{"first":20819,"last":20838}}]}],
+    "exhibitions":[\{"id":1,"title":"Spring","period":\{"first":20819,"last":20838}}],
+    "lighting":\{"cases":[\{"id":1,"name":"Bright","gallery":"",
+    "readings":[\{"id":1,"period":\{"first":18262,"last":25566},"lux":100}]},
+    \{"id":2,"name":"Dim","gallery":"",
+    "readings":[\{"id":2,"period":\{"first":18262,"last":25566},"lux":25}]},
+    \{"id":3,"name":"Unmeasured","gallery":"","readings":[]}],
+    "hours":\{"first_week":[10.00,10.00,10.00,10.00,10.00,10.00,10.00],
+    "timetables":[],"special_days":[]},"least_assumed_lux":200}}
+    """
+  expect read_backup(text) == museum_around(heron([showing(bright, "2027-01-01", "2027-01-20")]))
 }

@@ -75,7 +75,8 @@ pub fn save_case(edit draft: Register, id: CaseId, name: Str, gallery: Str) {
   }
 
   readings = copy (draft.lighting.case(id)?.readings else [])
-  put(edit draft.lighting.cases, Case { id, name, gallery, readings }, it => it.id == id)
+  place = draft.lighting.place_of(id)
+  put(edit draft.lighting.cases, Case { id, name, gallery, readings, place }, it => it.id == id)
 }
 
 pub fn remove_case(edit draft: Register, id: CaseId) {

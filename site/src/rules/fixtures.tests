@@ -5,7 +5,7 @@ import ./calendar { Day, Period }
 import ./hours { OpeningHours }
 import ./item { ExhibitionId, Item, ItemId, Opening, OpeningId, Showing }
 import ./ledger { Ledger }
-import ./lighting { Case, CaseId, Lighting, Lux, Reading }
+import ./lighting { Case, CaseId, Lighting, Lux, Reading, Venue, VenueId }
 import ./register { Exhibition, Register }
 
 pub fn day(text: Str) -> Day {
@@ -98,4 +98,45 @@ pub fn museum_around(take item: Item) -> Register {
   var saved = museum([item])
   saved.exhibitions[0].period = saved.items[0].showings[0].period
   saved
+}
+
+pub const harbor = VenueId(1)
+pub const uplands = VenueId(2)
+
+pub const pier = CaseId(4)
+pub const vault = CaseId(5)
+pub const bare = CaseId(6)
+pub const loft = CaseId(7)
+
+// Harbor is lit for 12 hours a day and is 3 days away. Uplands is lit for 5, and is 2 days away.
+pub fn three_places() -> Lighting {
+  var lighting = three_cases()
+  lighting.venues = [
+    Venue { id: harbor, name: "Harbor", travel_days: 3, hours: OpeningHours.daily(12) },
+    Venue { id: uplands, name: "Uplands", travel_days: 2, hours: OpeningHours.daily(5) },
+  ]
+  lighting.cases += [
+    Case { id: pier, name: "Pier", place: harbor, readings: always(100) },
+    Case { id: vault, name: "Vault", place: harbor, readings: always(50) },
+    Case { id: bare, name: "Bare", place: harbor },
+    Case { id: loft, name: "Loft", place: uplands, readings: always(100) },
+  ]
+  lighting
+}
+
+fn always(lux: Lux) -> List<Reading> { [reading(1, "2020-01-01", "2039-12-31", lux)] }
+
+// A museum with those places. Each showing has an exhibition of its own with the same dates, and
+// they're numbered from "Show 1".
+pub fn lender(take items: List<Item>) -> Register {
+  var exhibitions = List<Exhibition>()
+  for edit item in items {
+    for edit it in item.showings {
+      number = exhibitions.size + 1
+      it.exhibition = ExhibitionId(number)
+      exhibitions.push(Exhibition { id: it.exhibition, title: "Show {number}", period: it.period })
+    }
+  }
+
+  Register { items, exhibitions, lighting: three_places() }
 }

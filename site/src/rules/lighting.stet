@@ -1,9 +1,17 @@
-// Display cases, their light readings, and the light that a day in each one gives.
+// Display cases, their places and light readings, and the light that a day in each one gives.
 import json { Json }
 import ./calendar { Day, Period }
 import ./hours { OpeningHours }
 
 pub type CaseId = distinct Int
+pub type VenueId = distinct Int
+
+// A place is a venue, or none for the museum.
+pub type Place = VenueId?
+
+pub type TravelDays = Int where 0 <= it <= 60, "Enter a whole number from 0 to 60."
+
+pub data Venue is Json { key id: VenueId, name: Text, travel_days: TravelDays, hours: OpeningHours }
 
 // Nothing in a museum is brighter than direct sunlight.
 pub type Lux = Int where 0 <= it <= 150_000, "Enter a whole number from 0 to 150,000."
@@ -21,12 +29,15 @@ pub data Case is Json {
   name: Text,
   gallery: Text = "",
   readings: List<Reading> = [],
+  place: Place = none,
 }
 
 pub data Lighting is Json {
   cases: List<Case> = [],
+  // These are the museum's own hours.
   hours: OpeningHours = OpeningHours.daily(8),
   least_assumed_lux: AssumedLux = 200,
+  venues: List<Venue> = [],
 }
 
 pub data Stretch { period: Period, lux: Lux, is_assumed: Bool }
@@ -107,6 +118,29 @@ pub fn Lighting.case(self, id: CaseId) -> read Case? {
 
   @cases.first_where(case => case.id == id)
 }
+
+pub fn Lighting.venue(self, place: Place) -> read Venue? {
+  claim (result is none) == every venue in @venues { venue.id != place }
+  claim if result is some(found) { found.id == place and @venues.has(found) }
+
+  @venues.first_where(venue => venue.id == place)
+}
+
+pub fn Lighting.has_place(self, place: Place) -> Bool { place is none or @venue(place) is not none }
+
+pub fn Lighting.place_of(self, id: CaseId) -> Place { (try @case(id)).place }
+
+pub fn Lighting.hours_at(self, place: Place) -> read OpeningHours {
+  claim if place is none { result == @hours }
+  claim if any it in @venues { it.id == place } {
+    any it in @venues { it.id == place and result == it.hours }
+  }
+
+  if @venue(place) is some(venue) { venue.hours } else { @hours }
+}
+
+// The hours that a case is lit for.
+pub fn Lighting.hours_in(self, id: CaseId) -> read OpeningHours { @hours_at(@place_of(id)) }
 
 // No reading holds for the case on this day, so its light is assumed.
 pub spec fn Lighting.is_unmeasured(self, id: CaseId, day: Int) -> Bool {
@@ -189,22 +223,29 @@ pub fn Lighting.assumed_lux(self, case: Case) -> AssumedLux {
 
 pub fn Lighting.lux_on(self, id: CaseId, day: Int) -> Lux {
   case = @case(id) else return @least_assumed_lux
+  @lux_in(case, day)
+}
+
+fn Lighting.lux_in(self, case: Case, day: Int) -> Lux {
   case.reading_on(day)?.lux else @assumed_lux(case)
 }
 
 // The light that falls in a case over one day.
 pub fn Lighting.dose_on(self, id: CaseId, day: Int) -> Int {
-  claim result >= 0
+  claim result >= 0 and result == @lux_on(id, day) * @hours_in(id).on(day).units
   claim if @case(id) is some(case) and case.reading_on(day) is some(reading) {
-    result == reading.lux * @hours.on(day).units
+    result == reading.lux * @hours_at(case.place).on(day).units
   }
 
   claim if @case(id) is some(case) and case.reading_on(day) is none {
-    result == @assumed_lux(case) * @hours.on(day).units
-      and every reading in case.readings { result >= reading.lux * @hours.on(day).units }
+    result == @assumed_lux(case) * @hours_at(case.place).on(day).units
+      and every reading in case.readings {
+        result >= reading.lux * @hours_at(case.place).on(day).units
+      }
   }
 
-  @lux_on(id, day) * @hours.on(day).units
+  case = @case(id) else return @least_assumed_lux * @hours.on(day).units
+  @lux_in(case, day) * @hours_at(case.place).on(day).units
 }
 
 pub fn Lighting.dose_during(self, id: CaseId, period: Period) -> Int {
@@ -217,8 +258,22 @@ pub proof fn a_gap_is_never_dark(lighting: Lighting, id: CaseId, day: Int) {
     case.id != id or every reading in case.readings { not case.holds(reading, day) }
   }
 
-  claim lighting.dose_on(id, day) >= lighting.least_assumed_lux * lighting.hours.on(day).units
-  claim if lighting.hours.on(day) > 0 { lighting.dose_on(id, day) > 0 }
+  claim lighting.dose_on(id, day)
+    >= lighting.least_assumed_lux * lighting.hours_in(id).on(day).units
+  claim if lighting.hours_in(id).on(day) > 0 { lighting.dose_on(id, day) > 0 }
+}
+
+// The harm that must never happen: a showing is counted at another place's hours. Two registers
+// that agree on a case's own place give it the same light, whatever hours they have for the others.
+pub proof fn only_its_own_place_counts(one: Lighting, other: Lighting, id: CaseId, day: Int) {
+  require one.cases == other.cases and one.least_assumed_lux == other.least_assumed_lux
+  require if one.case(id) is some(case) and case.place is some(place) {
+    one.venue(place) is some(venue) and other.venue(place)?.hours == venue.hours
+  } else {
+    one.hours == other.hours
+  }
+
+  claim one.dose_on(id, day) == other.dose_on(id, day)
 }
 
 // From the day that a case is measured, its older readings can't pass for that day's or hide a gap,

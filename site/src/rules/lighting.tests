@@ -1,4 +1,6 @@
-import ./fixtures { bright, day, period, reading, three_cases, unmeasured }
+import ./fixtures {
+  bare, bright, day, loft, period, pier, reading, three_cases, three_places, today, unmeasured,
+}
 
 fn with_readings(take readings: List<Reading>) -> Lighting {
   Lighting { cases: [Case { id: bright, name: "Case", readings }] }
@@ -43,4 +45,16 @@ test "a reading is only replaced by a later one that's taken by its end date" {
   })
 
   expect found == [none, none, day("2026-06-02"), day("2026-06-30"), none]
+}
+
+test "each case is lit for the hours of its own place" {
+  var lighting = three_places()
+  (closed, lux_hours) = each(
+    ("", [1000, 1200, 2400, 500]),
+    ("museum", [0, 1200, 2400, 500]),
+    ("Harbor", [1000, 0, 0, 500]),
+  )
+  if closed == "museum" { lighting.hours = OpeningHours.daily(0) }
+  if closed == "Harbor" { lighting.venues[0].hours = OpeningHours.daily(0) }
+  expect [bright, pier, bare, loft].map(it => lighting.dose_on(it, today) / 100) == lux_hours
 }

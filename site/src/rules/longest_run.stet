@@ -31,9 +31,10 @@ spec fn is_lamp_of(lamp: Ledger, lighting: Lighting, wanted: Showing) -> Bool {
 }
 
 // Of the runs of `wanted` that fit and include all of `held`, this is the one with the most open
-// days, or the earliest if several tie. A part in which the museum never opens is no use by itself.
+// days, or the earliest if several tie. A part in which its place never opens is no use by itself.
 pub fn longest_run(lighting: Lighting, item: Item, wanted: Showing, held: Period?) -> Period? {
   require is_choice(wanted.period, wanted.period, held)
+  spec hours = lighting.hours_in(wanted.case)
   claim if result is some(run) {
     is_choice(run, wanted.period, held) and can_run(lighting, item, wanted, run)
   }
@@ -41,8 +42,8 @@ pub fn longest_run(lighting: Lighting, item: Item, wanted: Showing, held: Period
   claim if can_run(lighting, item, wanted, wanted.period) { result == wanted.period }
   claim every run: Period {
     if is_choice(run, wanted.period, held) and can_run(lighting, item, wanted, run) {
-      open_days(lighting.hours, run.first, run.last)
-        <= if result is some(best) { open_days(lighting.hours, best.first, best.last) } else { 0 }
+      open_days(hours, run.first, run.last)
+        <= if result is some(best) { open_days(hours, best.first, best.last) } else { 0 }
     }
   }
 
@@ -50,10 +51,10 @@ pub fn longest_run(lighting: Lighting, item: Item, wanted: Showing, held: Period
   room = Room(lighting, item, wanted.opening)
   lamp = ledger_of(lighting, [wanted], item.whole())
   var worst_end: Int = whole.first
-  proof shorter_runs_open_less(lighting.hours, whole.first, whole.last)
+  proof shorter_runs_open_less(hours, whole.first, whole.last)
   if run_fits(room, lamp, wanted, whole, edit worst_end) { return whole }
 
-  open = open_days_in(lighting.hours, whole)
+  open = open_days_in(lighting.hours_in(wanted.case), whole)
   var best: Period? = none, most = if held is none { 0 } else { -1 }
   var last: Int = held?.last else whole.first
   for first in whole.first..=(held?.first else whole.last) {
@@ -61,7 +62,7 @@ pub fn longest_run(lighting: Lighting, item: Item, wanted: Showing, held: Period
     invariant if best is some(run) {
       is_choice(run, whole, held)
         and can_run(lighting, item, wanted, run)
-        and most == open_days(lighting.hours, run.first, run.last)
+        and most == open_days(hours, run.first, run.last)
     } else {
       most <= 0
     }
@@ -71,7 +72,7 @@ pub fn longest_run(lighting: Lighting, item: Item, wanted: Showing, held: Period
       if is_choice(run, whole, held)
           and can_run(lighting, item, wanted, run)
           and (run.first < first or run.last < last) {
-        open_days(lighting.hours, run.first, run.last) <= most
+        open_days(hours, run.first, run.last) <= most
       }
     }
 
@@ -81,11 +82,11 @@ pub fn longest_run(lighting: Lighting, item: Item, wanted: Showing, held: Period
       invariant skipped <= last <= whole.last + 1
       invariant every run: Period {
         if first <= run.first and skipped <= run.last < last {
-          open_days(lighting.hours, run.first, run.last) <= most
+          open_days(hours, run.first, run.last) <= most
         }
       }
 
-      proof shorter_runs_open_less(lighting.hours, first, last)
+      proof shorter_runs_open_less(hours, first, last)
       last += 1
     }
 
@@ -98,10 +99,8 @@ pub fn longest_run(lighting: Lighting, item: Item, wanted: Showing, held: Period
     last = last_that_fits(room, lamp, wanted, shortest)
 
     // The run that was tried beat the best, so this one does too.
-    proof shorter_runs_open_less(lighting.hours, first, last)
-    prove most
-      < open_days(lighting.hours, shortest.first, shortest.last)
-      <= open_days(lighting.hours, first, last)
+    proof shorter_runs_open_less(hours, first, last)
+    prove most < open_days(hours, shortest.first, shortest.last) <= open_days(hours, first, last)
     (best, most) = (Period { first, last }, open.between(first, last))
   }
 
@@ -150,7 +149,7 @@ fn last_that_fits(room: Room, lamp: Ledger, wanted: Showing, run: Period) -> Day
   fitting.last
 }
 
-// Has 1 for each day on which the museum opens.
+// Has 1 for each day on which a place opens.
 fn open_days_in(hours: OpeningHours, period: Period) -> Ledger {
   claim every first in period.first..=period.last {
     every last in period.first..=period.last {

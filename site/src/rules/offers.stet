@@ -30,11 +30,11 @@ pub fn can_book(register: Register, booking: Booking, today: Day) -> Bool {
   fits(register.lighting, item, booking.showing, today)
 }
 
-// Some run of a showing's days would fit, and the museum opens on at least one of them.
+// Some run of a showing's days would fit, and its place opens on at least one of them.
 spec fn has_part_that_fits(lighting: Lighting, item: Item, wanted: Showing, today: Day) -> Bool {
   are_apart(item.showings) and any run: Period {
     wanted.period.includes(run)
-      and open_days(lighting.hours, run.first, run.last) > 0
+      and open_days(lighting.hours_in(wanted.case), run.first, run.last) > 0
       and can_add(lighting, item, wanted.during(run), today)
   }
 }
@@ -95,6 +95,7 @@ fn offer_of(remedy: Remedy, item: Item, showing: Showing) -> Offer {
 fn in_dimmer_cases(lighting: Lighting, item: Item, wanted: Showing) -> List<Offer> {
   too_much = lighting.dose_during(wanted.case, wanted.period)
   lighting.cases
+    .filter(case => case.place == lighting.place_of(wanted.case))
     .filter(case => lighting.dose_during(case.id, wanted.period) < too_much)
     .map(case => offer_of(:dimmer_case, item, Showing { ..wanted, case: case.id }))
 }
@@ -143,7 +144,7 @@ pub fn joining_late(lighting: Lighting, item: Item, wanted: Showing, today: Day)
   )
 }
 
-// Fewer days never give more light, so this can search by halves. A part in which the museum never
+// Fewer days never give more light, so this can search by halves. A part in which its place never
 // opens would fit, but is no use to anyone.
 fn longest_part(
   lighting: Lighting,
@@ -159,5 +160,5 @@ fn longest_part(
   }
 
   part = try part_of(fitting)
-  if lighting.hours.during(part.period) > 0 { part } else { none }
+  if lighting.hours_in(part.case).during(part.period) > 0 { part } else { none }
 }

@@ -1,4 +1,7 @@
-import ./fixtures { bright, dim, herbal, heron, museum, roses, showing, three_cases, today, tulips }
+import ./fixtures {
+  bright, dim, herbal, heron, lender, museum, pier, roses, showing, three_cases, three_places,
+  today, tulips, vault,
+}
 import ./hours { OpeningHours }
 import ./item { ItemId }
 
@@ -68,4 +71,29 @@ test "a later start is the earliest that fits" (ago: u8, shown: u8, asked: u8) {
   parts = List.filled_by(wanted.period.days(), i => wanted.since(today + i)).filter_map(it => it)
   longest = parts.first_where(part => fits(three_cases(), item, part, today))
   expect joining_late(three_cases(), item, wanted, today) == longest
+}
+
+test "a loan is offered fewer days at its venue's hours, and a dimmer case only at that venue" {
+  loan = Showing { ..april, case: pier }
+  expect offers_for(lender([heron()]), Booking { item: heron().id, showing: loan }, today) == [
+    offer_of(:leave_early, heron(), showing(pier, "2027-04-01", "2027-04-25")),
+    offer_of(:join_late, heron(), showing(pier, "2027-04-06", "2027-04-30")),
+    offer_of(:dimmer_case, heron(), Showing { ..loan, case: vault }),
+  ]
+}
+
+test "a loan's open days are its venue's, and not the museum's" {
+  var lighting = three_places()
+  lighting.hours.first_week = [0, 9, 9, 9, 9, 9, 9]
+  lighting.venues[0].hours.first_week = [9, 0, 9, 9, 9, 9, 9]
+  (monday, tuesday) =
+    (showing(pier, "2027-04-05", "2027-04-05"), showing(pier, "2027-04-06", "2027-04-06"))
+  expect leaving_early(lighting, heron(), monday, today) == monday
+  expect leaving_early(lighting, heron(), tuesday, today) is none
+
+  // There's light for one open day, and the first run that has one begins on the Monday.
+  var frail = heron()
+  frail.allowance.lux_hours = 900
+  expect longest_anywhere(lighting, frail, showing(pier, "2027-04-05", "2027-04-07"), today)
+    == showing(pier, "2027-04-05", "2027-04-06")
 }
