@@ -17,6 +17,8 @@ import ./screens/item_page
 import ./screens/items
 import ./screens/opening_hours
 import ./screens/overview
+import ./screens/venue_page
+import ./screens/venues
 
 // No form can go round the check. Only a whole register, or a step of Undo, is saved without it.
 claim never uses Storage.set except [
@@ -47,6 +49,7 @@ pub view Layout(children: view()) {
           <Icon name={icons.lamp_ceiling}/>"Cases"
         </a>
         <a href="/hours" aria-current={current("hours")}><Icon name={icons.clock}/>"Hours"</a>
+        <a href="/venues" aria-current={current("venues")}><Icon name={icons.truck}/>"Venues"</a>
       </nav>
       <div class="row tools">
         <a class="button ghost" href="/backups" aria-label="Backups">

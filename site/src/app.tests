@@ -15,7 +15,7 @@ test "every screen fits a phone" {
   tab.resize(360, 740)
   for address in [
     "/", "/objects", "/objects/11", "/exhibitions", "/exhibitions/3", "/cases", "/cases/3",
-    "/hours", "/backups",
+    "/hours", "/venues", "/backups",
   ] {
     tab.visit(address)
     expect not tab.overflows_horizontally(css("html"))

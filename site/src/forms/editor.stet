@@ -3,7 +3,7 @@ import widgets/dialog
 import ../changes
 import ../rules/hours { SpecialDays, Timetable, Week }
 import ../rules/item { Item }
-import ../rules/lighting { AssumedLux, Case, CaseId, Reading }
+import ../rules/lighting { AssumedLux, Case, CaseId, Place, Reading, Venue }
 import ../rules/register { Booking, Exhibition, Register }
 import ./booking_form { BookingEntry, BookingForm }
 import ./case_forms { AssumptionForm, CaseForm, ReadingForm }
@@ -11,6 +11,7 @@ import ./exhibition_form { ExhibitionForm }
 import ./hours_forms { FirstWeekForm, SpecialDaysForm, TimetableForm }
 import ./item_form { ItemForm }
 import ./review { Review }
+import ./venue_form { VenueForm }
 
 // A form is given the record that it edits, or none when it's adding one.
 pub type Editor =
@@ -18,14 +19,16 @@ pub type Editor =
   | case(Case?)
   | reading(CaseId, Reading?)
   | assumption(AssumedLux)
-  | first_week(Week)
-  | timetable(Timetable?)
-  | special_days(SpecialDays?)
+  | venue(Venue?)
+  | first_week(Place, Week)
+  | timetable(Place, Timetable?)
+  | special_days(Place, SpecialDays?)
   | exhibition(Exhibition?)
   | booking(start: BookingEntry, replaced: Booking?)
 
 // Whether the register still has the record as the form was given it. If it doesn't, saving the
-// form would undo another tab's work. No form holds an object's showings or a case's readings.
+// form would undo another tab's work. No form holds an object's showings or a case's readings, and
+// a venue's form doesn't hold the hours that it already has.
 pub fn Editor.is_current(self, register: Register) -> Bool {
   lighting = register.lighting
   match self {
@@ -35,13 +38,15 @@ pub fn Editor.is_current(self, register: Register) -> Bool {
       lighting.case(saved.id) is some(now) and Case { ..now, readings: saved.readings } == saved
     :reading(case, some(saved)) => lighting.case(case) is some(now) and now.readings.has(saved)
     :assumption(saved) => lighting.least_assumed_lux == saved
-    :first_week(saved) => lighting.hours.first_week == saved
-    :timetable(some(saved)) => lighting.hours.timetables.has(saved)
-    :special_days(some(saved)) => lighting.hours.special_days.has(saved)
+    :venue(some(saved)) =>
+      lighting.venue(saved.id) is some(now) and Venue { ..now, hours: saved.hours } == saved
+    :first_week(place, saved) => lighting.hours_at(place).first_week == saved
+    :timetable(place, some(saved)) => lighting.hours_at(place).timetables.has(saved)
+    :special_days(place, some(saved)) => lighting.hours_at(place).special_days.has(saved)
     :exhibition(some(saved)) => register.exhibitions.has(saved)
     :booking(_, some(saved)) => register.showings_of(saved.item).has(saved.showing)
-    :item(none) | :case(none) | :reading(_, none) | :timetable(none) => true
-    :special_days(none) | :exhibition(none) | :booking(_, none) => true
+    :item(none) | :case(none) | :reading(_, none) | :venue(none) | :timetable(_, none) => true
+    :special_days(_, none) | :exhibition(none) | :booking(_, none) => true
   }
 }
 
@@ -52,9 +57,10 @@ pub view Editors() {
       :case(saved) => <CaseForm key={saved?.id} saved={saved}/>
       :reading(case, saved) => <ReadingForm key={saved?.id} case={case} saved={saved}/>
       :assumption(saved) => <AssumptionForm saved={saved}/>
-      :first_week(saved) => <FirstWeekForm saved={saved}/>
-      :timetable(saved) => <TimetableForm key={saved?.from} saved={saved}/>
-      :special_days(saved) => <SpecialDaysForm key={saved?.id} saved={saved}/>
+      :venue(saved) => <VenueForm key={saved?.id} saved={saved}/>
+      :first_week(place, saved) => <FirstWeekForm place={place} saved={saved}/>
+      :timetable(place, saved) => <TimetableForm key={saved?.from} place={place} saved={saved}/>
+      :special_days(place, saved) => <SpecialDaysForm key={saved?.id} place={place} saved={saved}/>
       :booking(start, replaced) => <BookingForm start={start} replaced={replaced}/>
       :exhibition(saved) => <ExhibitionForm key={saved?.id} saved={saved}/>
     }

@@ -2,6 +2,8 @@
 import json
 import test_tabs { BrowserTab }
 import ../rules/fixtures { day, dim, herbal, heron, museum, period, showing }
+import ../rules/hours { OpeningHours }
+import ../rules/lighting { VenueId }
 import ../rules/register { Register }
 import ../visits { open_with, texts }
 
@@ -15,6 +17,8 @@ table Form     | address: Str     | clicks: List<Text> {
   first_week   | "/hours"         | ["Options for From the beginning", "Correct"]
   timetable    | "/hours"         | ["Options for From 1 Jun 2027", "Correct"]
   special_days | "/hours"         | ["Options for Gala", "Correct"]
+  venue        | "/venues/1"      | ["Edit"]
+  venue_week   | "/venues/2"      | ["Options for From the beginning", "Correct"]
   exhibition   | "/exhibitions/1" | ["Extend or edit"]
   booking      | "/objects/1"     | ["Options for Heron from 1 Apr 2027", "Change"]
 }
@@ -25,6 +29,13 @@ fn one_of_each() -> Register {
   saved.lighting.hours.special_days = [
     SpecialDays { id: 1, reason: "Gala", period: period("2027-07-01", "2027-07-01"), hours: 14 },
   ]
+  saved.lighting.venues = [1, 2].map(number => Venue {
+    id: VenueId(number),
+    name: "Venue {number}",
+    travel_days: 1,
+    hours: OpeningHours.daily(10),
+  })
+
   saved
 }
 
@@ -38,6 +49,8 @@ fn Form.change_its_record(self, edit saved: Register) {
     :first_week => lighting.hours.first_week[4] = 14
     :timetable => lighting.hours.timetables[0].week[4] = 14
     :special_days => lighting.hours.special_days[0].hours = 18
+    :venue => lighting.venues[0].travel_days = 4
+    :venue_week => for edit it in lighting.venues { it.hours.first_week[4] = 14 }
     :exhibition => saved.exhibitions[0].period.last += 7
     :booking => saved.items[0].showings[0].period.last -= 3
   }
@@ -52,6 +65,7 @@ fn Form.delete_its_record(self, edit saved: Register) {
     :assumption | :first_week => @change_its_record(edit saved)
     :timetable => saved.lighting.hours.timetables.clear()
     :special_days => saved.lighting.hours.special_days.clear()
+    :venue | :venue_week => saved.lighting.venues.clear()
     :exhibition => (saved.exhibitions, saved.items[0].showings) = ([], [])
     :booking => saved.items[0].showings.clear()
   }

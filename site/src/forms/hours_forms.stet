@@ -3,18 +3,24 @@ import ../changes
 import ../desk
 import ../rules/calendar { date_of }
 import ../rules/edits
-import ../rules/hours { Hours, SpecialDays, Timetable, Week }
+import ../rules/hours { Hours, OpeningHours, SpecialDays, Timetable, Week }
+import ../rules/lighting { Place }
+import ../rules/register { Refusal }
 import ../words
 import ./editor { FormDialog }
 import ./entries { PeriodEntry, PeriodFields, dated, filled, named }
 
+pub fn propose_hours(done: Str, place: Place, change: fn(edit OpeningHours) fails Refusal) {
+  changes.propose(done, it => edits.change_hours(edit it, place, change))
+}
+
 fn entries_of(week: Week) -> List<Hours?> { week.map(it => some(it)) }
 
-fn week_from(typed: [Hours?]) -> Week {
+pub fn week_from(typed: [Hours?]) -> Week {
   typed.map(it => filled(it, "each day's hours, or 0 if it's closed"))
 }
 
-view WeekFields(edit typed: List<Hours?>) {
+pub view WeekFields(edit typed: List<Hours?>) {
   <fieldset>
     <legend>"Hours with the lights on, where 7.5 is seven and a half"</legend>
     <div class="week">
@@ -25,11 +31,11 @@ view WeekFields(edit typed: List<Hours?>) {
   </fieldset>
 }
 
-pub view FirstWeekForm(saved: Week) {
+pub view FirstWeekForm(place: Place, saved: Week) {
   var typed = entries_of(saved)
 
   fn save() {
-    changes.propose("The hours are saved.", it => it.lighting.hours.first_week = week_from(@typed))
+    propose_hours("The hours are saved.", place, it => it.first_week = week_from(@typed))
   }
 
   <FormDialog title="Correct the first hours" on.save={save()}>
@@ -40,12 +46,13 @@ pub view FirstWeekForm(saved: Week) {
   </FormDialog>
 }
 
-pub view TimetableForm(saved: Timetable?) {
+pub view TimetableForm(place: Place, saved: Timetable?) {
   var from: time.Date? = date_of(saved?.from else desk.today)
-  var typed = entries_of(saved?.week else desk.register.lighting.hours.week_on(desk.today))
+  var typed =
+    entries_of(saved?.week else desk.register.lighting.hours_at(place).week_on(desk.today))
 
   fn save() {
-    changes.propose("The hours are saved.", it => {
+    propose_hours("The hours are saved.", place, it => {
       edits.save_timetable(
         edit it,
         Timetable { from: dated(@from), week: week_from(@typed) },
@@ -63,7 +70,7 @@ pub view TimetableForm(saved: Timetable?) {
   </FormDialog>
 }
 
-pub view SpecialDaysForm(saved: SpecialDays?) {
+pub view SpecialDaysForm(place: Place, saved: SpecialDays?) {
   var id = saved?.id else changes.new_id()
   var reason: Text = saved?.reason else ""
   var days = saved.map(it => PeriodEntry.of(it.period)) else PeriodEntry.starting(desk.today, 1)
@@ -80,8 +87,9 @@ pub view SpecialDaysForm(saved: SpecialDays?) {
 
   <FormDialog
     title="Special days"
-    on.save={changes.propose(
+    on.save={propose_hours(
       "The special days are saved.",
+      place,
       it => edits.save_special_days(edit it, entered()),
     )}
   >

@@ -1,9 +1,9 @@
 // The changes that a curator makes to the register's records. Each is made to a copy, so one that
 // fails partway does no harm.
 import ./calendar { Day }
-import ./hours { SpecialDays, Timetable }
+import ./hours { OpeningHours, SpecialDays, Timetable }
 import ./item { Item, ItemId, OpeningId, Showing }
-import ./lighting { Case, CaseId, Reading }
+import ./lighting { Case, CaseId, Place, Reading, Venue, VenueId }
 import ./register { Refusal, Register, changed_elsewhere }
 
 // Where a book lay open in each showing that has been answered for, or none if it was closed.
@@ -107,23 +107,61 @@ pub fn remove_reading(edit draft: Register, case: CaseId, id: Int) {
   draft.lighting.cases[at].readings.retain(it => it.id != id)
 }
 
+// A venue keeps the hours that the register has for it, which may be newer than the form's.
+pub fn save_venue(edit draft: Register, details: Venue) {
+  claim every i, it in (old draft).lighting.venues {
+    draft.lighting.venues[i].id == it.id and draft.lighting.venues[i].hours == it.hours
+  }
+
+  hours = copy (draft.lighting.venue(details.id)?.hours else details.hours)
+  put(edit draft.lighting.venues, Venue { ..details, hours }, it => it.id == details.id)
+}
+
+pub fn remove_venue(edit draft: Register, id: VenueId) {
+  claim fails == any it in (old draft).lighting.cases { it.place == id }
+  claim every it in (old draft).lighting.venues {
+    draft.lighting.venues.has(it) == (fails or it.id != id)
+  }
+
+  if draft.lighting.cases.any(it => it.place == id) {
+    fail Refusal { reason: "A venue that has cases can't be deleted." }
+  }
+
+  draft.lighting.venues.retain(it => it.id != id)
+}
+
+pub fn change_hours(
+  edit draft: Register,
+  place: Place,
+  change: fn(edit OpeningHours) fails Refusal,
+) {
+  // No other place's hours change.
+  claim place is none or draft.lighting.hours == (old draft).lighting.hours
+  claim every i, it in (old draft).lighting.venues {
+    it.id == place or draft.lighting.venues[i] == it
+  }
+
+  if place is none { return change(edit draft.lighting.hours) }
+  at = draft.lighting.venues.find_where(it => it.id == place) else fail changed_elsewhere
+  change(edit draft.lighting.venues[at].hours)
+}
+
 // `replaced` is the day on which the timetable began, if it's being changed.
-pub fn save_timetable(edit draft: Register, saved: Timetable, replaced: Day?) {
+pub fn save_timetable(edit hours: OpeningHours, saved: Timetable, replaced: Day?) {
   claim every day: Day {
     if day < saved.from and day < (replaced else saved.from) {
-      draft.lighting.hours.on(day) == (old draft).lighting.hours.on(day)
+      hours.on(day) == (old hours).on(day)
     }
   }
 
-  edit timetables = draft.lighting.hours.timetables
-  timetables.retain(it => it.from != replaced)
-  if timetables.any(it => it.from == saved.from) {
+  hours.timetables.retain(it => it.from != replaced)
+  if hours.timetables.any(it => it.from == saved.from) {
     fail Refusal { reason: "Other hours already begin on that day." }
   }
 
-  timetables.push(saved)
+  hours.timetables.push(saved)
 }
 
-pub fn save_special_days(edit draft: Register, saved: SpecialDays) {
-  put(edit draft.lighting.hours.special_days, saved, it => it.id == saved.id)
+pub fn save_special_days(edit hours: OpeningHours, saved: SpecialDays) {
+  put(edit hours.special_days, saved, it => it.id == saved.id)
 }

@@ -5,34 +5,42 @@ import widgets/menus { MenuItem }
 import ../app { Layout }
 import ../changes
 import ../desk
+import ../forms/hours_forms { propose_hours }
 import ../parts/row_menu { RowMenu }
 import ../parts/short_table { ShortTable }
 import ../rules/calendar { Day, date_of }
 import ../rules/hours { Hundredths, Week }
+import ../rules/lighting { Place }
 import ../words
 
 view HoursPage() at "/hours" in Layout {
-  live kept = desk.register.lighting.hours
-  live in_force = @kept.timetable_on(desk.today)?.from
-
-  fn remove(from: Day) {
-    changes.propose(
-      "The hours are removed.",
-      it => it.lighting.hours.timetables.retain(each => each.from != from),
-    )
-  }
-
   <title>"Opening hours · Light Register"</title>
   <header>
     <hgroup>
       <h1>"Opening hours"</h1>
       <p>"Count all the time that the lights are on, including cleaning and evening events."</p>
     </hgroup>
-    <button class="primary" on.click={changes.open(:timetable(none))}>"Add new hours"</button>
+    <button class="primary" on.click={changes.open(:timetable(none, none))}>"Add new hours"</button>
   </header>
+  <PlaceHours place={none}/>
+}
+
+// The weeks and the special days of the museum, or of a venue.
+pub view PlaceHours(place: Place) {
+  live kept = desk.register.lighting.hours_at(place)
+  live in_force = @kept.timetable_on(desk.today)?.from
+
+  fn remove(from: Day) {
+    propose_hours(
+      "The hours are removed.",
+      place,
+      it => it.timetables.retain(each => each.from != from),
+    )
+  }
+
   <div class="weeks">
     <WeekCard title="From the beginning" week={@kept.first_week} is_in_force={@in_force is none}>
-      <MenuItem on.click={changes.open(:first_week(@kept.first_week))}>"Correct"</MenuItem>
+      <MenuItem on.click={changes.open(:first_week(place, @kept.first_week))}>"Correct"</MenuItem>
     </WeekCard>
     for timetable in @kept.timetables.sorted_by(it => it.from) {
       <WeekCard
@@ -40,7 +48,7 @@ view HoursPage() at "/hours" in Layout {
         week={timetable.week}
         is_in_force={@in_force == timetable.from}
       >
-        <MenuItem on.click={changes.open(:timetable(timetable))}>"Correct"</MenuItem>
+        <MenuItem on.click={changes.open(:timetable(place, timetable))}>"Correct"</MenuItem>
         <MenuItem on.click={remove(timetable.from)}>"Remove"</MenuItem>
       </WeekCard>
     }
@@ -48,9 +56,9 @@ view HoursPage() at "/hours" in Layout {
   <section>
     <header>
       <h2>"Closures and late nights"</h2>
-      <button on.click={changes.open(:special_days(none))}>"Add special days"</button>
+      <button on.click={changes.open(:special_days(place, none))}>"Add special days"</button>
     </header>
-    <SpecialDaysTable/>
+    <SpecialDaysTable place={place}/>
   </section>
 }
 
@@ -84,8 +92,8 @@ view WeekCard(title: Str, week: Week, is_in_force: Bool, children: view()) {
 data Row { id: Int, reason: Text, first: time.Date, lit: Hundredths }
 Row is Fields
 
-view SpecialDaysTable() {
-  live all = desk.register.lighting.hours.special_days
+view SpecialDaysTable(place: Place) {
+  live all = desk.register.lighting.hours_at(place).special_days
   live columns = [
     column("reason", "Reason"), column("first", "Dates"), column("lit", "Light each day"),
     actions_column("Options"),
@@ -100,9 +108,10 @@ view SpecialDaysTable() {
   live table = data_table.table(@rows, row => "{row.id}", @columns, default_sort: "-first")
 
   fn remove(id: Int) {
-    changes.propose(
+    propose_hours(
       "The special days are removed.",
-      it => it.lighting.hours.special_days.retain(each => each.id != id),
+      place,
+      it => it.special_days.retain(each => each.id != id),
     )
   }
 
@@ -118,7 +127,7 @@ view SpecialDaysTable() {
         "first" => "{words.period(special.period)}"
         "lit" => "{words.duration(special.hours)}"
         else => <RowMenu subject={special.reason}>
-          <MenuItem on.click={changes.open(:special_days(special))}>"Correct"</MenuItem>
+          <MenuItem on.click={changes.open(:special_days(place, special))}>"Correct"</MenuItem>
           <MenuItem on.click={remove(special.id)}>"Remove"</MenuItem>
         </RowMenu>
       }
