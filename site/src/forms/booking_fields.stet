@@ -80,7 +80,7 @@ pub view CaseField(days: PeriodEntry, edit chosen: CaseId?) {
       </option>
       for case in desk.register.lighting.cases {
         <option value="{Int(case.id)}">
-          {words.joined([case.name, brightest(case.id, days)])}
+          {words.joined([desk.register.case_name(case.id), brightest(case.id, days)])}
         </option>
       }
     </select>

@@ -1,6 +1,9 @@
 import test_tabs { BrowserTab, css }
-import ../rules/fixtures { bright, herbal, heron, museum, museum_around, period, roses, showing }
+import ../rules/fixtures {
+  bright, herbal, heron, lender, museum, museum_around, period, roses, showing,
+}
 import ../rules/item { Item }
+import ../rules/register { Exhibition }
 import ../visits { open_with, texts }
 
 with test_tabs
@@ -192,4 +195,35 @@ test "remedies that aren't tried for a backdated showing aren't said to be no us
   tab.type("Display case", "Bright · 100 lux")
   tab.type("First day", "2027-02-03")
   expect texts(tab, ".offers") == ["Remedies are for a showing that begins today or later"]
+}
+
+// Fills in the form for an object, in an exhibition of its own with the same dates.
+fn try_booking(item: Item, case: Str, first: Str, last: Str) -> BrowserTab {
+  var saved = lender([item])
+  saved.exhibitions.push(Exhibition {
+    id: ExhibitionId(9),
+    title: "New",
+    period: period(first, last),
+  })
+
+  tab = open_with(saved, "/objects/{Int(item.id)}")
+  tab.click("Book a showing")
+  tab.type("In exhibition", "New")
+  tab.type("Display case", case)
+  tab
+}
+
+test "a loan is counted at its venue's hours, and is offered a dimmer case only there" {
+  tab = try_booking(heron(), "Pier at Harbor · 100 lux", "2027-04-01", "2027-04-30")
+  expect texts(tab, ".sum") == ["30 days · 360 h lit · 36,000 lx·h"] and tab.is_disabled("Book it")
+  expect texts(tab, ".what") == [
+    "Take it off early: 1 Apr – 25 Apr 2027 (25 days)",
+    "Put it up later: 6 Apr – 30 Apr 2027 (25 days)",
+    "Dimmer case: Vault at Harbor",
+  ]
+  tab.type("Display case", "Bright · 100 lux")
+  expect tab.is_enabled("Book it")
+  tab.type("Display case", "Bare at Harbor · 200 lux assumed")
+  tab.type("Last day", "2027-04-10")
+  expect texts(tab, ".sum") == ["10 days · 120 h lit · 24,000 lx·h · no reading for 10 days"]
 }

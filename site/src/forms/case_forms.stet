@@ -1,7 +1,7 @@
 import ../changes
 import ../desk
 import ../rules/edits
-import ../rules/lighting { AssumedLux, Case, CaseId, Lux, Reading }
+import ../rules/lighting { AssumedLux, Case, CaseId, Lux, Place, Reading }
 import ./editor { FormDialog }
 import ./entries { PeriodEntry, PeriodFields, filled, named }
 
@@ -9,17 +9,32 @@ pub view CaseForm(saved: Case?) {
   var id = saved?.id else CaseId(changes.new_id())
   var name: Text = saved?.name else ""
   var gallery: Text = saved?.gallery else ""
+  var place: Place = saved?.place
 
   fn save() {
     changes.propose(
       "The case is saved.",
-      it => edits.save_case(edit it, @id, named(@name, "a name"), @gallery),
+      it => edits.save_case(edit it, @id, named(@name, "a name"), @gallery, @place),
     )
   }
 
   <FormDialog title={if saved is none { "New case" } else { "Edit case" }} on.save={save()}>
     <label>"Name" <input value={edit @name}/></label>
-    <label>"Gallery or venue" <input value={edit @gallery}/></label>
+    <label>
+      "Place"
+      <select value={edit @place}>
+        <option value="">"The museum"</option>
+        for venue in desk.register.lighting.venues {
+          <option value="{Int(venue.id)}">{venue.name}</option>
+        }
+      </select>
+    </label>
+    if saved is some(was) and was.place != @place {
+      <small class="muted">
+        "This corrects all of the case's days, past ones too. If it has really moved, add a new case instead."
+      </small>
+    }
+    <label>"Gallery" <input value={edit @gallery}/></label>
   </FormDialog>
 }
 

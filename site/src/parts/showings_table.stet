@@ -33,7 +33,7 @@ pub view ShowingsTable(bookings: List<Booking>, subject: Subject, empty: Str) {
   live columns = [
     column("item", "Object", cell_class: "wrap"),
     column("exhibition", "Exhibition"),
-    column("case", "Case"),
+    column("case", "Case", cell_class: "wrap"),
     column("first", "Dates", cell_class: "wrap"),
     column("light", "Light"),
     column("span", "Fullest span", numeric: true, has_data: false),

@@ -69,13 +69,13 @@ fn put<T>(edit list: List<T>, take value: T, is_replaced: fn(T) -> Bool) {
   if list.find_where(is_replaced) is some(at) { list[at] = value } else { list.push(value) }
 }
 
-pub fn save_case(edit draft: Register, id: CaseId, name: Str, gallery: Str) {
+pub fn save_case(edit draft: Register, id: CaseId, name: Str, gallery: Str, place: Place) {
   claim every i, it in (old draft).lighting.cases {
     draft.lighting.cases[i].id == it.id and draft.lighting.cases[i].readings == it.readings
   }
 
+  if not draft.lighting.has_place(place) { fail changed_elsewhere }
   readings = copy (draft.lighting.case(id)?.readings else [])
-  place = draft.lighting.place_of(id)
   put(edit draft.lighting.cases, Case { id, name, gallery, readings, place }, it => it.id == id)
 }
 

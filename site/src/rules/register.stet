@@ -2,7 +2,7 @@
 import json { Json }
 import ./calendar { Day, Period }
 import ./item { ExhibitionId, Item, ItemId, Showing }
-import ./lighting { CaseId, Lighting }
+import ./lighting { CaseId, Lighting, Place }
 import ./objections { allows, are_apart, is_acceptable }
 
 pub data Exhibition is Json { key id: ExhibitionId, title: Text, period: Period }
@@ -32,7 +32,18 @@ pub fn Register.exhibition(self, id: ExhibitionId) -> read Exhibition? {
 
 pub fn Register.exhibition_title(self, id: ExhibitionId) -> Text { @exhibition(id)?.title else "" }
 
-pub fn Register.case_name(self, id: CaseId) -> Text { @lighting.case(id)?.name else "" }
+// A case that's away is named with its venue.
+pub fn Register.case_name(self, id: CaseId) -> Text {
+  case = @lighting.case(id) else return ""
+  if @lighting.venue(case.place) is some(venue) { "{case.name} at {venue.name}" } else { case.name }
+}
+
+// This is empty for the museum.
+pub fn Register.venue_name(self, place: Place) -> Text { @lighting.venue(place)?.name else "" }
+
+pub fn Register.place_name(self, place: Place) -> Text {
+  @lighting.venue(place)?.name else "the museum"
+}
 
 pub fn Register.showings_of(self, id: ItemId) -> List<Showing> {
   claim any it in @items { it.id == id and it.showings == result }

@@ -41,7 +41,7 @@ view Details(case: Case) {
   <header>
     <hgroup>
       <h1>{case.name}</h1>
-      <p>{words.joined([case.gallery, @now])}</p>
+      <p>{words.joined([desk.register.venue_name(case.place), case.gallery, @now])}</p>
     </hgroup>
     <div class="row">
       if @bookings.is_empty() {

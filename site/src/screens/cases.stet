@@ -16,7 +16,7 @@ fn row_for(case: Case) -> Row {
   Row {
     id: Int(case.id),
     name: case.name,
-    gallery: case.gallery,
+    gallery: words.joined([desk.register.venue_name(case.place), case.gallery]),
     lux: desk.register.lighting.lux_on(case.id, desk.today),
     until: case.reading_on(desk.today).map(it => date_of(case.holds_until(it))),
     objects: desk.bookings.count(
@@ -28,7 +28,7 @@ fn row_for(case: Case) -> Row {
 view Cases() at "/cases" in Layout {
   live columns = [
     column("name", "Case"),
-    column("gallery", "Gallery"),
+    column("gallery", "Gallery or venue"),
     column("lux", "Brightness today"),
     column("until", "Reading holds until"),
     column("objects", "Objects in it"),

@@ -1,5 +1,8 @@
+import json
 import test_tabs
-import ../rules/fixtures { bright, dim, herbal, heron, museum, reading, roses, showing, unmeasured }
+import ../rules/fixtures {
+  bright, dim, herbal, heron, lender, museum, reading, roses, showing, unmeasured,
+}
 import ../visits { open_with, texts }
 
 with test_tabs
@@ -88,4 +91,50 @@ test "a case's chart is as high as it's bright" {
   tab = open_with(january, "/cases/2")
   heights = tab.bounding_boxes(test_tabs.css(".stretch")).map(it => it.height)
   expect heights.size == 2 and (heights[0] * 200.0 / heights[1]).round() == 25.0
+}
+
+test "a case is added at a venue, and names it" {
+  tab = open_with(lender([]), "/cases")
+  tab.click("Add a case")
+  tab.type("Name", "Attic")
+  tab.type("Place", "Uplands")
+  tab.type("Gallery", "East wing")
+  tab.click("Save")
+  expect texts(tab, "tbody td:nth-child(2)").filter(it => not it.is_empty()).sorted()
+    == ["Harbor", "Harbor", "Harbor", "Uplands", "Uplands · East wing"]
+  tab.click("Attic")
+  expect texts(tab, "hgroup p") == ["Uplands · East wing · 200 lux assumed today"]
+  tab.click("Edit")
+  tab.click("Save")
+  expect texts(tab, "hgroup p") == ["Uplands · East wing · 200 lux assumed today"]
+}
+
+test "moving a case corrects its past days too, in one step of Undo" {
+  (place, dose, warnings): (Str, Str, List<Text>) = each(
+    (
+      "Uplands",
+      "10,000 lx·h",
+      ["This takes 10,000 lx·h of past light off its record, on 1 Jan – 20 Jan 2027."],
+    ),
+    ("Harbor", "24,000 lx·h", []),
+  )
+  tab = open_with(lender([heron([showing(bright, "2027-01-01", "2027-01-20")])]), "/cases/1")
+  tab.click("Edit")
+  tab.type("Place", place)
+  tab.click("Save")
+  expect texts(tab, ".review .warning") == warnings
+  tab.click("Confirm")
+  expect texts(tab, ".dose") == [dose]
+  tab.click("Undo")
+  expect texts(tab, ".dose") == ["20,000 lx·h"]
+}
+
+test "a case isn't put at a venue that another tab has deleted" {
+  tab = open_with(lender([]), "/cases/1")
+  tab.click("Edit")
+  tab.type("Place", "Harbor")
+  tab.store(:unsent, "register", json.encode(museum([])))
+  tab.click("Save")
+  expect tab.stored(:unsent, "register") == json.encode(museum([]))
+  expect texts(tab, "dialog .alert")[0].contains("in another tab")
 }

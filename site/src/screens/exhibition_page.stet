@@ -6,8 +6,9 @@ import ../forms/booking_form { BookingEntry }
 import ../parts/scale { Scale }
 import ../parts/schedule { Schedule }
 import ../parts/showings_table { ShowingsTable }
+import ../rules/calendar { Period }
 import ../rules/item { ExhibitionId, Item }
-import ../rules/register { Exhibition }
+import ../rules/register { Booking, Exhibition }
 import ../rules/scheduling { can_remove, remove_exhibition }
 import ../words
 import ./exhibitions { Stage }
@@ -29,6 +30,20 @@ action delete(id: ExhibitionId) {
   }
 }
 
+// Each place's hours over the whole run, in the order in which the places are first used.
+fn hours_of_light(bookings: [Booking], run: Period) -> Text {
+  lighting = desk.register.lighting
+  places = Set.of(bookings.map(it => lighting.place_of(it.showing.case))).into_list()
+  if places.all(it => it is none) {
+    return "{words.duration(lighting.hours.during(run))} of light"
+  }
+
+  words.joined(places.map(place => {
+    lit = words.duration(lighting.hours_at(place).during(run))
+    "{lit} of light at {desk.register.place_name(place)}"
+  }))
+}
+
 view Details(exhibition: Exhibition) {
   live run = exhibition.period
   live bookings = desk.bookings.filter(it => it.showing.exhibition == exhibition.id)
@@ -44,7 +59,7 @@ view Details(exhibition: Exhibition) {
     <hgroup>
       <h1>{exhibition.title}</h1>
       <p>
-        "{words.period(@run)} · {words.duration(desk.register.lighting.hours.during(@run))} of light "
+        "{words.period(@run)} · {hours_of_light(@bookings, @run)} "
         <Stage run={@run}/>
       </p>
     </hgroup>

@@ -1,7 +1,9 @@
 import test_tabs { css }
-import ../rules/fixtures { bright, dim, herbal, heron, museum, period, roses, showing, tulips }
+import ../rules/fixtures {
+  bright, dim, herbal, heron, museum, period, pier, roses, showing, three_places, tulips, vault,
+}
 import ../rules/item { ExhibitionId, Item, ItemId, Showing }
-import ../rules/register { Exhibition }
+import ../rules/register { Exhibition, Register }
 import ../visits { open_with, texts }
 
 with test_tabs
@@ -78,4 +80,22 @@ test "an exhibition is added, and deleting one frees its objects" {
   expect texts(tab, "tbody a") == ["Now"]
   tab.visit("/objects")
   expect texts(tab, ".percent") == ["0%", "0%", "0%"]
+}
+
+test "an exhibition gives the hours of each place that it uses, and its showings name their venue" {
+  tour: List<Showing> = [
+    showing(pier, "2027-04-01", "2027-04-05"),
+    showing(vault, "2027-04-06", "2027-04-10"),
+    showing(dim, "2027-04-20", "2027-04-30"),
+  ]
+  (stops, lit) = each(
+    (0, "300 h of light"),
+    (2, "360 h of light at Harbor"),
+    (3, "360 h of light at Harbor · 300 h of light at the museum"),
+  )
+  saved = Register { ..museum([heron(tour[..stops])]), lighting: three_places() }
+  tab = open_with(saved, "/exhibitions/1")
+  expect texts(tab, "hgroup p") == ["1 Apr – 30 Apr 2027 · {lit} Planned"]
+  expect texts(tab, `td a[href^="/cases"]`).join(", ")
+    == ["Pier at Harbor", "Vault at Harbor", "Dim"][..stops].join(", ")
 }
