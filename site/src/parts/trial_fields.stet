@@ -20,7 +20,7 @@ pub view TrialFields() {
       value={desk.trial.lux}
       on.change={desk.set_trial(Trial { ..desk.trial, lux: value })}
     />
-    "lux"
+    if desk.register.lighting.venues.is_empty() { "lux" } else { "lux at the museum" }
   </p>
 }
 

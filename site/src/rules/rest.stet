@@ -3,6 +3,7 @@ import ./calendar { Day, Period, earliest_day, latest_day }
 import ./exposure { extent, light_between }
 import ./hours { weeks_repeat }
 import ./item { Item, OpeningId, Showing, Surface }
+import ./journeys { absences, is_in_reach }
 import ./ledger { Ledger }
 import ./lighting { AssumedLux, Lighting }
 import ./room { Room, bears, has_room, only_its_own_days_count }
@@ -11,7 +12,7 @@ part proofs/rest
 
 pub type Weeks = Int where 1 <= it <= 520, "Enter from 1 to 520 weeks."
 
-// A showing that someone has in mind, before it has a case or a date.
+// A showing at the museum that someone has in mind, before it has a case or a date.
 pub data Trial { weeks: Weeks = 12, lux: AssumedLux = 50 }
 
 pub fn Trial.days(self) -> Int { @weeks * 7 }
@@ -19,17 +20,19 @@ pub fn Trial.days(self) -> Int { @weeks * 7 }
 // A day on which a trial could begin. The opening is none for anything that has no openings.
 pub data Start { day: Day, opening: OpeningId? }
 
-// Whether the trial could begin on a day, without meeting a booking or adding light to a span that
-// would end up over.
+// Whether the trial could begin on a day, without meeting a booking, taking a day that a journey
+// needs or adding light to a span that would end up over.
 pub spec fn Trial.can_begin(
   self,
   lighting: Lighting,
   item: Item,
   opening: OpeningId?,
   first: Day,
+  today: Day,
 ) -> Bool {
   Period.between(first, first + 7 * @weeks - 1) is some(period)
     and has_room(lighting, item, opening, period, day => @dose_on(lighting, day))
+    and is_in_reach(lighting, item.showings, none, period, today)
 }
 
 spec fn Trial.dose_on(self, lighting: Lighting, day: Int) -> Int {
@@ -42,12 +45,12 @@ pub fn next_showing(lighting: Lighting, item: Item, trial: Trial, today: Day) ->
   claim if result is some(start) {
     start.day >= today
       and item.ways_to_show().has(start.opening)
-      and trial.can_begin(lighting, item, start.opening, start.day)
+      and trial.can_begin(lighting, item, start.opening, start.day, today)
   }
 
   claim every opening in item.ways_to_show() {
     every day in today..=latest_day {
-      if trial.can_begin(lighting, item, opening, day) {
+      if trial.can_begin(lighting, item, opening, day, today) {
         result is some(start) and start.day <= day
       }
     }
@@ -69,14 +72,17 @@ pub fn next_showing_at(
   today: Day,
 ) -> Day? {
   claim if result is some(found) {
-    found >= today and trial.can_begin(lighting, item, opening, found)
+    found >= today and trial.can_begin(lighting, item, opening, found, today)
   }
 
   claim every day in today..=latest_day {
-    if trial.can_begin(lighting, item, opening, day) { result is some(found) and found <= day }
+    if trial.can_begin(lighting, item, opening, day, today) {
+      result is some(found) and found <= day
+    }
   }
 
   room = Room(lighting, item, opening)
+  away = absences(lighting, item.showings, none, today)
   horizon = settled_from(lighting, item, opening, today)
 
   // This is the light that a showing would get if it began today and never ended.
@@ -84,7 +90,7 @@ pub fn next_showing_at(
   for first in today..horizon + 7 {
     invariant every day in today..lamp.end() { lamp.entry(day) == trial.dose_on(lighting, day) }
     invariant every day: Day {
-      if today <= day < first { not trial.can_begin(lighting, item, opening, day) }
+      if today <= day < first { not trial.can_begin(lighting, item, opening, day, today) }
     }
 
     period = try Period.between(first, first + trial.days() - 1)
@@ -100,11 +106,14 @@ pub fn next_showing_at(
       day => lamp.entry(day),
       day => trial.dose_on(lighting, day),
     )
+    if away.any(it => it.meets(period)) { continue }
     if room.takes(lamp, period, edit worst_end) { return period.first }
   }
 
-  prove every day in today..=latest_day { not trial.can_begin(lighting, item, opening, day) } by {
-    waiting_cannot_help(lighting, item, opening, trial, horizon, day)
+  prove every day in today..=latest_day {
+    not trial.can_begin(lighting, item, opening, day, today)
+  } by {
+    waiting_cannot_help(lighting, item, opening, trial, horizon, day, today)
   }
 
   none

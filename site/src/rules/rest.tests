@@ -1,4 +1,6 @@
-import ./fixtures { bright, day, herbal, heron, roses, showing, three_cases, today, tulips }
+import ./fixtures {
+  bright, day, herbal, heron, roses, showing, three_cases, three_places, today, tulips, vault,
+}
 import ./hours { OpeningHours, Timetable }
 import ./item { Showing }
 import ./offers { fits }
@@ -73,4 +75,22 @@ test "a showing that's longer than the span may have to wait for its day of the 
   var item = Item { ..heron(), allowance: allowance.Allowance { lux_hours: 10_500, years: 1 } }
   if each(false, true) { item.add(showing(bright, "2020-01-01", "2020-01-01")) }
   expect next_showing(lighting, item, Trial { weeks: 53, lux: 10 }, today)?.day == day("2027-03-07")
+}
+
+fn next_week(take showings: List<Showing>) -> Day? {
+  next_showing(three_places(), heron(showings), Trial { weeks: 1, lux: 50 }, today)?.day
+}
+
+test "the date leaves free the journey home from a loan, and the journey out to the next" {
+  loan = showing(vault, "2027-02-20", "2027-03-10")
+  expect next_week([loan]) == day("2027-03-14")
+  expect next_week([loan, showing(vault, "2027-03-22", "2027-03-31")]) == day("2027-04-04")
+  expect next_week([loan, showing(vault, "2027-03-23", "2027-03-31")]) == day("2027-04-04")
+  expect next_week([loan, showing(vault, "2027-03-24", "2027-03-31")]) == day("2027-03-14")
+}
+
+test "an object whose loan has ended is still on its way, unless it has been shown at home since" {
+  loan = showing(vault, "2027-02-20", "2027-02-27")
+  expect next_week([loan]) == day("2027-03-03")
+  expect next_week([loan, showing(bright, "2027-02-28", "2027-02-28")]) == today
 }

@@ -1,5 +1,7 @@
 import test_tabs { BrowserTab, css, open_tab }
-import ../rules/fixtures { bright, dim, herbal, heron, museum, roses, showing, tulips, unmeasured }
+import ../rules/fixtures {
+  bright, dim, herbal, heron, lender, museum, roses, showing, tulips, unmeasured, vault,
+}
 import ../rules/item { Item, ItemId }
 import ../visits { open_with, texts }
 
@@ -151,4 +153,11 @@ test "the keyboard reaches whichever day the pointer does" {
   by_keyboard = texts(tab, "figcaption")
   tab.point_at(css(".plot"), tab.bounding_box(css(".plot")).width * (day + 0.5) / 441.0, 20.0)
   expect texts(tab, "figcaption") == by_keyboard
+}
+
+test "an object on loan can go on show once it has had time to come home" {
+  tab = open_with(lender([heron([showing(vault, "2027-02-20", "2027-03-10")])]), "/objects/1")
+  tab.type("Weeks on show", "1")
+  tab.press("enter")
+  expect readiness(tab) == "Can go on show: 14 Mar 2027"
 }

@@ -9,17 +9,18 @@ proof fn waiting_cannot_help(
   trial: Trial,
   horizon: Int,
   first: Day,
+  today: Day,
 ) {
   require horizon >= earliest_day and is_settled(lighting, item, opening, horizon)
   require every day: Day {
-    if horizon <= day < horizon + 7 { not trial.can_begin(lighting, item, opening, day) }
+    if horizon <= day < horizon + 7 { not trial.can_begin(lighting, item, opening, day, today) }
   }
 
   decreases first - earliest_day
-  claim first < horizon or not trial.can_begin(lighting, item, opening, first)
+  claim first < horizon or not trial.can_begin(lighting, item, opening, first, today)
 
   if first >= horizon + 7 and Period.between(first, first + 7 * trial.weeks - 1) is some(later) {
-    waiting_cannot_help(lighting, item, opening, trial, horizon, first - 7)
+    waiting_cannot_help(lighting, item, opening, trial, horizon, first - 7, today)
     earlier = Period { first: first - 7, last: later.last - 7 }
     prove every surface in item.surfaces() {
       if surface.is_lit_at(opening)

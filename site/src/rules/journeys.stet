@@ -1,0 +1,79 @@
+// The free days that an object needs between showings at two places.
+import ./calendar { Day, Period }
+import ./item { Showing }
+import ./lighting { Lighting, Place }
+
+pub fn days_to_travel(lighting: Lighting, from: Place, to: Place) -> Int {
+  claim result
+    == if from == to {
+      0
+    } else {
+      [from, to].sum(place => lighting.venues.first_where(it => it.id == place)?.travel_days else 0)
+    }
+
+  if from == to { return 0 }
+  Int(lighting.venue(from)?.travel_days else 0) + (lighting.venue(to)?.travel_days else 0)
+}
+
+// Once a later showing has begun, the object has got there, and that journey is no longer judged.
+fn is_left_behind(showing: Showing, showings: [Showing], today: Day) -> Bool {
+  claim result == any later in showings { showing.period.last < later.period.first < today }
+
+  showings.any(later => showing.period.last < later.period.first < today)
+}
+
+// On this day the object is at another place, or needs the day to travel between there and here.
+pub spec fn is_out_of_reach(
+  lighting: Lighting,
+  showings: [Showing],
+  here: Place,
+  day: Int,
+  today: Day,
+) -> Bool {
+  any other in showings {
+    there = lighting.place_of(other.case)
+    needed = days_to_travel(lighting, there, here)
+    there != here
+      and other.period.first - needed <= day <= other.period.last + needed
+      and not is_left_behind(other, showings, today)
+  }
+}
+
+pub spec fn is_in_reach(
+  lighting: Lighting,
+  showings: [Showing],
+  here: Place,
+  period: Period,
+  today: Day,
+) -> Bool {
+  every day in period.first..=period.last {
+    not is_out_of_reach(lighting, showings, here, day, today)
+  }
+}
+
+// A showing at another place, with the days that it takes to get there or back.
+pub data Absence { showing: Showing, travel_days: Int } where travel_days >= 0
+
+pub fn Absence.has(self, day: Int) -> Bool {
+  @showing.period.first - @travel_days <= day <= @showing.period.last + @travel_days
+}
+
+pub fn Absence.meets(self, period: Period) -> Bool {
+  claim result == any day in period.first..=period.last { @has(day) }
+
+  first = max(period.first, @showing.period.first - @travel_days)
+  period.has(first) and @has(first)
+}
+
+pub fn absences(lighting: Lighting, showings: [Showing], here: Place, today: Day) -> List<Absence> {
+  claim every day: Int {
+    (any it in result { it.has(day) }) == is_out_of_reach(lighting, showings, here, day, today)
+  }
+
+  showings
+    .filter(it => lighting.place_of(it.case) != here and not is_left_behind(it, showings, today))
+    .map(showing => Absence {
+      showing,
+      travel_days: days_to_travel(lighting, lighting.place_of(showing.case), here),
+    })
+}
