@@ -3,8 +3,10 @@ import time
 import ./rules/allowance { Allowance }
 import ./rules/calendar { Period, date_of }
 import ./rules/hours { Hundredths }
-import ./rules/item { Item, OpeningId }
+import ./rules/item { Item, OpeningId, Showing }
+import ./rules/journeys { Journey }
 import ./rules/lighting { units_per_lux_hour }
+import ./rules/register { Register }
 import ./rules/standing { Standing }
 
 pub const weekdays: List<Text> = ["Mon", "Tue", "Wed", "Thu", "Fri", "Sat", "Sun"]
@@ -46,6 +48,18 @@ pub fn allowed(limit: Allowance) -> Text {
 
 pub fn excess(over: Standing) -> Text {
   "{light(-over.left())} over its allowance in the span {dates(over.span.first, over.span.last)}"
+}
+
+// A showing, as one end of a journey.
+pub fn stop(register: Register, showing: Showing) -> Text {
+  place = register.place_name(register.lighting.place_of(showing.case))
+  "{register.exhibition_title(showing.exhibition)} at {place} ({period(showing.period)})"
+}
+
+pub fn shortfall(register: Register, journey: Journey) -> Text {
+  route = "from {stop(register, journey.from)} to {stop(register, journey.to)}"
+  has = journey.free_days().with_noun("day", "days")
+  "Its journey {route} has {has}, and needs {journey.needed_days(register.lighting)}."
 }
 
 // The name of a book's opening or binding. It's empty for anything that has no openings.

@@ -15,7 +15,7 @@ fn notices_for(item: Item) -> List<Notice> {
     .map(concern => Notice { item, concern })
 }
 
-// What needs attention among these objects, with the excesses first.
+// What needs attention among these objects, with the missing readings last.
 pub view Attention(items: [Item]) {
   live notices =
     items.flat_map(it => notices_for(it)).sorted_by(it => it.concern is :unmeasured(_, _))
@@ -31,15 +31,20 @@ view Line(item: Item, concern: Concern) {
   <li class.grave={concern is not :unmeasured(_, _)}>
     <ItemName item={item} detail={explain(item, concern)}/>
     match concern {
-      :misfit(showing, _) => <button on.click={change_booking(Booking { item: item.id, showing })}>
-        "Find a remedy"
-      </button>
+      :misfit(showing, _) => <FindRemedy booking={Booking { item: item.id, showing }}/>
+      :short_journey(journey) => <FindRemedy
+        booking={Booking { item: item.id, showing: journey.to }}
+      />
       :unmeasured(showing, _) => <button on.click={changes.open(:reading(showing.case, none))}>
         "Add a reading"
       </button>
       :overexposed(_) => {}
     }
   </li>
+}
+
+view FindRemedy(booking: Booking) {
+  <button on.click={change_booking(booking)}>"Find a remedy"</button>
 }
 
 fn explain(object: Item, concern: Concern) -> Text {
@@ -49,6 +54,7 @@ fn explain(object: Item, concern: Concern) -> Text {
     }
     :overexposed(standing) =>
       "Past showings have left {words.part(object, standing)} {words.excess(standing)}."
+    :short_journey(journey) => words.shortfall(desk.register, journey)
     :unmeasured(showing, days) => {
       "{desk.register.case_name(showing.case)} has no reading for {days.with_noun("day", "days")} of its showing, so that light is assumed."
     }

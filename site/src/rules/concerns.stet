@@ -1,13 +1,16 @@
-// What a curator should look at. Only a corrected fact can leave an object over its allowance.
+// What a curator should look at. Only a fact can leave an object over its allowance, or a journey
+// short.
 import ./calendar { Day }
 import ./item { Item, Showing }
+import ./journeys { Journey, short_journeys }
 import ./lighting { Lighting }
 import ./offers { fits }
 import ./standing { Standing, standings_around, tightest }
 
 pub type Concern =
-  | misfit(Showing, Standing)                // A booking that no longer fits.
-  | overexposed(Standing)                    // An excess that has already been received.
+  | misfit(Showing, Standing)  // A booking that no longer fits.
+  | overexposed(Standing)      // An excess that has already been received.
+  | short_journey(Journey)
   | unmeasured(showing: Showing, days: Int)  // A showing that hasn't ended, and lacks readings.
 
 spec fn lacks_readings(lighting: Lighting, showing: Showing, today: Day) -> Bool {
@@ -18,7 +21,11 @@ spec fn lacks_readings(lighting: Lighting, showing: Showing, today: Day) -> Bool
 
 // `now` is the standing of the object's most exposed surface.
 pub fn concerns_about(lighting: Lighting, item: Item, now: Standing, today: Day) -> List<Concern> {
-  claim now.is_over() == any it in result { it is not :unmeasured(_, _) }
+  claim now.is_over() == any it in result { it is :misfit(_, _) | :overexposed(_) }
+  claim every journey: Journey {
+    result.has(:short_journey(journey)) == journey.is_short(lighting, item.showings, today)
+  }
+
   claim every showing in item.showings {
     if lacks_readings(lighting, showing, today) {
       any it in result { it is :unmeasured(flagged, _) and flagged == showing }
@@ -33,6 +40,7 @@ pub fn concerns_about(lighting: Lighting, item: Item, now: Standing, today: Day)
 
   var found = if now.is_over() { misfits(lighting, item, today) } else { [] }
   if now.is_over() and found.is_empty() { found.push(:overexposed(now)) }
+  found += short_journeys(lighting, item.showings, today).map(it => Concern.short_journey(it))
   for showing in item.showings {
     if showing.period.last < today { continue }
     days = lighting.unmeasured_days(showing.case, showing.period)

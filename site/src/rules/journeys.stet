@@ -77,3 +77,33 @@ pub fn absences(lighting: Lighting, showings: [Showing], here: Place, today: Day
       travel_days: days_to_travel(lighting, lighting.place_of(showing.case), here),
     })
 }
+
+// From one of an object's showings to its next.
+pub data Journey { from: Showing, to: Showing }
+
+pub fn Journey.free_days(self) -> Int { @to.period.first - @from.period.last - 1 }
+
+pub fn Journey.needed_days(self, lighting: Lighting) -> Int {
+  days_to_travel(lighting, lighting.place_of(@from.case), lighting.place_of(@to.case))
+}
+
+// The journey is one that the object makes, is still judged, and has fewer days than it needs.
+pub spec fn Journey.is_short(self, lighting: Lighting, showings: [Showing], today: Day) -> Bool {
+  showings.has(@from)
+    and showings.has(@to)
+    and (every it in showings { not (@from.period.last < it.period.first < @to.period.first) })
+    and @to.period.first >= today
+    and @from.period.last < @to.period.first <= @from.period.last + @needed_days(lighting)
+}
+
+pub fn short_journeys(lighting: Lighting, showings: [Showing], today: Day) -> List<Journey> {
+  claim every it: Journey { result.has(it) == it.is_short(lighting, showings, today) }
+
+  showings
+    .filter(to => to.period.first >= today)
+    .flat_map(to => showings.map(from => Journey { from, to }))
+    .filter(it => 0 <= it.free_days() < it.needed_days(lighting))
+    .filter(
+      it => not showings.any(stop => it.from.period.last < stop.period.first < it.to.period.first)
+    )
+}

@@ -1,5 +1,7 @@
 import test_tabs { css, open_tab, wait }
-import ../rules/fixtures { bright, herbal, heron, museum, roses, showing, unmeasured }
+import ../rules/fixtures {
+  bright, dim, herbal, heron, lender, museum, roses, showing, unmeasured, vault,
+}
 import ../visits { open_with, texts }
 
 with test_tabs
@@ -64,4 +66,15 @@ test "the timeline shows the years that are asked for" {
   expect tab.count(css(".bar.received")) == 2 and tab.count(css(".bar.assumed")) == 1
   tab.click("2 years")
   expect tab.count(css(".bar")) == 0
+}
+
+test "a short journey is flagged until its later showing has begun" {
+  both =
+    heron([showing(dim, "2027-02-01", "2027-02-27"), showing(vault, "2027-03-01", "2027-03-10")])
+  tab = open_with(lender([both]), "/")
+  expect texts(tab, ".attention small") == [
+    "Its journey from Show 1 at the museum (1 Feb – 27 Feb 2027) to Show 2 at Harbor (1 Mar – 10 Mar 2027) has 1 day, and needs 3.",
+  ]
+  wait(16h)
+  expect texts(tab, ".attention small").is_empty()
 }
