@@ -1,6 +1,6 @@
 import test_tabs { BrowserTab, css }
 import ../rules/fixtures {
-  bright, herbal, heron, lender, museum, museum_around, period, roses, showing,
+  bright, dim, herbal, heron, lender, museum, museum_around, period, roses, showing, vault,
 }
 import ../rules/item { Item }
 import ../rules/register { Exhibition }
@@ -226,4 +226,50 @@ test "a loan is counted at its venue's hours, and is offered a dimmer case only 
   tab.type("Display case", "Bare at Harbor · 200 lux assumed")
   tab.type("Last day", "2027-04-10")
   expect texts(tab, ".sum") == ["10 days · 120 h lit · 24,000 lx·h · no reading for 10 days"]
+}
+
+const at_home = showing(dim, "2027-04-01", "2027-04-10")
+
+test "a loan that begins the morning after is refused, and is offered a later start" {
+  tab = try_booking(heron([at_home]), "Vault at Harbor · 50 lux", "2027-04-11", "2027-04-30")
+  expect texts(tab, ".verdict")
+    == ["The journey from Show 1 at the museum (1 Apr – 10 Apr 2027) needs 3 free days."]
+  expect tab.is_disabled("Book it")
+  expect texts(tab, ".what") == ["Put it up later: 14 Apr – 30 Apr 2027 (17 days)"]
+  tab.click(css(".offer"))
+  tab.click("Book it")
+  expect texts(tab, ".dates") == ["1 Apr – 10 Apr 2027", "14 Apr – 30 Apr 2027"]
+}
+
+test "a journey between venues needs both their travel days, and one within a venue needs none" {
+  lent = heron([at_home, showing(vault, "2027-04-14", "2027-04-30")])
+  tab = try_booking(lent, "Loft at Uplands · 100 lux", "2027-05-01", "2027-05-10")
+  tab.type("First day", "2027-05-05")
+  expect texts(tab, ".verdict")
+    == ["The journey from Show 2 at Harbor (14 Apr – 30 Apr 2027) needs 5 free days."]
+  expect tab.is_disabled("Book it")
+  tab.type("First day", "2027-05-06")
+  expect tab.is_enabled("Book it")
+  tab.type("Display case", "Pier at Harbor · 100 lux")
+  tab.type("First day", "2027-05-01")
+  expect tab.is_enabled("Book it")
+}
+
+test "a refusal gives the journey to a later showing as well as an excess" {
+  tab = try_booking(heron([at_home]), "Pier at Harbor · 100 lux", "2027-03-01", "2027-03-29")
+  expect texts(tab, ".verdict") == [
+    "The journey to Show 1 at the museum (1 Apr – 10 Apr 2027) needs 3 free days. This leaves it 7,300 lx·h over its allowance in the span 1 Mar 2027 – 29 Feb 2028.",
+  ]
+}
+
+test "a short journey's remedy is a later start, and a start that's only less early can be saved" {
+  tab = open_with(lender([heron([at_home, showing(vault, "2027-04-12", "2027-04-30")])]), "/")
+  tab.click("Find a remedy")
+  expect texts(tab, ".what") == ["Put it up later: 14 Apr – 30 Apr 2027 (17 days)"]
+  expect tab.is_disabled("Save")
+  tab.type("First day", "2027-04-13")
+  expect texts(tab, ".verdict.warning")[0]
+    .ends_with("It can be saved, since it makes that no worse.")
+  tab.click("Save")
+  expect texts(tab, ".attention small")[0].ends_with("has 2 days, and needs 3.")
 }

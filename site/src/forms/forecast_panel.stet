@@ -12,7 +12,7 @@ pub view ForecastPanel(forecast: Forecast, on.choose: Booking) {
   live worst = tightest(forecast.standings)
   live tone: Literal = if not forecast.can_save {
     "danger"
-  } else if @worst.is_over() {
+  } else if @worst.is_over() or not forecast.too_near.is_empty() {
     "warning"
   } else {
     "success"
@@ -62,12 +62,30 @@ fn verdict(found: Forecast) -> Text {
   }
 
   worst = found.standings.min_by(it => it.left()) else panic("a showing lights something")
-  if not worst.is_over() {
+  var reasons = found.too_near.map(it => {
+    way = if it.showing.period.first < found.showing.period.first { "from" } else { "to" }
+    "The journey {way} {words.stop(desk.register, it.showing)} needs {it.travel_days.with_noun("free day", "free days")}."
+  })
+
+  if worst.is_over() {
+    reasons.push("This leaves {words.part(found.item, worst)} {words.excess(worst)}.")
+  }
+
+  if reasons.is_empty() {
     return "This fits, with {words.light_left(worst.left())} to spare."
   }
 
-  anyway = if found.can_save { " It can be saved, since it plans no more light there." } else { "" }
-  "This leaves {words.part(found.item, worst)} {words.excess(worst)}.{anyway}"
+  if found.can_save {
+    why = if found.too_near.is_empty() {
+      "plans no more light there"
+    } else {
+      "makes that no worse"
+    }
+
+    reasons.push("It can be saved, since it {why}.")
+  }
+
+  reasons.join(" ")
 }
 
 fn reckoning(found: Forecast) -> Text {

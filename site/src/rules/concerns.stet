@@ -4,7 +4,7 @@ import ./calendar { Day }
 import ./item { Item, Showing }
 import ./journeys { Journey, short_journeys }
 import ./lighting { Lighting }
-import ./offers { fits }
+import ./objections { overexposes }
 import ./standing { Standing, standings_around, tightest }
 
 pub type Concern =
@@ -53,7 +53,10 @@ pub fn concerns_about(lighting: Lighting, item: Item, now: Standing, today: Day)
 
 fn misfits(lighting: Lighting, item: Item, today: Day) -> List<Concern> {
   item.showings
-    .filter(showing => not fits(lighting, item.without(showing), showing, today))
+    .filter(showing => {
+      others = item.without(showing).showings
+      item.surfaces().any(surface => overexposes(lighting, others, item.showings, surface, today))
+    })
     .map(
       showing => Concern.misfit(showing, tightest(standings_around(lighting, item, showing, today)))
     )

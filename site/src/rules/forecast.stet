@@ -1,6 +1,8 @@
 // What would happen if a showing were booked.
 import ./calendar { Day }
 import ./item { Item, Showing }
+import ./journeys { Absence, absences }
+import ./lighting { Lighting }
 import ./offers { Offer, Remedy, can_book, offers_for }
 import ./register { Booking, Register, changed_elsewhere }
 import ./standing { Standing, standings_around, tightest }
@@ -17,8 +19,10 @@ pub data Forecast {
   standings: List<Standing>,
   // Another showing that it would meet.
   clash: Showing?,
+  // The showings elsewhere that it would leave too few days to travel from or to.
+  too_near: List<Absence>,
   fits: Bool,
-  // A booking that doesn't fit can still be saved if it only takes light away.
+  // A booking that doesn't fit can still be saved if it makes nothing worse.
   can_save: Bool,
   choices: List<Choice>,
 }
@@ -35,10 +39,22 @@ pub fn Forecast.new(saved: Register, cleared: Register, wanted: Booking, today: 
     standings: standings_around(after.lighting, item, wanted.showing, today),
     clash: cleared.showings_of(item.id)
       .first_where(it => it.period.overlaps(wanted.showing.period)),
+    too_near: too_near(after.lighting, item, wanted.showing, today),
     fits,
     can_save: fits or (after != saved and saved.permits(after, today)),
     choices: if fits { [] } else { best_choices(cleared, wanted, today) },
   }
+}
+
+// The nearest on each side, of those whose journey needs one of a showing's coming days.
+fn too_near(lighting: Lighting, item: Item, showing: Showing, today: Day) -> List<Absence> {
+  coming = showing.since(today)?.period else return []
+  met = absences(lighting, item.showings, lighting.place_of(showing.case), today)
+    .filter(it => it.meets(coming))
+    .sorted_by(it => it.showing.period.first)
+  earlier = met.last_where(it => it.showing.period.last < coming.first)
+  later = met.first_where(it => it.showing.period.first > coming.last)
+  [earlier, later].filter_map(it => it)
 }
 
 // The gentlest few of each remedy.

@@ -78,6 +78,51 @@ pub fn absences(lighting: Lighting, showings: [Showing], here: Place, today: Day
     })
 }
 
+pub spec fn is_at(lighting: Lighting, showings: [Showing], here: Place, day: Int) -> Bool {
+  any it in showings {
+    it.period.first <= day <= it.period.last and lighting.place_of(it.case) == here
+  }
+}
+
+// No day that a change adds at a place, today or later, is one that a journey needs. So the past
+// can't be refused, and nor can a change that leaves a short journey no worse.
+pub spec fn spares_journeys(
+  lighting: Lighting,
+  before: [Showing],
+  after: [Showing],
+  today: Day,
+) -> Bool {
+  every showing in after {
+    here = lighting.place_of(showing.case)
+    every day in max(today, showing.period.first)..=showing.period.last {
+      is_at(lighting, before, here, day) or not is_out_of_reach(lighting, after, here, day, today)
+    }
+  }
+}
+
+pub fn takes_travel_days(
+  lighting: Lighting,
+  before: [Showing],
+  after: [Showing],
+  today: Day,
+) -> Bool {
+  claim result == not spares_journeys(lighting, before, after, today)
+
+  for showing in after {
+    if showing.period.last < today { continue }
+    here = lighting.place_of(showing.case)
+    away = absences(lighting, after, here, today)
+    for day in max(today, showing.period.first)..=showing.period.last {
+      if away.any(it => it.has(day))
+          and not before.any(it => it.period.has(day) and lighting.place_of(it.case) == here) {
+        return true
+      }
+    }
+  }
+
+  false
+}
+
 // From one of an object's showings to its next.
 pub data Journey { from: Showing, to: Showing }
 
@@ -106,4 +151,20 @@ pub fn short_journeys(lighting: Lighting, showings: [Showing], today: Day) -> Li
     .filter(
       it => not showings.any(stop => it.from.period.last < stop.period.first < it.to.period.first)
     )
+}
+
+// The harm that must never happen: a plan gives a showing a new first or last day, and its object
+// can't get there, or on to its next, in time.
+pub proof fn planning_never_shortens_a_journey(
+  lighting: Lighting,
+  before: [Showing],
+  after: [Showing],
+  journey: Journey,
+  today: Day,
+) {
+  require spares_journeys(lighting, before, after, today)
+  require journey.is_short(lighting, after, today)
+  claim is_at(lighting, before, lighting.place_of(journey.to.case), journey.to.period.first)
+  claim journey.from.period.last < today
+    or is_at(lighting, before, lighting.place_of(journey.from.case), journey.from.period.last)
 }

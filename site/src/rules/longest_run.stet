@@ -3,6 +3,7 @@ import ./calendar { Day, Period, earliest_day, latest_day }
 import ./exposure { dose_of, ledger_of, light_on }
 import ./hours { OpeningHours }
 import ./item { Item, Showing, Surface }
+import ./journeys { is_in_reach, spares_journeys }
 import ./ledger { Ledger }
 import ./lighting { Lighting }
 import ./objections { can_add, is_within, spares }
@@ -10,10 +11,16 @@ import ./room { Room, has_room, only_its_own_days_count, the_check_agrees }
 
 part proofs/longest_run
 
-// Whether this much of a showing would pass the check, if none of the showing had begun.
-pub spec fn can_run(lighting: Lighting, item: Item, wanted: Showing, run: Period) -> Bool {
+// Whether this much of a showing would pass the check.
+pub spec fn can_run(
+  lighting: Lighting,
+  item: Item,
+  wanted: Showing,
+  run: Period,
+  today: Day,
+) -> Bool {
   opaque
-  can_add(lighting, item, wanted.during(run), wanted.period.first)
+  can_add(lighting, item, wanted.during(run), today)
 }
 
 pub spec fn open_days(hours: OpeningHours, first: Int, last: Int) -> Int {
@@ -26,29 +33,39 @@ fn is_choice(run: Period, whole: Period, held: Period?) -> Bool {
   whole.includes(run) and if held is some(days) { run.includes(days) } else { true }
 }
 
-spec fn is_lamp_of(lamp: Ledger, lighting: Lighting, wanted: Showing) -> Bool {
-  every day: Int { lamp.entry(day) == dose_of(lighting, wanted, day) }
+// The room and the lamp are those of this showing, which hasn't begun.
+spec fn are_for(room: Room, lamp: Ledger, wanted: Showing) -> Bool {
+  room.opening == wanted.opening
+    and room.place == room.lighting.place_of(wanted.case)
+    and room.today <= wanted.period.first
+    and every day: Int { lamp.entry(day) == dose_of(room.lighting, wanted, day) }
 }
 
 // Of the runs of `wanted` that fit and include all of `held`, this is the one with the most open
 // days, or the earliest if several tie. A part in which its place never opens is no use by itself.
-pub fn longest_run(lighting: Lighting, item: Item, wanted: Showing, held: Period?) -> Period? {
-  require is_choice(wanted.period, wanted.period, held)
+pub fn longest_run(
+  lighting: Lighting,
+  item: Item,
+  wanted: Showing,
+  held: Period?,
+  today: Day,
+) -> Period? {
+  require wanted.period.first >= today and is_choice(wanted.period, wanted.period, held)
   spec hours = lighting.hours_in(wanted.case)
   claim if result is some(run) {
-    is_choice(run, wanted.period, held) and can_run(lighting, item, wanted, run)
+    is_choice(run, wanted.period, held) and can_run(lighting, item, wanted, run, today)
   }
 
-  claim if can_run(lighting, item, wanted, wanted.period) { result == wanted.period }
+  claim if can_run(lighting, item, wanted, wanted.period, today) { result == wanted.period }
   claim every run: Period {
-    if is_choice(run, wanted.period, held) and can_run(lighting, item, wanted, run) {
+    if is_choice(run, wanted.period, held) and can_run(lighting, item, wanted, run, today) {
       open_days(hours, run.first, run.last)
         <= if result is some(best) { open_days(hours, best.first, best.last) } else { 0 }
     }
   }
 
   whole = wanted.period
-  room = Room(lighting, item, wanted.opening)
+  room = Room(lighting, item, wanted.opening, lighting.place_of(wanted.case), today)
   lamp = ledger_of(lighting, [wanted], item.whole())
   var worst_end: Int = whole.first
   proof shorter_runs_open_less(hours, whole.first, whole.last)
@@ -61,7 +78,7 @@ pub fn longest_run(lighting: Lighting, item: Item, wanted: Showing, held: Period
     invariant (held?.last else whole.first) <= last <= whole.last + 1
     invariant if best is some(run) {
       is_choice(run, whole, held)
-        and can_run(lighting, item, wanted, run)
+        and can_run(lighting, item, wanted, run, today)
         and most == open_days(hours, run.first, run.last)
     } else {
       most <= 0
@@ -70,7 +87,7 @@ pub fn longest_run(lighting: Lighting, item: Item, wanted: Showing, held: Period
     invariant held is not none or most >= 0
     invariant every run: Period {
       if is_choice(run, whole, held)
-          and can_run(lighting, item, wanted, run)
+          and can_run(lighting, item, wanted, run, today)
           and (run.first < first or run.last < last) {
         open_days(hours, run.first, run.last) <= most
       }
@@ -108,28 +125,31 @@ pub fn longest_run(lighting: Lighting, item: Item, wanted: Showing, held: Period
 }
 
 fn run_fits(room: Room, lamp: Ledger, wanted: Showing, run: Period, edit worst_end: Int) -> Bool {
-  proved require room.opening == wanted.opening and is_lamp_of(lamp, room.lighting, wanted)
+  proved require are_for(room, lamp, wanted)
   proved require wanted.period.includes(run)
-  claim result == can_run(room.lighting, room.item, wanted, run)
+  claim result == can_run(room.lighting, room.item, wanted, run, room.today)
   claim result or every longer: Period {
-    not (longer.includes(run) and can_run(room.lighting, room.item, wanted, longer))
+    not (wanted.period.includes(longer)
+      and longer.includes(run)
+      and can_run(room.lighting, room.item, wanted, longer, room.today))
   }
 
   proof the_room_tells(room, lamp, wanted, run)
   if room.takes(lamp, run, edit worst_end) { return true }
-  proof longer_runs_fail(room.lighting, room.item, wanted, run)
+  proof longer_runs_fail(room.lighting, room.item, wanted, run, room.today)
   false
 }
 
 // How far a run that fits can go on. Fewer days never give more light, so this searches by halves.
 fn last_that_fits(room: Room, lamp: Ledger, wanted: Showing, run: Period) -> Day {
-  proved require room.opening == wanted.opening and is_lamp_of(lamp, room.lighting, wanted)
-  proved require wanted.period.includes(run) and can_run(room.lighting, room.item, wanted, run)
+  proved require are_for(room, lamp, wanted)
+  proved require wanted.period.includes(run)
+    and can_run(room.lighting, room.item, wanted, run, room.today)
   claim run.last <= result <= wanted.period.last
-    and can_run(room.lighting, room.item, wanted, Period { ..run, last: result })
+    and can_run(room.lighting, room.item, wanted, Period { ..run, last: result }, room.today)
   claim every longer: Period {
     if longer.first == run.first and result < longer.last <= wanted.period.last {
-      not can_run(room.lighting, room.item, wanted, longer)
+      not can_run(room.lighting, room.item, wanted, longer, room.today)
     }
   }
 

@@ -2,6 +2,7 @@
 import ./calendar { Day }
 import ./exposure { ledger_of, light_between, light_on }
 import ./item { Item, Showing, Surface }
+import ./journeys { spares_journeys, takes_travel_days }
 import ./lighting { Lighting }
 
 // Whether the span that ends on this day is within the surface's allowance.
@@ -43,12 +44,15 @@ pub spec fn are_apart(showings: [Showing]) -> Bool {
 
 pub spec fn is_acceptable(lighting: Lighting, before: [Showing], item: Item, today: Day) -> Bool {
   are_apart(item.showings)
+    and spares_journeys(lighting, before, item.showings, today)
     and every surface in item.surfaces() { spares(lighting, before, item.showings, surface, today) }
 }
 
-// Whether one more showing would keep clear of an object's others, and of all its allowances.
+// Whether one more showing would keep clear of an object's others, its journeys and all its
+// allowances.
 pub spec fn can_add(lighting: Lighting, item: Item, showing: Showing, today: Day) -> Bool {
   (every other in item.showings { not other.period.overlaps(showing.period) })
+    and spares_journeys(lighting, item.showings, item.showings + [showing], today)
     and every surface in item.surfaces() {
       spares(lighting, item.showings, item.showings + [showing], surface, today)
     }
@@ -59,6 +63,7 @@ pub fn allows(lighting: Lighting, before: [Showing], item: Item, today: Day) -> 
   claim result == is_acceptable(lighting, before, item, today)
 
   clash(item.showings) is none
+    and not takes_travel_days(lighting, before, item.showings, today)
     and not item.surfaces()
       .any(surface => overexposes(lighting, before, item.showings, surface, today))
 }

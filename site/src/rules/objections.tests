@@ -1,6 +1,7 @@
 import ./calendar { Period }
 import ./fixtures {
-  bright, day, dim, herbal, heron, roses, showing, spring, three_cases, today, tulips, unmeasured,
+  bright, day, dim, herbal, heron, loft, pier, roses, showing, spring, three_cases, three_places,
+  today, tulips, unmeasured, vault,
 }
 
 fn may_add(take item: Item, added: Showing) -> Bool {
@@ -58,4 +59,40 @@ test "the rule agrees with adding up every span by hand" (stays: [Stay; 4], whic
   }
 
   expect may_add(heron(showings), added) == fits
+}
+
+fn may_change(before: [Showing], take after: List<Showing>) -> Bool {
+  allows(three_places(), before, heron(after), today)
+}
+
+test "a showing keeps clear of the journey from the one before it, and to the one after" {
+  loan = showing(vault, "2027-04-11", "2027-04-20")
+  allowed = ["2027-04-07", "2027-04-08", "2027-04-23", "2027-04-24"].map(on => {
+    may_change([loan], [loan, showing(dim, on, on)])
+  })
+
+  expect allowed == [true, false, false, true]
+}
+
+test "a past showing may leave a journey short, but not with a day from today on" {
+  booked = showing(dim, "2027-03-02", "2027-03-10")
+  expect may_change([booked], [booked, showing(vault, "2027-02-20", "2027-02-28")])
+  expect not may_change([booked], [booked, showing(vault, "2027-02-20", "2027-03-01")])
+}
+
+test "the journey to a showing that began before today isn't judged" {
+  loan = showing(vault, "2027-02-20", "2027-02-27")
+  expect may_change([loan], [loan, showing(dim, "2027-02-28", "2027-03-10")])
+  expect not may_change([loan], [loan, showing(dim, "2027-03-01", "2027-03-10")])
+}
+
+test "a short journey's showings can change in any way that takes no more of its days" {
+  home = showing(dim, "2027-04-01", "2027-04-10")
+  allowed = [
+    showing(vault, "2027-04-13", "2027-04-25"),
+    showing(pier, "2027-04-12", "2027-04-20"),
+    showing(vault, "2027-04-11", "2027-04-20"),
+    showing(loft, "2027-04-12", "2027-04-20"),
+  ].map(it => may_change([home, showing(vault, "2027-04-12", "2027-04-20")], [home, it]))
+  expect allowed == [true, true, false, false]
 }

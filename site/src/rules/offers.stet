@@ -65,7 +65,7 @@ fn longest_anywhere(lighting: Lighting, item: Item, wanted: Showing, today: Day)
 
   if wanted.period.first < today { return none }
 
-  part = wanted.during(try longest_run(lighting, item, wanted, none))
+  part = wanted.during(try longest_run(lighting, item, wanted, none, today))
   if fits(lighting, item, part, today) { part } else { none }
 }
 
@@ -144,8 +144,8 @@ pub fn joining_late(lighting: Lighting, item: Item, wanted: Showing, today: Day)
   )
 }
 
-// Fewer days never give more light, so this can search by halves. A part in which its place never
-// opens would fit, but is no use to anyone.
+// Fewer days never give more light or take more of a journey, so this can search by halves. A part
+// in which its place never opens would fit, but is no use to anyone.
 fn longest_part(
   lighting: Lighting,
   item: Item,

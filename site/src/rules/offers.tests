@@ -1,5 +1,5 @@
 import ./fixtures {
-  bright, dim, herbal, heron, lender, museum, pier, roses, showing, three_cases, three_places,
+  bright, dim, herbal, heron, lender, loft, museum, pier, roses, showing, three_cases, three_places,
   today, tulips, vault,
 }
 import ./hours { OpeningHours }
@@ -96,4 +96,16 @@ test "a loan's open days are its venue's, and not the museum's" {
   frail.allowance.lux_hours = 900
   expect longest_anywhere(lighting, frail, showing(pier, "2027-04-05", "2027-04-07"), today)
     == showing(pier, "2027-04-05", "2027-04-06")
+}
+
+test "offers and companions leave the days of a journey free" {
+  between =
+    heron([showing(loft, "2027-03-25", "2027-03-31"), showing(vault, "2027-05-01", "2027-05-02")])
+  on_its_way = bird(5, "Birds", [showing(vault, "2027-03-20", "2027-03-29")])
+  back_in_time = bird(6, "Birds", [showing(vault, "2027-03-20", "2027-03-28")])
+  wanted = Booking { item: between.id, showing: Showing { ..april, case: dim } }
+  expect offers_for(lender([between, on_its_way, back_in_time]), wanted, today) == [
+    offer_of(:companion, back_in_time, wanted.showing),
+    offer_of(:middle_part, between, showing(dim, "2027-04-03", "2027-04-27")),
+  ]
 }

@@ -3,7 +3,7 @@ import ./calendar { Day, Period, earliest_day, latest_day }
 import ./exposure { extent, light_between }
 import ./hours { weeks_repeat }
 import ./item { Item, OpeningId, Showing, Surface }
-import ./journeys { absences, is_in_reach }
+import ./journeys { is_in_reach }
 import ./ledger { Ledger }
 import ./lighting { AssumedLux, Lighting }
 import ./room { Room, bears, has_room, only_its_own_days_count }
@@ -81,8 +81,7 @@ pub fn next_showing_at(
     }
   }
 
-  room = Room(lighting, item, opening)
-  away = absences(lighting, item.showings, none, today)
+  room = Room(lighting, item, opening, none, today)
   horizon = settled_from(lighting, item, opening, today)
 
   // This is the light that a showing would get if it began today and never ended.
@@ -106,7 +105,6 @@ pub fn next_showing_at(
       day => lamp.entry(day),
       day => trial.dose_on(lighting, day),
     )
-    if away.any(it => it.meets(period)) { continue }
     if room.takes(lamp, period, edit worst_end) { return period.first }
   }
 

@@ -1,11 +1,12 @@
-// The room that an object has for one more showing. Its light is added up once, so that a search
-// can try many runs of days.
+// The room that an object has for one more showing at a place. Its light is added up once, so that
+// a search can try many runs of days.
 import ./allowance { Allowance }
 import ./calendar { Day, Period }
 import ./exposure { dose_of, ledger_of, light_between, light_on }
 import ./item { Item, OpeningId, Showing, Surface }
+import ./journeys { Absence, absences, is_in_reach, is_out_of_reach, spares_journeys }
 import ./ledger { Ledger }
-import ./lighting { Lighting }
+import ./lighting { Lighting, Place }
 import ./objections { can_add, spares }
 
 part proofs/room
@@ -49,10 +50,17 @@ pub type Room {
   pub readonly lighting: read Lighting,
   pub readonly item: read Item,
   pub readonly opening: OpeningId?,
+  pub readonly place: Place,
+  pub readonly today: Day,
   accounts: List<Account>,
+  away: List<Absence>,
 }
   claim @accounts.map(it => it.surface) == @item.surfaces().filter(it => it.is_lit_at(@opening))
   claim every it in @accounts { it.records(@lighting, @item.showings) }
+  claim every day: Int {
+    (any it in @away { it.has(day) })
+      == is_out_of_reach(@lighting, @item.showings, @place, day, @today)
+  }
 
 spec fn Account.records(self, lighting: Lighting, showings: [Showing]) -> Bool {
   every day: Int {
@@ -60,20 +68,30 @@ spec fn Account.records(self, lighting: Lighting, showings: [Showing]) -> Bool {
   }
 }
 
-pub fn Room.new(lighting: Lighting, item: Item, opening: OpeningId?) -> Room {
+pub fn Room.new(
+  lighting: Lighting,
+  item: Item,
+  opening: OpeningId?,
+  place: Place,
+  today: Day,
+) -> Room {
   accounts = item.surfaces()
     .filter(it => it.is_lit_at(opening))
     .map(surface => Account { surface, booked: ledger_of(lighting, item.showings, surface) })
-  Room { lighting, item, opening, accounts }
+  away = absences(lighting, item.showings, place, today)
+  Room { lighting, item, opening, place, today, accounts, away }
 }
 
 // `lamp` has the light that each day on show would give. A span that rules out one try usually
 // rules out the next, so the caller keeps its last day in `worst_end`, and it's looked at first.
 pub fn Room.takes(self, lamp: Ledger, period: Period, edit worst_end: Int) -> Bool {
-  claim result == has_room(@lighting, @item, @opening, period, day => lamp.entry(day))
+  claim result
+    == (has_room(@lighting, @item, @opening, period, day => lamp.entry(day))
+      and is_in_reach(@lighting, @item.showings, @place, period, @today))
 
   proof the_accounts_tell(self, lamp, period)
   if @item.showings.any(it => it.period.overlaps(period)) { return false }
+  if @away.any(it => it.meets(period)) { return false }
   if @accounts.any(it => it.excess(lamp, period, worst_end) > 0) { return false }
   for account in @accounts {
     if account.worst_span_end(lamp, period) is some(last) {
@@ -128,13 +146,21 @@ fn Account.excess(self, lamp: Ledger, period: Period, last: Int) -> Int {
 // Having room is just what the check on a booking asks for, so a search and a form can't disagree.
 pub proof fn the_check_agrees(lighting: Lighting, item: Item, showing: Showing, today: Day) {
   require showing.period.first >= today
-  claim has_room(
+  claim (has_room(
     lighting,
     item,
     showing.opening,
     showing.period,
     day => dose_of(lighting, showing, day),
-  ) == can_add(lighting, item, showing, today)
+  )
+      and is_in_reach(
+        lighting,
+        item.showings,
+        lighting.place_of(showing.case),
+        showing.period,
+        today,
+      ))
+    == can_add(lighting, item, showing, today)
 
   prove every surface in item.surfaces() {
     spares(lighting, item.showings, item.showings + [showing], surface, today)

@@ -33,7 +33,9 @@ pub fn SavedRegister.accept(edit self, take proposed: Register, today: Day) {
   claim if succeeds { identical(@register, proposed) } else { identical(self, old self) }
 
   if not @register.permits(proposed, today) {
-    fail Refusal { reason: "That would overexpose an object, or put it in two places at once." }
+    fail Refusal {
+      reason: "That would overexpose an object, put it in two places at once, or leave it no time to travel.",
+    }
   }
 
   @register = proposed

@@ -150,20 +150,20 @@ fn widened(
   }
 
   rest = as_planned(item, others, today)
-  if longest_run(lighting, rest, coming, held) is some(run) { return run }
+  if longest_run(lighting, rest, coming, held, today) is some(run) { return run }
 
-  // Booked days that stay although they're over may have room beside them, in spans that aren't.
+  // Booked days that stay although they don't fit may have room beside them.
   booked = try granted
-  sooner = lengthened(lighting, rest, booked, coming.before(booked.first))
-  lengthened(lighting, rest, sooner, coming.since(booked.last + 1))
+  sooner = lengthened(lighting, rest, booked, coming.before(booked.first), today)
+  lengthened(lighting, rest, sooner, coming.since(booked.last + 1), today)
 }
 
-// Adds as many of the days at one end of a run as fit. Only those days' light is judged.
-fn lengthened(lighting: Lighting, rest: Item, run: Period, beside: Showing?) -> Period {
+// Adds as many of the days at one end of a run as fit. Only those days are judged.
+fn lengthened(lighting: Lighting, rest: Item, run: Period, beside: Showing?, today: Day) -> Period {
   new_days = beside else return run
   nearest = run.first.clamp(new_days.period.first, new_days.period.last)
   with_run = Item { ..rest, showings: rest.showings + [new_days.during(run)] }
-  more = longest_run(lighting, with_run, new_days, Period { first: nearest, last: nearest })
+  more = longest_run(lighting, with_run, new_days, Period { first: nearest, last: nearest }, today)
     else return run
   Period { first: min(run.first, more.first), last: max(run.last, more.last) }
 }

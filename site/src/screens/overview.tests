@@ -78,3 +78,13 @@ test "a short journey is flagged until its later showing has begun" {
   wait(16h)
   expect texts(tab, ".attention small").is_empty()
 }
+
+test "an excess in other years isn't blamed on the showings of a short journey" {
+  item = heron([
+    showing(dim, "2027-04-01", "2027-04-10"),
+    showing(vault, "2027-04-11", "2027-04-20"),
+    showing(bright, "2030-04-01", "2030-05-01"),
+  ])
+  notices = texts(open_with(lender([item]), "/"), ".attention small")
+  expect notices.size == 2 and notices[0].starts_with("Show 3 would leave it 1,000 lx·h over")
+}

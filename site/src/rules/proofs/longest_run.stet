@@ -2,10 +2,11 @@
 part of longest_run
 
 proof fn the_room_tells(room: Room, lamp: Ledger, wanted: Showing, run: Period) {
-  require room.opening == wanted.opening and is_lamp_of(lamp, room.lighting, wanted)
+  require are_for(room, lamp, wanted)
   require wanted.period.includes(run)
-  claim has_room(room.lighting, room.item, room.opening, run, day => lamp.entry(day))
-    == can_run(room.lighting, room.item, wanted, run)
+  claim (has_room(room.lighting, room.item, room.opening, run, day => lamp.entry(day))
+      and is_in_reach(room.lighting, room.item.showings, room.place, run, room.today))
+    == can_run(room.lighting, room.item, wanted, run, room.today)
 
   part = wanted.during(run)
   only_its_own_days_count(
@@ -16,37 +17,34 @@ proof fn the_room_tells(room: Room, lamp: Ledger, wanted: Showing, run: Period) 
     day => lamp.entry(day),
     day => dose_of(room.lighting, part, day),
   )
-  the_check_agrees(room.lighting, room.item, part, wanted.period.first)
+  the_check_agrees(room.lighting, room.item, part, room.today)
 }
 
-proof fn longer_runs_fail(lighting: Lighting, item: Item, wanted: Showing, run: Period) {
-  require not can_run(lighting, item, wanted, run)
+proof fn longer_runs_fail(
+  lighting: Lighting,
+  item: Item,
+  wanted: Showing,
+  run: Period,
+  today: Day,
+) {
+  require wanted.period.first >= today and not can_run(lighting, item, wanted, run, today)
   claim every longer: Period {
-    not (longer.includes(run) and can_run(lighting, item, wanted, longer))
+    not (wanted.period.includes(longer)
+      and longer.includes(run)
+      and can_run(lighting, item, wanted, longer, today))
   }
 
   prove every longer: Period {
-    if longer.includes(run) and can_run(lighting, item, wanted, longer) {
-      can_run(lighting, item, wanted, run)
+    if wanted.period.includes(longer)
+        and longer.includes(run)
+        and can_run(lighting, item, wanted, longer, today) {
+      can_run(lighting, item, wanted, run, today)
     }
   } by {
     prove every surface in item.surfaces() {
-      spares(
-        lighting,
-        item.showings,
-        item.showings + [wanted.during(run)],
-        surface,
-        wanted.period.first,
-      )
+      spares(lighting, item.showings, item.showings + [wanted.during(run)], surface, today)
     } by {
-      fewer_days_spare_too(
-        lighting,
-        item.showings,
-        wanted.during(longer),
-        run,
-        surface,
-        wanted.period.first,
-      )
+      fewer_days_spare_too(lighting, item.showings, wanted.during(longer), run, surface, today)
     }
   }
 }
