@@ -8,6 +8,7 @@ import ../rules/impact { Effect, Impact }
 import ../rules/item { Item, Showing }
 import ../rules/objections { clash }
 import ../rules/proposal { Proposal }
+import ../rules/register { Register }
 import ../words
 
 pub view Review(proposal: Proposal) {
@@ -20,6 +21,7 @@ pub view Review(proposal: Proposal) {
       for each in proposal.impacts key each.item.id {
         <Affected
           impact={each}
+          after={proposal.after}
           is_answered={proposal.before.needs_answers(each.item)}
           fitting={proposal.cut_back?.showings_of(each.item.id) else each.item.showings}
         />
@@ -61,7 +63,7 @@ fn verdict(proposed: Proposal) -> Text {
 }
 
 // `fitting` has the showings that the object would be left with if they were cut back.
-view Affected(impact: Impact, is_answered: Bool, fitting: [Showing]) {
+view Affected(impact: Impact, after: Register, is_answered: Bool, fitting: [Showing]) {
   <li>
     <Emblem item={impact.item}/>
     <div class="details">
@@ -80,6 +82,9 @@ view Affected(impact: Impact, is_answered: Bool, fitting: [Showing]) {
         <small class="danger">
           "It would be in both {title_of(one)} and {title_of(other)} on {words.day(max(one.period.first, other.period.first))}."
         </small>
+      }
+      for i, journey in impact.journeys key i {
+        <small class="danger">{words.shortfall(after, journey)}</small>
       }
       for i, showing in impact.item.showings key i {
         if not fitting.has(showing) {

@@ -1,5 +1,7 @@
 import test_tabs { BrowserTab, wait }
-import ../rules/fixtures { bright, dim, heron, museum, museum_around, period, showing }
+import ../rules/fixtures {
+  bright, dim, heron, lender, museum, museum_around, period, showing, vault,
+}
 import ../rules/item { ExhibitionId }
 import ../rules/register { Exhibition, Register }
 import ../visits { open_with, texts }
@@ -162,4 +164,104 @@ test "an extension that fits offers no cut, even to a showing that's over betwee
   tab = redate_spring(saved, "2027-03-30", "2030-12-04")
   expect texts(tab, ".verdict") == ["It adds no light to the spans that are already over."]
   expect texts(tab, ".review button") == ["Go back", "Confirm"]
+}
+
+const at_home = showing(dim, "2027-04-01", "2027-04-10")
+
+test "an extension gives way to the journey to a loan, which stays whole" {
+  saved = lender([heron([at_home, showing(vault, "2027-04-21", "2027-04-30")])])
+  tab = redate_spring(saved, "2027-04-01", "2027-04-19")
+  expect texts(tab, ".review small.danger") == [
+    "Its journey from Show 1 at the museum (1 Apr – 19 Apr 2027) to Show 2 at Harbor (21 Apr – 30 Apr 2027) has 1 day, and needs 3.",
+  ]
+  expect texts(tab, ".review button") == ["Go back", "Shorten and save"]
+  tab.click("Shorten and save")
+  tab.visit("/objects/1")
+  expect texts(tab, ".dates") == ["1 Apr – 17 Apr 2027", "21 Apr – 30 Apr 2027"]
+}
+
+// The heron is at home until the 10th, and at Harbor from the 14th.
+fn put_harbor_further_off(month: Str) -> BrowserTab {
+  both =
+    heron([showing(dim, "{month}-01", "{month}-10"), showing(vault, "{month}-14", "{month}-30")])
+  tab = open_with(lender([both]), "/venues/1")
+  tab.click("Edit")
+  tab.type("Travel days", "5")
+  tab.click("Save")
+  tab
+}
+
+const too_short = "Its journey from Show 1 at the museum (1 Apr – 10 Apr 2027) to Show 2 at Harbor (14 Apr – 30 Apr 2027) has 3 days, and needs 5."
+
+test "more travel days list the object whose journey is left short, and offer to shorten" {
+  tab = put_harbor_further_off("2027-04")
+  expect texts(tab, ".review small.danger") == [too_short]
+  expect texts(tab, ".cut") == ["To fit: shorten its showing in Show 2 to 16 Apr – 30 Apr 2027."]
+  tab.click("Shorten and save")
+  tab.visit("/objects/1")
+  expect texts(tab, ".dates") == ["1 Apr – 10 Apr 2027", "16 Apr – 30 Apr 2027"]
+  expect texts(tab, ".attention").is_empty()
+}
+
+test "a short journey that's left to resolve stays flagged, and its loan can still be extended" {
+  set_time_limit(120s)
+  tab = put_harbor_further_off("2027-04")
+  tab.click("Save, and resolve later")
+  tab.click("Overview")
+  expect texts(tab, ".attention small") == [too_short]
+  tab.reload()
+  expect texts(tab, ".attention small") == [too_short]
+  tab.click("Backups")
+  tab.click("Download a backup")
+  tab.add_file("kept.json", "application/json", tab.downloads()[0].body)
+  tab.click("Empty the register")
+  tab.click("Replace it")
+  tab.click("Backups")
+  tab.type("Open a backup", "kept.json")
+  tab.click("Replace it")
+  expect texts(tab, ".attention small") == [too_short]
+  tab.visit("/exhibitions/2")
+  tab.click("Extend or edit")
+  tab.type("Closes", "2027-05-05")
+  tab.click("Save")
+  expect texts(tab, ".review button") == ["Go back", "Confirm"] and texts(tab, ".cut").is_empty()
+  tab.click("Confirm")
+  expect texts(tab, ".dates") == ["14 Apr – 5 May 2027"]
+}
+
+test "more travel days flag no journey that's over" {
+  tab = put_harbor_further_off("2027-01")
+  expect texts(tab, "hgroup p") == ["5 travel days"] and texts(tab, ".review").is_empty()
+  tab.click("Overview")
+  expect texts(tab, ".attention").is_empty()
+}
+
+test "a moved case lists a journey that it leaves short, even if the light stays the same" {
+  var saved = lender([heron([at_home, showing(bright, "2027-04-11", "2027-04-20")])])
+  saved.lighting.venues[0].hours = saved.lighting.hours
+  tab = open_with(saved, "/cases/1")
+  tab.click("Edit")
+  tab.type("Place", "Harbor")
+  tab.click("Save")
+  expect texts(tab, ".review small.danger")[0]
+    .ends_with("at Harbor (11 Apr – 20 Apr 2027) has 0 days, and needs 3.")
+  expect texts(tab, ".review button") == ["Go back", "Save, and resolve later", "Shorten and save"]
+}
+
+test "a past loan is recorded even though it leaves too few days to come home" {
+  var saved = lender([heron([showing(dim, "2027-03-01", "2027-03-10")])])
+  saved.exhibitions.push(Exhibition {
+    id: ExhibitionId(2),
+    title: "Loan",
+    period: period("2027-02-01", "2027-02-27"),
+  })
+
+  tab = open_with(saved, "/objects/1")
+  tab.click("Book a showing")
+  tab.type("In exhibition", "Loan")
+  tab.type("Display case", "Vault at Harbor · 50 lux")
+  tab.click("Book it")
+  expect texts(tab, ".review small.danger")[0].ends_with("has 1 day, and needs 3.")
+  expect texts(tab, ".cut") == ["To fit: shorten its showing in Show 1 to 3 Mar – 10 Mar 2027."]
+  expect texts(tab, ".review button") == ["Go back", "Save, and resolve later", "Shorten and save"]
 }

@@ -2,7 +2,9 @@
 import ./calendar { Day }
 import ./exposure { ledger_of, light_on }
 import ./item { Item, Showing, Surface }
+import ./journeys { Journey, short_journeys, spares_journeys, takes_travel_days }
 import ./ledger { Ledger, Span, is_sum_before }
+import ./lighting { Lighting, Place }
 import ./objections { clash, is_within }
 import ./register { Register }
 import ./standing { Standing, standing_in }
@@ -18,19 +20,32 @@ pub data Effect {
   lost: Span?,
 }
 
-pub data Impact { item: Item, effects: List<Effect>, dropped: List<Showing>, added: List<Showing> }
+pub data Impact {
+  item: Item,
+  effects: List<Effect>,
+  dropped: List<Showing>,
+  added: List<Showing>,
+  // The journeys that the change leaves short.
+  journeys: List<Journey>,
+}
 
 pub fn Impact.is_over(self) -> Bool { @effects.any(effect => effect.after.is_over()) }
 
-pub fn Impact.is_troubled(self) -> Bool { @is_over() or clash(@item.showings) is not none }
+pub fn Impact.is_troubled(self) -> Bool {
+  @is_over() or clash(@item.showings) is not none or not @journeys.is_empty()
+}
 
 pub fn impacts(before: Register, after: Register, today: Day) -> List<Impact> {
-  claim result.map(it => it.item) == after.items.filter(item => is_affected(before, after, item))
+  claim result.map(it => it.item)
+    == after.items.filter(item => is_affected(before, after, item, today))
   claim every it in result { it.is_over() or stays_within(before, after, it.item) }
   claim every it in result { it.tells_of_losses(before, after, today) }
+  claim every it in result {
+    it.journeys == journeys_left_short(before, after, it.item, today)
+  }
 
   after.items
-    .filter(item => is_affected(before, after, item))
+    .filter(item => is_affected(before, after, item, today))
     .map(item => impact_on(before, after, item, today))
 }
 
@@ -95,20 +110,56 @@ spec fn is_lit_alike(before: Register, after: Register, item: Item, surface: Sur
 }
 
 // Answers about a book's first openings are reviewed even if they all say that it was closed.
-fn is_affected(before: Register, after: Register, item: Item) -> Bool {
+fn is_affected(before: Register, after: Register, item: Item, today: Day) -> Bool {
   claim result
     == (before.needs_answers(item)
       or item.showings != before.showings_of(item.id)
+      or not journeys_left_short(before, after, item, today).is_empty()
       or any surface in item.surfaces() {
         has_new_allowance(before, item, surface) or not is_lit_alike(before, after, item, surface)
       })
 
   before.needs_answers(item)
     or item.showings != before.showings_of(item.id)
+    or not journeys_left_short(before, after, item, today).is_empty()
     or item.surfaces().any(surface => {
       has_new_allowance(before, item, surface)
         or changed_days(before, after, item, surface) is not none
     })
+}
+
+// A journey that was already short in just the same way isn't brought up again, unless the change
+// takes a day that a journey needs.
+fn journeys_left_short(before: Register, after: Register, item: Item, today: Day) -> List<Journey> {
+  spec had = before.showings_of(item.id)
+  claim every it: Journey {
+    result.has(it)
+      == (it.is_short(after.lighting, item.showings, today)
+        and (not spares_journeys(after.lighting, had, item.showings, today) or every was: Journey {
+          not was.is_short(before.lighting, had, today)
+            or outline(was, before.lighting) != outline(it, after.lighting)
+        }))
+  }
+
+  short = short_journeys(after.lighting, item.showings, today)
+  if short.is_empty() { return short }
+  earlier = before.showings_of(item.id)
+  if takes_travel_days(after.lighting, earlier, item.showings, today) { return short }
+  known = short_journeys(before.lighting, earlier, today)
+  short.filter(it => known.all(was => outline(was, before.lighting) != outline(it, after.lighting)))
+}
+
+// What a journey is, apart from the other ends of its showings.
+data Outline { from: Place, to: Place, leaves: Day, arrives: Day, needed_days: Int }
+
+fn outline(journey: Journey, lighting: Lighting) -> Outline {
+  Outline {
+    from: lighting.place_of(journey.from.case),
+    to: lighting.place_of(journey.to.case),
+    leaves: journey.from.period.last,
+    arrives: journey.to.period.first,
+    needed_days: journey.needed_days(lighting),
+  }
 }
 
 // The allowance of a surface that has no showings affects nothing.
@@ -152,6 +203,7 @@ fn changed_days(before: Register, after: Register, item: Item, surface: Surface)
 fn impact_on(before: Register, after: Register, item: Item, today: Day) -> Impact {
   claim result.item == item and result.tells_of_losses(before, after, today)
   claim result.is_over() or stays_within(before, after, item)
+  claim result.journeys == journeys_left_short(before, after, item, today)
 
   earlier = before.showings_of(item.id)
   Impact {
@@ -159,6 +211,7 @@ fn impact_on(before: Register, after: Register, item: Item, today: Day) -> Impac
     effects: item.surfaces().filter_map(surface => effect_on(before, after, item, surface, today)),
     dropped: earlier.filter(showing => not item.showings.has(showing)),
     added: item.showings.filter(showing => not earlier.has(showing)),
+    journeys: journeys_left_short(before, after, item, today),
   }
 }
 

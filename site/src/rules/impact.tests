@@ -1,5 +1,6 @@
 import ./fixtures {
-  bright, day, dim, herbal, heron, museum, reading, roses, showing, today, tulips, unmeasured,
+  bright, day, dim, herbal, heron, lender, museum, reading, roses, showing, today, tulips,
+  unmeasured, vault,
 }
 import ./item { ItemId }
 
@@ -65,4 +66,17 @@ test "hours that move to another weekday are lost to the days that had them" {
   after.lighting.hours.first_week = [4, 16, 10, 10, 10, 10, 10]
   expect impacts(before, after, today)[0].effects[0].lost
     == Span { first: day("2027-01-04"), last: day("2027-01-18"), light: 180_000 }
+}
+
+test "a journey that's already short is listed again only if the change touches it" {
+  before = lender([
+    heron([showing(dim, "2027-04-01", "2027-04-10"), showing(vault, "2027-04-12", "2027-04-12")]),
+  ])
+  var after = copy before
+  after.lighting.cases[1].readings[0].lux = 30
+  expect impacts(before, after, today).map(it => it.is_troubled()) == [false]
+
+  // The journey still has one day, but the 13th is another that it needs.
+  after.items[0].showings[1].period.last += 1
+  expect impacts(before, after, today).map(it => it.journeys.size) == [1]
 }

@@ -7,6 +7,7 @@ import ./shortening { Cuts, is_cut_from, keeps_booked_days, shortened }
 
 pub data Proposal {
   before: Register,
+  after: Register,
   // The day on which it was worked out.
   today: Day,
   impacts: List<Impact>,
@@ -19,7 +20,9 @@ pub data Proposal {
 }
 
 pub fn Proposal.new(before: Register, after: Register, today: Day) -> Proposal {
-  claim identical(result.before, before) and result.today == today
+  claim identical(result.before, before)
+    and identical(result.after, after)
+    and result.today == today
   claim is_permutation(result.impacts, impacts(before, after, today))
   claim result.as_asked == if before.permits(after, today) { some(after) } else { none }
   claim if result.cut_back is some(offered) { before.permits(offered, today) }
@@ -67,6 +70,7 @@ pub fn Proposal.new(before: Register, after: Register, today: Day) -> Proposal {
 
   Proposal {
     before,
+    after,
     today,
     impacts: affected,
     as_asked: if is_permitted { after } else { none },
