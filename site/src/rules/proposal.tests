@@ -1,13 +1,14 @@
-// Tries "Shorten and save" on generated museums, against a count of light that shares no code with
-// the rules.
+// Tries "Shorten and save" on generated museums, against a count of light and of travel days that
+// shares no code with the rules.
 import ./allowance { Allowance }
 import ./calendar { Period }
 import ./fixtures {
-  bright, dim, herbal, heron, museum, museum_around, period, roses, showing, today, tulips,
-  unmeasured,
+  bright, dim, harbor, herbal, heron, museum, museum_around, period, roses, showing, today, tulips,
+  unmeasured, uplands,
 }
 import ./hours { OpeningHours }
 import ./item { ExhibitionId, OpeningId, Showing }
+import ./lighting { Place, Venue }
 import ./register { Exhibition }
 import ./scheduling { save_exhibition }
 
@@ -34,6 +35,27 @@ fn museum_with(stays: [Stay], ago: Int) -> Register {
     first = period.last + 1
   }
 
+  saved
+}
+
+// The dim case is at Harbor, which is closed on Tuesdays. The unmeasured one is at Uplands, which
+// is lit for half as long.
+fn with_loans(take saved: Register, travel: (u8, u8)) -> Register {
+  saved.lighting.venues = [
+    Venue {
+      id: harbor,
+      name: "Harbor",
+      travel_days: travel.0 % 12,
+      hours: OpeningHours { first_week: [12, 0, 12, 12, 12, 12, 12] },
+    },
+    Venue {
+      id: uplands,
+      name: "Uplands",
+      travel_days: travel.1 % 12,
+      hours: OpeningHours.daily(5),
+    },
+  ]
+  (saved.lighting.cases[1].place, saved.lighting.cases[2].place) = (harbor, uplands)
   saved
 }
 
@@ -74,17 +96,50 @@ fn outings(register: Register) -> List<Outing> {
     .sorted_by(it => (it.day, Int(it.showing.exhibition)))
 }
 
-fn Outing.is_open(self) -> Bool { (@day - today) % 7 != 0 }
+fn Outing.place(self, register: Register) -> Place {
+  register.lighting.cases[Int(@showing.case) - 1].place
+}
+
+fn Outing.venue(self, register: Register) -> read Venue? {
+  register.lighting.venues[Int(try @place(register)) - 1]
+}
+
+fn Outing.hours(self, register: Register) -> Int {
+  week = @venue(register)?.hours.first_week else register.lighting.hours.first_week
+  week[(@day - today).floor_mod(7)].units / 100
+}
+
+fn Outing.is_open(self, register: Register) -> Bool { @hours(register) > 0 }
 
 fn Outing.lux_hours(self, register: Register) -> Int {
   lux = register.lighting.cases[Int(@showing.case) - 1].readings.first()?.lux else 200
-  if @is_open() { 10 * lux } else { 0 }
+  @hours(register) * lux
+}
+
+// Whether each day that's `new` leaves time to travel. Of the past, only the last day on show
+// counts.
+fn can_travel(register: Register, days: [Outing], is_new: fn(Outing) -> Bool) -> Bool {
+  if register.lighting.venues.is_empty() { return true }
+  from = days.map(it => it.day).filter(day => day < today).max() else today
+  stops = days.filter(it => it.day >= from).map(it => {
+    (
+      it.day,
+      it.place(register),
+      Int(it.venue(register)?.travel_days else 0),
+      it.day >= today and is_new(it),
+    )
+  })
+
+  stops.all(((day, place, travel, is_added)) => {
+    not is_added or stops.all(it => it.1 == place or (it.0 - day).abs() > travel + it.2)
+  })
 }
 
 // Only days that could be cut count against a span, which leaves out the past and the `fixed` ones.
 fn all_fit(register: Register, days: [Outing], fixed: [Outing] = []) -> Bool {
   book = register.items[0]
   Set.of(days.map(it => it.day)).size == days.size
+    and can_travel(register, days, it => not fixed.has(it))
     and are_within(register, days, book.allowance, fixed)
     and book.openings.all(
       page => are_within(
@@ -99,7 +154,7 @@ fn all_fit(register: Register, days: [Outing], fixed: [Outing] = []) -> Bool {
 // Any span that's over can slide forward until it begins on a day on show.
 fn are_within(register: Register, days: [Outing], allowance: Allowance, fixed: [Outing]) -> Bool {
   lit = days
-    .filter(it => it.is_open())
+    .filter(it => it.is_open(register))
     .map(it => (it.day, it.lux_hours(register), it.day < today or fixed.has(it)))
   lit.all(((first, _, _)) => {
     span = lit.filter(it => first <= it.0 < first + 366)
@@ -148,7 +203,7 @@ fn expect_longest(
   for from in 0..if wanted.period.first < today and booked.is_empty() { 1 } else { coming.size } {
     for to in from + 1..=coming.size {
       run = coming[from..to]
-      is_better = run.count(it => it.is_open()) > own.count(it => it.is_open())
+      is_better = run.count(it => it.is_open(asked)) > own.count(it => it.is_open(asked))
         or (0 < own.size < run.size and own.all(it => run.has(it)))
       if is_better and booked.all(it => run.has(it)) {
         expect not all_fit(asked, others + run, fixed)
@@ -166,7 +221,55 @@ test "shortening leaves plans that fit, and cuts no more than it must" (
   by: (u8, u8),
 ) {
   saved = museum_with(stays, Int(ago) % 60 - 30)
-  asked = changed(saved, change, which, by)
+  expect_a_fair_cut(saved, changed(saved, change, which, by))
+}
+
+test "shortening leaves time for each journey too" (
+  stays: [Stay; 3],
+  ago: u8,
+  travel: (u8, u8),
+  change: Change,
+  which: u8,
+  by: (u8, u8),
+) {
+  saved = with_loans(museum_with(stays, Int(ago) % 60 - 30), travel)
+  expect_a_fair_cut(saved, changed(saved, change, which, by))
+}
+
+test "a moved case or new travel days are never refused, and shortening mends what they break" (
+  stays: [Stay; 3],
+  ago: u8,
+  travel: (u8, u8),
+  moved: u8,
+) {
+  saved = with_loans(museum_with(stays, Int(ago) % 60 - 30), (0, 0))
+  var asked = with_loans(saved, travel)
+  asked.lighting.cases[moved % 3].place = [none, some(harbor), some(uplands)][moved / 3 % 3]
+  proposal = Proposal(saved, asked, today)
+  expect proposal.as_asked == asked
+  expect proposal.impacts.any(it => not it.journeys.is_empty())
+    == not can_travel(asked, outings(asked), _ => true)
+  expect_a_fair_cut(saved, asked)
+}
+
+test "new dates are refused exactly when they clash or add a day that a journey needs" (
+  stays: [Stay; 3],
+  ago: u8,
+  travel: (u8, u8),
+  which: u8,
+  by: (u8, u8),
+) {
+  var saved = with_loans(museum_with(stays, Int(ago) % 60 - 10), travel)
+  saved.items[0].allowance.lux_hours = 1_000_000
+  for edit page in saved.items[0].openings { page.allowance.lux_hours = 1_000_000 }
+  asked = changed(saved, each(Change.extend, Change.move), which, (by.0 % 8, by.1 % 8))
+  (had, wanted) = (outings(saved).map(it => (it.day, it.place(saved))), outings(asked))
+  expect saved.permits(asked, today)
+    == (Set.of(wanted.map(it => it.day)).size == wanted.size
+      and can_travel(asked, wanted, it => not had.has((it.day, it.place(asked)))))
+}
+
+fn expect_a_fair_cut(saved: Register, asked: Register) {
   proposal = Proposal(saved, asked, today)
   wanted = outings(asked)
   past = wanted.filter(it => it.day < today)
@@ -190,10 +293,12 @@ test "shortening leaves plans that fit, and cuts no more than it must" (
 test "an extension by coming days costs no showing a day that it had, even one that's over" (
   stays: [Stay; 3],
   ago: u8,
+  travel: (u8, u8),
   which: u8,
   by: (u8, u8),
 ) {
-  saved = museum_with(stays, Int(ago) % 60 - 40)
+  at_home = museum_with(stays, Int(ago) % 60 - 40)
+  saved = each(at_home, with_loans(at_home, travel))
   asked = changed(saved, :extend, which, by)
   if outings(asked).any(it => it.day < today and not outings(saved).has(it)) { return }
   proposal = Proposal(saved, asked, today)
