@@ -273,3 +273,39 @@ test "a short journey's remedy is a later start, and a start that's only less ea
   tab.click("Save")
   expect texts(tab, ".attention small")[0].ends_with("has 2 days, and needs 3.")
 }
+
+fn agreed(tab: BrowserTab) -> Text { texts(tab, ".agreed strong").join("") }
+
+test "the form gives the lux to agree at the place's own hours, for a showing that's still to begin" {
+  tab = try_booking(heron(), "Pier at Harbor · 100 lux", "2027-02-28", "2027-04-30")
+  expect texts(tab, ".agreed") == ["Lux to agree: 40 lux at most"]
+  tab.type("First day", "2027-02-28")
+  expect texts(tab, ".agreed").is_empty()
+  tab.type("First day", "2027-04-01")
+  expect agreed(tab) == "83 lux at most"
+  tab.type("Display case", "Bright · 100 lux")
+  expect agreed(tab) == "100 lux at most"
+}
+
+test "a book's lux to agree counts its opening and its binding" {
+  (closed, figure): (List<Showing>, Str) = each(
+    ([], "100 lux at most"),
+    ([showing(bright, "2027-09-01", "2027-09-20")], "83 lux at most"),
+    ([showing(bright, "2027-09-01", "2027-09-30")], "even 1 lux is too much"),
+  )
+  var book = herbal(closed)
+  (book.allowance.lux_hours, book.openings[0].allowance.lux_hours) = (30_000, 12_000)
+  expect agreed(try_booking(book, "Pier at Harbor · 100 lux", "2027-04-01", "2027-04-10")) == figure
+}
+
+test "the lux to agree ignores clashes and journeys" {
+  (first, last) = each(("2027-04-10", "2027-04-19"), ("2027-04-11", "2027-04-20"))
+  tab = try_booking(heron([at_home]), "Pier at Harbor · 100 lux", first, last)
+  expect agreed(tab) == "229 lux at most" and tab.is_disabled("Book it")
+}
+
+test "the lux to agree for a changed showing counts its past days, and not the days it replaces" {
+  tab = open_menu_of_current_showing()
+  tab.click("Change")
+  expect agreed(tab) == "100 lux at most"
+}

@@ -21,6 +21,14 @@ pub view ForecastPanel(forecast: Forecast, on.choose: Booking) {
   <div class="stack forecast" tabindex="-1">
     <p class="alert verdict {@tone}" role="status">{verdict(forecast)}</p>
     <p class="sum muted">{reckoning(forecast)}</p>
+    if forecast.lux_to_agree is some(lux) {
+      <p class="agreed">
+        "Lux to agree: "
+        <strong>
+          if lux == 0 { "even 1 lux is too much" } else { "{words.brightness(lux, false)} at most" }
+        </strong>
+      </p>
+    }
     if forecast.clash is none {
       <RollingChart item={forecast.item} standing={@worst}/>
       if forecast.standings.size > 1 {

@@ -1,8 +1,9 @@
 // What would happen if a showing were booked.
+import ./agreement { lux_to_agree }
 import ./calendar { Day }
 import ./item { Item, Showing }
 import ./journeys { Absence, absences }
-import ./lighting { Lighting }
+import ./lighting { Lighting, Lux }
 import ./offers { Offer, Remedy, can_book, offers_for }
 import ./register { Booking, Register, changed_elsewhere }
 import ./standing { Standing, standings_around, tightest }
@@ -25,6 +26,8 @@ pub data Forecast {
   // A booking that doesn't fit can still be saved if it makes nothing worse.
   can_save: Bool,
   choices: List<Choice>,
+  // This is none for a showing that begins in the past, or has no open day.
+  lux_to_agree: Lux?,
 }
 
 // `cleared` is the saved register without whatever the booking replaces.
@@ -32,6 +35,7 @@ pub fn Forecast.new(saved: Register, cleared: Register, wanted: Booking, today: 
   var after = copy cleared
   after.book(wanted)
   item = after.item(wanted.item) else fail changed_elsewhere
+  others = cleared.item(wanted.item) else fail changed_elsewhere
   fits = can_book(cleared, wanted, today)
   Forecast {
     item,
@@ -43,6 +47,11 @@ pub fn Forecast.new(saved: Register, cleared: Register, wanted: Booking, today: 
     fits,
     can_save: fits or (after != saved and saved.permits(after, today)),
     choices: if fits { [] } else { best_choices(cleared, wanted, today) },
+    lux_to_agree: if wanted.showing.period.first < today {
+      none
+    } else {
+      lux_to_agree(cleared.lighting, others, wanted.showing)
+    },
   }
 }
 

@@ -14,8 +14,10 @@ pub type TravelDays = Int where 0 <= it <= 60, "Enter a whole number from 0 to 6
 pub data Venue is Json { key id: VenueId, name: Text, travel_days: TravelDays, hours: OpeningHours }
 
 // Nothing in a museum is brighter than direct sunlight.
-pub type Lux = Int where 0 <= it <= 150_000, "Enter a whole number from 0 to 150,000."
-pub type AssumedLux = Int where 1 <= it <= 150_000, "Enter a whole number from 1 to 150,000."
+pub const most_lux = 150_000
+
+pub type Lux = Int where 0 <= it <= most_lux, "Enter a whole number from 0 to 150,000."
+pub type AssumedLux = Int where 1 <= it <= most_lux, "Enter a whole number from 1 to 150,000."
 
 // Light is counted in hundredths of a lux hour, so that no total is ever rounded.
 pub const units_per_lux_hour = 100
