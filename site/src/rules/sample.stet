@@ -3,16 +3,19 @@ import ./allowance { Allowance }
 import ./calendar { Day, Period, weekday }
 import ./hours { OpeningHours, SpecialDays }
 import ./item { ExhibitionId, Item, ItemId, Medium, Opening, OpeningId, Showing }
-import ./lighting { Case, CaseId, Lighting, Lux, Reading }
+import ./lighting { Case, CaseId, Lighting, Lux, Reading, Venue, VenueId }
 import ./register { Exhibition, Register }
 
-table Place | title: Str         | gallery: Str      | lux: Lux {
-  north     | "North wall"       | "Watercolor Room" | 50
-  alcove    | "Curtained alcove" | "Watercolor Room" | 30
-  bay       | "Window bay"       | "Long Gallery"    | 110
-  costume   | "Costume case"     | "Long Gallery"    | 45
-  cradle    | "Book cradle"      | "Library"         | 40
-  landing   | "Landing case"     | "Main stair"      | 70
+const harbor = VenueId(0)
+
+table Spot | title: Str         | gallery: Str      | lux: Lux {
+  north    | "North wall"       | "Watercolor Room" | 50
+  alcove   | "Curtained alcove" | "Watercolor Room" | 30
+  bay      | "Window bay"       | "Long Gallery"    | 110
+  costume  | "Costume case"     | "Long Gallery"    | 45
+  cradle   | "Book cradle"      | "Library"         | 40
+  landing  | "Landing case"     | "Main stair"      | 70
+  quay     | "Quay wall"        | "Marine Gallery"  | 50
 }
 
 table Show  | title: Str            | week: Int | weeks: Int {
@@ -22,6 +25,7 @@ table Show  | title: Str            | week: Int | weeks: Int {
   garden    | "A Garden Indoors"    | -6        | 14
   floating  | "The Floating World"  | 18        | 12
   treasures | "Founders' Treasures" | 52        | 16
+  estuary   | "Estuary Light"       | 34        | 10
 }
 
 table Piece | title: Str              | maker: Str           | number: Str | medium: Medium | set: Str {
@@ -44,32 +48,33 @@ table Piece | title: Str              | maker: Str           | number: Str | med
 data Stay {
   show: Show,
   piece: Piece,
-  place: Place,
+  spot: Spot,
   skips: Int = 0,
   weeks: Int? = none,
   opening: Int? = none,
 }
 
 const stays: List<Stay> = [
-  Stay { show: :weather, piece: :heron, place: :north, weeks: 10 },
-  Stay { show: :weather, piece: :marsh, place: :alcove },
-  Stay { show: :weather, piece: :snow, place: :alcove },
-  Stay { show: :threads, piece: :mantua, place: :costume },
-  Stay { show: :threads, piece: :chintz, place: :bay, weeks: 12 },
-  Stay { show: :painted, piece: :terrace, place: :north },
-  Stay { show: :painted, piece: :herbal, place: :cradle, opening: 0 },
-  Stay { show: :painted, piece: :psalter, place: :cradle, opening: 0 },
-  Stay { show: :garden, piece: :heron, place: :north },
-  Stay { show: :garden, piece: :orchard, place: :alcove },
-  Stay { show: :garden, piece: :waistcoat, place: :costume },
-  Stay { show: :garden, piece: :herbal, place: :cradle, weeks: 5, opening: 1 },
-  Stay { show: :garden, piece: :herbal, place: :cradle, skips: 5, opening: 2 },
-  Stay { show: :floating, piece: :snow, place: :north, weeks: 6 },
-  Stay { show: :floating, piece: :moon, place: :north, skips: 6 },
-  Stay { show: :floating, piece: :fern, place: :landing, weeks: 3 },
-  Stay { show: :treasures, piece: :mantua, place: :costume },
-  Stay { show: :treasures, piece: :orchard, place: :north },
-  Stay { show: :treasures, piece: :psalter, place: :cradle, opening: 1 },
+  Stay { show: :weather, piece: :heron, spot: :north, weeks: 10 },
+  Stay { show: :weather, piece: :marsh, spot: :alcove },
+  Stay { show: :weather, piece: :snow, spot: :alcove },
+  Stay { show: :threads, piece: :mantua, spot: :costume },
+  Stay { show: :threads, piece: :chintz, spot: :bay, weeks: 12 },
+  Stay { show: :painted, piece: :terrace, spot: :north },
+  Stay { show: :painted, piece: :herbal, spot: :cradle, opening: 0 },
+  Stay { show: :painted, piece: :psalter, spot: :cradle, opening: 0 },
+  Stay { show: :garden, piece: :heron, spot: :north },
+  Stay { show: :garden, piece: :orchard, spot: :alcove },
+  Stay { show: :garden, piece: :waistcoat, spot: :costume },
+  Stay { show: :garden, piece: :herbal, spot: :cradle, weeks: 5, opening: 1 },
+  Stay { show: :garden, piece: :herbal, spot: :cradle, skips: 5, opening: 2 },
+  Stay { show: :floating, piece: :snow, spot: :north, weeks: 6 },
+  Stay { show: :floating, piece: :moon, spot: :north, skips: 6 },
+  Stay { show: :floating, piece: :fern, spot: :landing, weeks: 3 },
+  Stay { show: :treasures, piece: :mantua, spot: :costume },
+  Stay { show: :treasures, piece: :orchard, spot: :north },
+  Stay { show: :treasures, piece: :psalter, spot: :cradle, opening: 1 },
+  Stay { show: :estuary, piece: :marsh, spot: :quay },
 ]
 
 pub fn sample_register(today: Day) -> Register {
@@ -82,8 +87,11 @@ pub fn sample_register(today: Day) -> Register {
       period: weeks(monday, show.week, show.weeks),
     }),
     lighting: Lighting {
-      cases: Place.all.map(place => case_for(place, monday)),
+      cases: Spot.all.map(spot => case_for(spot, monday)),
       hours: opening_hours(monday),
+      venues: [
+        Venue { id: harbor, name: "Harbor Museum", travel_days: 3, hours: OpeningHours.daily(9) },
+      ],
     },
   }
 }
@@ -120,7 +128,7 @@ fn openings_of(piece: Piece) -> List<Opening> {
 fn showing_for(stay: Stay, monday: Int) -> Showing {
   Showing {
     exhibition: ExhibitionId(Int(stay.show)),
-    case: CaseId(Int(stay.place)),
+    case: CaseId(Int(stay.spot)),
     period: weeks(
       monday,
       stay.show.week + stay.skips,
@@ -130,21 +138,28 @@ fn showing_for(stay: Stay, monday: Int) -> Showing {
   }
 }
 
-// The costume case has a fortnight's gap in its readings, and the landing's have lapsed.
-fn case_for(place: Place, monday: Int) -> Case {
+// The costume case has a fortnight's gap in its readings, and the landing's have lapsed. The quay
+// wall is the borrower's.
+fn case_for(spot: Spot, monday: Int) -> Case {
   var readings: List<Reading> = [
     Reading {
       id: 1,
-      period: weeks(monday, -160, if place == :costume { 78 } else { 80 }),
-      lux: place.lux + 5,
+      period: weeks(monday, -160, if spot == :costume { 78 } else { 80 }),
+      lux: spot.lux + 5,
     },
-    Reading { id: 2, period: weeks(monday, -80, 70), lux: place.lux - 2 },
+    Reading { id: 2, period: weeks(monday, -80, 70), lux: spot.lux - 2 },
   ]
-  if place != :landing {
-    readings.push(Reading { id: 3, period: weeks(monday, -10, 104), lux: place.lux })
+  if spot != :landing {
+    readings.push(Reading { id: 3, period: weeks(monday, -10, 104), lux: spot.lux })
   }
 
-  Case { id: CaseId(Int(place)), name: place.title, gallery: place.gallery, readings }
+  Case {
+    id: CaseId(Int(spot)),
+    name: spot.title,
+    gallery: spot.gallery,
+    readings,
+    place: if spot == :quay { harbor } else { none },
+  }
 }
 
 fn opening_hours(monday: Int) -> OpeningHours {

@@ -8,13 +8,13 @@ with test_tabs
 
 test "a first visit has the sample, whose one excess is mended by a dimmer case" {
   tab = open_tab("/")
-  expect texts(tab, ".stats dd") == ["4", "6", "1", "1"]
+  expect texts(tab, ".stats dd") == ["4", "7", "1", "1"]
   expect texts(tab, ".schedule a").first() == "Court Mantua"
   tab.click("Find a remedy")
   expect tab.is_disabled("Save")
   tab.click(css(".what", text: "Dimmer case: Curtained alcove"))
   tab.click("Save")
-  expect texts(tab, ".stats dd") == ["4", "6", "1", "0"]
+  expect texts(tab, ".stats dd") == ["4", "7", "1", "0"]
   expect texts(tab, ".attention a") == ["Fern, a Cyanotype"]
 }
 
