@@ -10,8 +10,10 @@ import ../rules/calendar { date_of }
 import ../rules/register { Register }
 import ../rules/sample { sample_register }
 
+// While the save is damaged, this would only give the sample.
 fn download() {
   desk.catch_up()
+  if desk.is_unreadable { return }
   Files.download(File([write_backup(desk.register)], "light-register-{date_of(desk.today)}.json"))
 }
 
@@ -62,7 +64,9 @@ view Backups() at "/backups" in Layout {
   <ul class="list">
     <li>
       <div>"Keep a copy" <small>"One file with every object, reading and showing."</small></div>
-      <button class="primary" on.click={download()}>"Download a backup"</button>
+      <button class="primary" disabled={desk.is_unreadable} on.click={download()}>
+        "Download a backup"
+      </button>
     </li>
     <li>
       <div>"Restore a copy" <small>"This also moves a register to another computer."</small></div>
@@ -93,7 +97,7 @@ pub view StorageNotice() {
     <p class="alert danger" role="alert">
       <span>
         "This browser couldn't save your last change. "
-        <a href="/backups">"Download a backup now."</a>
+        if not desk.is_unreadable { <a href="/backups">"Download a backup now."</a> }
       </span>
     </p>
   }

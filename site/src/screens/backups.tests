@@ -191,7 +191,8 @@ test "a replacement that the browser couldn't keep leaves the damaged text on of
   tab.set_storage_full(true)
   tab.click("Empty the register")
   tab.click("Replace it")
-  expect tab.stored(:unsent, "register") == "not JSON" and tab.is_visible("Download a backup now.")
+  expect tab.stored(:unsent, "register") == "not JSON"
+  expect texts(tab, ".alert")[0].trim() == "This browser couldn't save your last change."
   tab.click("Download the unread text")
   expect tab.downloads().map(it => it.text()) == ["not JSON"]
 }
@@ -236,4 +237,16 @@ test "a damaged save can be replaced even if there's no room to keep a copy of i
   add_a_drawer(tab)
   tab.reload()
   expect texts(tab, "tbody a") == ["Drawer"]
+}
+
+test "no backup is given while the save is damaged, even if this tab hasn't heard of that" {
+  tab = open_with(museum([heron()]), "/backups")
+  is_heard = each(true, false)
+  tab.store(:unsent, "register", "not JSON", is_heard: is_heard)
+  if not is_heard { tab.click("Download a backup") }
+  expect tab.is_disabled("Download a backup") and tab.downloads().is_empty()
+  tab.click("Empty the register")
+  tab.click("Replace it")
+  tab.click("Backups")
+  expect tab.is_enabled("Download a backup")
 }
