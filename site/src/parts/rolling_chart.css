@@ -1,7 +1,8 @@
-figure { margin: 0; }
+/* The margin has room for the labels of the vertical scale. */
+figure { margin: 0; padding-left: calc(var(--digits) * 0.4rem); }
 
 figcaption {
-  margin-bottom: 0.4rem;
+  margin: 0 0 0.7rem calc(var(--digits) * -0.4rem);
   color: var(--muted-foreground);
   font-variant-numeric: tabular-nums;
 }
@@ -24,6 +25,22 @@ svg { position: absolute; inset: 0; width: 100%; height: 100%; }
   position: absolute;
   inset-block: 0;
   background: color-mix(in srgb, var(--received) 11%, transparent);
+}
+
+.level {
+  position: absolute;
+  inset-inline: 0;
+  border-bottom: 1px solid var(--border);
+  pointer-events: none;
+}
+
+.level small {
+  position: absolute;
+  right: calc(100% + 0.35rem);
+  translate: 0 -50%;
+  font-size: 0.72rem;
+  white-space: nowrap;
+  color: var(--muted-foreground);
 }
 
 .limit {

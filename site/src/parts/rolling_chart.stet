@@ -4,12 +4,14 @@ import ../desk
 import ../rules/exposure { ledger_of }
 import ../rules/item { Item }
 import ../rules/ledger { Ledger, Span }
+import ../rules/lighting { units_per_lux_hour }
 import ../rules/standing { Standing }
 import ../words
 import ./scale { Scale }
 import ./timeline { Axis, Gridlines, Lane }
 
 const most_points = 240
+const most_levels = 5
 const days_in_a_long_step = 30
 
 data Point { x: F64, light: Int }
@@ -27,6 +29,7 @@ pub view RollingChart(item: Item, standing: Standing) {
   live total = curve(@ledger, @days, @scale, @scale.last)
   live received = curve(@ledger, @days, @scale, desk.today - 1)
   live top = max(@limit, @total.map(it => it.light).max() else 0) * 6 / 5
+  live levels = levels_to(@top / units_per_lux_hour)
   live marked = if @pointed is some(last) { span_to(@ledger, @days, last) } else { standing.span }
 
   fn step(event: KeyEvent) {
@@ -45,7 +48,7 @@ pub view RollingChart(item: Item, standing: Standing) {
     event.prevent_default()
   }
 
-  <figure class="rolling">
+  <figure class="rolling" style.--digits={words.light(@top).char_count()}>
     <figcaption>
       <strong>{words.light(@marked.light)}</strong>
       " in the span {words.dates(@marked.first, @marked.last)}"
@@ -70,6 +73,11 @@ pub view RollingChart(item: Item, standing: Standing) {
         style.width="{@scale.width(@marked.first, @marked.last)}%"
       ></span>
       <Gridlines scale={@scale}/>
+      for level in @levels {
+        <span class="level" style.bottom="{F64(level * units_per_lux_hour) * 100.0 / F64(@top)}%">
+          <small>{words.light(level * units_per_lux_hour)}</small>
+        </span>
+      }
       <svg
         viewBox="0 0 100 100"
         preserveAspectRatio="none"
@@ -88,6 +96,22 @@ pub view RollingChart(item: Item, standing: Standing) {
     <Axis scale={@scale}/>
   </figure>
 }
+
+// Round numbers of lux hours for the vertical scale, from 0 to no more than `highest`.
+fn levels_to(highest: Int) -> List<Int> {
+  var power = 1
+  loop {
+    if [power, 2 * power, 5 * power].first_where(it => highest / it < most_levels) is some(step) {
+      return List.filled_by(highest / step + 1, i => i * step)
+    }
+
+    power *= 10
+  }
+}
+
+expect levels_to(1) == [0, 1]
+expect levels_to(72_000) == [0, 20_000, 40_000, 60_000]
+expect levels_to(100_000) == [0, 50_000, 100_000]
 
 fn span_to(light: Ledger, days: Int, last: Int) -> Span {
   Span { first: last - days + 1, last, light: light.between(last - days + 1, last) }

@@ -161,3 +161,16 @@ test "an object on loan can go on show once it has had time to come home" {
   tab.press("enter")
   expect readiness(tab) == "Can go on show: 14 Mar 2027"
 }
+
+test "the chart's vertical scale marks round amounts at their heights" {
+  tab = open_with(museum([heron([showing(bright, "2027-03-01", "2027-03-14")])]), "/objects/1")
+  expect texts(tab, ".level") == ["0 lx·h", "10,000 lx·h", "20,000 lx·h", "30,000 lx·h"]
+
+  // The chart is 36,000 lux hours high.
+  plot = tab.bounding_box(css(".plot"))
+  thousands = tab.bounding_boxes(css(".level"))
+    .map(it => ((plot.y + plot.height - it.y) * 36.0 / plot.height).round())
+  expect thousands == [0.0, 10.0, 20.0, 30.0]
+  expect tab.bounding_boxes(css(".level small"))
+    .all(it => it.x >= tab.bounding_box(css("figure")).x)
+}
