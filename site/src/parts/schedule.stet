@@ -6,10 +6,11 @@ import ./scale { Scale }
 import ./timeline { Axis, Lane, Legend }
 
 // A row for each object, with its showings along it.
-pub view Schedule(scale: Scale, items: [Item]) {
+pub view Schedule(scale: Scale, items: [Item], names_ends: Bool = false) {
   <div class="schedule">
     <div class="line heading">
-      <div class="days"><Axis scale={scale}/></div><small class="used">"Allowance used"</small>
+      <div class="days"><Axis scale={scale} names_ends={names_ends}/></div>
+      <small class="used">"Allowance used"</small>
     </div>
     for object in items {
       summary = desk.summaries.get(Int(object.id)) else continue

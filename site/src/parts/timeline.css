@@ -7,6 +7,19 @@
 }
 
 .axis span { position: absolute; top: 0.15rem; padding-left: 0.2rem; }
+.tick { left: min(var(--at), 100% - 2rem); }
+
+.first-year, .last-year { position: absolute; inset-block: 0; container-type: inline-size; }
+.last-year, .last-year span { right: 0; }
+
+@container (width < 2.3rem) {
+  .first-year span { display: none; }
+}
+
+/* The last tick's own label is in this box too. */
+@container (width < 4.3rem) {
+  .last-year span { display: none; }
+}
 
 .gridline {
   position: absolute;

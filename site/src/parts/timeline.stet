@@ -1,19 +1,38 @@
 // The pieces that every drawing of time shares.
 import ../desk
-import ../rules/calendar { Period }
+import ../rules/calendar { Period, date_of }
 import ../rules/item { Item, Showing }
 import ../words
-import ./scale { Scale }
+import ./scale { Scale, Tick }
 
 // A label further along than this, in percent, would be cut off.
 const last_label_at = 93.0
 
-pub view Axis(scale: Scale) {
+// With `names_ends`, a first or last year that has no label gets one at the edge. Each of those has
+// a box that reaches to the nearest tick, and the style sheet hides it if that's too narrow.
+pub view Axis(scale: Scale, names_ends: Bool = false) {
+  live ticks = scale.ticks().filter(it => scale.at(it.day) < last_label_at)
+
   <div class="axis" aria-hidden="true">
-    for tick in scale.ticks() if scale.at(tick.day) < last_label_at {
-      <span style.left="{scale.at(tick.day)}%">{tick.label}</span>
+    if names_ends and unnamed_year(scale.first, @ticks) is some(year) {
+      <div class="first-year" style.width="{scale.at(@ticks.first()?.day else scale.last)}%">
+        <span>{year}</span>
+      </div>
+    }
+    for tick in @ticks {
+      <span class="tick" style.--at="{scale.at(tick.day)}%">{tick.label}</span>
+    }
+    if names_ends and unnamed_year(scale.last, @ticks) is some(year) {
+      <div class="last-year" style.left="{scale.at(@ticks.last()?.day else scale.first)}%">
+        <span>{year}</span>
+      </div>
     }
   </div>
+}
+
+fn unnamed_year(day: Int, ticks: [Tick]) -> Text? {
+  year = "{date_of(day).year}"
+  if ticks.any(it => it.label == year) { none } else { year }
 }
 
 pub view Gridlines(scale: Scale) {

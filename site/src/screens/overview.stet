@@ -82,7 +82,7 @@ view Showings() {
         }
       </div>
     </header>
-    <Schedule scale={@scale} items={@ranked[..min(@ranked.size, most_rows)]}/>
+    <Schedule scale={@scale} items={@ranked[..min(@ranked.size, most_rows)]} names_ends={true}/>
     if @ranked.size > most_rows {
       <p><a href="/objects">"See all {@ranked.size.with_commas()} objects"</a></p>
     }

@@ -88,3 +88,20 @@ test "an excess in other years isn't blamed on the showings of a short journey" 
   notices = texts(open_with(lender([item]), "/"), ".attention small")
   expect notices.size == 2 and notices[0].starts_with("Show 3 would leave it 1,000 lx·h over")
 }
+
+test "the timeline names its first and last years where there's room" {
+  set_time_limit(120s)
+  tab = open_with(museum([heron()]), "/")
+  tab.resize(1280, 800)
+  labels = ["2 years", "5 years", "15 years"].map(reach => {
+    tab.click(reach)
+    texts(tab, ".axis span").join(" ")
+  })
+
+  expect labels
+    == ["2026 Jul 2027 Jul 2028", "2024 2025 2026 2027 2028 2029", "2017 2020 2025 2030 2032"]
+
+  // On a phone, 2030 is too near the end for another year to follow it.
+  tab.resize(360, 740)
+  expect tab.is_visible(css(".first-year span")) and not tab.is_visible(css(".last-year span"))
+}
