@@ -15,14 +15,8 @@ pub fn days_to_travel(lighting: Lighting, from: Place, to: Place) -> Int {
   Int(lighting.venue(from)?.travel_days else 0) + (lighting.venue(to)?.travel_days else 0)
 }
 
-// Once a later showing has begun, the object has got there, and that journey is no longer judged.
-fn is_left_behind(showing: Showing, showings: [Showing], today: Day) -> Bool {
-  claim result == any later in showings { showing.period.last < later.period.first < today }
-
-  showings.any(later => showing.period.last < later.period.first < today)
-}
-
 // On this day the object is at another place, or needs the day to travel between there and here.
+// Once a later showing has begun, the object has left that place, and the journey isn't judged.
 pub spec fn is_out_of_reach(
   lighting: Lighting,
   showings: [Showing],
@@ -35,7 +29,7 @@ pub spec fn is_out_of_reach(
     needed = days_to_travel(lighting, there, here)
     there != here
       and other.period.first - needed <= day <= other.period.last + needed
-      and not is_left_behind(other, showings, today)
+      and every later in showings { not (other.period.last < later.period.first < today) }
   }
 }
 
@@ -46,6 +40,7 @@ pub spec fn is_in_reach(
   period: Period,
   today: Day,
 ) -> Bool {
+  opaque
   every day in period.first..=period.last {
     not is_out_of_reach(lighting, showings, here, day, today)
   }
@@ -71,7 +66,8 @@ pub fn absences(lighting: Lighting, showings: [Showing], here: Place, today: Day
   }
 
   showings
-    .filter(it => lighting.place_of(it.case) != here and not is_left_behind(it, showings, today))
+    .filter(it => lighting.place_of(it.case) != here)
+    .filter(it => not showings.any(later => it.period.last < later.period.first < today))
     .map(showing => Absence {
       showing,
       travel_days: days_to_travel(lighting, lighting.place_of(showing.case), here),
@@ -144,13 +140,29 @@ pub spec fn Journey.is_short(self, lighting: Lighting, showings: [Showing], toda
 pub fn short_journeys(lighting: Lighting, showings: [Showing], today: Day) -> List<Journey> {
   claim every it: Journey { result.has(it) == it.is_short(lighting, showings, today) }
 
-  showings
-    .filter(to => to.period.first >= today)
-    .flat_map(to => showings.map(from => Journey { from, to }))
-    .filter(it => 0 <= it.free_days() < it.needed_days(lighting))
-    .filter(
-      it => not showings.any(stop => it.from.period.last < stop.period.first < it.to.period.first)
-    )
+  var found = List<Journey>()
+  for i, to in showings {
+    invariant every it: Journey {
+      found.has(it) == (it.is_short(lighting, showings, today) and showings[..i].has(it.to))
+    }
+
+    if to.period.first < today { continue }
+    for j, from in showings {
+      invariant every it: Journey {
+        found.has(it)
+          == (it.is_short(lighting, showings, today)
+            and (showings[..i].has(it.to) or (it.to == to and showings[..j].has(it.from))))
+      }
+
+      journey = Journey { from, to }
+      if 0 <= journey.free_days() < journey.needed_days(lighting)
+          and not showings.any(it => from.period.last < it.period.first < to.period.first) {
+        found.push(journey)
+      }
+    }
+  }
+
+  found
 }
 
 // The harm that must never happen: a plan gives a showing a new first or last day, and its object

@@ -52,10 +52,10 @@ pub spec fn is_acceptable(lighting: Lighting, before: [Showing], item: Item, tod
 // allowances.
 pub spec fn can_add(lighting: Lighting, item: Item, showing: Showing, today: Day) -> Bool {
   (every other in item.showings { not other.period.overlaps(showing.period) })
-    and spares_journeys(lighting, item.showings, item.showings + [showing], today)
     and every surface in item.surfaces() {
       spares(lighting, item.showings, item.showings + [showing], surface, today)
     }
+    and spares_journeys(lighting, item.showings, item.showings + [showing], today)
 }
 
 // Whether an object whose showings were `before` may have those that `item` has.
