@@ -142,10 +142,6 @@ pub fn short_journeys(lighting: Lighting, showings: [Showing], today: Day) -> Li
 
   var found = List<Journey>()
   for i, to in showings {
-    invariant every it: Journey {
-      found.has(it) == (it.is_short(lighting, showings, today) and showings[..i].has(it.to))
-    }
-
     if to.period.first < today { continue }
     for j, from in showings {
       invariant every it: Journey {

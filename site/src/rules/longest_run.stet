@@ -68,7 +68,6 @@ pub fn longest_run(
   room = Room(lighting, item, wanted.opening, lighting.place_of(wanted.case), today)
   lamp = ledger_of(lighting, [wanted], item.whole())
   var worst_end: Int = whole.first
-  proof shorter_runs_open_less(hours, whole.first, whole.last)
   if run_fits(room, lamp, wanted, whole, edit worst_end) { return whole }
 
   open = open_days_in(lighting.hours_in(wanted.case), whole)
@@ -84,7 +83,6 @@ pub fn longest_run(
       most <= 0
     }
 
-    invariant held is not none or most >= 0
     invariant every run: Period {
       if is_choice(run, whole, held)
           and can_run(lighting, item, wanted, run, today)
@@ -96,7 +94,6 @@ pub fn longest_run(
     // Only a run that would beat the best is worth trying.
     spec skipped = last
     while last <= whole.last and open.between(first, last) <= most {
-      invariant skipped <= last <= whole.last + 1
       invariant every run: Period {
         if first <= run.first and skipped <= run.last < last {
           open_days(hours, run.first, run.last) <= most

@@ -62,7 +62,16 @@ pub fn Proposal.new(before: Register, after: Register, today: Day) -> Proposal {
   is_permitted = before.permits(after, today)
   cuts = cuts_for(before, after, affected, is_permitted, today)
   var cut = copy after
-  for edit item in cut.items {
+  for at, edit item in cut.items {
+    invariant every i in 0..at {
+      cuts == :coming_days
+        or keeps_booked_days(
+          cut.items[i],
+          after.items[i],
+          settled_showings(before, after, after.items[i].id),
+        )
+    }
+
     if affected.any(it => it.item.id == item.id and it.is_troubled()) {
       item = shortened(after.lighting, item, settled_showings(before, after, item.id), today, cuts)
     }
