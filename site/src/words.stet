@@ -5,7 +5,7 @@ import ./rules/calendar { Period, date_of }
 import ./rules/hours { Hundredths }
 import ./rules/item { Item, OpeningId, Showing }
 import ./rules/journeys { Journey }
-import ./rules/lighting { units_per_lux_hour }
+import ./rules/lighting { Case, units_per_lux_hour }
 import ./rules/register { Register }
 import ./rules/standing { Standing }
 
@@ -34,6 +34,12 @@ pub fn light_left(units: Int) -> Text { light(units - units.floor_mod(units_per_
 
 pub fn brightness(lux: Int, is_assumed: Bool) -> Text {
   if is_assumed { "{lux.with_commas()} lux assumed" } else { "{lux.with_commas()} lux" }
+}
+
+// This is empty for a case that has no last day.
+pub fn retirement(case: Case, today: Int) -> Text {
+  last = case.last_day else return ""
+  if case.is_in_use(today) { "In use until {day(last)}" } else { "Retired after {day(last)}" }
 }
 
 pub fn duration(lit: Hundredths) -> Text {

@@ -1,21 +1,24 @@
+import time
 import ../changes
 import ../desk
+import ../rules/calendar { date_of }
 import ../rules/edits
 import ../rules/lighting { AssumedLux, Case, CaseId, Lux, Place, Reading }
 import ./editor { FormDialog }
-import ./entries { PeriodEntry, PeriodFields, filled, named }
+import ./entries { PeriodEntry, PeriodFields, dated, filled, named }
 
 pub view CaseForm(saved: Case?) {
   var id = saved?.id else CaseId(changes.new_id())
   var name: Text = saved?.name else ""
   var gallery: Text = saved?.gallery else ""
   var place: Place = saved?.place
+  var last_day: time.Date? = saved?.last_day.map(it => date_of(it))
 
   fn save() {
-    changes.propose(
-      "The case is saved.",
-      it => edits.save_case(edit it, @id, named(@name, "a name"), @gallery, @place),
-    )
+    changes.propose("The case is saved.", it => {
+      last = @last_day.map(date => dated(date))
+      edits.save_case(edit it, @id, named(@name, "a name"), @gallery, @place, last)
+    })
   }
 
   <FormDialog title={if saved is none { "New case" } else { "Edit case" }} on.save={save()}>
@@ -35,6 +38,8 @@ pub view CaseForm(saved: Case?) {
       </small>
     }
     <label>"Gallery" <input value={edit @gallery}/></label>
+    <label>"Last day in use" <input type="date" value={edit @last_day}/></label>
+    <small class="muted">"Leave this blank unless the case is being retired."</small>
   </FormDialog>
 }
 

@@ -140,3 +140,11 @@ pub fn lender(take items: List<Item>) -> Register {
 
   Register { items, exhibitions, lighting: three_places() }
 }
+
+pub fn retired(take saved: Register, id: CaseId, last_day: Str) -> Register {
+  for edit case in saved.lighting.cases {
+    if case.id == id { case.last_day = day(last_day) }
+  }
+
+  saved
+}

@@ -32,6 +32,9 @@ pub data Case is Json {
   gallery: Text = "",
   readings: List<Reading> = [],
   place: Place = none,
+  // The case is retired after this day. A showing that runs on past it still counts its light, since
+  // no reading says that its object is in the dark.
+  last_day: Day? = none,
 }
 
 pub data Lighting is Json {
@@ -43,6 +46,12 @@ pub data Lighting is Json {
 }
 
 pub data Stretch { period: Period, lux: Lux, is_assumed: Bool }
+
+pub fn Case.is_in_use(self, day: Int) -> Bool {
+  claim result == not (@last_day is some(last) and last < day)
+
+  day <= (@last_day else day)
+}
 
 // A reading holds within its own dates, but never on or after the day of a later one.
 spec fn Case.holds(self, reading: Reading, day: Int) -> Bool {

@@ -35,7 +35,11 @@ action delete(id: CaseId) {
 view Details(case: Case) {
   live bookings = desk.bookings.filter(it => it.showing.case == case.id)
   live lux = desk.register.lighting.lux_on(case.id, desk.today)
-  live now = "{words.brightness(@lux, case.reading_on(desk.today) is none)} today"
+  live is_in_use = case.is_in_use(desk.today)
+  live now = words.joined([
+    if @is_in_use { "{words.brightness(@lux, case.reading_on(desk.today) is none)} today" } else { "" },
+    words.retirement(case, desk.today),
+  ])
 
   <title>"{case.name} · Light Register"</title>
   <header>
@@ -48,7 +52,7 @@ view Details(case: Case) {
         <button class="ghost" on.click={delete(case.id)}>"Delete"</button>
       }
       <button on.click={changes.open(:case(case))}>"Edit"</button>
-      <button class="primary" on.click={changes.open(:reading(case.id, none))}>
+      <button class.primary={@is_in_use} on.click={changes.open(:reading(case.id, none))}>
         "Add a reading"
       </button>
     </div>

@@ -9,16 +9,29 @@ import ../rules/calendar { date_of }
 import ../rules/lighting { Case }
 import ../words
 
-data Row { id: Int, name: Text, gallery: Text, lux: Int, until: time.Date?, objects: Int }
+// A retired case has no `lux` and no `until`.
+data Row {
+  id: Int,
+  name: Text,
+  gallery: Text,
+  lux: Int?,
+  until: time.Date?,
+  retirement: Text,
+  objects: Int,
+}
+
 Row is Fields
 
 fn row_for(case: Case) -> Row {
+  is_in_use = case.is_in_use(desk.today)
+  reading = if is_in_use { case.reading_on(desk.today) } else { none }
   Row {
     id: Int(case.id),
     name: case.name,
     gallery: words.joined([desk.register.venue_name(case.place), case.gallery]),
-    lux: desk.register.lighting.lux_on(case.id, desk.today),
-    until: case.reading_on(desk.today).map(it => date_of(case.holds_until(it))),
+    lux: if is_in_use { desk.register.lighting.lux_on(case.id, desk.today) } else { none },
+    until: reading.map(it => date_of(case.holds_until(it))),
+    retirement: words.retirement(case, desk.today),
     objects: desk.bookings.count(
       it => it.showing.case == case.id and it.showing.period.has(desk.today)
     ),
@@ -48,10 +61,13 @@ view Cases() at "/cases" in Layout {
     view cell(row, field) {
       match field {
         "name" => <a class="row-link" href="/cases/{row.id}">{row.name}</a>
-        "lux" => "{words.brightness(row.lux, row.until is none)}"
+        "lux" => <span class="lines">
+          if row.lux is some(lux) { <span>{words.brightness(lux, row.until is none)}</span> }
+          if not row.retirement.is_empty() { <small>{row.retirement}</small> }
+        </span>
         "until" => if row.until is some(date) {
           "{words.day(date.day_number())}"
-        } else {
+        } else if row.lux is not none {
           <span class="badge warning">"No reading"</span>
         }
         else => "{@table.cell_text(row, field)}"
