@@ -141,6 +141,19 @@ pub fn Lighting.has_place(self, place: Place) -> Bool { place is none or @venue(
 
 pub fn Lighting.place_of(self, id: CaseId) -> Place { (try @case(id)).place }
 
+// A case that the register doesn't know has no last day.
+pub fn Lighting.is_in_use(self, id: CaseId, day: Int) -> Bool { @case(id)?.is_in_use(day) else true }
+
+// The part of a period that's over before a case is retired.
+pub fn Lighting.days_in_use(self, id: CaseId, period: Period) -> Period? {
+  claim every day: Int {
+    (result is some(days) and days.has(day)) == (period.has(day) and @is_in_use(id, day))
+  }
+
+  last = @case(id)?.last_day else return period
+  Period.between(period.first, min(period.last, last))
+}
+
 pub fn Lighting.hours_at(self, place: Place) -> read OpeningHours {
   claim if place is none { result == @hours }
   claim if any it in @venues { it.id == place } {

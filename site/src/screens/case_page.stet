@@ -37,7 +37,11 @@ view Details(case: Case) {
   live lux = desk.register.lighting.lux_on(case.id, desk.today)
   live is_in_use = case.is_in_use(desk.today)
   live now = words.joined([
-    if @is_in_use { "{words.brightness(@lux, case.reading_on(desk.today) is none)} today" } else { "" },
+    if @is_in_use {
+      "{words.brightness(@lux, case.reading_on(desk.today) is none)} today"
+    } else {
+      ""
+    },
     words.retirement(case, desk.today),
   ])
 

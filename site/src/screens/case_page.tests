@@ -1,6 +1,6 @@
 import test_tabs { BrowserTab, css, open_tab }
 import ../rules/backup { write_backup }
-import ../rules/fixtures { bright, heron, museum, reading, showing }
+import ../rules/fixtures { bright, heron, museum, reading, retired, showing, unmeasured }
 import ../rules/item { Showing }
 import ../rules/register { Register }
 import ../visits { open_with, texts }
@@ -141,4 +141,17 @@ test "a list that gets shorter keeps its pages while it has more than one" {
   tab.click("Remove")
   expect tab.count(css(".readings tbody tr")) == 10
   expect tab.has_text(css(".readings"), "1–10 of 25")
+}
+
+test "a case's chart draws nothing after its last day" {
+  (case, last_day, drawn): (CaseId, Str, List<Text>) = each(
+    (bright, "2027-01-31", ["100 lux, 1 Jan 2020 – 31 Jan 2027"]),
+    (bright, "2019-12-31", []),
+    (unmeasured, "2027-02-28", []),
+    (unmeasured, "2027-03-01", ["200 lux assumed, 1 Mar 2027"]),
+    (unmeasured, "2199-12-31", ["200 lux assumed, 1 Mar – 30 May 2027"]),
+  )
+  tab = open_with(retired(museum([]), case, last_day), "/cases/{Int(case)}")
+  expect tab.count(css(".stretch")) == drawn.size
+  for tip in drawn { expect tab.attribute(css(".stretch"), "data-tip") == tip }
 }
