@@ -67,10 +67,13 @@ pub view ExhibitionField(chosen: ExhibitionId?, on.choose: ExhibitionId?) {
   </label>
 }
 
+// A chosen case that's left out comes back if the dates do, since a date changes at each key.
 pub view CaseField(days: PeriodEntry, edit chosen: CaseId?) {
+  live listed = desk.register.lighting.cases.map(it => it.id).filter(id => is_listed(id, days))
+
   <label>
     "Display case"
-    <select value={edit @chosen}>
+    <select value={@listed.first_where(id => id == @chosen)} on.change={@chosen = value}>
       <option value="">
         if desk.register.lighting.cases.is_empty() {
           "Add one under Cases first"
@@ -78,13 +81,19 @@ pub view CaseField(days: PeriodEntry, edit chosen: CaseId?) {
           "Choose…"
         }
       </option>
-      for case in desk.register.lighting.cases {
-        <option value="{Int(case.id)}">
-          {words.joined([desk.register.case_name(case.id), brightest(case.id, days)])}
+      for case in @listed {
+        <option value="{Int(case)}">
+          {words.joined([desk.register.case_name(case), brightest(case, days)])}
         </option>
       }
     </select>
   </label>
+}
+
+// Every case is listed until the dates make sense.
+pub fn is_listed(case: CaseId, days: PeriodEntry) -> Bool {
+  period = days.entered() catch _ { return true }
+  desk.register.lighting.is_in_use(case, period.first)
 }
 
 // This is empty until the dates make sense.

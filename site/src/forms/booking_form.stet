@@ -5,8 +5,8 @@ import ../rules/calendar { Period, date_of, earliest_day }
 import ../rules/forecast { Forecast }
 import ../rules/item { ExhibitionId, ItemId, OpeningId, Showing }
 import ../rules/lighting { CaseId }
-import ../rules/register { Booking, Register }
-import ./booking_fields { CaseField, ExhibitionField, ItemField, OpeningField }
+import ../rules/register { Booking, Refusal, Register }
+import ./booking_fields { CaseField, ExhibitionField, ItemField, OpeningField, is_listed }
 import ./editor { FormDialog }
 import ./entries { PeriodEntry, PeriodFields, chosen }
 import ./forecast_panel { ForecastPanel }
@@ -41,6 +41,12 @@ pub fn BookingEntry.with_exhibition(self, id: ExhibitionId?) -> BookingEntry {
 }
 
 fn BookingEntry.entered(self) -> Booking {
+  if @case is some(id) and not is_listed(id, @days) {
+    fail Refusal {
+      reason: "Choose another case, since {desk.register.case_name(id)} isn't in use on those days.",
+    }
+  }
+
   Booking {
     item: chosen(@item, "an object"),
     showing: Showing {

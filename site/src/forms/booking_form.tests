@@ -1,6 +1,8 @@
+import json
 import test_tabs { BrowserTab, css }
 import ../rules/fixtures {
-  bright, dim, herbal, heron, lender, museum, museum_around, period, roses, showing, vault,
+  bright, dim, herbal, heron, lender, museum, museum_around, period, pier, retired, roses, showing,
+  vault,
 }
 import ../rules/item { Item }
 import ../rules/register { Exhibition }
@@ -199,17 +201,22 @@ test "remedies that aren't tried for a backdated showing aren't said to be no us
 
 // Fills in the form for an object, in an exhibition of its own with the same dates.
 fn try_booking(item: Item, case: Str, first: Str, last: Str) -> BrowserTab {
-  var saved = lender([item])
+  tab = open_form(lender([item]), first, last)
+  tab.type("In exhibition", "New")
+  tab.type("Display case", case)
+  tab
+}
+
+// Opens the form for a register's first object, which can then join the exhibition "New".
+fn open_form(take saved: Register, first: Str, last: Str) -> BrowserTab {
   saved.exhibitions.push(Exhibition {
     id: ExhibitionId(9),
     title: "New",
     period: period(first, last),
   })
 
-  tab = open_with(saved, "/objects/{Int(item.id)}")
+  tab = open_with(saved, "/objects/{Int(saved.items[0].id)}")
   tab.click("Book a showing")
-  tab.type("In exhibition", "New")
-  tab.type("Display case", case)
   tab
 }
 
@@ -308,4 +315,66 @@ test "the lux to agree for a changed showing counts its past days, and not the d
   tab = open_menu_of_current_showing()
   tab.click("Change")
   expect agreed(tab) == "100 lux at most"
+}
+
+// The names of the cases that the form lists.
+fn cases_in(tab: BrowserTab) -> List<Text> {
+  texts(tab, "dialog select:has(option[value='7']) option")[1..].map(it => Text(it.cut(' ').0))
+}
+
+test "the form leaves out a case whose last day is before the showing's first" {
+  tab = open_form(retired(lender([heron()]), bright, "2027-01-31"), "2027-04-01", "2027-04-10")
+  expect cases_in(tab) == ["Bright", "Dim", "Unmeasured", "Pier", "Vault", "Bare", "Loft"]
+  tab.type("In exhibition", "New")
+  expect cases_in(tab) == ["Dim", "Unmeasured", "Pier", "Vault", "Bare", "Loft"]
+  tab.type("Last day", "2027-03-31")
+  expect cases_in(tab).has("Bright")
+  tab.click("Cancel")
+  tab.visit("/cases/1")
+  tab.click("Edit")
+  tab.type("Last day in use", "")
+  tab.click("Save")
+  tab.visit("/objects/1")
+  tab.click("Book a showing")
+  tab.type("In exhibition", "New")
+  expect cases_in(tab).has("Bright")
+}
+
+test "a past showing is recorded in a case that has since been retired" {
+  tab = open_form(retired(lender([heron()]), bright, "2027-01-31"), "2027-01-22", "2027-01-31")
+  tab.type("In exhibition", "New")
+  tab.type("Display case", "Bright · 100 lux")
+  tab.click("Book it")
+  tab.click("Confirm")
+  expect texts(tab, ".dose") == ["10,000 lx·h"]
+}
+
+test "a borrower's case is left out once its loan is over" {
+  lent = lender([heron([showing(pier, "2027-04-01", "2027-04-20")])])
+  tab = open_form(retired(lent, pier, "2027-04-20"), "2027-04-21", "2027-04-30")
+  tab.type("In exhibition", "New")
+  expect cases_in(tab) == ["Bright", "Dim", "Unmeasured", "Vault", "Bare", "Loft"]
+}
+
+test "the form asks for another case when the dates leave the chosen one out" {
+  tab = open_form(retired(lender([heron()]), bright, "2027-04-05"), "2027-04-05", "2027-04-10")
+  tab.type("In exhibition", "New")
+  tab.type("Display case", "Bright · 100 lux")
+  expect tab.is_enabled("Book it")
+  tab.type("First day", "2027-04-06")
+  expect tab.is_visible("Choose another case, since Bright isn't in use on those days.")
+  expect tab.value("Display case") == "" and tab.is_disabled("Book it")
+  tab.type("First day", "2027-04-05")
+  expect tab.value("Display case") == "1" and tab.is_enabled("Book it")
+  tab.type("First day", "2027-04-06")
+  tab.type("Display case", "Dim · 25 lux")
+  tab.click("Book it")
+  expect texts(tab, ".dose") == ["1,250 lx·h"]
+}
+
+test "the form asks for another case when another tab retires the chosen one" {
+  tab = try_in_bright_case([heron()], "Heron")
+  tab.store(:unsent, "register", json.encode(retired(museum([heron()]), bright, "2027-03-31")))
+  expect tab.is_visible("Choose another case, since Bright isn't in use on those days.")
+  expect tab.is_disabled("Book it")
 }
