@@ -378,3 +378,17 @@ test "the form asks for another case when another tab retires the chosen one" {
   expect tab.is_visible("Choose another case, since Bright isn't in use on those days.")
   expect tab.is_disabled("Book it")
 }
+
+test "a dimmer case is only offered if it's in use on all of the showing's days" {
+  (last_day, dimmer): (Str, List<Text>) =
+    each(("2027-05-10", ["Dimmer case: Dim"]), ("2027-05-09", []))
+  tab = open_form(retired(lender([heron()]), dim, last_day), "2027-04-01", "2027-05-10")
+  tab.type("In exhibition", "New")
+  tab.type("Display case", "Bright · 100 lux")
+  expect texts(tab, ".sum") == ["40 days · 400 h lit · 40,000 lx·h"] and tab.is_disabled("Book it")
+  shorter: List<Text> = [
+    "Take it off early: 1 Apr – 30 Apr 2027 (30 days)",
+    "Put it up later: 11 Apr – 10 May 2027 (30 days)",
+  ]
+  expect texts(tab, ".what") == shorter + dimmer
+}

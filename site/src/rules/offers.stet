@@ -30,10 +30,12 @@ pub fn can_book(register: Register, booking: Booking, today: Day) -> Bool {
   fits(register.lighting, item, booking.showing, today)
 }
 
-// Some run of a showing's days would fit, and its place opens on at least one of them.
+// Some run of a showing's days would fit while its case is in use, and its place opens on at least
+// one of them.
 spec fn has_part_that_fits(lighting: Lighting, item: Item, wanted: Showing, today: Day) -> Bool {
   are_apart(item.showings) and any run: Period {
     wanted.period.includes(run)
+      and lighting.is_in_use(wanted.case, run.last)
       and open_days(lighting.hours_in(wanted.case), run.first, run.last) > 0
       and can_add(lighting, item, wanted.during(run), today)
   }
@@ -41,13 +43,22 @@ spec fn has_part_that_fits(lighting: Lighting, item: Item, wanted: Showing, toda
 
 pub fn offers_for(register: Register, wanted: Booking, today: Day) -> List<Offer> {
   claim every offer in result { can_book(register, offer.booking, today) }
+  claim every offer in result {
+    showing = offer.booking.showing
+    register.lighting.is_in_use(showing.case, showing.period.first)
+      and (offer.remedy != :dimmer_case
+        or register.lighting.is_in_use(showing.case, showing.period.last))
+  }
+
   claim if wanted.showing.period.first >= today
       and register.item(wanted.item) is some(item)
       and has_part_that_fits(register.lighting, item, wanted.showing, today) {
     any offer in result { offer.remedy.is_shorter }
   }
 
-  found = ideas(register, wanted, today).filter(offer => can_book(register, offer.booking, today))
+  found = ideas(register, wanted, today).filter(
+    offer => has_its_case(register.lighting, offer) and can_book(register, offer.booking, today)
+  )
   if found.any(offer => offer.remedy.is_shorter) { return found }
 
   // Neither end of the showing can be kept, but there may be room between them.
@@ -56,16 +67,27 @@ pub fn offers_for(register: Register, wanted: Booking, today: Day) -> List<Offer
   found + [offer_of(:middle_part, item, showing)]
 }
 
-// The longest showing that fits, wherever it lies among the wanted days.
+// The form wouldn't take a later start in a case that's retired by then, and a dimmer case has to
+// last the whole showing.
+fn has_its_case(lighting: Lighting, offer: Offer) -> Bool {
+  Showing { case, period, .. } = offer.booking.showing
+  lighting.is_in_use(case, if offer.remedy == :dimmer_case { period.last } else { period.first })
+}
+
+// The longest showing that fits, wherever it lies among the wanted days when its case is in use.
 fn longest_anywhere(lighting: Lighting, item: Item, wanted: Showing, today: Day) -> Showing? {
-  claim if result is some(part) { fits(lighting, item, part, today) }
+  claim if result is some(part) {
+    fits(lighting, item, part, today) and lighting.is_in_use(part.case, part.period.last)
+  }
+
   claim if result is none and wanted.period.first >= today {
     not has_part_that_fits(lighting, item, wanted, today)
   }
 
   if wanted.period.first < today { return none }
 
-  part = wanted.during(try longest_run(lighting, item, wanted, none, today))
+  in_use = wanted.during(try lighting.days_in_use(wanted.case, wanted.period))
+  part = wanted.during(try longest_run(lighting, item, in_use, none, today))
   if fits(lighting, item, part, today) { part } else { none }
 }
 

@@ -1,6 +1,6 @@
 import ./fixtures {
-  bright, dim, herbal, heron, lender, loft, museum, pier, roses, showing, three_cases, three_places,
-  today, tulips, vault,
+  bright, dim, herbal, heron, lender, loft, museum, pier, retired, roses, showing, three_cases,
+  three_places, today, tulips, vault,
 }
 import ./hours { OpeningHours }
 import ./item { ItemId }
@@ -108,4 +108,30 @@ test "offers and companions leave the days of a journey free" {
     offer_of(:companion, back_in_time, wanted.showing),
     offer_of(:middle_part, between, showing(dim, "2027-04-03", "2027-04-27")),
   ]
+}
+
+test "a later start is only offered while its case is still in use" {
+  (last_day, remedies): (Str, List<Remedy>) = each(
+    ("2027-04-21", [Remedy.leave_early, :join_late, :dimmer_case]),
+    ("2027-04-20", [Remedy.leave_early, :dimmer_case]),
+  )
+  tired = heron([showing(bright, "2027-01-01", "2027-01-20")])
+  register = retired(museum([tired]), bright, last_day)
+  expect offers_for(register, Booking { item: tired.id, showing: april }, today)
+      .map(it => it.remedy)
+    == remedies
+}
+
+test "a run between a showing's ends is found among the days when its case is in use" {
+  busy = heron([showing(dim, "2027-04-01", "2027-04-02"), showing(dim, "2027-04-08", "2027-04-10")])
+  (last_day, offered): (Str, List<Showing>) = each(
+    ("2027-04-11", [showing(bright, "2027-04-11", "2027-04-30")]),
+    ("2027-04-10", [showing(bright, "2027-04-03", "2027-04-07")]),
+    ("2027-04-04", [showing(bright, "2027-04-03", "2027-04-04")]),
+    ("2027-04-02", []),
+  )
+  register = retired(museum([busy]), bright, last_day)
+  expect offers_for(register, Booking { item: busy.id, showing: april }, today)
+      .map(it => it.booking.showing)
+    == offered
 }
