@@ -2,7 +2,7 @@ import json
 import test_tabs { BrowserTab, css }
 import ../rules/fixtures {
   bright, dim, herbal, heron, lender, museum, museum_around, period, pier, retired, roses, showing,
-  vault,
+  unmeasured, vault,
 }
 import ../rules/item { Item }
 import ../rules/register { Exhibition }
@@ -391,4 +391,29 @@ test "a dimmer case is only offered if it's in use on all of the showing's days"
     "Put it up later: 11 Apr – 10 May 2027 (30 days)",
   ]
   expect texts(tab, ".what") == shorter + dimmer
+}
+
+test "a case with no reading is booked up to its last day, all of it assumed" {
+  tab = open_form(retired(lender([heron()]), unmeasured, "2027-03-31"), "2027-03-22", "2027-03-31")
+  tab.type("In exhibition", "New")
+  tab.type("Display case", "Unmeasured · 200 lux assumed")
+  expect texts(tab, ".sum") == ["10 days · 100 h lit · 20,000 lx·h · no reading for 10 days"]
+  expect texts(tab, ".forecast > .warning").is_empty()
+  tab.click("Book it")
+  tab.click("Overview")
+  expect texts(tab, ".attention small")
+    == ["Unmeasured has no reading for 10 days of its showing, so that light is assumed."]
+}
+
+test "the days after a case's last don't let a showing fit by counting as dark" {
+  (case, sum) = each(
+    (bright, "40 days · 400 h lit · 40,000 lx·h"),
+    (unmeasured, "40 days · 400 h lit · 80,000 lx·h · no reading for 40 days"),
+  )
+  tab = open_form(retired(lender([heron()]), case, "2027-04-01"), "2027-04-01", "2027-05-10")
+  tab.type("In exhibition", "New")
+  tab.type("Display case", "{Int(case)}")
+  expect texts(tab, ".sum") == [sum] and tab.is_disabled("Book it")
+  expect texts(tab, ".forecast > .warning")
+    == ["This runs past its case's last day in use, and that light is still counted."]
 }

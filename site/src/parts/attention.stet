@@ -31,7 +31,7 @@ view Line(item: Item, concern: Concern) {
   <li class.grave={concern is not :unmeasured(_, _)}>
     <ItemName item={item} detail={explain(item, concern)}/>
     match concern {
-      :misfit(showing, _) => <FindRemedy booking={Booking { item: item.id, showing }}/>
+      :misfit(showing, _) | :outlasts_case(showing) => <FindRemedy booking={Booking { item: item.id, showing }}/>
       :short_journey(journey) => <FindRemedy
         booking={Booking { item: item.id, showing: journey.to }}
       />
@@ -55,6 +55,9 @@ fn explain(object: Item, concern: Concern) -> Text {
     :overexposed(standing) =>
       "Past showings have left {words.part(object, standing)} {words.excess(standing)}."
     :short_journey(journey) => words.shortfall(desk.register, journey)
+    :outlasts_case(showing) => {
+      "Its showing in {desk.register.exhibition_title(showing.exhibition)} runs past the last day in use of {desk.register.case_name(showing.case)}, and that light is still counted."
+    }
     :unmeasured(showing, days) => {
       "{desk.register.case_name(showing.case)} has no reading for {days.with_noun("day", "days")} of its showing, so that light is assumed."
     }

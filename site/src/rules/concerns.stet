@@ -11,11 +11,19 @@ pub type Concern =
   | misfit(Showing, Standing)  // A booking that no longer fits.
   | overexposed(Standing)      // An excess that has already been received.
   | short_journey(Journey)
+  | outlasts_case(Showing)     // A showing that hasn't ended, and runs past its case's last day.
   | unmeasured(showing: Showing, days: Int)  // A showing that hasn't ended, and lacks readings.
 
+// A case needs no readings after its last day.
 spec fn lacks_readings(lighting: Lighting, showing: Showing, today: Day) -> Bool {
   showing.period.last >= today and any day in showing.period.first..=showing.period.last {
-    lighting.is_unmeasured(showing.case, day)
+    lighting.is_in_use(showing.case, day) and lighting.is_unmeasured(showing.case, day)
+  }
+}
+
+spec fn outlasts_its_case(lighting: Lighting, showing: Showing, today: Day) -> Bool {
+  showing.period.last >= today and any day in showing.period.first..=showing.period.last {
+    not lighting.is_in_use(showing.case, day)
   }
 }
 
@@ -38,12 +46,19 @@ pub fn concerns_about(lighting: Lighting, item: Item, now: Standing, today: Day)
     }
   }
 
+  claim every showing: Showing {
+    result.has(:outlasts_case(showing))
+      == (item.showings.has(showing) and outlasts_its_case(lighting, showing, today))
+  }
+
   var found = if now.is_over() { misfits(lighting, item, today) } else { [] }
   if now.is_over() and found.is_empty() { found.push(:overexposed(now)) }
   found += short_journeys(lighting, item.showings, today).map(it => Concern.short_journey(it))
   for showing in item.showings {
     if showing.period.last < today { continue }
-    days = lighting.unmeasured_days(showing.case, showing.period)
+    if not lighting.is_in_use(showing.case, showing.period.last) { found.push(:outlasts_case(showing)) }
+    in_use = lighting.days_in_use(showing.case, showing.period) else continue
+    days = lighting.unmeasured_days(showing.case, in_use)
     prove (days > 0) == lacks_readings(lighting, showing, today)
     if days > 0 { found.push(:unmeasured(showing, days)) }
   }

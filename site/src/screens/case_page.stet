@@ -65,6 +65,9 @@ view Details(case: Case) {
     <BrightnessChart case={case} showings={@bookings.map(it => it.showing)}/>
     <small class="muted">
       "Hatched days have no reading, and count as {desk.register.lighting.assumed_lux(case).with_commas()} lux."
+      if @bookings.any(it => not case.is_in_use(it.showing.period.last)) {
+        " Showings still count their light after its last day."
+      }
     </small>
   </div>
   <section class="readings">

@@ -1,6 +1,6 @@
 import test_tabs { css, open_tab, wait }
 import ../rules/fixtures {
-  bright, dim, herbal, heron, lender, museum, roses, showing, unmeasured, vault,
+  bright, dim, herbal, heron, lender, museum, retired, roses, showing, unmeasured, vault,
 }
 import ../visits { open_with, texts }
 
@@ -104,4 +104,40 @@ test "the timeline names its first and last years where there's room" {
   // On a phone, 2030 is too near the end for another year to follow it.
   tab.resize(360, 740)
   expect tab.is_visible(css(".first-year span")) and not tab.is_visible(css(".last-year span"))
+}
+
+const outlasts = "Its showing in Show 1 runs past the last day in use of Unmeasured, and that light is still counted."
+
+test "a showing past its case's last day is flagged, and only the days in use need a reading" {
+  (last_day, notices, buttons): (Str, List<Text>, List<Text>) = each(
+    (
+      "2027-03-31",
+      ["Unmeasured has no reading for 10 days of its showing, so that light is assumed."],
+      ["Add a reading"],
+    ),
+    (
+      "2027-03-30",
+      [outlasts, "Unmeasured has no reading for 9 days of its showing, so that light is assumed."],
+      ["Find a remedy", "Add a reading"],
+    ),
+    ("2027-03-21", [outlasts], ["Find a remedy"]),
+  )
+  booked = lender([heron([showing(unmeasured, "2027-03-22", "2027-03-31")])])
+  tab = open_with(retired(booked, unmeasured, last_day), "/")
+  expect texts(tab, ".attention small") == notices and texts(tab, ".attention button") == buttons
+  tab.visit("/objects/1")
+  expect texts(tab, ".dose, .dose + .warning") == ["20,000 lx·h", "10 days assumed"]
+}
+
+test "an object that's on show in a retired case is moved from today, and keeps its past light" {
+  on_show = lender([heron([showing(bright, "2027-02-19", "2027-03-10")])])
+  tab = open_with(retired(on_show, bright, "2027-02-20"), "/")
+  tab.click("Find a remedy")
+  expect tab.is_visible("Choose another case, since Bright isn't in use on those days.")
+  tab.type("Display case", "Dim · 25 lux")
+  tab.click("Save")
+  expect texts(tab, ".attention li").is_empty()
+  tab.visit("/cases/1")
+  expect texts(tab, ".dose") == ["10,000 lx·h"]
+  expect tab.has_text(css("main"), "Showings still count their light after its last day.")
 }
