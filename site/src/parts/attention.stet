@@ -31,7 +31,9 @@ view Line(item: Item, concern: Concern) {
   <li class.grave={concern is not :unmeasured(_, _)}>
     <ItemName item={item} detail={explain(item, concern)}/>
     match concern {
-      :misfit(showing, _) | :outlasts_case(showing) => <FindRemedy booking={Booking { item: item.id, showing }}/>
+      :misfit(showing, _) | :outlasts_case(showing) => <FindRemedy
+        booking={Booking { item: item.id, showing }}
+      />
       :short_journey(journey) => <FindRemedy
         booking={Booking { item: item.id, showing: journey.to }}
       />

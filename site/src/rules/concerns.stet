@@ -11,7 +11,7 @@ pub type Concern =
   | misfit(Showing, Standing)  // A booking that no longer fits.
   | overexposed(Standing)      // An excess that has already been received.
   | short_journey(Journey)
-  | outlasts_case(Showing)     // A showing that hasn't ended, and runs past its case's last day.
+  | outlasts_case(Showing)  // A showing that hasn't ended, and runs past its case's last day.
   | unmeasured(showing: Showing, days: Int)  // A showing that hasn't ended, and lacks readings.
 
 // A case needs no readings after its last day.
@@ -56,7 +56,10 @@ pub fn concerns_about(lighting: Lighting, item: Item, now: Standing, today: Day)
   found += short_journeys(lighting, item.showings, today).map(it => Concern.short_journey(it))
   for showing in item.showings {
     if showing.period.last < today { continue }
-    if not lighting.is_in_use(showing.case, showing.period.last) { found.push(:outlasts_case(showing)) }
+    if not lighting.is_in_use(showing.case, showing.period.last) {
+      found.push(:outlasts_case(showing))
+    }
+
     in_use = lighting.days_in_use(showing.case, showing.period) else continue
     days = lighting.unmeasured_days(showing.case, in_use)
     prove (days > 0) == lacks_readings(lighting, showing, today)

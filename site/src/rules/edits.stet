@@ -69,14 +69,39 @@ fn put<T>(edit list: List<T>, take value: T, is_replaced: fn(T) -> Bool) {
   if list.find_where(is_replaced) is some(at) { list[at] = value } else { list.push(value) }
 }
 
-pub fn save_case(edit draft: Register, id: CaseId, name: Str, gallery: Str, place: Place, last_day: Day?) {
+pub fn save_case(
+  edit draft: Register,
+  id: CaseId,
+  name: Str,
+  gallery: Str,
+  place: Place,
+  last_day: Day?,
+) {
   claim every i, it in (old draft).lighting.cases {
     draft.lighting.cases[i].id == it.id and draft.lighting.cases[i].readings == it.readings
   }
 
+  claim if succeeds {
+    draft.lighting.case(id) is some(case) and case.last_day == last_day
+  }
+
+  // The harm that must never happen: retiring a case takes light off an object's record.
+  claim draft.items == (old draft).items
+  claim if (old draft).lighting.case(id) is some(was) and was.place == place {
+    every lit: CaseId {
+      every day: Int {
+        draft.lighting.dose_on(lit, day) == (old draft).lighting.dose_on(lit, day)
+      }
+    }
+  }
+
   if not draft.lighting.has_place(place) { fail changed_elsewhere }
   readings = copy (draft.lighting.case(id)?.readings else [])
-  put(edit draft.lighting.cases, Case { id, name, gallery, readings, place, last_day }, it => it.id == id)
+  put(
+    edit draft.lighting.cases,
+    Case { id, name, gallery, readings, place, last_day },
+    it => it.id == id,
+  )
 }
 
 pub fn remove_case(edit draft: Register, id: CaseId) {

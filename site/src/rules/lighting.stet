@@ -32,8 +32,8 @@ pub data Case is Json {
   gallery: Text = "",
   readings: List<Reading> = [],
   place: Place = none,
-  // The case is retired after this day. A showing that runs on past it still counts its light, since
-  // no reading says that its object is in the dark.
+  // The case is retired after this day. A showing that runs on past it still counts its light,
+  // since no reading says that its object is in the dark.
   last_day: Day? = none,
 }
 
@@ -142,7 +142,11 @@ pub fn Lighting.has_place(self, place: Place) -> Bool { place is none or @venue(
 pub fn Lighting.place_of(self, id: CaseId) -> Place { (try @case(id)).place }
 
 // A case that the register doesn't know has no last day.
-pub fn Lighting.is_in_use(self, id: CaseId, day: Int) -> Bool { @case(id)?.is_in_use(day) else true }
+pub fn Lighting.is_in_use(self, id: CaseId, day: Int) -> Bool {
+  claim result == not (@case(id) is some(case) and case.last_day is some(last) and last < day)
+
+  @case(id)?.is_in_use(day) else true
+}
 
 // The part of a period that's over before a case is retired.
 pub fn Lighting.days_in_use(self, id: CaseId, period: Period) -> Period? {
