@@ -415,5 +415,5 @@ test "the days after a case's last don't let a showing fit by counting as dark" 
   tab.type("Display case", "{Int(case)}")
   expect texts(tab, ".sum") == [sum] and tab.is_disabled("Book it")
   expect texts(tab, ".forecast > .warning")
-    == ["This runs past its case's last day in use, and that light is still counted."]
+    == ["This runs past its case's last day in use, 1 Apr 2027, and that light is still counted."]
 }

@@ -21,9 +21,9 @@ pub view ForecastPanel(forecast: Forecast, on.choose: Booking) {
   <div class="stack forecast" tabindex="-1">
     <p class="alert verdict {@tone}" role="status">{verdict(forecast)}</p>
     <p class="sum muted">{reckoning(forecast)}</p>
-    if not desk.register.lighting.is_in_use(forecast.showing.case, forecast.showing.period.last) {
+    if desk.register.lighting.case(forecast.showing.case)?.last_day is some(last) and last < forecast.showing.period.last {
       <p class="warning">
-        "This runs past its case's last day in use, and that light is still counted."
+        "This runs past its case's last day in use, {words.day(last)}, and that light is still counted."
       </p>
     }
     if forecast.lux_to_agree is some(lux) {
