@@ -21,7 +21,8 @@ pub view ForecastPanel(forecast: Forecast, on.choose: Booking) {
   <div class="stack forecast" tabindex="-1">
     <p class="alert verdict {@tone}" role="status">{verdict(forecast)}</p>
     <p class="sum muted">{reckoning(forecast)}</p>
-    if desk.register.lighting.case(forecast.showing.case)?.last_day is some(last) and last < forecast.showing.period.last {
+    if desk.register.lighting.case(forecast.showing.case)?.last_day is some(last)
+        and last < forecast.showing.period.last {
       <p class="warning">
         "This runs past its case's last day in use, {words.day(last)}, and that light is still counted."
       </p>
