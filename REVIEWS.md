@@ -75,3 +75,79 @@ The first four follow from the open question in README.md, which still needs an 
 - 520 objects over 30 years, in 60 cases with monthly readings. The overview took 8 seconds, and a
   review of 230 objects took 6.
 - A backup, Undo and Redo in one tab with full storage, and Escape from a review.
+
+## 8 January 2027, a second review, at 667b4ac
+
+I drove the built page in Chromium, and looked where the review above didn't. Its two bugs haven't
+been fixed since. The date, the hours, Wall and Dim are as they are there, but the readings begin
+in 2000.
+
+### Bugs
+
+**1. A long closure makes an object that has no light left "Available", and ready to go on show.**
+
+- Input: Heron and Egret are each allowed 60,000 lx·h in 4 years, and were shown in Wall from
+  1 October 2026. Heron stayed until 29 November, which took all of its allowance. Egret stayed until
+  19 December, and is 20,000 lx·h over. Add special days of 0 hours, "Closed for winter", for
+  1 February to 30 April. Look at Objects, with its usual showing of 12 weeks at 50 lux.
+- Right answer: "Can go on show" stays at 1 October 2030 for Heron and 21 October 2030 for Egret, as
+  it is without the closure. SPEC.md has the page decide when an object can go on show again, and
+  neither can be lit for a single day before October 2030. Twelve weeks in a closed museum aren't a
+  showing, and the shorter showings and the lux to agree already leave out one with no open day.
+- What it did: both "Can go on show" on 1 Feb 2027, the closure's first day, with no word of why.
+  With the closure from 1 January, both say "Today", Egret beside "Over allowance". Heron is then
+  "Available" at 100%, and the overview counts none as resting.
+- Booking Heron from 1 May, when the museum reopens, is rightly refused, with "even 1 lux is too
+  much". So nothing is overexposed, but a curator who plans from the list is misled by over three
+  years. It takes a closure as long as the showing, such as a winter season or building work.
+  README.md's proved sentence on "Can go on show" holds, since a showing with no open day meets it.
+
+**2. The overview freezes for minutes, at every visit, once a book with many openings is over.**
+
+- Input: the book of 180 openings from bug 2 above. Give Dim a new reading of 110 lux, measured on
+  2 December 2026, which leaves the last opening 1,000 lx·h over. Confirm it, and click Overview.
+- Right answer: the overview and its one flag, within seconds. It takes 2 seconds before that
+  reading, and the review finds the same excess in under 2.
+- What it did: the flag was right, but the tab was frozen for 162 seconds, and for 160 more after
+  going to Cases and back. Opening the site takes as long, since the overview is its first screen, and
+  the book's own page took 121 seconds. With 120 openings each took about 30 seconds, and with 60, 2.5.
+- No booking form is open here, so this isn't the freeze above. The excess has been received, so the
+  curator can't plan it away, and it's flagged until December 2031.
+
+### More on bug 1 of the review above
+
+A save fails in the first tab, room is freed, and the second tab saves a new case. The first tab never
+shows that case, and its own later edits still aren't saved, though its warning stays up. If it then
+empties the register and presses Undo, the register comes back without the second tab's case, and
+the second tab's Undo is off. So a fix should be tried on replacing the register too.
+
+### For the owner to decide
+
+1. **Postponing an exhibition cancels part of a rotation, unless its length stays the same to the
+   day.** It runs from 1 April to 30 June, with Heron until 15 May and Egret after. Move it to 1 July
+   to 30 September, which is one day longer. Heron's showing goes, and Egret gets all 92 days. That's
+   README.md's rule, and the review lists both, but it's headed "Every span that it changes stays
+   within its allowance".
+2. **A case that has never been measured is offered as a "Dimmer case".** For a showing that's too
+   much at 300 lux, the form offers "Dimmer case: Bare" on the strength of the assumed 200. The offer
+   doesn't say that it has no reading, though the form does once it's chosen.
+3. **Objects with the same title can't be told apart in a review or an offer.** Two called "Untitled",
+   with different accession numbers, are both "Untitled" in the review of a reading that puts just one
+   over. Two such companions are both "Rested companion: Untitled".
+4. **A backup with a misspelled key can restore with no warning.** With "showings" edited to
+   "showing", it's offered as "a backup of 1 object", and isn't called damaged.
+
+### What else I tried, and found right
+
+- Restoring the same backup twice, after 15 seconds in the file chooser, and with a byte order mark.
+  One that's cut short, doubled, empty or names an unknown case is refused.
+- Killing the browser just after a save, a failed save left overnight, and saving again in one tab
+  once there's room.
+- A double click on Save where "Shorten and save" then appears under the pointer, and Enter pressed
+  again and again. Neither skips the review.
+- Time zones 25 hours apart, extending past the year 9999, control characters in a title, and weeks or
+  lux for "Can go on show" that aren't valid.
+- Moving a showing that's under way to another case, with the correction of past days turned on and
+  off again, and canceling the only row on a table's last page.
+- 500 companions with spans of 100 years, and 300 special days. The overview took 2 seconds, and offers
+  for a showing until 2099 took 9. Shortening a book's 60 coming showings took under a second.
