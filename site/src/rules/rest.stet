@@ -117,6 +117,16 @@ pub fn next_showing_at(
   none
 }
 
+// The harm that must never happen: a closure makes a trial look gentler, and a spent object ready.
+// `closed` has all the hours that `open` has, and any more special days or weeks of 0 hours.
+pub proof fn no_closure_dims_a_trial(open: Lighting, closed: Lighting, trial: Trial, day: Day) {
+  require closed.hours.first_week == open.hours.first_week
+  require closed.hours.timetables.filter(it => it.week.any(hours => hours > 0))
+    == open.hours.timetables.filter(it => it.week.any(hours => hours > 0))
+  require every it in open.hours.special_days { closed.hours.special_days.has(it) }
+  claim trial.dose_on(closed, day) >= trial.dose_on(open, day)
+}
+
 // From this day the object is fully rested, and every week has the same hours.
 spec fn is_settled(lighting: Lighting, item: Item, opening: OpeningId?, from: Int) -> Bool {
   lighting.hours.is_settled(from) and every surface in item.surfaces() {

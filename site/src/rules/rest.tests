@@ -1,7 +1,7 @@
 import ./fixtures {
   bright, day, herbal, heron, roses, showing, three_cases, three_places, today, tulips, vault,
 }
-import ./hours { OpeningHours, Timetable }
+import ./hours { Hours, OpeningHours, SpecialDays, Timetable }
 import ./item { Showing }
 import ./offers { fits }
 import ./allowance
@@ -93,4 +93,61 @@ test "an object whose loan has ended is still on its way, unless it has been sho
   loan = showing(vault, "2027-02-20", "2027-02-27")
   expect next_week([loan]) == day("2027-03-03")
   expect next_week([loan, showing(bright, "2027-02-28", "2027-02-28")]) == today
+}
+
+// Hours that begin some days from today, either as the new weekly hours or as special days.
+data Spell { ahead: u8, days: u8, hours: u8, is_weekly: Bool }
+
+const spell_hours: List<Hours> = [0, 0, 6, 14]
+
+fn Spell.lit(self) -> Hours { spell_hours[@hours % 4] }
+
+fn Spell.period(self) -> Period {
+  Period { first: today + @ahead % 60, last: today + @ahead % 60 + @days % 40 }
+}
+
+// The hours that a trial meets on a day, at a museum that begins with 10 and never has a day off.
+fn imagined_hours(spells: [Spell], on: Int) -> Hours {
+  weekly = spells.filter(it => it.is_weekly and it.lit() > 0 and it.period().first <= on)
+  usual: Hours = weekly.max_by(it => it.period().first)?.lit() else 10
+  longer = spells.filter(it => not it.is_weekly and it.period().has(on) and it.lit() > usual)
+  longer.map(it => it.lit()).max() else usual
+}
+
+test "the date is the first that would fit with no closure, and can really be booked" (
+  spells: [Spell; 4],
+  ago: u8,
+  shown: u8,
+) {
+  var real = three_cases(), imagined = three_cases()
+  for id, it in spells {
+    if it.is_weekly {
+      real.hours.timetables.push(Timetable {
+        from: it.period().first,
+        week: List.filled(7, it.lit()),
+      })
+    } else {
+      real.hours.special_days.push(SpecialDays {
+        id,
+        reason: "",
+        period: it.period(),
+        hours: it.lit(),
+      })
+    }
+  }
+
+  for from in today..today + 120 {
+    hours = imagined_hours(spells, from)
+    imagined.hours.timetables.push(Timetable { from, week: List.filled(7, hours) })
+  }
+
+  // Its old light begins to leave the span while the hours are changing.
+  item = heron([in_bright_case(today - 366 + ago % 60, 12 + shown % 20)])
+  first =
+    next_showing(real, item, fortnight, today)?.day else panic("a fortnight fits after a rest")
+  expect fits(real, item, in_bright_case(first, 14), today)
+  expect fits(imagined, item, in_bright_case(first, 14), today)
+  for earlier in today..first {
+    expect not fits(imagined, item, in_bright_case(earlier, 14), today)
+  }
 }
