@@ -71,6 +71,31 @@ pub fn OpeningHours.during(self, period: Period) -> Hundredths {
   Hundredths.units(period.sum(day => @on(day).units))
 }
 
+fn ever_opens(week: Week) -> Bool { week.any(hours => hours > 0) }
+
+// The weekly hours alone, as if the place never closed for a whole week. The hours before such a
+// closure carry on, or if there are none, the first ones after it begin sooner.
+pub fn OpeningHours.usual(self) -> OpeningHours {
+  claim result.special_days.is_empty()
+  claim result.timetables == @timetables.filter(it => it.week.any(hours => hours > 0))
+  claim if ever_opens(@first_week) { result.first_week == @first_week }
+
+  // No closed week is left, unless the place never opens.
+  claim ever_opens(result.first_week) or result.timetables.is_empty()
+
+  timetables = @timetables.filter(it => ever_opens(it.week))
+  if not ever_opens(@first_week) and timetables.min_by(it => it.from) is some(earliest) {
+    return OpeningHours { first_week: earliest.week, timetables }
+  }
+
+  OpeningHours { first_week: @first_week, timetables }
+}
+
+// Passing over the closed weeks changes no other.
+pub proof fn open_weeks_are_usual(hours: OpeningHours, day: Int) {
+  claim if ever_opens(hours.week_on(day)) { hours.usual().week_on(day) == hours.week_on(day) }
+}
+
 // By this day every timetable has begun, and all the special days are over.
 pub spec fn OpeningHours.is_settled(self, day: Int) -> Bool {
   (every it in @timetables { it.from <= day })

@@ -1,12 +1,13 @@
 // Works out when an object can go on show again.
 import ./calendar { Day, Period, earliest_day, latest_day }
-import ./exposure { extent, light_between }
-import ./hours { weeks_repeat }
+import ./exposure { dose_of, extent, light_between }
+import ./hours { open_weeks_are_usual, weeks_repeat }
 import ./item { Item, OpeningId, Showing, Surface }
 import ./journeys { is_in_reach }
 import ./ledger { Ledger }
 import ./lighting { AssumedLux, Lighting }
-import ./room { Room, bears, has_room, only_its_own_days_count }
+import ./objections { can_add }
+import ./room { Room, bears, has_room, only_its_own_days_count, the_check_agrees }
 
 part proofs/rest
 
@@ -35,8 +36,10 @@ pub spec fn Trial.can_begin(
     and is_in_reach(lighting, item.showings, none, period, today)
 }
 
+// A trial meets no closure, so only a day that's longer than usual differs from its week.
 spec fn Trial.dose_on(self, lighting: Lighting, day: Int) -> Int {
-  if earliest_day <= day <= latest_day { @lux * lighting.hours.on(day).units } else { 0 }
+  if day < earliest_day or day > latest_day { return 0 }
+  @lux * max(lighting.hours.usual().on(day).units, lighting.hours.on(day).units)
 }
 
 // For a book, this is the opening that could be shown soonest, or the first in its list if several
@@ -83,6 +86,7 @@ pub fn next_showing_at(
 
   room = Room(lighting, item, opening, none, today)
   horizon = settled_from(lighting, item, opening, today)
+  usual = lighting.hours.usual()
 
   // This is the light that a showing would get if it began today and never ended.
   var lamp = Ledger(today), worst_end: Int = today
@@ -94,7 +98,8 @@ pub fn next_showing_at(
 
     period = try Period.between(first, first + trial.days() - 1)
     while lamp.end() <= period.last {
-      lamp.enter_next_day(trial.lux * lighting.hours.on(lamp.end()).units)
+      hours = max(usual.on(lamp.end()).units, lighting.hours.on(lamp.end()).units)
+      lamp.enter_next_day(trial.lux * hours)
     }
 
     proof only_its_own_days_count(
@@ -125,6 +130,43 @@ pub proof fn no_closure_dims_a_trial(open: Lighting, closed: Lighting, trial: Tr
     == open.hours.timetables.filter(it => it.week.any(hours => hours > 0))
   require every it in open.hours.special_days { closed.hours.special_days.has(it) }
   claim trial.dose_on(closed, day) >= trial.dose_on(open, day)
+
+  open_weeks_are_usual(open.hours, day)
+  prove closed.hours.usual() == open.hours.usual()
+  prove open.hours.on(day) <= open.hours.usual().on(day)
+    or open.hours.on(day) <= closed.hours.on(day)
+}
+
+// Whatever the real hours are, a showing at the trial's length and lux can be booked on its date.
+pub proof fn a_trial_can_be_booked(
+  lighting: Lighting,
+  item: Item,
+  trial: Trial,
+  showing: Showing,
+  today: Day,
+) {
+  require showing.period.first >= today and showing.period.days() == 7 * trial.weeks
+  require lighting.place_of(showing.case) is none
+  require every day in showing.period.first..=showing.period.last {
+    lighting.lux_on(showing.case, day) <= trial.lux
+  }
+
+  require trial.can_begin(lighting, item, showing.opening, showing.period.first, today)
+  claim can_add(lighting, item, showing, today)
+
+  prove every day in showing.period.first..=showing.period.last {
+    0 <= dose_of(lighting, showing, day) <= trial.dose_on(lighting, day)
+  }
+
+  less_light_has_room(
+    lighting,
+    item,
+    showing.opening,
+    showing.period,
+    day => dose_of(lighting, showing, day),
+    day => trial.dose_on(lighting, day),
+  )
+  the_check_agrees(lighting, item, showing, today)
 }
 
 // From this day the object is fully rested, and every week has the same hours.

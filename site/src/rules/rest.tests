@@ -95,6 +95,21 @@ test "an object whose loan has ended is still on its way, unless it has been sho
   expect next_week([loan, showing(bright, "2027-02-28", "2027-02-28")]) == today
 }
 
+test "a museum that has yet to open is taken to have the first hours that it will have" {
+  var lighting = three_places()
+  lighting.hours = OpeningHours {
+    ..OpeningHours.daily(0),
+    timetables: [
+      Timetable { from: day("2029-01-01"), week: List.filled(7, 1) },
+      Timetable { from: day("2027-06-01"), week: List.filled(7, 10) },
+    ],
+  }
+
+  // The loan took all of its light, at 600 lux hours a day.
+  spent = heron([showing(vault, "2027-01-01", "2027-02-19")])
+  expect next_showing(lighting, spent, fortnight, today)?.day == day("2028-01-12")
+}
+
 // Hours that begin some days from today, either as the new weekly hours or as special days.
 data Spell { ahead: u8, days: u8, hours: u8, is_weekly: Bool }
 

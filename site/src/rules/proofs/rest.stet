@@ -1,4 +1,4 @@
-// Why the search for the next showing may stop where it does.
+// Why the search for the next showing may stop where it does, and why its date suits real hours.
 part of rest
 
 // Once things are settled and each day of the week has been tried, no later day will do.
@@ -79,5 +79,25 @@ proof fn weeks_give_the_same_light(lighting: Lighting, trial: Trial, from: Int, 
   if from < to {
     weeks_give_the_same_light(lighting, trial, from, to - 1)
     weeks_repeat(lighting.hours, to - 1)
+    weeks_repeat(lighting.hours.usual(), to - 1)
+  }
+}
+
+proof fn less_light_has_room(
+  lighting: Lighting,
+  item: Item,
+  opening: OpeningId?,
+  period: Period,
+  less: fn(Int) -> Int,
+  more: fn(Int) -> Int,
+) {
+  require every day in period.first..=period.last { 0 <= less(day) <= more(day) }
+  require has_room(lighting, item, opening, period, more)
+  claim has_room(lighting, item, opening, period, less)
+
+  prove every first in period.first..=period.last {
+    every last in period.first..=period.last {
+      0 <= range_list(first, last + 1).sum(less) <= range_list(first, last + 1).sum(more)
+    }
   }
 }
