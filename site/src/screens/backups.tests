@@ -250,3 +250,65 @@ test "no backup is given while the save is damaged, even if this tab hasn't hear
   tab.click("Backups")
   expect tab.is_enabled("Download a backup")
 }
+
+fn empty_the_register(tab: BrowserTab) {
+  tab.click("Backups")
+  tab.click("Empty the register")
+  tab.click("Replace it")
+}
+
+// The first tab has a drawer that it couldn't save, and a second has then saved Bright at 300 lux.
+fn open_overtaken() -> BrowserTab {
+  tab = open_with(museum([]), "/")
+  second = open_tab("/cases/1")
+  tab.set_storage_full(true)
+  add_a_drawer(tab)
+  expect tab.is_enabled("Undo")
+  expect not tab.has_text(css(".alert"), "Another tab has saved since")
+  tab.set_storage_full(false)
+  second.click("Options for the reading of 1 Jan 2020")
+  second.click("Correct")
+  second.type("Brightness in lux", "300")
+  second.click("Save")
+  tab
+}
+
+fn brightness_after_a_reload(tab: BrowserTab) -> Text {
+  tab.reload()
+  tab.visit("/cases/1")
+  texts(tab, "hgroup p").join("")
+}
+
+test "another tab's save turns off Undo after a failed save, which can still be downloaded" {
+  set_time_limit(120s)
+  tab = open_overtaken()
+  expect tab.is_disabled("Undo") and tab.is_disabled("Redo")
+  expect tab.has_text(css(".alert"), "Another tab has saved since")
+  tab.click("Download a backup now.")
+  tab.click("Download a backup")
+  expect json.decode<Register>(tab.downloads()[0].text()).lighting.cases.map(it => it.name)
+    == ["Bright", "Dim", "Unmeasured", "Drawer"]
+  expect brightness_after_a_reload(tab) == "300 lux today"
+}
+
+test "undoing a replacement brings back what another tab stored after a failed save" {
+  set_time_limit(120s)
+  tab = open_overtaken()
+  empty_the_register(tab)
+  expect texts(tab, ".alert").is_empty()
+  tab.click("Undo")
+  expect tab.is_disabled("Undo")
+  expect brightness_after_a_reload(tab) == "300 lux today"
+}
+
+test "undoing a replacement keeps the unsaved changes, if no other tab has saved" {
+  tab = open_with(museum([]), "/")
+  tab.set_storage_full(true)
+  add_a_drawer(tab)
+  tab.set_storage_full(false)
+  empty_the_register(tab)
+  tab.click("Undo")
+  tab.reload()
+  tab.click("Cases")
+  expect texts(tab, "tbody a").has("Drawer")
+}
