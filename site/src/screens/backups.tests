@@ -312,3 +312,53 @@ test "undoing a replacement keeps the unsaved changes, if no other tab has saved
   tab.click("Cases")
   expect texts(tab, "tbody a").has("Drawer")
 }
+
+type Step = change | replace | undo | redo
+
+fn Step.take_in(self, tab: BrowserTab) {
+  match self {
+    :change => add_a_drawer(tab)
+    :replace => empty_the_register(tab)
+    :undo => if tab.is_enabled("Undo") { tab.click("Undo") }
+    :redo => if tab.is_enabled("Redo") { tab.click("Redo") }
+  }
+}
+
+test "whatever this tab failed to save or does next, Undo stops at what another tab has saved" {
+  set_time_limit(120s)
+  tab = open_with(museum([]), "/cases")
+  for step in [Step.change, :change, :undo] { step.take_in(tab) }
+  tab.set_storage_full(true)
+  each(Step.all).take_in(tab)
+
+  theirs = json.encode(museum([heron()]))
+  (is_heard, has_room) = each((true, true), (false, true), (false, false))
+  tab.store(:unsent, "register", theirs, is_heard: is_heard)
+  if is_heard { expect tab.is_disabled("Undo") and tab.is_disabled("Redo") }
+  tab.set_storage_full(not has_room)
+  next = each(Step.all)
+  next.take_in(tab)
+  expect tab.has_text(css("main"), "Another tab has saved since") == (next != :replace)
+
+  // Only a replacement, which asks first, may save over it.
+  tab.set_storage_full(false)
+  for step in [Step.redo, :undo, :undo, :undo, :redo, :undo] {
+    expect next == :replace or tab.stored(:unsent, "register") == theirs
+    step.take_in(tab)
+  }
+
+  expect tab.stored(:unsent, "register") == theirs and tab.is_disabled("Undo")
+}
+
+test "a save that's damaged after a failed one is kept from Undo, and set aside when it's replaced" {
+  tab = open_with(museum([]), "/")
+  tab.set_storage_full(true)
+  add_a_drawer(tab)
+  tab.set_storage_full(false)
+  tab.store(:unsent, "register", "not JSON", is_heard: each(true, false))
+  Step.undo.take_in(tab)
+  expect tab.stored(:unsent, "register") == "not JSON"
+  empty_the_register(tab)
+  expect tab.stored(:unsent, "register.unread") == "not JSON"
+  expect texts(tab, ".alert").is_empty() and tab.is_disabled("Undo")
+}
