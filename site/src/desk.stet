@@ -29,7 +29,15 @@ live saved = storage.slot(
   on.outside_change: @history.clear(),
 )
 
+// A slot with an unsaved change takes no notice of other tabs, so the page has to. `failed` has the
+// text that was stored at the time, and it's `overtaken` once another tab has saved since.
+type LastSave = succeeded | failed(stored: Text?) | overtaken
+
+var last_save = LastSave.succeeded
+live other_tabs = storage.watch(storage_key, on.outside_change: check_other_tabs())
+
 pub live has_failed = @saved.has_failed
+pub live is_overtaken = @last_save == :overtaken
 pub live is_unreadable = @saved.is_unreadable
 pub live is_first_visit = @saved.found is none and not @is_unreadable
 
@@ -51,6 +59,19 @@ fn check_the_date() {
   day = current_day()
   if day != @today { @history.clear() }
   @today = day
+}
+
+fn stored_text() -> Text? { Storage.get(:unsent, storage_key) }
+
+fn check_other_tabs() {
+  if @last_save is :failed(stored) and stored != stored_text() {
+    @last_save = :overtaken
+    @history.clear()
+  }
+}
+
+fn note_the_save() {
+  @last_save = if @has_failed { :failed(stored_text()) } else { :succeeded }
 }
 
 // A register may be left open overnight.
@@ -79,20 +100,24 @@ pub fn accept(before: Register, after: Register, day: Day) {
     newest.accept(after, day)
   })
 
-  if after != before { @history.record(whole(before)) }
+  // Unsaved changes build on each other, so the first of them is the one that can be overtaken.
+  if @last_save == :succeeded or not @has_failed { note_the_save() }
+  if after != before and not @is_overtaken { @history.record(whole(before)) }
 }
 
 // The computer may have only just woken, or another tab may have saved something that this one
 // hasn't yet heard of.
 pub fn catch_up() {
   check_the_date()
+  check_other_tabs()
   @saved.read_again()
   if @is_unreadable { @history.clear() }
 }
 
 // What's stored, if it can't be read as a register.
 pub fn unread_text() -> Text? {
-  if @is_unreadable { Storage.get(:unsent, storage_key) } else { none }
+  text = try stored_text()
+  if json.try_decode<SavedRegister>(text) is none { text } else { none }
 }
 
 // A whole register is taken as it is, and the overview shows any excess that it has.
@@ -103,11 +128,19 @@ pub fn replace_all(other: Register) {
     // There's no step of Undo, since it would go back to the sample.
     _ = Storage.set(:unsent, "{storage_key}.unread", text)
     if Storage.set(:unsent, storage_key, json.encode(other)) { @saved.read_again() }
+  } else if @is_overtaken
+      and json.try_decode<SavedRegister>(stored_text() else "") is some(theirs) {
+    @history.record(theirs)
   } else {
     @history.record(@saved.value)
   }
 
-  @saved.set(whole(other))
+  overwrite(whole(other))
+}
+
+fn overwrite(other: SavedRegister) {
+  @saved.set(other)
+  note_the_save()
 }
 
 fn whole(other: Register) -> SavedRegister {
@@ -117,11 +150,11 @@ fn whole(other: Register) -> SavedRegister {
 pub fn step_back() {
   catch_up()
   var restored = copy @saved.value
-  if @history.undo(edit restored) { @saved.set(restored) }
+  if @history.undo(edit restored) { overwrite(restored) }
 }
 
 pub fn step_forward() {
   catch_up()
   var restored = copy @saved.value
-  if @history.redo(edit restored) { @saved.set(restored) }
+  if @history.redo(edit restored) { overwrite(restored) }
 }

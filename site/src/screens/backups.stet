@@ -97,6 +97,9 @@ pub view StorageNotice() {
     <p class="alert danger" role="alert">
       <span>
         "This browser couldn't save your last change. "
+        if desk.is_overtaken {
+          "Another tab has saved since. Reloading shows its work, and loses what's unsaved here. "
+        }
         if not desk.is_unreadable { <a href="/backups">"Download a backup now."</a> }
       </span>
     </p>

@@ -301,6 +301,20 @@ test "undoing a replacement brings back what another tab stored after a failed s
   expect brightness_after_a_reload(tab) == "300 lux today"
 }
 
+test "a tab that has been overtaken can restore its own backup, and undo that" {
+  set_time_limit(120s)
+  tab = open_overtaken()
+  theirs = tab.stored(:unsent, "register")
+  tab.click("Backups")
+  tab.click("Download a backup")
+  tab.add_file("kept.json", "application/json", tab.downloads()[0].body)
+  tab.type("Open a backup", "kept.json")
+  tab.click("Replace it")
+  expect tab.stored(:unsent, "register")?.contains("Drawer") == true
+  tab.click("Undo")
+  expect tab.stored(:unsent, "register") == theirs
+}
+
 test "undoing a replacement keeps the unsaved changes, if no other tab has saved" {
   tab = open_with(museum([]), "/")
   tab.set_storage_full(true)
@@ -338,7 +352,6 @@ test "whatever this tab failed to save or does next, Undo stops at what another 
   tab.set_storage_full(not has_room)
   next = each(Step.all)
   next.take_in(tab)
-  expect tab.has_text(css("main"), "Another tab has saved since") == (next != :replace)
 
   // Only a replacement, which asks first, may save over it.
   tab.set_storage_full(false)
@@ -348,6 +361,7 @@ test "whatever this tab failed to save or does next, Undo stops at what another 
   }
 
   expect tab.stored(:unsent, "register") == theirs and tab.is_disabled("Undo")
+  expect tab.has_text(css("main"), "Another tab has saved since") == (next != :replace)
 }
 
 test "a save that's damaged after a failed one is kept from Undo, and set aside when it's replaced" {
