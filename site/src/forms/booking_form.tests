@@ -2,7 +2,7 @@ import json
 import test_tabs { BrowserTab, css }
 import ../rules/fixtures {
   bright, dim, herbal, heron, lender, museum, museum_around, period, pier, retired, roses, showing,
-  unmeasured, vault,
+  turned_monthly, unmeasured, vault,
 }
 import ../rules/item { Item }
 import ../rules/register { Exhibition }
@@ -416,4 +416,20 @@ test "the days after a case's last don't let a showing fit by counting as dark" 
   expect texts(tab, ".sum") == [sum] and tab.is_disabled("Book it")
   expect texts(tab, ".forecast > .warning")
     == ["This runs past its case's last day in use, 1 Apr 2027, and that light is still counted."]
+}
+
+test "a book with 180 openings is refused and offered its remedies without a freeze" {
+  set_time_limit(30s)
+  tab = open_form(turned_monthly("2026-12-31"), "2027-04-01", "2027-05-10")
+  tab.type("In exhibition", "New")
+  tab.type("Display case", "Bright · 100 lux")
+  expect texts(tab, ".verdict")[0].starts_with("This leaves the opening Page 1 8,000 lx·h over")
+  expect tab.is_disabled("Book it")
+  expect texts(tab, ".what") == [
+    "Take it off early: 1 Apr – 2 May 2027 (32 days)",
+    "Put it up later: 9 Apr – 10 May 2027 (32 days)",
+    "Dimmer case: Dim",
+  ]
+  tab.type("Last day", "2027-05-09")
+  expect texts(tab, ".what")[1] == "Put it up later: 8 Apr – 9 May 2027 (32 days)"
 }

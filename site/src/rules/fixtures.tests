@@ -148,3 +148,34 @@ pub fn retired(take saved: Register, id: CaseId, last_day: Str) -> Register {
 
   saved
 }
+
+// A museum whose book has 180 openings. Each is shown in the dim case for 30 days, one after
+// another, up to `last`. That takes 7,500 of an opening's 32,000 lux hours.
+pub fn turned_monthly(last: Str) -> Register {
+  var book = Item {
+    ..herbal(),
+    allowance: Allowance { lux_hours: 1_000_000, years: 5 },
+    openings: [],
+  }
+
+  for page in 1..=180 {
+    allowance = Allowance { lux_hours: 32_000, years: 5 }
+    book.openings.push(Opening { id: OpeningId(page), label: "Page {page}", allowance })
+    ends = day(last) - 30 * (180 - page)
+    days = Period { first: ends - 29, last: ends }
+    book.showings.push(Showing {
+      exhibition: spring,
+      case: dim,
+      period: days,
+      opening: OpeningId(page),
+    })
+  }
+
+  var saved = museum([book])
+  saved.exhibitions[0].period = Period { first: day(last) - 30 * 180 + 1, last: day(last) }
+  for edit case in saved.lighting.cases {
+    for edit it in case.readings { it.period = period("2000-01-01", "2059-12-31") }
+  }
+
+  saved
+}

@@ -1,6 +1,7 @@
 import test_tabs { css, open_tab, wait }
 import ../rules/fixtures {
-  bright, dim, herbal, heron, lender, museum, retired, roses, showing, unmeasured, vault,
+  bright, dim, herbal, heron, lender, museum, reading, retired, roses, showing, turned_monthly,
+  unmeasured, vault,
 }
 import ../visits { open_with, texts }
 
@@ -140,4 +141,13 @@ test "an object that's on show in a retired case is moved from today, and keeps 
   tab.visit("/cases/1")
   expect texts(tab, ".dose") == ["10,000 lx·h"]
   expect tab.has_text(css("main"), "Showings still count their light after its last day.")
+}
+
+test "a book with one of its 180 openings over is flagged without a freeze" {
+  set_time_limit(30s)
+  var saved = turned_monthly("2026-12-31")
+  saved.lighting.cases[1].readings.push(reading(3, "2026-12-02", "2039-12-31", 110))
+  expect texts(open_with(saved, each("/", "/objects/2")), ".attention small") == [
+    "Past showings have left the opening Page 180 1,000 lx·h over its allowance in the span 2 Dec 2026 – 2 Dec 2031.",
+  ]
 }
