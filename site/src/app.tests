@@ -1,9 +1,9 @@
 import json
 import test_tabs { css, open_tab }
 import ./rules/backup { is_consistent }
-import ./rules/fixtures { today }
-import ./rules/item { Item, ItemId }
-import ./rules/register { Register }
+import ./rules/fixtures { period, today, turned_monthly }
+import ./rules/item { ExhibitionId, Item, ItemId }
+import ./rules/register { Exhibition, Register }
 import ./rules/sample { sample_register }
 import ./visits { open_with, texts }
 
@@ -47,4 +47,42 @@ test "a correction reaches every object in a collection of 520" {
   tab.click("Shorten and save")
   tab.click("Overview")
   expect texts(tab, ".stats dd") == ["160", "280", "40", "40"]
+}
+
+// What's over in a book whose 180 openings have all been shown, or are booked until 2041.
+table Excess     | year: Int | binding: Int | last_opening: Int | flags: Int | offered: Int {
+  past_opening   | 2026      | 1_000_000    | 7_000             | 1          | 3
+  booked_opening | 2041      | 1_000_000    | 7_000             | 1          | 3
+  booked_binding | 2041      | 400_000      | 32_000            | 180        | 0
+}
+
+test "no screen, form or review freezes on a book with 180 openings, whatever part of it is over" {
+  set_time_limit(120s)
+  excess = each(Excess.all)
+  var saved = turned_monthly("{excess.year}-12-31")
+  saved.items[0].allowance.lux_hours = excess.binding
+  saved.items[0].openings[179].allowance.lux_hours = excess.last_opening
+  next = period("{excess.year + 1}-04-01", "{excess.year + 1}-04-30")
+  saved.exhibitions.push(Exhibition { id: ExhibitionId(2), title: "Next", period: next })
+  tab = open_with(saved, "/")
+  expect tab.count(css(".attention li")) == excess.flags
+  tab.click(css(".schedule a"))
+  expect tab.count(css("[role=tab]")) == 181
+
+  // The form tries each of the other openings, and most have room if the binding has.
+  tab.click("Book a showing")
+  tab.type("Open at", "Page 180")
+  tab.type("In exhibition", "Next")
+  tab.type("Display case", "Bright · 100 lux")
+  expect texts(tab, ".what").count(it => it.starts_with("Another opening")) == excess.offered
+  tab.click("Cancel")
+
+  tab.click("Cases")
+  tab.click("Dim")
+  tab.click("Options for the reading of 1 Jan 2000")
+  tab.click("Correct")
+  tab.type("Brightness in lux", "110")
+  tab.click("Save")
+  expect texts(tab, ".review li strong") == ["Herbal"]
+  expect tab.is_visible("Shorten and save") == (excess != :past_opening)
 }
