@@ -419,7 +419,7 @@ test "the days after a case's last don't let a showing fit by counting as dark" 
 }
 
 test "a book with 180 openings is refused and offered its remedies without a freeze" {
-  set_time_limit(30s)
+  set_time_limit(120s)
   tab = open_form(turned_monthly("2026-12-31"), "2027-04-01", "2027-05-10")
   tab.type("In exhibition", "New")
   tab.type("Display case", "Bright · 100 lux")

@@ -42,29 +42,41 @@ pub fn ledger_of(lighting: Lighting, showings: [Showing], surface: Surface) -> L
 
   period = extent(showings) else return Ledger(0)
   var days = Ledger(period.first)
-  for day in period.first..=period.last {
-    invariant days.first == period.first and days.end() == day
+  for at, dose in doses_in(period, lighting, showings, surface) {
+    invariant days.first == period.first and days.end() == period.first + at
     invariant every done: Int {
-      days.entry(done) == if done < day { light_on(lighting, showings, surface, done) } else { 0 }
+      days.entry(done)
+        == if done < days.end() { light_on(lighting, showings, surface, done) } else { 0 }
     }
 
-    days.enter_next_day(dose_on(lighting, showings, surface, day))
+    days.enter_next_day(dose)
   }
 
   days
 }
 
-fn dose_on(lighting: Lighting, showings: [Showing], surface: Surface, day: Int) -> Int {
-  claim result == light_on(lighting, showings, surface, day)
+// A book can have hundreds of showings, so each one only visits its own days.
+fn doses_in(
+  period: Period,
+  lighting: Lighting,
+  showings: [Showing],
+  surface: Surface,
+) -> List<Int> {
+  proved require every it in showings { period.includes(it.period) }
+  claim result.size == period.days()
+  claim every at, dose in result {
+    dose == light_on(lighting, showings, surface, period.first + at)
+  }
 
-  var dose = 0
+  var doses = List.filled(period.days(), 0)
   for showing in showings {
-    if showing.period.has(day) and showing.lights(surface) {
-      dose += lighting.dose_on(showing.case, day)
+    if not showing.lights(surface) { continue }
+    for day in showing.period.first..=showing.period.last {
+      doses[day - period.first] += lighting.dose_on(showing.case, day)
     }
   }
 
-  dose
+  doses
 }
 
 // From the first day of any showing to the last.

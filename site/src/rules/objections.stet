@@ -77,13 +77,28 @@ pub fn overexposes(
 ) -> Bool {
   claim result == not spares(lighting, before, after, surface, today)
 
-  was = ledger_of(lighting, before, surface)
+  // A change to a book leaves most of its openings alone, and their light needn't be added up.
+  booked = coming(before, surface, today)
+  if booked == coming(after, surface, today) { return false }
+
+  was = ledger_of(lighting, booked, surface)
   now = ledger_of(lighting, after, surface)
   prove every last: Int {
     surface.allowance.is_exceeded(now, last) == not is_within(lighting, after, surface, last)
   }
 
   surface.allowance.forbids(was, now, today)
+}
+
+// The showings that light a surface today or later.
+fn coming(showings: [Showing], surface: Surface, today: Day) -> List<Showing> {
+  claim every lighting: Lighting {
+    every day: Int {
+      day < today or light_on(lighting, result, surface, day) == light_on(lighting, showings, surface, day)
+    }
+  }
+
+  showings.filter(it => it.lights(surface) and it.period.last >= today)
 }
 
 // Two showings that would put an object in two places at once.

@@ -90,9 +90,9 @@ pub fn Room.takes(self, lamp: Ledger, period: Period, edit worst_end: Int) -> Bo
       and is_in_reach(@lighting, @item.showings, @place, period, @today))
 
   proof the_accounts_tell(self, lamp, period)
+  if @accounts.any(it => it.excess(lamp, period, worst_end) > 0) { return false }
   if @item.showings.any(it => it.period.overlaps(period)) { return false }
   if @away.any(it => it.meets(period)) { return false }
-  if @accounts.any(it => it.excess(lamp, period, worst_end) > 0) { return false }
   for account in @accounts {
     if account.worst_span_end(lamp, period) is some(last) {
       worst_end = last

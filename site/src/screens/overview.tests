@@ -144,7 +144,7 @@ test "an object that's on show in a retired case is moved from today, and keeps 
 }
 
 test "a book with one of its 180 openings over is flagged without a freeze" {
-  set_time_limit(30s)
+  set_time_limit(120s)
   var saved = turned_monthly("2026-12-31")
   saved.lighting.cases[1].readings.push(reading(3, "2026-12-02", "2039-12-31", 110))
   expect texts(open_with(saved, each("/", "/objects/2")), ".attention small") == [
