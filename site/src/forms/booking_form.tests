@@ -418,6 +418,30 @@ test "the days after a case's last don't let a showing fit by counting as dark" 
     == ["This runs past its case's last day in use, 1 Apr 2027, and that light is still counted."]
 }
 
+test "a showing that's refused is offered no day after its case's last" {
+  tab = open_form(retired(lender([heron()]), bright, "2027-04-10"), "2027-04-01", "2027-05-10")
+  tab.type("In exhibition", "New")
+  tab.type("Display case", "Bright · 100 lux")
+  expect tab.is_disabled("Book it")
+  expect texts(tab, ".what")
+    == ["Take it off early: 1 Apr – 10 Apr 2027 (10 days)", "Dimmer case: Dim"]
+}
+
+test "a showing that fits but outlasts its case can be booked, and its remedy is an earlier end" {
+  set_time_limit(120s)
+  tab = open_form(retired(lender([heron()]), bright, "2027-04-10"), "2027-04-01", "2027-04-30")
+  tab.type("In exhibition", "New")
+  tab.type("Display case", "Bright · 100 lux")
+  tab.click("Book it")
+  expect texts(tab, ".dose") == ["30,000 lx·h"]
+  tab.click("Find a remedy")
+  expect texts(tab, ".what") == ["Take it off early: 1 Apr – 10 Apr 2027 (10 days)"]
+  tab.click(css(".offer"))
+  expect tab.count(css(".offers")) == 0
+  tab.click("Save")
+  expect texts(tab, ".dose") == ["10,000 lx·h"] and texts(tab, ".attention li").is_empty()
+}
+
 test "a book with 180 openings is refused and offered its remedies without a freeze" {
   set_time_limit(120s)
   tab = open_form(turned_monthly("2026-12-31"), "2027-04-01", "2027-05-10")

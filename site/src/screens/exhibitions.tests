@@ -1,6 +1,7 @@
-import test_tabs { css }
+import test_tabs { BrowserTab, css }
 import ../rules/fixtures {
-  bright, dim, herbal, heron, museum, period, pier, roses, showing, three_places, tulips, vault,
+  bright, dim, herbal, heron, lender, museum, period, pier, retired, roses, showing, three_places,
+  tulips, vault,
 }
 import ../rules/item { ExhibitionId, Item, ItemId, Showing }
 import ../rules/register { Exhibition, Register }
@@ -98,4 +99,37 @@ test "an exhibition gives the hours of each place that it uses, and its showings
   expect texts(tab, "hgroup p") == ["1 Apr – 30 Apr 2027 · {lit} Planned"]
   expect texts(tab, `td a[href^="/cases"]`).join(", ")
     == ["Pier at Harbor", "Vault at Harbor", "Dim"][..stops].join(", ")
+}
+
+fn redate(saved: Register, opens: Str, closes: Str) -> BrowserTab {
+  tab = open_with(saved, "/exhibitions/1")
+  tab.click("Extend or edit")
+  tab.type("Opens", opens)
+  tab.type("Closes", closes)
+  tab.click("Save")
+  tab
+}
+
+test "a moved showing is cut to the days when its case is still in use" {
+  booked =
+    heron([showing(bright, "2027-03-02", "2027-03-21"), showing(dim, "2027-04-11", "2027-04-15")])
+  tab = redate(retired(lender([booked]), bright, "2027-04-10"), "2027-04-06", "2027-04-25")
+  tab.click("Shorten and save")
+  tab.visit("/objects/1")
+  expect texts(tab, ".dates") == ["6 Apr – 10 Apr 2027", "11 Apr – 15 Apr 2027"]
+  expect texts(tab, `td a[href^="/cases"]`) == ["Bright", "Dim"]
+}
+
+test "an extension that's cut ends by its case's last day, and one that fits is only flagged" {
+  (closes, way, dates, dose, flags) = each(
+    ("2027-05-10", "Shorten and save", "1 Apr – 20 Apr 2027", "20,000 lx·h", 0),
+    ("2027-04-25", "Confirm", "1 Apr – 25 Apr 2027", "25,000 lx·h", 1),
+  )
+  booked = heron([showing(bright, "2027-04-01", "2027-04-10")])
+  tab = redate(retired(lender([booked]), bright, "2027-04-20"), "2027-04-01", closes)
+  expect texts(tab, ".review button") == ["Go back", way]
+  tab.click(way)
+  tab.visit("/objects/1")
+  expect texts(tab, ".dates") == [dates] and texts(tab, ".dose") == [dose]
+  expect tab.count(css(".attention li")) == flags
 }
