@@ -32,6 +32,8 @@ pub data Forecast {
 
 // `cleared` is the saved register without whatever the booking replaces.
 pub fn Forecast.new(saved: Register, cleared: Register, wanted: Booking, today: Day) -> Forecast {
+  claim if succeeds { every it in result.choices { it.offer.keeps_to_its_case(cleared.lighting) } }
+
   var after = copy cleared
   after.book(wanted)
   item = after.item(wanted.item) else fail changed_elsewhere

@@ -18,6 +18,12 @@ pub table Remedy | is_shorter: Bool {
 
 pub data Offer { remedy: Remedy, booking: Booking }
 
+// No day of it comes after its case's last.
+pub spec fn Offer.keeps_to_its_case(self, lighting: Lighting) -> Bool {
+  showing = @booking.showing
+  every day in showing.period.first..=showing.period.last { lighting.is_in_use(showing.case, day) }
+}
+
 // Whether an object can have this showing as well as those that it has.
 pub fn fits(lighting: Lighting, item: Item, showing: Showing, today: Day) -> Bool {
   claim result == (are_apart(item.showings) and can_add(lighting, item, showing, today))
@@ -43,13 +49,7 @@ spec fn has_part_that_fits(lighting: Lighting, item: Item, wanted: Showing, toda
 
 pub fn offers_for(register: Register, wanted: Booking, today: Day) -> List<Offer> {
   claim every offer in result { can_book(register, offer.booking, today) }
-  claim every offer in result {
-    showing = offer.booking.showing
-    register.lighting.is_in_use(showing.case, showing.period.first)
-      and (offer.remedy != :dimmer_case
-        or register.lighting.is_in_use(showing.case, showing.period.last))
-  }
-
+  claim every offer in result { offer.keeps_to_its_case(register.lighting) }
   claim if wanted.showing.period.first >= today
       and register.item(wanted.item) is some(item)
       and has_part_that_fits(register.lighting, item, wanted.showing, today) {

@@ -3,7 +3,7 @@ import ./calendar { Day }
 import ./impact { Impact, gains_past_light, impacts }
 import ./register { Register }
 import ./scheduling { carries_all_on, redating, settled_showings }
-import ./shortening { Cuts, is_cut_from, keeps_booked_days, shortened }
+import ./shortening { Cuts, is_cut_from, keeps_booked_days, keeps_to_its_cases, shortened }
 
 pub data Proposal {
   before: Register,
@@ -35,6 +35,18 @@ pub fn Proposal.new(before: Register, after: Register, today: Day) -> Proposal {
   claim if result.cut_back is some(offered) and result.cuts == :new_days {
     every i, it in after.items {
       keeps_booked_days(offered.items[i], it, settled_showings(before, after, it.id))
+    }
+  }
+
+  claim if result.cut_back is some(offered) {
+    every i, it in after.items {
+      offered.items[i] == it
+        or keeps_to_its_cases(
+          after.lighting,
+          offered.items[i],
+          settled_showings(before, after, it.id),
+          today,
+        )
     }
   }
 

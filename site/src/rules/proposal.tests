@@ -169,10 +169,29 @@ fn lux_hours_on(register: Register, days: [Outing], opening: OpeningId?, day: In
     .sum(it => it.lux_hours(register))
 }
 
+// The days that were booked and are still wanted, but for those of an exhibition that has moved.
+fn booked_days(saved: Register, asked: Register) -> List<Outing> {
+  wanted = outings(asked)
+  outings(saved).filter(it => {
+    at = Int(it.showing.exhibition)
+    (was, now) = (saved.exhibitions[at].period, asked.exhibitions[at].period)
+    has_moved = was != now and was.days() == now.days()
+    wanted.has(it) and not has_moved
+  })
+}
+
+// The new days, today or later, that come after their case's last.
+fn retired_days(saved: Register, asked: Register) -> List<Outing> {
+  booked = booked_days(saved, asked)
+  outings(asked).filter(it => {
+    last = asked.lighting.cases[Int(it.showing.case) - 1].last_day else it.day
+    it.day >= today and it.day > last and not booked.has(it)
+  })
+}
+
 // The booked days that have to stay, if the change is one that may only lose its new days.
 fn fixed_days(saved: Register, asked: Register, can_be_saved: Bool) -> List<Outing> {
-  at = asked.exhibitions.find_where(it => not saved.exhibitions.has(it)) else return []
-  (was, now) = (saved.exhibitions[at], asked.exhibitions[at])
+  if asked.exhibitions == saved.exhibitions { return [] }
   (had, wanted) = (outings(saved), outings(asked))
   gains_past_light = wanted.any(
     it => it.day < today
@@ -181,8 +200,7 @@ fn fixed_days(saved: Register, asked: Register, can_be_saved: Bool) -> List<Outi
       )
   )
   if gains_past_light or (can_be_saved and not had.all(it => wanted.has(it))) { return [] }
-  has_moved = was.period.days() == now.period.days()
-  had.filter(it => wanted.has(it) and not (has_moved and it.showing.exhibition == now.id))
+  booked_days(saved, asked)
 }
 
 // No run of a showing's coming days would fit that's better than the one it kept.
@@ -197,11 +215,13 @@ fn expect_longest(
     outings(asked).filter(it => it.showing.exhibition == wanted.exhibition and it.day >= today)
   (own, others) = (kept.filter(it => coming.has(it)), kept.filter(it => not coming.has(it)))
   was = saved.items[0].showings[Int(wanted.exhibition)].period
+  retired = retired_days(saved, asked)
 
   // An extension isn't asked to give up booked days, nor a showing that's under way to break off.
   booked = if wanted.period.days() > was.days() { own.filter(it => was.has(it.day)) } else { [] }
   for from in 0..if wanted.period.first < today and booked.is_empty() { 1 } else { coming.size } {
     for to in from + 1..=coming.size {
+      if retired.has(coming[to - 1]) { break }
       run = coming[from..to]
       is_better = run.count(it => it.is_open(asked)) > own.count(it => it.is_open(asked))
         or (0 < own.size < run.size and own.all(it => run.has(it)))
@@ -233,6 +253,20 @@ test "shortening leaves time for each journey too" (
   by: (u8, u8),
 ) {
   saved = with_loans(museum_with(stays, Int(ago) % 60 - 30), travel)
+  expect_a_fair_cut(saved, changed(saved, change, which, by))
+}
+
+test "shortening gives no new day after a case's last, and cuts no other day for that" (
+  stays: [Stay; 3],
+  ago: u8,
+  last_day: u8,
+  change: Change,
+  which: u8,
+  by: (u8, u8),
+) {
+  var saved = museum_with(stays, Int(ago) % 60 - 30)
+  changing = copy saved.items[0].showings[which % 3]
+  saved.lighting.cases[Int(changing.case) - 1].last_day = changing.period.first + last_day % 50 - 15
   expect_a_fair_cut(saved, changed(saved, change, which, by))
 }
 
@@ -287,6 +321,7 @@ fn expect_a_fair_cut(saved: Register, asked: Register) {
   expect fixed.all(it => kept.has(it))
   expect kept.filter(it => it.day < today) == past
   expect kept.all(it => wanted.has(it))
+  expect retired_days(saved, asked).all(it => not kept.has(it))
   for booked in asked.items[0].showings { expect_longest(saved, asked, kept, booked, fixed) }
 }
 

@@ -51,6 +51,22 @@ pub spec fn keeps_booked_days(cut: Item, asked: Item, settled: [Showing]) -> Boo
   }
 }
 
+// A showing's case is in use on the day, or the object was already booked there for it.
+spec fn is_usable(lighting: Lighting, like: Showing, settled: [Showing], day: Int) -> Bool {
+  lighting.is_in_use(like.case, day) or any it in settled {
+    it.exhibition == like.exhibition and it.case == like.case and it.period.has(day)
+  }
+}
+
+// No new day, today or later, comes after its case's last.
+pub spec fn keeps_to_its_cases(lighting: Lighting, cut: Item, settled: [Showing], today: Day) -> Bool {
+  every like: Showing {
+    every day: Int {
+      day < today or not cut.is_shown(like, day) or is_usable(lighting, like, settled, day)
+    }
+  }
+}
+
 // This starts from the past alone, and gives days back for as long as they fit. So no showing is
 // cut to make room for days that another then loses. The days that the `settled` showings had come
 // first, so an extension never takes light that was promised. After that, earlier showings come
@@ -65,6 +81,7 @@ pub fn shortened(
   claim identical(result, Item { ..item, showings: result.showings })
   claim is_cut_from(result, item, today)
   claim if cuts == :new_days { keeps_booked_days(result, item, settled) }
+  claim result == item or keeps_to_its_cases(lighting, result, settled, today)
 
   var plans = item.showings
     .sorted_by(it => (promised_part(it, settled) else it).period.first)
