@@ -47,10 +47,12 @@ pub view ForecastPanel(forecast: Forecast, on.choose: Booking) {
         </div>
       }
     }
-    if not forecast.fits {
+    if not forecast.fits or not forecast.choices.is_empty() {
       <div class="offers">
         <h3>
-          if not forecast.choices.is_empty() {
+          if forecast.fits {
+            "This would end by its case's last day"
+          } else if not forecast.choices.is_empty() {
             "These would fit"
           } else if forecast.showing.period.first < desk.today {
             "Remedies are for a showing that begins today or later"

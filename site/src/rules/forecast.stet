@@ -4,7 +4,7 @@ import ./calendar { Day }
 import ./item { Item, Showing }
 import ./journeys { Absence, absences }
 import ./lighting { Lighting, Lux }
-import ./offers { Offer, Remedy, can_book, offers_for }
+import ./offers { Offer, Remedy, can_book, earlier_end_for, offers_for }
 import ./register { Booking, Register, changed_elsewhere }
 import ./standing { Standing, standings_around, tightest }
 
@@ -32,13 +32,21 @@ pub data Forecast {
 
 // `cleared` is the saved register without whatever the booking replaces.
 pub fn Forecast.new(saved: Register, cleared: Register, wanted: Booking, today: Day) -> Forecast {
-  claim if succeeds { every it in result.choices { it.offer.keeps_to_its_case(cleared.lighting) } }
+  claim if succeeds {
+    every it in result.choices { it.offer.keeps_to_its_case(cleared.lighting) }
+  }
 
   var after = copy cleared
   after.book(wanted)
   item = after.item(wanted.item) else fail changed_elsewhere
   others = cleared.item(wanted.item) else fail changed_elsewhere
   fits = can_book(cleared, wanted, today)
+  offers = if fits {
+    [earlier_end_for(cleared, wanted, today)].filter_map(it => it)
+  } else {
+    offers_for(cleared, wanted, today)
+  }
+
   Forecast {
     item,
     showing: wanted.showing,
@@ -48,7 +56,7 @@ pub fn Forecast.new(saved: Register, cleared: Register, wanted: Booking, today: 
     too_near: too_near(after.lighting, item, wanted.showing, today),
     fits,
     can_save: fits or (after != saved and saved.permits(after, today)),
-    choices: if fits { [] } else { best_choices(cleared, wanted, today) },
+    choices: best_choices(cleared, offers, today),
     lux_to_agree: if wanted.showing.period.first < today {
       none
     } else {
@@ -69,8 +77,10 @@ fn too_near(lighting: Lighting, item: Item, showing: Showing, today: Day) -> Lis
 }
 
 // The gentlest few of each remedy.
-fn best_choices(register: Register, wanted: Booking, today: Day) -> List<Choice> {
-  all = offers_for(register, wanted, today)
+fn best_choices(register: Register, offers: [Offer], today: Day) -> List<Choice> {
+  claim every it in result { offers.has(it.offer) }
+
+  all = offers
     .filter_map(offer => weigh(register, offer, today))
     .sorted_by(it => it.standing.percent())
   Remedy.all.flat_map(remedy => {

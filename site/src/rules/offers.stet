@@ -56,9 +56,7 @@ pub fn offers_for(register: Register, wanted: Booking, today: Day) -> List<Offer
     any offer in result { offer.remedy.is_shorter }
   }
 
-  found = ideas(register, wanted, today).filter(
-    offer => has_its_case(register.lighting, offer) and can_book(register, offer.booking, today)
-  )
+  found = ideas(register, wanted, today).filter(offer => is_sound(register, offer, today))
   if found.any(offer => offer.remedy.is_shorter) { return found }
 
   // Neither end of the showing can be kept, but there may be room between them.
@@ -67,11 +65,26 @@ pub fn offers_for(register: Register, wanted: Booking, today: Day) -> List<Offer
   found + [offer_of(:middle_part, item, showing)]
 }
 
-// The form wouldn't take a later start in a case that's retired by then, and a dimmer case has to
-// last the whole showing.
-fn has_its_case(lighting: Lighting, offer: Offer) -> Bool {
-  Showing { case, period, .. } = offer.booking.showing
-  lighting.is_in_use(case, if offer.remedy == :dimmer_case { period.last } else { period.first })
+// A showing that fits only needs a remedy if it runs past its case's last day.
+pub fn earlier_end_for(register: Register, wanted: Booking, today: Day) -> Offer? {
+  claim if result is some(offer) {
+    can_book(register, offer.booking, today) and offer.keeps_to_its_case(register.lighting)
+  }
+
+  if ends_in_time(register.lighting, wanted.showing) { return none }
+  item = try register.item(wanted.item)
+  offer =
+    offer_of(:leave_early, item, try leaving_early(register.lighting, item, wanted.showing, today))
+  if is_sound(register, offer, today) { offer } else { none }
+}
+
+fn is_sound(register: Register, offer: Offer, today: Day) -> Bool {
+  ends_in_time(register.lighting, offer.booking.showing)
+    and can_book(register, offer.booking, today)
+}
+
+fn ends_in_time(lighting: Lighting, showing: Showing) -> Bool {
+  lighting.is_in_use(showing.case, showing.period.last)
 }
 
 // The longest showing that fits, wherever it lies among the wanted days when its case is in use.
@@ -144,15 +157,10 @@ pub fn companions_of(register: Register, item: Item) -> List<Item> {
   )
 }
 
-// The longest showing that fits and begins when the wanted one does.
+// The longest showing that fits, begins when the wanted one does, and ends by its case's last day.
 pub fn leaving_early(lighting: Lighting, item: Item, wanted: Showing, today: Day) -> Showing? {
-  longest_part(
-    lighting,
-    item,
-    wanted.period,
-    today,
-    days => wanted.before(wanted.period.first + days),
-  )
+  in_use = try lighting.days_in_use(wanted.case, wanted.period)
+  longest_part(lighting, item, in_use, today, days => wanted.before(wanted.period.first + days))
 }
 
 // The longest showing that fits and ends when the wanted one does.

@@ -110,13 +110,15 @@ test "offers and companions leave the days of a journey free" {
   ]
 }
 
-test "a later start is only offered while its case is still in use" {
+test "a later start or a companion is only offered if its case is in use to the end" {
   (last_day, remedies): (Str, List<Remedy>) = each(
-    ("2027-04-21", [Remedy.leave_early, :join_late, :dimmer_case]),
+    ("2027-04-30", [Remedy.leave_early, :join_late, :dimmer_case, :companion]),
+    ("2027-04-29", [Remedy.leave_early, :dimmer_case]),
+    ("2027-04-21", [Remedy.leave_early, :dimmer_case]),
     ("2027-04-20", [Remedy.leave_early, :dimmer_case]),
   )
   tired = heron([showing(bright, "2027-01-01", "2027-01-20")])
-  register = retired(museum([tired]), bright, last_day)
+  register = retired(museum([tired, bird(5, "Birds", [])]), bright, last_day)
   expect offers_for(register, Booking { item: tired.id, showing: april }, today)
       .map(it => it.remedy)
     == remedies
@@ -125,7 +127,9 @@ test "a later start is only offered while its case is still in use" {
 test "a run between a showing's ends is found among the days when its case is in use" {
   busy = heron([showing(dim, "2027-04-01", "2027-04-02"), showing(dim, "2027-04-08", "2027-04-10")])
   (last_day, offered): (Str, List<Showing>) = each(
-    ("2027-04-11", [showing(bright, "2027-04-11", "2027-04-30")]),
+    ("2027-04-30", [showing(bright, "2027-04-11", "2027-04-30")]),
+    ("2027-04-29", [showing(bright, "2027-04-11", "2027-04-29")]),
+    ("2027-04-11", [showing(bright, "2027-04-03", "2027-04-07")]),
     ("2027-04-10", [showing(bright, "2027-04-03", "2027-04-07")]),
     ("2027-04-04", [showing(bright, "2027-04-03", "2027-04-04")]),
     ("2027-04-02", []),
