@@ -94,7 +94,8 @@ pub fn overexposes(
 fn coming(showings: [Showing], surface: Surface, today: Day) -> List<Showing> {
   claim every lighting: Lighting {
     every day: Int {
-      day < today or light_on(lighting, result, surface, day) == light_on(lighting, showings, surface, day)
+      day < today
+        or light_on(lighting, result, surface, day) == light_on(lighting, showings, surface, day)
     }
   }
 

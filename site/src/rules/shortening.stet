@@ -3,6 +3,7 @@ import ./calendar { Day, Period }
 import ./item { Item, Showing }
 import ./lighting { Lighting }
 import ./longest_run { longest_run }
+import ./objections { allows }
 
 // Which days may be cut: any that are still to come, or only those that a change adds.
 pub type Cuts = coming_days | new_days
@@ -58,8 +59,18 @@ spec fn is_usable(lighting: Lighting, like: Showing, settled: [Showing], day: In
   }
 }
 
+spec fn is_usable_run(lighting: Lighting, like: Showing, settled: [Showing], run: Period?) -> Bool {
+  days = run else return true
+  every day in days.first..=days.last { is_usable(lighting, like, settled, day) }
+}
+
 // No new day, today or later, comes after its case's last.
-pub spec fn keeps_to_its_cases(lighting: Lighting, cut: Item, settled: [Showing], today: Day) -> Bool {
+pub spec fn keeps_to_its_cases(
+  lighting: Lighting,
+  cut: Item,
+  settled: [Showing],
+  today: Day,
+) -> Bool {
   every like: Showing {
     every day: Int {
       day < today or not cut.is_shown(like, day) or is_usable(lighting, like, settled, day)
@@ -83,16 +94,20 @@ pub fn shortened(
   claim if cuts == :new_days { keeps_booked_days(result, item, settled) }
   claim result == item or keeps_to_its_cases(lighting, result, settled, today)
 
+  // Running past a case's last day is no reason to cut an object that fits.
+  if allows(lighting, if cuts == :new_days { settled } else { [] }, item, today) { return item }
+
   var plans = item.showings
     .sorted_by(it => (promised_part(it, settled) else it).period.first)
     .map(wanted => Plan { wanted })
   spec asked = plans
   for at in 0..plans.size {
     invariant cuts == :coming_days or every i in 0..at { plans[i].keeps_promise(settled, today) }
+    invariant every it in plans { is_usable_run(lighting, it.wanted, settled, it.granted) }
 
     if promised_part(plans[at].wanted, settled) is some(promised) {
       plans[at].granted = match cuts {
-        :coming_days => widened(lighting, item, plans, at, promised, today)
+        :coming_days => widened(lighting, item, settled, plans, at, promised, today)
         :new_days => promised.since(today)?.period
       }
     }
@@ -102,9 +117,10 @@ pub fn shortened(
     invariant plans.size == asked.size
       and every i, it in plans { it.wanted == asked[i].wanted and it.is_sound(today) }
     invariant cuts == :coming_days or every it in plans { it.keeps_promise(settled, today) }
+    invariant every it in plans { is_usable_run(lighting, it.wanted, settled, it.granted) }
 
     if not settled.has(plans[at].wanted) {
-      plans[at].granted = widened(lighting, item, plans, at, plans[at].wanted, today)
+      plans[at].granted = widened(lighting, item, settled, plans, at, plans[at].wanted, today)
     }
   }
 
@@ -130,7 +146,14 @@ fn as_planned(item: Item, plans: [Plan], today: Day) -> Item {
 
 // The days that a showing already had. One that has moved as a whole starts afresh.
 fn promised_part(wanted: Showing, settled: [Showing]) -> Showing? {
-  claim if result is some(part) { wanted.period.includes(part.period) }
+  claim if result is some(part) {
+    part == wanted.during(part.period)
+      and wanted.period.includes(part.period)
+      and any it in settled {
+        it.during(part.period) == part and it.period.includes(part.period)
+      }
+  }
+
   claim every booked in settled { not carries_on(wanted, booked, settled) or result == booked }
 
   earlier = try settled.first_where(
@@ -145,6 +168,7 @@ fn promised_part(wanted: Showing, settled: [Showing]) -> Showing? {
 fn widened(
   lighting: Lighting,
   item: Item,
+  settled: [Showing],
   plans: [Plan],
   at: Int,
   part: Showing,
@@ -155,17 +179,20 @@ fn widened(
     and plans[at].wanted.period.includes(part.period)
   claim Plan { ..plans[at], granted: result }.is_sound(today)
   claim if plans[at].granted is some(had) { result is some(run) and run.includes(had) }
+  claim result == plans[at].granted or is_usable_run(lighting, part, settled, result)
 
   granted = plans[at].granted
-  coming = part.since(today) else return granted
-  var others: List<Plan> = copy plans
-  others[at].granted = none
+  coming = usable_part(lighting, part, settled, today) else return granted
   held = if granted is none and part.is_under_way(today) {
     Period.between(today, today)
   } else {
     granted
   }
 
+  if held is some(days) and not coming.period.includes(days) { return granted }
+
+  var others: List<Plan> = copy plans
+  others[at].granted = none
   rest = as_planned(item, others, today)
   if longest_run(lighting, rest, coming, held, today) is some(run) { return run }
 
@@ -173,6 +200,31 @@ fn widened(
   booked = try granted
   sooner = lengthened(lighting, rest, booked, coming.before(booked.first), today)
   lengthened(lighting, rest, sooner, coming.since(booked.last + 1), today)
+}
+
+// A showing's coming days, up to its case's last. Booked days may go on from there, but new ones
+// can't, even to join up with them.
+fn usable_part(lighting: Lighting, wanted: Showing, settled: [Showing], today: Day) -> Showing? {
+  claim if result is some(part) {
+    part == wanted.during(part.period)
+      and part.period.first >= today
+      and wanted.period.includes(part.period)
+      and is_usable_run(lighting, wanted, settled, part.period)
+  }
+
+  coming = (try wanted.since(today)).period
+  earlier = settled.first_where(
+    it => it.exhibition == wanted.exhibition
+      and it.case == wanted.case
+      and it.period.overlaps(coming)
+  )
+  booked = earlier?.period.shared_with(coming)
+  in_use = lighting.days_in_use(wanted.case, coming) else return wanted.during(try booked)
+  if booked is some(days) and days.first <= in_use.last + 1 <= days.last {
+    wanted.during(Period { ..in_use, last: days.last })
+  } else {
+    wanted.during(in_use)
+  }
 }
 
 // Adds as many of the days at one end of a run as fit. Only those days are judged.
