@@ -133,3 +133,37 @@ test "an extension that's cut ends by its case's last day, and one that fits is 
   expect texts(tab, ".dates") == [dates] and texts(tab, ".dose") == [dose]
   expect tab.count(css(".attention li")) == flags
 }
+
+test "a rotation moves with its exhibition's opening day, though the length changes" {
+  (opens, closes, dates, doses): (Str, Str, List<Text>, List<Text>) = each(
+    (
+      "2027-07-01",
+      "2027-09-30",
+      ["1 Jul – 14 Aug 2027", "15 Aug – 30 Sep 2027"],
+      ["11,250 lx·h", "11,750 lx·h"],
+    ),
+    (
+      "2027-03-15",
+      "2027-05-31",
+      ["15 Mar – 28 Apr 2027", "29 Apr – 31 May 2027"],
+      ["11,250 lx·h", "8,250 lx·h"],
+    ),
+    ("2027-07-01", "2027-07-31", ["1 Jul – 31 Jul 2027"], ["7,750 lx·h"]),
+    (
+      "2027-04-01",
+      "2027-07-31",
+      ["1 Apr – 15 May 2027", "16 May – 31 Jul 2027"],
+      ["11,250 lx·h", "19,250 lx·h"],
+    ),
+  )
+  var saved = museum([
+    heron([showing(dim, "2027-04-01", "2027-05-15")]),
+    Item { ..heron([showing(dim, "2027-05-16", "2027-06-30")]), id: ItemId(3), title: "Egret" },
+  ])
+  saved.exhibitions[0].period = period("2027-04-01", "2027-06-30")
+  tab = redate(saved, opens, closes)
+  tab.click("Confirm")
+  expect texts(tab, `td a[href^="/objects"]`).join(" ")
+    == ["Heron", "Egret"][..dates.size].join(" ")
+  expect texts(tab, ".dates") == dates and texts(tab, ".dose") == doses
+}
