@@ -423,9 +423,13 @@ fn in_rotation(stays: [(u8, u8)], first: Int) -> Register {
 test "where an exhibition moved from makes no difference to what its showings keep" (
   stays: [(u8, u8); 3],
   by: u8,
+  further: u8,
 ) {
   asked = in_rotation(stays, today + 30)
-  from_nearby = Proposal(in_rotation(stays, today + 30 + each(-1, 1) * (1 + by % 30)), asked, today)
+  way = each(-1, 1)
+  var nearby = in_rotation(stays, today + 30 + way * (1 + by % 30))
+  nearby.exhibitions[0].period.last += way * each(0, 1 + Int(further) % 5)
+  from_nearby = Proposal(nearby, asked, today)
   from_afar = Proposal(in_rotation(stays, today + 1_000), asked, today)
   expect from_nearby.cut_back == from_afar.cut_back
 }

@@ -1,4 +1,4 @@
-import ./fixtures { bright, day, heron, museum, period, showing, spring }
+import ./fixtures { bright, day, heron, museum, period, showing, spring, today }
 
 // April's exhibition has three showings, one after another.
 fn rotation_after(first: Str, last: Str) -> List<Period> {
@@ -42,4 +42,35 @@ test "an exhibition can be deleted only until it has given light" {
   expect remove_exhibition(edit draft, spring, day("2027-04-02")) fails Refusal { .. }
   remove_exhibition(edit draft, spring, day("2027-04-01"))
   expect draft.exhibitions.is_empty() and draft.bookings().is_empty()
+}
+
+// Three showings fill an exhibition, but for a gap of up to two days at each end.
+test "when both dates move the same way, each day of a rotation keeps its distance from the opening" (
+  ahead: u8,
+  turns: [u8; 3],
+  gaps: (u8, u8),
+  by: (u8, u8),
+) {
+  opens = today + ahead % 3 * 20
+  var draft = museum([heron()]), next = opens + gaps.0 % 3
+  for turn in turns {
+    run = Period { first: next, last: next + turn % 20 }
+    draft.items[0].showings.push(Showing { exhibition: spring, case: bright, period: run })
+    next = run.last + 1
+  }
+
+  was = Period { first: opens, last: next - 1 + gaps.1 % 3 }
+  draft.exhibitions[0].period = was
+  booked = draft.items[0].showings.map(it => it.period)
+  way = each(1, -1)
+  now = Period.between(was.first + way * (1 + by.0 % 60), was.last + way * (1 + by.1 % 60))
+    else return
+  save_exhibition(edit draft, Exhibition { id: spring, title: "Spring", period: now })
+
+  // Any more days at the end go to the showing that had the last one.
+  for on in now.first - 70..=now.last + 70 {
+    turn =
+      booked.find_where(it => now.has(on) and it.has(min(was.first + on - now.first, was.last)))
+    expect draft.items[0].showings.find_where(it => it.period.has(on)) == turn
+  }
 }
