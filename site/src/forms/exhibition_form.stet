@@ -14,11 +14,8 @@ pub view ExhibitionForm(saved: Exhibition?) {
 
   fn save() {
     changes.propose("The exhibition is saved.", it => {
-      save_exhibition(edit it, Exhibition {
-        id: @id,
-        title: named(@title, "a title"),
-        period: @days.entered(),
-      })
+      entered = Exhibition { id: @id, title: named(@title, "a title"), period: @days.entered() }
+      save_exhibition(edit it, entered, desk.today)
     })
   }
 
@@ -42,7 +39,7 @@ pub view ExhibitionForm(saved: Exhibition?) {
         }
       </div>
       <small class="muted">
-        "Showings that open or close with the exhibition follow its dates. You'll see each object that's affected before anything is saved."
+        "Showings that open or close with the exhibition follow its dates. Before it opens, moving both dates the same way moves every showing. You'll see each object that's affected before anything is saved."
       </small>
     }
   </FormDialog>

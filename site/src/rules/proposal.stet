@@ -34,7 +34,7 @@ pub fn Proposal.new(before: Register, after: Register, today: Day) -> Proposal {
 
   claim if result.cut_back is some(offered) and result.cuts == :new_days {
     every i, it in after.items {
-      keeps_booked_days(offered.items[i], it, settled_showings(before, after, it.id))
+      keeps_booked_days(offered.items[i], it, settled_showings(before, after, it.id, today))
     }
   }
 
@@ -44,7 +44,7 @@ pub fn Proposal.new(before: Register, after: Register, today: Day) -> Proposal {
         or keeps_to_its_cases(
           after.lighting,
           offered.items[i],
-          settled_showings(before, after, it.id),
+          settled_showings(before, after, it.id, today),
           today,
         )
     }
@@ -80,12 +80,18 @@ pub fn Proposal.new(before: Register, after: Register, today: Day) -> Proposal {
         or keeps_booked_days(
           cut.items[i],
           after.items[i],
-          settled_showings(before, after, after.items[i].id),
+          settled_showings(before, after, after.items[i].id, today),
         )
     }
 
     if affected.any(it => it.item.id == item.id and it.is_troubled()) {
-      item = shortened(after.lighting, item, settled_showings(before, after, item.id), today, cuts)
+      item = shortened(
+        after.lighting,
+        item,
+        settled_showings(before, after, item.id, today),
+        today,
+        cuts,
+      )
     }
   }
 

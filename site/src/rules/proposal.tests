@@ -12,7 +12,7 @@ import ./lighting { Place, Venue }
 import ./register { Exhibition }
 import ./scheduling { save_exhibition }
 
-type Change = correct_reading | lower_allowance | extend | move | stretch_later
+type Change = correct_reading | lower_allowance | extend | move | stretch_later | stretch_sooner
 
 // One showing of the herbal, in an exhibition of its own.
 data Stay { rest: u8, days: u8, case: u8, opening: u8 }
@@ -64,23 +64,23 @@ fn changed(saved: Register, change: Change, which: u8, by: (u8, u8)) -> Register
   show = saved.exhibitions[which % saved.exhibitions.size]
   (sooner, later) = (Int(by.0) % 40, Int(by.1) % 40)
   Period { first, last } = show.period
+  var dates = show.period
   match change {
     :correct_reading => draft.lighting.cases[which % 2].readings[0].lux = 100 + 2 * Int(by.0)
     :lower_allowance => draft.items[0].allowance.lux_hours = 500 * (1 + sooner)
-    :extend => save_exhibition(edit draft, Exhibition {
-      ..show,
-      period: Period { first: first - sooner, last: last + later },
-    })
-    :move => save_exhibition(edit draft, Exhibition {
-      ..show,
-      period: Period { first: first + later - sooner, last: last + later - sooner },
-    })
-    :stretch_later => save_exhibition(edit draft, Exhibition {
-      ..show,
-      period: Period { first: first + sooner % 8, last: last + sooner % 8 + 1 + later },
-    })
+    :extend => dates = Period { first: first - sooner, last: last + later }
+    :move => dates = Period { first: first + later - sooner, last: last + later - sooner }
+    :stretch_later => dates = Period {
+      first: first + sooner % 8,
+      last: last + sooner % 8 + 1 + later,
+    }
+    :stretch_sooner => dates = Period {
+      first: first - later % 8 - 1 - sooner,
+      last: last - later % 8,
+    }
   }
 
+  save_exhibition(edit draft, Exhibition { ..show, period: dates }, today)
   draft
 }
 
@@ -175,7 +175,8 @@ fn booked_days(saved: Register, asked: Register) -> List<Outing> {
   outings(saved).filter(it => {
     at = Int(it.showing.exhibition)
     (was, now) = (saved.exhibitions[at].period, asked.exhibitions[at].period)
-    has_moved = was != now and was.days() == now.days()
+    same_way = (now.first - was.first) * (now.last - was.last) > 0
+    has_moved = same_way and (was.first >= today or was.days() == now.days())
     wanted.has(it) and not has_moved
   })
 }
@@ -218,7 +219,8 @@ fn expect_longest(
   retired = retired_days(saved, asked)
 
   // An extension isn't asked to give up booked days, nor a showing that's under way to break off.
-  booked = if wanted.period.days() > was.days() { own.filter(it => was.has(it.day)) } else { [] }
+  had = if wanted.period.days() > was.days() { booked_days(saved, asked) } else { [] }
+  booked = own.filter(it => had.has(it))
   for from in 0..if wanted.period.first < today and booked.is_empty() { 1 } else { coming.size } {
     for to in from + 1..=coming.size {
       if retired.has(coming[to - 1]) { break }
@@ -372,7 +374,11 @@ fn redated(first: Str, last: Str) -> Proposal {
   loan = Showing { ..showing(bright, "2030-07-01", "2030-08-09"), exhibition: ExhibitionId(2) }
   saved = museum_around(heron([showing(bright, "2027-04-01", "2027-04-20"), loan]))
   var asked = copy saved
-  save_exhibition(edit asked, Exhibition { ..saved.exhibitions[0], period: period(first, last) })
+  save_exhibition(
+    edit asked,
+    Exhibition { ..saved.exhibitions[0], period: period(first, last) },
+    today,
+  )
   Proposal(saved, asked, today)
 }
 
@@ -397,10 +403,11 @@ test "a showing that moves onto another's old days is still new" {
     ]),
   ])
   var asked = copy saved
-  save_exhibition(edit asked, Exhibition {
-    ..saved.exhibitions[0],
-    period: period("2027-03-28", "2027-04-26"),
-  })
+  save_exhibition(
+    edit asked,
+    Exhibition { ..saved.exhibitions[0], period: period("2027-03-28", "2027-04-26") },
+    today,
+  )
 
   expect Proposal(saved, asked, today).cut_back?.items[0].showings
     == [showing(dim, "2027-03-28", "2027-03-30"), loan, showing(dim, "2027-04-06", "2027-04-16")]

@@ -27,7 +27,7 @@ pub spec fn carries_all_on(after: Register, before: Register) -> Bool {
   }
 }
 
-pub fn save_exhibition(edit draft: Register, saved: Exhibition) {
+pub fn save_exhibition(edit draft: Register, saved: Exhibition, today: Day) {
   claim if is_in_order(old draft)
       and (old draft).exhibition(saved.id) is some(was)
       and saved.period.includes(was.period) {
@@ -37,40 +37,67 @@ pub fn save_exhibition(edit draft: Register, saved: Exhibition) {
           == Redating { exhibition: saved.id, was: was.period, now: saved.period })
   }
 
+  // The harm that must never happen: a move cancels a showing that the new dates have room for.
+  claim if (old draft).exhibition(saved.id) is some(was) {
+    move = Redating { exhibition: saved.id, was: was.period, now: saved.period }
+    not move.moves_showings(today) or every i, it in (old draft).items {
+      every booked in it.showings {
+        begins = move.now.first + booked.period.first - move.was.first
+        if booked.exhibition == saved.id and move.was.includes(booked.period) {
+          begins > move.now.last or draft.items[i].is_shown(booked, begins)
+        }
+      }
+    }
+  }
+
   at = draft.exhibitions.find_where(it => it.id == saved.id)
     else return draft.exhibitions.push(saved)
   was = replace(edit draft.exhibitions[at], saved).period
+  dates = Redating { exhibition: saved.id, was, now: saved.period }
   for edit object in draft.items {
-    object.showings = all_following(object.showings, saved.id, was, saved.period)
+    object.showings = all_following(object.showings, dates, today)
   }
 }
 
-fn all_following(showings: [Showing], id: ExhibitionId, was: Period, now: Period) -> List<Showing> {
-  claim if now.includes(was)
-      and are_apart(showings)
-      and every it in showings { it.exhibition != id or was.includes(it.period) } {
+fn all_following(showings: [Showing], dates: Redating, today: Day) -> List<Showing> {
+  claim if dates.now.includes(dates.was) and are_apart(showings) and every it in showings {
+    it.exhibition != dates.exhibition or dates.was.includes(it.period)
+  } {
     every booked in showings {
       any wanted in result { carries_on(wanted, booked, showings) }
     }
   }
 
+  claim every it in showings {
+    if it.exhibition == dates.exhibition and following(it, dates, today) is some(moved) {
+      result.has(moved)
+    }
+  }
+
   showings
-    .filter_map(it => if it.exhibition == id { following(it, was, now) } else { some(it) })
+    .filter_map(it => if it.exhibition == dates.exhibition {
+      following(it, dates, today)
+    } else {
+      some(it)
+    })
     .sorted_by(it => it.period.first)
 }
 
-// If an exhibition moves as a whole, so do its showings. Otherwise a showing follows whichever ends
-// it shared with the exhibition, and loses any days that fall outside the new dates.
-fn following(showing: Showing, was: Period, now: Period) -> Showing? {
-  claim if result is some(moved) {
-    now.first <= moved.period.first and moved.period.last <= now.last
+// If an exhibition moves, its showings go as far as its opening day does. Either way a showing
+// follows whichever ends it shared with the exhibition, and loses any days outside the new dates.
+fn following(showing: Showing, dates: Redating, today: Day) -> Showing? {
+  claim if result is some(moved) { dates.now.includes(moved.period) }
+  claim if dates.was == dates.now and dates.was.includes(showing.period) { result == showing }
+  claim if dates.moves_showings(today) and dates.was.includes(showing.period) {
+    every day: Int {
+      before = min(day - dates.now.first + dates.was.first, dates.was.last)
+      (result is some(moved) and moved.shows(showing, day))
+        == (dates.now.has(day) and showing.period.has(before))
+    }
   }
 
-  claim if was == now and was.first <= showing.period.first and showing.period.last <= was.last {
-    result == showing
-  }
-
-  shift = if was.days() == now.days() { now.first - was.first } else { 0 }
+  Redating { was, now, .. } = dates
+  shift = if dates.moves_showings(today) { now.first - was.first } else { 0 }
   first = if showing.period.first == was.first { now.first } else { showing.period.first + shift }
   last = if showing.period.last == was.last { now.last } else { showing.period.last + shift }
   showing.during(try Period.between(max(first, now.first), min(last, now.last)))
@@ -111,6 +138,14 @@ pub fn redating(before: Register, after: Register) -> Redating? {
   none
 }
 
+// An exhibition moves if its length stays the same, or if it has yet to open and both its dates go
+// the same way.
+fn Redating.moves_showings(self, today: Day) -> Bool {
+  is_later = @now.first > @was.first and @now.last > @was.last
+  is_earlier = @now.first < @was.first and @now.last < @was.last
+  @now.days() == @was.days() or (@was.first >= today and (is_later or is_earlier))
+}
+
 pub fn Redating.only_adds_coming_days(self, today: Day) -> Bool {
   claim result
     == (@now.includes(@was)
@@ -121,10 +156,15 @@ pub fn Redating.only_adds_coming_days(self, today: Day) -> Bool {
     and (@now.last == @was.last or @was.last + 1 >= today)
 }
 
-// The showings that an object had before a change, but for those whose exhibition moves as a whole.
-pub fn settled_showings(before: Register, after: Register, id: ItemId) -> List<Showing> {
+// The showings that an object had before a change, but for those that move with their exhibition.
+pub fn settled_showings(
+  before: Register,
+  after: Register,
+  id: ItemId,
+  today: Day,
+) -> List<Showing> {
   booked = before.showings_of(id)
-  if redating(before, after) is some(dates) and dates.was.days() == dates.now.days() {
+  if redating(before, after) is some(dates) and dates.moves_showings(today) {
     booked.filter(it => it.exhibition != dates.exhibition)
   } else {
     booked

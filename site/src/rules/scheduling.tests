@@ -1,7 +1,7 @@
 import ./fixtures { bright, day, heron, museum, period, showing, spring, today }
 
 // April's exhibition has three showings, one after another.
-fn rotation_after(first: Str, last: Str) -> List<Period> {
+fn rotation_after(first: Str, last: Str, on: Day = today) -> List<Period> {
   var draft = museum([
     heron([
       showing(bright, "2027-04-01", "2027-04-10"),
@@ -9,12 +9,11 @@ fn rotation_after(first: Str, last: Str) -> List<Period> {
       showing(bright, "2027-04-21", "2027-04-30"),
     ]),
   ])
-  save_exhibition(edit draft, Exhibition {
-    id: spring,
-    title: "Spring",
-    period: period(first, last),
-  })
-
+  save_exhibition(
+    edit draft,
+    Exhibition { id: spring, title: "Spring", period: period(first, last) },
+    on,
+  )
   draft.items[0].showings.map(it => it.period)
 }
 
@@ -30,6 +29,20 @@ test "a postponement moves every showing" {
     period("2027-06-01", "2027-06-10"), period("2027-06-11", "2027-06-20"),
     period("2027-06-21", "2027-06-30"),
   ]
+}
+
+test "once an exhibition has opened, its showings only move if its length stays the same" {
+  expect rotation_after("2027-04-03", "2027-05-05", on: day("2027-04-01"))[1]
+    == period("2027-04-13", "2027-04-22")
+  expect rotation_after("2027-04-03", "2027-05-05", on: day("2027-04-02"))[1]
+    == period("2027-04-11", "2027-04-20")
+  expect rotation_after("2027-04-03", "2027-05-02", on: day("2027-04-02"))[1]
+    == period("2027-04-13", "2027-04-22")
+}
+
+test "a later opening with the same close, or an earlier one, moves no showing" {
+  expect rotation_after("2027-04-05", each("2027-04-30", "2027-04-25"))[..2]
+    == [period("2027-04-05", "2027-04-10"), period("2027-04-11", "2027-04-20")]
 }
 
 test "an early close cuts one showing and drops the next" {
@@ -65,7 +78,7 @@ test "when both dates move the same way, each day of a rotation keeps its distan
   way = each(1, -1)
   now = Period.between(was.first + way * (1 + by.0 % 60), was.last + way * (1 + by.1 % 60))
     else return
-  save_exhibition(edit draft, Exhibition { id: spring, title: "Spring", period: now })
+  save_exhibition(edit draft, Exhibition { id: spring, title: "Spring", period: now }, today)
 
   // Any more days at the end go to the showing that had the last one.
   for on in now.first - 70..=now.last + 70 {
