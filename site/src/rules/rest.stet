@@ -132,9 +132,6 @@ pub proof fn no_closure_dims_a_trial(open: Lighting, closed: Lighting, trial: Tr
   claim trial.dose_on(closed, day) >= trial.dose_on(open, day)
 
   open_weeks_are_usual(open.hours, day)
-  prove closed.hours.usual() == open.hours.usual()
-  prove open.hours.on(day) <= open.hours.usual().on(day)
-    or open.hours.on(day) <= closed.hours.on(day)
 }
 
 // Whatever the real hours are, a showing at the trial's length and lux can be booked on its date.
@@ -153,10 +150,6 @@ pub proof fn a_trial_can_be_booked(
 
   require trial.can_begin(lighting, item, showing.opening, showing.period.first, today)
   claim can_add(lighting, item, showing, today)
-
-  prove every day in showing.period.first..=showing.period.last {
-    0 <= dose_of(lighting, showing, day) <= trial.dose_on(lighting, day)
-  }
 
   less_light_has_room(
     lighting,
