@@ -1,8 +1,8 @@
 import json
 import test_tabs { BrowserTab, css }
 import ../rules/fixtures {
-  bright, dim, herbal, heron, lender, museum, museum_around, period, pier, retired, roses, showing,
-  turned_monthly, unmeasured, vault,
+  bright, dim, egret, herbal, heron, lender, museum, museum_around, period, pier, retired, roses,
+  showing, turned_monthly, unmeasured, vault, with_venues,
 }
 import ../rules/item { Item }
 import ../rules/register { Exhibition }
@@ -11,7 +11,6 @@ import ../visits { open_with, texts }
 with test_tabs
 
 const tired_heron = heron([showing(bright, "2027-01-01", "2027-01-20")])
-const egret = Item { ..heron(), id: ItemId(3), title: "Egret" }
 
 fn try_in_bright_case(take items: List<Item>, title: Str) -> BrowserTab {
   tab = open_with(museum(items), "/exhibitions/1")
@@ -25,7 +24,7 @@ fn try_in_bright_case(take items: List<Item>, title: Str) -> BrowserTab {
 
 test "a showing that doesn't fit can't be booked, and each offer can" {
   set_time_limit(120s)
-  tab = try_in_bright_case([tired_heron, egret], "her")
+  tab = try_in_bright_case([tired_heron, egret()], "her")
   expect texts(tab, ".verdict")
     == ["This leaves it 20,000 lx·h over its allowance in the span 1 Jan 2027 – 1 Jan 2028."]
   expect texts(tab, ".sum") == ["30 days · 300 h lit · 30,000 lx·h"]
@@ -75,7 +74,7 @@ test "a companion fills the rest of the run" {
         showing(bright, "2027-01-01", "2027-01-20"),
         showing(bright, "2027-04-01", "2027-04-10"),
       ]),
-      egret,
+      egret(),
     ]),
     "/exhibitions/1",
   )
@@ -317,13 +316,16 @@ test "the lux to agree for a changed showing counts its past days, and not the d
   expect agreed(tab) == "100 lux at most"
 }
 
+// The venues' cases are listed, but are never offered in place of one at the museum.
+const with_other_places = with_venues(museum([heron()]))
+
 // The names of the cases that the form lists.
 fn cases_in(tab: BrowserTab) -> List<Text> {
   texts(tab, "dialog select:has(option[value='7']) option")[1..].map(it => Text(it.cut(' ').0))
 }
 
 test "the form leaves out a case whose last day is before the showing's first" {
-  tab = open_form(retired(lender([heron()]), bright, "2027-01-31"), "2027-04-01", "2027-04-10")
+  tab = open_form(retired(with_other_places, bright, "2027-01-31"), "2027-04-01", "2027-04-10")
   expect cases_in(tab) == ["Bright", "Dim", "Unmeasured", "Pier", "Vault", "Bare", "Loft"]
   tab.type("In exhibition", "New")
   expect cases_in(tab) == ["Dim", "Unmeasured", "Pier", "Vault", "Bare", "Loft"]
@@ -341,7 +343,7 @@ test "the form leaves out a case whose last day is before the showing's first" {
 }
 
 test "a past showing is recorded in a case that has since been retired" {
-  tab = open_form(retired(lender([heron()]), bright, "2027-01-31"), "2027-01-22", "2027-01-31")
+  tab = open_form(retired(museum([heron()]), bright, "2027-01-31"), "2027-01-22", "2027-01-31")
   tab.type("In exhibition", "New")
   tab.type("Display case", "Bright · 100 lux")
   tab.click("Book it")
@@ -357,7 +359,7 @@ test "a borrower's case is left out once its loan is over" {
 }
 
 test "the form asks for another case when the dates leave the chosen one out" {
-  tab = open_form(retired(lender([heron()]), bright, "2027-04-05"), "2027-04-05", "2027-04-10")
+  tab = open_form(retired(museum([heron()]), bright, "2027-04-05"), "2027-04-05", "2027-04-10")
   tab.type("In exhibition", "New")
   tab.type("Display case", "Bright · 100 lux")
   expect tab.is_enabled("Book it")
@@ -382,7 +384,7 @@ test "the form asks for another case when another tab retires the chosen one" {
 test "a dimmer case is only offered if it's in use on all of the showing's days" {
   (last_day, dimmer): (Str, List<Text>) =
     each(("2027-05-10", ["Dimmer case: Dim"]), ("2027-05-09", []))
-  tab = open_form(retired(lender([heron()]), dim, last_day), "2027-04-01", "2027-05-10")
+  tab = open_form(retired(with_other_places, dim, last_day), "2027-04-01", "2027-05-10")
   tab.type("In exhibition", "New")
   tab.type("Display case", "Bright · 100 lux")
   expect texts(tab, ".sum") == ["40 days · 400 h lit · 40,000 lx·h"] and tab.is_disabled("Book it")
@@ -394,7 +396,7 @@ test "a dimmer case is only offered if it's in use on all of the showing's days"
 }
 
 test "a case with no reading is booked up to its last day, all of it assumed" {
-  tab = open_form(retired(lender([heron()]), unmeasured, "2027-03-31"), "2027-03-22", "2027-03-31")
+  tab = open_form(retired(museum([heron()]), unmeasured, "2027-03-31"), "2027-03-22", "2027-03-31")
   tab.type("In exhibition", "New")
   tab.type("Display case", "Unmeasured · 200 lux assumed")
   expect texts(tab, ".sum") == ["10 days · 100 h lit · 20,000 lx·h · no reading for 10 days"]
@@ -410,7 +412,7 @@ test "the days after a case's last don't let a showing fit by counting as dark" 
     (bright, "40 days · 400 h lit · 40,000 lx·h"),
     (unmeasured, "40 days · 400 h lit · 80,000 lx·h · no reading for 40 days"),
   )
-  tab = open_form(retired(lender([heron()]), case, "2027-04-01"), "2027-04-01", "2027-05-10")
+  tab = open_form(retired(museum([heron()]), case, "2027-04-01"), "2027-04-01", "2027-05-10")
   tab.type("In exhibition", "New")
   tab.type("Display case", "{Int(case)}")
   expect texts(tab, ".sum") == [sum] and tab.is_disabled("Book it")
@@ -419,7 +421,7 @@ test "the days after a case's last don't let a showing fit by counting as dark" 
 }
 
 test "a showing that's refused is offered no day after its case's last" {
-  tab = open_form(retired(lender([heron()]), bright, "2027-04-10"), "2027-04-01", "2027-05-10")
+  tab = open_form(retired(with_other_places, bright, "2027-04-10"), "2027-04-01", "2027-05-10")
   tab.type("In exhibition", "New")
   tab.type("Display case", "Bright · 100 lux")
   expect tab.is_disabled("Book it")
@@ -429,7 +431,7 @@ test "a showing that's refused is offered no day after its case's last" {
 
 test "a showing that fits but outlasts its case can be booked, and its remedy is an earlier end" {
   set_time_limit(120s)
-  tab = open_form(retired(lender([heron()]), bright, "2027-04-10"), "2027-04-01", "2027-04-30")
+  tab = open_form(retired(museum([heron()]), bright, "2027-04-10"), "2027-04-01", "2027-04-30")
   tab.type("In exhibition", "New")
   tab.type("Display case", "Bright · 100 lux")
   tab.click("Book it")

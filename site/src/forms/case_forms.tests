@@ -1,11 +1,13 @@
 import json
 import test_tabs { BrowserTab, css, wait }
-import ../rules/fixtures { bright, day, heron, lender, museum, pier, retired, showing, unmeasured }
+import ../rules/fixtures {
+  bright, heron, lender, pier, retired, separate_shows, showing, unmeasured,
+}
 import ../visits { open_with, texts }
 
 with test_tabs
 
-const january = lender([heron([showing(bright, "2027-01-01", "2027-01-20")])])
+const january = separate_shows([heron([showing(bright, "2027-01-01", "2027-01-20")])])
 
 fn give_last_day(tab: BrowserTab, date: Str) {
   tab.click("Edit")

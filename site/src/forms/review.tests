@@ -1,6 +1,7 @@
 import test_tabs { BrowserTab, wait }
 import ../rules/fixtures {
-  bright, dim, heron, lender, museum, museum_around, period, showing, vault,
+  bright, dim, heron, lender, museum, museum_around, period, separate_shows, showing, vault,
+  with_venues,
 }
 import ../rules/item { ExhibitionId }
 import ../rules/register { Exhibition, Register }
@@ -237,7 +238,8 @@ test "more travel days flag no journey that's over" {
 }
 
 test "a moved case lists a journey that it leaves short, even if the light stays the same" {
-  var saved = lender([heron([at_home, showing(bright, "2027-04-11", "2027-04-20")])])
+  var saved =
+    with_venues(separate_shows([heron([at_home, showing(bright, "2027-04-11", "2027-04-20")])]))
   saved.lighting.venues[0].hours = saved.lighting.hours
   tab = open_with(saved, "/cases/1")
   tab.click("Edit")

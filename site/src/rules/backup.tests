@@ -1,4 +1,4 @@
-import ./fixtures { bright, heron, lender, museum_around, period, showing, today }
+import ./fixtures { bright, heron, museum, museum_around, period, showing, today, with_venues }
 import ./hours { SpecialDays }
 import ./item { OpeningId }
 import ./sample { sample_register }
@@ -21,10 +21,10 @@ test "a backup whose records don't agree is refused" {
   expect read_backup(write_backup(damaged)) is none
 }
 
-expect read_backup(write_backup(lender([]))) == lender([])
+expect read_backup(write_backup(with_venues(museum([])))) == with_venues(museum([]))
 
 test "a backup whose venues don't agree with its cases, or with each other, is refused" {
-  var damaged = lender([])
+  var damaged = with_venues(museum([]))
   fair = SpecialDays { id: 1, reason: "Fair", period: period("2027-04-01", "2027-04-02"), hours: 9 }
   match each(0..3) {
     0 => damaged.lighting.venues.truncate(1)

@@ -66,6 +66,11 @@ pub fn heron(take showings: List<Showing> = []) -> Item {
   }
 }
 
+// The heron's companion, with the same allowance.
+pub fn egret(take showings: List<Showing> = []) -> Item {
+  Item { ..heron(showings), id: ItemId(3), title: "Egret" }
+}
+
 // Each opening may have 20 days in the bright case in any 366, and the binding 35.
 pub fn herbal(take showings: List<Showing> = []) -> Item {
   allowance = Allowance { lux_hours: 20_000, years: 1 }
@@ -100,6 +105,20 @@ pub fn museum_around(take item: Item) -> Register {
   saved
 }
 
+// Each showing has an exhibition of its own with the same dates. The first is "Show 1".
+pub fn separate_shows(take items: List<Item>) -> Register {
+  var exhibitions = List<Exhibition>()
+  for edit item in items {
+    for edit it in item.showings {
+      number = exhibitions.size + 1
+      it.exhibition = ExhibitionId(number)
+      exhibitions.push(Exhibition { id: it.exhibition, title: "Show {number}", period: it.period })
+    }
+  }
+
+  Register { items, exhibitions, lighting: three_cases() }
+}
+
 pub const harbor = VenueId(1)
 pub const uplands = VenueId(2)
 
@@ -126,20 +145,12 @@ pub fn three_places() -> Lighting {
 
 fn always(lux: Lux) -> List<Reading> { [reading(1, "2020-01-01", "2039-12-31", lux)] }
 
-// A museum with those places. Each showing has an exhibition of its own with the same dates, and
-// they're numbered from "Show 1".
-pub fn lender(take items: List<Item>) -> Register {
-  var exhibitions = List<Exhibition>()
-  for edit item in items {
-    for edit it in item.showings {
-      number = exhibitions.size + 1
-      it.exhibition = ExhibitionId(number)
-      exhibitions.push(Exhibition { id: it.exhibition, title: "Show {number}", period: it.period })
-    }
-  }
-
-  Register { items, exhibitions, lighting: three_places() }
+pub fn with_venues(take saved: Register) -> Register {
+  Register { ..saved, lighting: three_places() }
 }
+
+// A museum whose objects are, or will be, shown at those venues.
+pub fn lender(take items: List<Item>) -> Register { with_venues(separate_shows(items)) }
 
 pub fn retired(take saved: Register, id: CaseId, last_day: Str) -> Register {
   for edit case in saved.lighting.cases {

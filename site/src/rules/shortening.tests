@@ -1,6 +1,7 @@
 import ./calendar { Period }
 import ./fixtures {
-  bright, day, dim, herbal, heron, period, roses, showing, three_cases, today, unmeasured,
+  bright, dim, herbal, heron, museum, period, retired, roses, showing, three_cases, today,
+  unmeasured,
 }
 import ./item { ExhibitionId }
 import ./objections { allows }
@@ -126,12 +127,6 @@ test "booked days that are over can begin sooner, in the spans that have room" {
     == [showing(bright, "2027-03-22", "2027-04-20"), a_year_after]
 }
 
-fn bright_until(last_day: Str) -> Lighting {
-  var lighting = three_cases()
-  lighting.cases[0].last_day = day(last_day)
-  lighting
-}
-
 test "booked days after a case's last are kept, but aren't added to or joined up with" {
   (last_day, kept) = each(
     ("2027-04-05", period("2027-04-11", "2027-04-20")),
@@ -142,25 +137,21 @@ test "booked days after a case's last are kept, but aren't added to or joined up
   booked = showing(bright, "2027-04-11", "2027-04-20")
   item = heron([showing(bright, "2027-04-01", "2027-05-10")])
   cuts = each(Cuts.all)
-  expect shortened(bright_until(last_day), item, [booked], today, cuts: cuts).showings
-    == [booked.during(kept)]
+  lighting = retired(museum([]), bright, last_day).lighting
+  expect shortened(lighting, item, [booked], today, cuts: cuts).showings == [booked.during(kept)]
 }
 
 test "a book's booked days don't become new ones when it's said where it lies open" {
   booked = showing(bright, "2027-04-01", "2027-04-30")
   book = herbal([Showing { ..booked, opening: roses }])
-  expect shortened(bright_until("2027-04-10"), book, [booked], today).showings
+  lighting = retired(museum([]), bright, "2027-04-10").lighting
+  expect shortened(lighting, book, [booked], today).showings
     == [showing(bright, "2027-04-01", "2027-04-20", opening: roses)]
 }
 
 test "an extension with room isn't cut for its case's last day, even if its booked days are over" {
   booked = showing(bright, "2027-04-01", "2027-04-20")
   item = heron([a_year_before, showing(bright, "2027-04-01", "2027-04-25")])
-  expect shortened(
-    bright_until("2027-04-20"),
-    item,
-    [a_year_before, booked],
-    today,
-    cuts: :new_days,
-  ) == item
+  lighting = retired(museum([]), bright, "2027-04-20").lighting
+  expect shortened(lighting, item, [a_year_before, booked], today, cuts: :new_days) == item
 }

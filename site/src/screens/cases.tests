@@ -1,7 +1,8 @@
 import json
 import test_tabs
 import ../rules/fixtures {
-  bright, dim, herbal, heron, lender, museum, reading, roses, showing, unmeasured,
+  bright, dim, herbal, heron, museum, reading, roses, separate_shows, showing, unmeasured,
+  with_venues,
 }
 import ../visits { open_with, texts }
 
@@ -94,7 +95,7 @@ test "a case's chart is as high as it's bright" {
 }
 
 test "a case is added at a venue, and names it" {
-  tab = open_with(lender([]), "/cases")
+  tab = open_with(with_venues(museum([])), "/cases")
   tab.click("Add a case")
   tab.type("Name", "Attic")
   tab.type("Place", "Uplands")
@@ -118,7 +119,8 @@ test "moving a case corrects its past days too, in one step of Undo" {
     ),
     ("Harbor", "24,000 lx·h", []),
   )
-  tab = open_with(lender([heron([showing(bright, "2027-01-01", "2027-01-20")])]), "/cases/1")
+  saved = with_venues(separate_shows([heron([showing(bright, "2027-01-01", "2027-01-20")])]))
+  tab = open_with(saved, "/cases/1")
   tab.click("Edit")
   tab.type("Place", place)
   tab.click("Save")
@@ -130,7 +132,7 @@ test "moving a case corrects its past days too, in one step of Undo" {
 }
 
 test "a case isn't put at a venue that another tab has deleted" {
-  tab = open_with(lender([]), "/cases/1")
+  tab = open_with(with_venues(museum([])), "/cases/1")
   tab.click("Edit")
   tab.type("Place", "Harbor")
   tab.store(:unsent, "register", json.encode(museum([])))

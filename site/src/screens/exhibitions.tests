@@ -1,7 +1,7 @@
 import test_tabs { BrowserTab, css }
 import ../rules/fixtures {
-  bright, dim, herbal, heron, lender, museum, period, pier, retired, roses, showing, three_places,
-  tulips, vault,
+  bright, dim, egret, herbal, heron, museum, period, pier, retired, roses, separate_shows, showing,
+  tulips, vault, with_venues,
 }
 import ../rules/item { ExhibitionId, Item, ItemId, Showing }
 import ../rules/register { Exhibition, Register }
@@ -15,7 +15,7 @@ const april = museum([
     showing(dim, "2027-04-16", "2027-04-30", opening: tulips),
   ]),
   heron([showing(bright, "2027-04-04", "2027-04-30")]),
-  Item { ..heron([showing(bright, "2027-04-01", "2027-04-29")]), id: ItemId(3), title: "Egret" },
+  egret([showing(bright, "2027-04-01", "2027-04-29")]),
 ])
 
 test "an extension lists every object that stays on, and takes one off when its light runs out" {
@@ -94,7 +94,7 @@ test "an exhibition gives the hours of each place that it uses, and its showings
     (2, "360 h of light at Harbor"),
     (3, "360 h of light at Harbor · 300 h of light at the museum"),
   )
-  saved = Register { ..museum([heron(tour[..stops])]), lighting: three_places() }
+  saved = with_venues(museum([heron(tour[..stops])]))
   tab = open_with(saved, "/exhibitions/1")
   expect texts(tab, "hgroup p") == ["1 Apr – 30 Apr 2027 · {lit} Planned"]
   expect texts(tab, `td a[href^="/cases"]`).join(", ")
@@ -113,7 +113,7 @@ fn redate(saved: Register, opens: Str, closes: Str) -> BrowserTab {
 test "a moved showing is cut to the days when its case is still in use" {
   booked =
     heron([showing(bright, "2027-03-02", "2027-03-21"), showing(dim, "2027-04-11", "2027-04-15")])
-  tab = redate(retired(lender([booked]), bright, "2027-04-10"), "2027-04-06", "2027-04-25")
+  tab = redate(retired(separate_shows([booked]), bright, "2027-04-10"), "2027-04-06", "2027-04-25")
   tab.click("Shorten and save")
   tab.visit("/objects/1")
   expect texts(tab, ".dates") == ["6 Apr – 10 Apr 2027", "11 Apr – 15 Apr 2027"]
@@ -126,7 +126,7 @@ test "an extension that's cut ends by its case's last day, and one that fits is 
     ("2027-04-25", "Confirm", "1 Apr – 25 Apr 2027", "25,000 lx·h", 1),
   )
   booked = heron([showing(bright, "2027-04-01", "2027-04-10")])
-  tab = redate(retired(lender([booked]), bright, "2027-04-20"), "2027-04-01", closes)
+  tab = redate(retired(separate_shows([booked]), bright, "2027-04-20"), "2027-04-01", closes)
   expect texts(tab, ".review button") == ["Go back", way]
   tab.click(way)
   tab.visit("/objects/1")
@@ -158,7 +158,7 @@ test "a rotation moves with its exhibition's opening day, though the length chan
   )
   var saved = museum([
     heron([showing(dim, "2027-04-01", "2027-05-15")]),
-    Item { ..heron([showing(dim, "2027-05-16", "2027-06-30")]), id: ItemId(3), title: "Egret" },
+    egret([showing(dim, "2027-05-16", "2027-06-30")]),
   ])
   saved.exhibitions[0].period = period("2027-04-01", "2027-06-30")
   tab = redate(saved, opens, closes)

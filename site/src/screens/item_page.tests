@@ -1,8 +1,7 @@
 import test_tabs { BrowserTab, css, open_tab }
 import ../rules/fixtures {
-  bright, dim, herbal, heron, lender, museum, roses, showing, tulips, unmeasured, vault,
+  bright, dim, egret, herbal, heron, lender, museum, roses, showing, tulips, unmeasured, vault,
 }
-import ../rules/item { Item, ItemId }
 import ../visits { open_with, texts }
 
 with test_tabs
@@ -84,13 +83,8 @@ test "pointing at the chart totals the span that ends on that day" {
 }
 
 test "companions are listed with their own light" {
-  egret = Item {
-    ..heron([showing(bright, "2027-01-01", "2027-01-03")]),
-    id: ItemId(3),
-    title: "Egret",
-  }
-
-  tab = open_with(museum([heron(), herbal(), egret]), "/objects/1")
+  companion = egret([showing(bright, "2027-01-01", "2027-01-03")])
+  tab = open_with(museum([heron(), herbal(), companion]), "/objects/1")
   expect texts(tab, ".list a") == ["Egret"] and texts(tab, ".list .percent") == ["10%"]
 }
 

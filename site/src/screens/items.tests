@@ -1,6 +1,8 @@
 import test_tabs
 import ../rules/allowance { Allowance }
-import ../rules/fixtures { bright, day, dim, herbal, heron, lender, museum, period, roses, showing }
+import ../rules/fixtures {
+  bright, day, dim, herbal, heron, museum, period, roses, separate_shows, showing,
+}
 import ../rules/hours { Hours, SpecialDays, Timetable }
 import ../rules/item { ExhibitionId, Item, ItemId }
 import ../rules/register { Exhibition, Register }
@@ -44,7 +46,7 @@ fn four_birds() -> Register {
     birds[at].add(showing(bright, "2026-10-01", last))
   }
 
-  lender(birds)
+  separate_shows(birds)
 }
 
 type Closure = no_closure | from_today | from_april | by_the_week

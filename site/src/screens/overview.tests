@@ -1,7 +1,7 @@
 import test_tabs { css, open_tab, wait }
 import ../rules/fixtures {
-  bright, dim, herbal, heron, lender, museum, reading, retired, roses, showing, turned_monthly,
-  unmeasured, vault,
+  bright, dim, herbal, heron, lender, museum, reading, retired, roses, separate_shows, showing,
+  turned_monthly, unmeasured, vault,
 }
 import ../visits { open_with, texts }
 
@@ -123,7 +123,7 @@ test "a showing past its case's last day is flagged, and only the days in use ne
     ),
     ("2027-03-21", [outlasts], ["Find a remedy"]),
   )
-  booked = lender([heron([showing(unmeasured, "2027-03-22", "2027-03-31")])])
+  booked = separate_shows([heron([showing(unmeasured, "2027-03-22", "2027-03-31")])])
   tab = open_with(retired(booked, unmeasured, last_day), "/")
   expect texts(tab, ".attention small") == notices and texts(tab, ".attention button") == buttons
   tab.visit("/objects/1")
@@ -131,7 +131,7 @@ test "a showing past its case's last day is flagged, and only the days in use ne
 }
 
 test "an object that's on show in a retired case is moved from today, and keeps its past light" {
-  on_show = lender([heron([showing(bright, "2027-02-19", "2027-03-10")])])
+  on_show = separate_shows([heron([showing(bright, "2027-02-19", "2027-03-10")])])
   tab = open_with(retired(on_show, bright, "2027-02-20"), "/")
   tab.click("Find a remedy")
   expect tab.is_visible("Choose another case, since Bright isn't in use on those days.")

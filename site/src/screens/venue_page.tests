@@ -1,7 +1,6 @@
 import json
 import test_tabs { BrowserTab }
-import ../rules/fixtures { bright, heron, lender, pier, showing }
-import ../rules/item { Item, ItemId }
+import ../rules/fixtures { bright, egret, heron, lender, museum, pier, showing, with_venues }
 import ../rules/register { Register }
 import ../visits { open_with, texts }
 
@@ -9,7 +8,7 @@ with test_tabs
 
 const at_home_and_away = lender([
   heron([showing(pier, "2027-04-01", "2027-04-20")]),
-  Item { ..heron([showing(bright, "2027-04-01", "2027-04-20")]), id: ItemId(3), title: "Egret" },
+  egret([showing(bright, "2027-04-01", "2027-04-20")]),
 ])
 
 fn close_for_five_days(tab: BrowserTab) {
@@ -66,14 +65,17 @@ test "correcting a venue's first hours changes its past loans too" {
 }
 
 test "a venue can be deleted only if it has no cases, even ones that another tab has just added" {
-  var saved = lender([])
+  var saved = with_venues(museum([]))
   saved.lighting.cases.retain(it => it.name != "Loft")
   tab = open_with(saved, "/venues/1")
   expect texts(tab, ".list a") == ["Pier", "Vault", "Bare"] and not tab.is_visible("Delete")
   tab.visit("/venues/2")
   tab.click("Delete")
   is_used = each(false, true)
-  if is_used { tab.store(:unsent, "register", json.encode(lender([]))) }
+  if is_used {
+    tab.store(:unsent, "register", json.encode(with_venues(museum([]))))
+  }
+
   tab.click("Delete it")
   stored = json.decode<Register>(tab.stored(:unsent, "register") else "")
   expect stored.lighting.venues.size == if is_used { 2 } else { 1 }

@@ -1,5 +1,5 @@
 import test_tabs { BrowserTab }
-import ../rules/fixtures { lender, museum }
+import ../rules/fixtures { museum, with_venues }
 import ../visits { open_with, texts }
 import ../words
 
@@ -32,7 +32,7 @@ test "a new venue needs a name, its travel days and every day of its first week"
 
 test "a venue is from 0 to 60 days away, and editing it keeps its hours" {
   (typed, kept) = each(("0", "0"), ("61", "3"), ("-1", "3"), ("1.5", "3"))
-  tab = open_with(lender([]), "/venues/1")
+  tab = open_with(with_venues(museum([])), "/venues/1")
   tab.click("Edit")
   tab.type("Travel days", typed)
   tab.click("Save")
