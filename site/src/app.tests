@@ -1,11 +1,11 @@
 import json
 import test_tabs { css, open_tab }
 import ./rules/backup { is_consistent }
-import ./rules/fixtures { period, today, turned_monthly }
+import ./rules/fixtures { today, turned_monthly, with_new_show }
 import ./rules/item { ExhibitionId, Item, ItemId }
 import ./rules/register { Exhibition, Register }
 import ./rules/sample { sample_register }
-import ./visits { open_with, texts }
+import ./visits { begin_booking, correct_reading, open_with, texts }
 
 with test_tabs
 
@@ -39,10 +39,7 @@ test "a correction reaches every object in a collection of 520" {
   expect texts(tab, ".stats dd") == ["160", "280", "40", "40"]
   tab.click("Cases")
   tab.click("North wall")
-  tab.click("Options for the reading of 21 Dec 2026")
-  tab.click("Correct")
-  tab.type("Brightness in lux", "70")
-  tab.click("Save")
+  correct_reading(tab, "21 Dec 2026", "70")
   expect tab.count(css(".review li")) == 160
   tab.click("Shorten and save")
   tab.click("Overview")
@@ -62,27 +59,20 @@ test "no screen, form or review freezes on a book with 180 openings, whatever pa
   var saved = turned_monthly("{excess.year}-12-31")
   saved.items[0].allowance.lux_hours = excess.binding
   saved.items[0].openings[179].allowance.lux_hours = excess.last_opening
-  next = period("{excess.year + 1}-04-01", "{excess.year + 1}-04-30")
-  saved.exhibitions.push(Exhibition { id: ExhibitionId(2), title: "Next", period: next })
-  tab = open_with(saved, "/")
+  tab = open_with(with_new_show(saved, "{excess.year + 1}-04-01", "{excess.year + 1}-04-30"), "/")
   expect tab.count(css(".attention li")) == excess.flags
   tab.click(css(".schedule a"))
   expect tab.count(css("[role=tab]")) == 181
 
   // The form tries each of the other openings, and most have room if the binding has.
-  tab.click("Book a showing")
+  begin_booking(tab, "New", "Bright · 100 lux")
   tab.type("Open at", "Page 180")
-  tab.type("In exhibition", "Next")
-  tab.type("Display case", "Bright · 100 lux")
   expect texts(tab, ".what").count(it => it.starts_with("Another opening")) == excess.offered
   tab.click("Cancel")
 
   tab.click("Cases")
   tab.click("Dim")
-  tab.click("Options for the reading of 1 Jan 2000")
-  tab.click("Correct")
-  tab.type("Brightness in lux", "110")
-  tab.click("Save")
+  correct_reading(tab, "1 Jan 2000", "110")
   expect texts(tab, ".review li strong") == ["Herbal"]
   expect tab.is_visible("Shorten and save") == (excess != :past_opening)
 }

@@ -1,6 +1,6 @@
 import test_tabs { BrowserTab, css, wait }
 import ./rules/fixtures { heron, museum, period }
-import ./visits { open_with, texts }
+import ./visits { begin_booking, empty_the_register, open_with, texts }
 
 with test_tabs
 
@@ -17,9 +17,7 @@ test "Undo doesn't erase a showing that has begun since it was booked" {
   var march = museum([heron()])
   march.exhibitions[0].period = period("2027-03-01", "2027-03-20")
   tab = open_with(march, "/objects/1")
-  tab.click("Book a showing")
-  tab.type("In exhibition", "Spring")
-  tab.type("Display case", "Bright · 100 lux")
+  begin_booking(tab, "Spring", "Bright · 100 lux")
   tab.click("Book it")
   expect tab.is_enabled("Undo")
   wait(72h)
@@ -40,11 +38,7 @@ fn Step.take_in(self, tab: BrowserTab, name: Str) {
       rename_the_case(tab, name)
       if tab.is_visible("A new day has begun. Look again before you save.") { tab.click("Save") }
     }
-    :replace => {
-      tab.click("Backups")
-      tab.click("Empty the register")
-      tab.click("Replace it")
-    }
+    :replace => empty_the_register(tab)
     :undo => if tab.is_enabled("Undo") { tab.click("Undo") }
     :redo => if tab.is_enabled("Redo") { tab.click("Redo") }
   }

@@ -2,11 +2,10 @@ import json
 import test_tabs { BrowserTab, css }
 import ../rules/fixtures {
   bright, dim, egret, herbal, heron, lender, museum, museum_around, period, pier, retired, roses,
-  showing, turned_monthly, unmeasured, vault, with_venues,
+  showing, turned_monthly, unmeasured, vault, with_new_show, with_venues,
 }
 import ../rules/item { Item }
-import ../rules/register { Exhibition }
-import ../visits { open_with, texts }
+import ../visits { begin_booking, open_with, texts, try_booking }
 
 with test_tabs
 
@@ -153,9 +152,7 @@ test "a past showing is recorded even though it was too bright" {
   var saved = museum([heron()])
   saved.exhibitions[0].period = period("2027-01-01", "2027-01-31")
   tab = open_with(saved, "/objects/1")
-  tab.click("Book a showing")
-  tab.type("In exhibition", "Spring")
-  tab.type("Display case", "Unmeasured · 200 lux assumed")
+  begin_booking(tab, "Spring", "Unmeasured · 200 lux assumed")
   expect texts(tab, ".sum") == ["31 days · 310 h lit · 62,000 lx·h · no reading for 31 days"]
   tab.click("Book it")
   tab.click("Confirm")
@@ -166,9 +163,7 @@ test "a book joins an open exhibition from today, and at its first opening" {
   var saved = museum([herbal()])
   saved.exhibitions[0].period = period("2027-02-01", "2027-03-07")
   tab = open_with(saved, "/objects/2")
-  tab.click("Book a showing")
-  tab.type("In exhibition", "Spring")
-  tab.type("Display case", "Bright · 100 lux")
+  begin_booking(tab, "Spring", "Bright · 100 lux")
   tab.click("Book it")
   expect texts(tab, ".dates") == ["1 Mar – 7 Mar 2027"]
   expect texts(tab, "[role=tab]") == ["Binding 20%", "Roses 35%", "Tulips 0%"]
@@ -191,36 +186,13 @@ test "remedies that aren't tried for a backdated showing aren't said to be no us
   var saved = museum([heron([showing(bright, "2027-02-01", "2027-02-05")])])
   saved.exhibitions[0].period = period("2027-02-01", "2027-03-20")
   tab = open_with(saved, "/objects/1")
-  tab.click("Book a showing")
-  tab.type("In exhibition", "Spring")
-  tab.type("Display case", "Bright · 100 lux")
+  begin_booking(tab, "Spring", "Bright · 100 lux")
   tab.type("First day", "2027-02-03")
   expect texts(tab, ".offers") == ["Remedies are for a showing that begins today or later"]
 }
 
-// Fills in the form for an object, in an exhibition of its own with the same dates.
-fn try_booking(item: Item, case: Str, first: Str, last: Str) -> BrowserTab {
-  tab = open_form(lender([item]), first, last)
-  tab.type("In exhibition", "New")
-  tab.type("Display case", case)
-  tab
-}
-
-// Opens the form for a register's first object, which can then join the exhibition "New".
-fn open_form(take saved: Register, first: Str, last: Str) -> BrowserTab {
-  saved.exhibitions.push(Exhibition {
-    id: ExhibitionId(9),
-    title: "New",
-    period: period(first, last),
-  })
-
-  tab = open_with(saved, "/objects/{Int(saved.items[0].id)}")
-  tab.click("Book a showing")
-  tab
-}
-
 test "a loan is counted at its venue's hours, and is offered a dimmer case only there" {
-  tab = try_booking(heron(), "Pier at Harbor · 100 lux", "2027-04-01", "2027-04-30")
+  tab = try_booking(lender([heron()]), "Pier at Harbor · 100 lux", "2027-04-01", "2027-04-30")
   expect texts(tab, ".sum") == ["30 days · 360 h lit · 36,000 lx·h"] and tab.is_disabled("Book it")
   expect texts(tab, ".what") == [
     "Take it off early: 1 Apr – 25 Apr 2027 (25 days)",
@@ -237,7 +209,12 @@ test "a loan is counted at its venue's hours, and is offered a dimmer case only 
 const at_home = showing(dim, "2027-04-01", "2027-04-10")
 
 test "a loan that begins the morning after is refused, and is offered a later start" {
-  tab = try_booking(heron([at_home]), "Vault at Harbor · 50 lux", "2027-04-11", "2027-04-30")
+  tab = try_booking(
+    lender([heron([at_home])]),
+    "Vault at Harbor · 50 lux",
+    "2027-04-11",
+    "2027-04-30",
+  )
   expect texts(tab, ".verdict")
     == ["The journey from Show 1 at the museum (1 Apr – 10 Apr 2027) needs 3 free days."]
   expect tab.is_disabled("Book it")
@@ -249,7 +226,7 @@ test "a loan that begins the morning after is refused, and is offered a later st
 
 test "a journey between venues needs both their travel days, and one within a venue needs none" {
   lent = heron([at_home, showing(vault, "2027-04-14", "2027-04-30")])
-  tab = try_booking(lent, "Loft at Uplands · 100 lux", "2027-05-01", "2027-05-10")
+  tab = try_booking(lender([lent]), "Loft at Uplands · 100 lux", "2027-05-01", "2027-05-10")
   tab.type("First day", "2027-05-05")
   expect texts(tab, ".verdict")
     == ["The journey from Show 2 at Harbor (14 Apr – 30 Apr 2027) needs 5 free days."]
@@ -262,7 +239,12 @@ test "a journey between venues needs both their travel days, and one within a ve
 }
 
 test "a refusal gives the journey to a later showing as well as an excess" {
-  tab = try_booking(heron([at_home]), "Pier at Harbor · 100 lux", "2027-03-01", "2027-03-29")
+  tab = try_booking(
+    lender([heron([at_home])]),
+    "Pier at Harbor · 100 lux",
+    "2027-03-01",
+    "2027-03-29",
+  )
   expect texts(tab, ".verdict") == [
     "The journey to Show 1 at the museum (1 Apr – 10 Apr 2027) needs 3 free days. This leaves it 7,300 lx·h over its allowance in the span 1 Mar 2027 – 29 Feb 2028.",
   ]
@@ -283,7 +265,7 @@ test "a short journey's remedy is a later start, and a start that's only less ea
 fn agreed(tab: BrowserTab) -> Text { texts(tab, ".agreed strong").join("") }
 
 test "the form gives the lux to agree at the place's own hours, for a showing that's still to begin" {
-  tab = try_booking(heron(), "Pier at Harbor · 100 lux", "2027-02-28", "2027-04-30")
+  tab = try_booking(lender([heron()]), "Pier at Harbor · 100 lux", "2027-02-28", "2027-04-30")
   expect texts(tab, ".agreed") == ["Lux to agree: 40 lux at most"]
   tab.type("First day", "2027-02-28")
   expect texts(tab, ".agreed").is_empty()
@@ -301,12 +283,13 @@ test "a book's lux to agree counts its opening and its binding" {
   )
   var book = herbal(closed)
   (book.allowance.lux_hours, book.openings[0].allowance.lux_hours) = (30_000, 12_000)
-  expect agreed(try_booking(book, "Pier at Harbor · 100 lux", "2027-04-01", "2027-04-10")) == figure
+  expect agreed(try_booking(lender([book]), "Pier at Harbor · 100 lux", "2027-04-01", "2027-04-10"))
+    == figure
 }
 
 test "the lux to agree ignores clashes and journeys" {
   (first, last) = each(("2027-04-10", "2027-04-19"), ("2027-04-11", "2027-04-20"))
-  tab = try_booking(heron([at_home]), "Pier at Harbor · 100 lux", first, last)
+  tab = try_booking(lender([heron([at_home])]), "Pier at Harbor · 100 lux", first, last)
   expect agreed(tab) == "229 lux at most" and tab.is_disabled("Book it")
 }
 
@@ -325,7 +308,9 @@ fn cases_in(tab: BrowserTab) -> List<Text> {
 }
 
 test "the form leaves out a case whose last day is before the showing's first" {
-  tab = open_form(retired(with_other_places, bright, "2027-01-31"), "2027-04-01", "2027-04-10")
+  saved = retired(with_other_places, bright, "2027-01-31")
+  tab = open_with(with_new_show(saved, "2027-04-01", "2027-04-10"), "/objects/1")
+  tab.click("Book a showing")
   expect cases_in(tab) == ["Bright", "Dim", "Unmeasured", "Pier", "Vault", "Bare", "Loft"]
   tab.type("In exhibition", "New")
   expect cases_in(tab) == ["Dim", "Unmeasured", "Pier", "Vault", "Bare", "Loft"]
@@ -343,9 +328,8 @@ test "the form leaves out a case whose last day is before the showing's first" {
 }
 
 test "a past showing is recorded in a case that has since been retired" {
-  tab = open_form(retired(museum([heron()]), bright, "2027-01-31"), "2027-01-22", "2027-01-31")
-  tab.type("In exhibition", "New")
-  tab.type("Display case", "Bright · 100 lux")
+  saved = retired(museum([heron()]), bright, "2027-01-31")
+  tab = try_booking(saved, "Bright · 100 lux", "2027-01-22", "2027-01-31")
   tab.click("Book it")
   tab.click("Confirm")
   expect texts(tab, ".dose") == ["10,000 lx·h"]
@@ -353,15 +337,13 @@ test "a past showing is recorded in a case that has since been retired" {
 
 test "a borrower's case is left out once its loan is over" {
   lent = lender([heron([showing(pier, "2027-04-01", "2027-04-20")])])
-  tab = open_form(retired(lent, pier, "2027-04-20"), "2027-04-21", "2027-04-30")
-  tab.type("In exhibition", "New")
+  tab = try_booking(retired(lent, pier, "2027-04-20"), "Dim · 25 lux", "2027-04-21", "2027-04-30")
   expect cases_in(tab) == ["Bright", "Dim", "Unmeasured", "Vault", "Bare", "Loft"]
 }
 
 test "the form asks for another case when the dates leave the chosen one out" {
-  tab = open_form(retired(museum([heron()]), bright, "2027-04-05"), "2027-04-05", "2027-04-10")
-  tab.type("In exhibition", "New")
-  tab.type("Display case", "Bright · 100 lux")
+  saved = retired(museum([heron()]), bright, "2027-04-05")
+  tab = try_booking(saved, "Bright · 100 lux", "2027-04-05", "2027-04-10")
   expect tab.is_enabled("Book it")
   tab.type("First day", "2027-04-06")
   expect tab.is_visible("Choose another case, since Bright isn't in use on those days.")
@@ -384,9 +366,8 @@ test "the form asks for another case when another tab retires the chosen one" {
 test "a dimmer case is only offered if it's in use on all of the showing's days" {
   (last_day, dimmer): (Str, List<Text>) =
     each(("2027-05-10", ["Dimmer case: Dim"]), ("2027-05-09", []))
-  tab = open_form(retired(with_other_places, dim, last_day), "2027-04-01", "2027-05-10")
-  tab.type("In exhibition", "New")
-  tab.type("Display case", "Bright · 100 lux")
+  saved = retired(with_other_places, dim, last_day)
+  tab = try_booking(saved, "Bright · 100 lux", "2027-04-01", "2027-05-10")
   expect texts(tab, ".sum") == ["40 days · 400 h lit · 40,000 lx·h"] and tab.is_disabled("Book it")
   shorter: List<Text> = [
     "Take it off early: 1 Apr – 30 Apr 2027 (30 days)",
@@ -396,9 +377,8 @@ test "a dimmer case is only offered if it's in use on all of the showing's days"
 }
 
 test "a case with no reading is booked up to its last day, all of it assumed" {
-  tab = open_form(retired(museum([heron()]), unmeasured, "2027-03-31"), "2027-03-22", "2027-03-31")
-  tab.type("In exhibition", "New")
-  tab.type("Display case", "Unmeasured · 200 lux assumed")
+  saved = retired(museum([heron()]), unmeasured, "2027-03-31")
+  tab = try_booking(saved, "Unmeasured · 200 lux assumed", "2027-03-22", "2027-03-31")
   expect texts(tab, ".sum") == ["10 days · 100 h lit · 20,000 lx·h · no reading for 10 days"]
   expect texts(tab, ".forecast > .warning").is_empty()
   tab.click("Book it")
@@ -412,18 +392,16 @@ test "the days after a case's last don't let a showing fit by counting as dark" 
     (bright, "40 days · 400 h lit · 40,000 lx·h"),
     (unmeasured, "40 days · 400 h lit · 80,000 lx·h · no reading for 40 days"),
   )
-  tab = open_form(retired(museum([heron()]), case, "2027-04-01"), "2027-04-01", "2027-05-10")
-  tab.type("In exhibition", "New")
-  tab.type("Display case", "{Int(case)}")
+  saved = retired(museum([heron()]), case, "2027-04-01")
+  tab = try_booking(saved, "{Int(case)}", "2027-04-01", "2027-05-10")
   expect texts(tab, ".sum") == [sum] and tab.is_disabled("Book it")
   expect texts(tab, ".forecast > .warning")
     == ["This runs past its case's last day in use, 1 Apr 2027, and that light is still counted."]
 }
 
 test "a showing that's refused is offered no day after its case's last" {
-  tab = open_form(retired(with_other_places, bright, "2027-04-10"), "2027-04-01", "2027-05-10")
-  tab.type("In exhibition", "New")
-  tab.type("Display case", "Bright · 100 lux")
+  saved = retired(with_other_places, bright, "2027-04-10")
+  tab = try_booking(saved, "Bright · 100 lux", "2027-04-01", "2027-05-10")
   expect tab.is_disabled("Book it")
   expect texts(tab, ".what")
     == ["Take it off early: 1 Apr – 10 Apr 2027 (10 days)", "Dimmer case: Dim"]
@@ -431,9 +409,8 @@ test "a showing that's refused is offered no day after its case's last" {
 
 test "a showing that fits but outlasts its case can be booked, and its remedy is an earlier end" {
   set_time_limit(120s)
-  tab = open_form(retired(museum([heron()]), bright, "2027-04-10"), "2027-04-01", "2027-04-30")
-  tab.type("In exhibition", "New")
-  tab.type("Display case", "Bright · 100 lux")
+  saved = retired(museum([heron()]), bright, "2027-04-10")
+  tab = try_booking(saved, "Bright · 100 lux", "2027-04-01", "2027-04-30")
   tab.click("Book it")
   expect texts(tab, ".dose") == ["30,000 lx·h"]
   tab.click("Find a remedy")
@@ -446,9 +423,7 @@ test "a showing that fits but outlasts its case can be booked, and its remedy is
 
 test "a book with 180 openings is refused and offered its remedies without a freeze" {
   set_time_limit(120s)
-  tab = open_form(turned_monthly("2026-12-31"), "2027-04-01", "2027-05-10")
-  tab.type("In exhibition", "New")
-  tab.type("Display case", "Bright · 100 lux")
+  tab = try_booking(turned_monthly("2026-12-31"), "Bright · 100 lux", "2027-04-01", "2027-05-10")
   expect texts(tab, ".verdict")[0].starts_with("This leaves the opening Page 1 8,000 lx·h over")
   expect tab.is_disabled("Book it")
   expect texts(tab, ".what") == [

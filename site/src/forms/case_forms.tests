@@ -3,7 +3,7 @@ import test_tabs { BrowserTab, css, wait }
 import ../rules/fixtures {
   bright, heron, lender, pier, retired, separate_shows, showing, unmeasured,
 }
-import ../visits { open_with, texts }
+import ../visits { download_backup, empty_the_register, open_with, restore_backup, texts }
 
 with test_tabs
 
@@ -69,14 +69,9 @@ test "a last day is undone, redone, reloaded, restored and cleared" {
   expect listed(tab, bright) == ["Retired after 31 Jan 2027"]
   tab.reload()
   expect listed(tab, bright) == ["Retired after 31 Jan 2027"]
-  tab.click("Backups")
-  tab.click("Download a backup")
-  tab.add_file("kept.json", "application/json", tab.downloads()[0].body)
-  tab.click("Empty the register")
-  tab.click("Replace it")
-  tab.click("Backups")
-  tab.type("Open a backup", "kept.json")
-  tab.click("Replace it")
+  backup = download_backup(tab)
+  empty_the_register(tab)
+  restore_backup(tab, backup.body)
   expect listed(tab, bright) == ["Retired after 31 Jan 2027"]
   tab.click("Bright")
   give_last_day(tab, "")

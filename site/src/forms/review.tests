@@ -5,21 +5,21 @@ import ../rules/fixtures {
 }
 import ../rules/item { ExhibitionId }
 import ../rules/register { Exhibition, Register }
-import ../visits { open_with, texts }
+import ../visits {
+  correct_reading, download_backup, empty_the_register, open_with, redate, restore_backup, texts,
+  try_booking,
+}
 
 with test_tabs
 
 fn correct_in(saved: Register, lux: Str) -> BrowserTab {
   tab = open_with(saved, "/cases/1")
-  tab.click("Options for the reading of 1 Jan 2020")
-  tab.click("Correct")
-  tab.type("Brightness in lux", lux)
-  tab.click("Save")
+  correct_reading(tab, "1 Jan 2020", lux)
   tab
 }
 
 // The heron has had 10 days in the bright case, and is booked for 20 more.
-fn correct_the_reading(lux: Str) -> BrowserTab {
+fn correct_between_showings(lux: Str) -> BrowserTab {
   item = heron([
     showing(bright, "2027-01-01", "2027-01-10"),
     showing(bright, "2027-04-01", "2027-04-20"),
@@ -28,7 +28,7 @@ fn correct_the_reading(lux: Str) -> BrowserTab {
 }
 
 test "a correction can shorten the bookings that no longer fit, in one step of Undo" {
-  tab = correct_the_reading("200")
+  tab = correct_between_showings("200")
   expect texts(tab, ".cut") == ["To fit: shorten its showing in Spring to 1 Apr – 5 Apr 2027."]
   tab.click("Shorten and save")
   expect texts(tab, ".dose") == ["20,000 lx·h", "10,000 lx·h"]
@@ -37,7 +37,7 @@ test "a correction can shorten the bookings that no longer fit, in one step of U
 }
 
 test "a correction can be saved with its bookings left to resolve" {
-  tab = correct_the_reading("300")
+  tab = correct_between_showings("300")
   expect texts(tab, ".cut") == ["To fit: cancel its showing in Spring, 1 Apr – 20 Apr 2027."]
   tab.click("Save, and resolve later")
   expect texts(tab, ".percent") == ["300%", "300%"]
@@ -59,10 +59,7 @@ test "opening an exhibition before another booking keeps its own month, and any 
     ("2027-03-08", "21 Mar – 30 Apr 2027"),
     ("2027-02-25", "25 Feb – 28 Feb 2027 and 21 Mar – 30 Apr 2027"),
   )
-  tab = open_with(saved, "/exhibitions/1")
-  tab.click("Extend or edit")
-  tab.type("Opens", opens)
-  tab.click("Save")
+  tab = redate(saved, opens, "2027-04-30")
   expect texts(tab, ".cut") == ["To fit: shorten its showing in Spring to {kept}."]
   tab.click("Shorten and save")
   expect texts(tab, ".dates").join(" and ") == kept
@@ -93,15 +90,6 @@ test "a review that's left open overnight doesn't erase the day that has passed"
   expect texts(tab, ".dose") == ["40,000 lx·h"]
 }
 
-fn redate_spring(saved: Register, opens: Str, closes: Str) -> BrowserTab {
-  tab = open_with(saved, "/exhibitions/1")
-  tab.click("Extend or edit")
-  tab.type("Opens", opens)
-  tab.type("Closes", closes)
-  tab.click("Save")
-  tab
-}
-
 test "redating a closed exhibition warns of the days that lose light, whatever others gain" {
   (opens, closes, warnings, dates): (Str, Str, List<Text>, Str) = each(
     (
@@ -119,7 +107,7 @@ test "redating a closed exhibition warns of the days that lose light, whatever o
     ("2026-12-27", "2027-01-20", [], "27 Dec 2026 – 20 Jan 2027"),
   )
   saved = museum_around(heron([showing(bright, "2027-01-01", "2027-01-20")]))
-  tab = redate_spring(saved, opens, closes)
+  tab = redate(saved, opens, closes)
   expect texts(tab, ".review .warning") == warnings
   tab.click("Confirm")
   expect texts(tab, ".dates") == [dates]
@@ -135,7 +123,7 @@ fn with_a_loan(first: Str, last: Str) -> Register {
 }
 
 test "an extension doesn't cut a booking in other years that was left to resolve later" {
-  tab = redate_spring(with_a_loan("2030-07-01", "2030-08-09"), "2027-04-01", "2027-05-15")
+  tab = redate(with_a_loan("2030-07-01", "2030-08-09"), "2027-04-01", "2027-05-15")
   expect texts(tab, ".cut") == ["To fit: shorten its showing in Spring to 1 Apr – 30 Apr 2027."]
   tab.click("Shorten and save")
   tab.visit("/objects/1")
@@ -146,7 +134,7 @@ test "an extension doesn't cut a booking in other years that was left to resolve
 }
 
 test "an extension into a span that's already over gets no days, and takes none" {
-  tab = redate_spring(with_a_loan("2027-07-01", "2027-07-30"), "2027-04-01", "2027-04-27")
+  tab = redate(with_a_loan("2027-07-01", "2027-07-30"), "2027-04-01", "2027-04-27")
   tab.click("Shorten and save")
   expect texts(tab, "hgroup p") == ["1 Apr – 27 Apr 2027 · 270 h of light Planned"]
   tab.visit("/objects/1")
@@ -162,7 +150,7 @@ test "an extension that fits offers no cut, even to a showing that's over betwee
     ]),
   ])
   saved.exhibitions[0].period = period("2027-04-01", "2030-12-02")
-  tab = redate_spring(saved, "2027-03-30", "2030-12-04")
+  tab = redate(saved, "2027-03-30", "2030-12-04")
   expect texts(tab, ".verdict") == ["It adds no light to the spans that are already over."]
   expect texts(tab, ".review button") == ["Go back", "Confirm"]
 }
@@ -171,7 +159,7 @@ const at_home = showing(dim, "2027-04-01", "2027-04-10")
 
 test "an extension gives way to the journey to a loan, which stays whole" {
   saved = lender([heron([at_home, showing(vault, "2027-04-21", "2027-04-30")])])
-  tab = redate_spring(saved, "2027-04-01", "2027-04-19")
+  tab = redate(saved, "2027-04-01", "2027-04-19")
   expect texts(tab, ".review small.danger") == [
     "Its journey from Show 1 at the museum (1 Apr – 19 Apr 2027) to Show 2 at Harbor (21 Apr – 30 Apr 2027) has 1 day, and needs 3.",
   ]
@@ -212,14 +200,9 @@ test "a short journey that's left to resolve stays flagged, and its loan can sti
   expect texts(tab, ".attention small") == [too_short]
   tab.reload()
   expect texts(tab, ".attention small") == [too_short]
-  tab.click("Backups")
-  tab.click("Download a backup")
-  tab.add_file("kept.json", "application/json", tab.downloads()[0].body)
-  tab.click("Empty the register")
-  tab.click("Replace it")
-  tab.click("Backups")
-  tab.type("Open a backup", "kept.json")
-  tab.click("Replace it")
+  backup = download_backup(tab)
+  empty_the_register(tab)
+  restore_backup(tab, backup.body)
   expect texts(tab, ".attention small") == [too_short]
   tab.visit("/exhibitions/2")
   tab.click("Extend or edit")
@@ -251,17 +234,8 @@ test "a moved case lists a journey that it leaves short, even if the light stays
 }
 
 test "a past loan is recorded even though it leaves too few days to come home" {
-  var saved = lender([heron([showing(dim, "2027-03-01", "2027-03-10")])])
-  saved.exhibitions.push(Exhibition {
-    id: ExhibitionId(2),
-    title: "Loan",
-    period: period("2027-02-01", "2027-02-27"),
-  })
-
-  tab = open_with(saved, "/objects/1")
-  tab.click("Book a showing")
-  tab.type("In exhibition", "Loan")
-  tab.type("Display case", "Vault at Harbor · 50 lux")
+  saved = lender([heron([showing(dim, "2027-03-01", "2027-03-10")])])
+  tab = try_booking(saved, "Vault at Harbor · 50 lux", "2027-02-01", "2027-02-27")
   tab.click("Book it")
   expect texts(tab, ".review small.danger")[0].ends_with("has 1 day, and needs 3.")
   expect texts(tab, ".cut") == ["To fit: shorten its showing in Show 1 to 3 Mar – 10 Mar 2027."]

@@ -119,6 +119,17 @@ pub fn separate_shows(take items: List<Item>) -> Register {
   Register { items, exhibitions, lighting: three_cases() }
 }
 
+// Adds an exhibition called "New", which has no showings yet.
+pub fn with_new_show(take saved: Register, first: Str, last: Str) -> Register {
+  saved.exhibitions.push(Exhibition {
+    id: ExhibitionId(9),
+    title: "New",
+    period: period(first, last),
+  })
+
+  saved
+}
+
 pub const harbor = VenueId(1)
 pub const uplands = VenueId(2)
 

@@ -1,29 +1,26 @@
 import json
 import test_tabs { BrowserTab, css, open_tab }
 import ../rules/fixtures { dim, heron, museum, showing }
-import ../visits { open_with, texts }
+import ../visits {
+  add_a_case, choose_backup, correct_reading, download_backup, empty_the_register, open_with,
+  restore_backup, texts,
+}
 
 with test_tabs
 
 test "a backup brings back a register that was emptied" {
   tab = open_tab("/backups")
-  tab.click("Download a backup")
-  file = tab.downloads()[0]
+  file = download_backup(tab)
   expect file.name == "light-register-2027-03-01.json"
-  tab.click("Empty the register")
-  tab.click("Replace it")
+  empty_the_register(tab)
   expect tab.is_visible("There are no objects yet")
-  tab.click("Backups")
-  tab.add_file("kept.json", "application/json", file.body)
-  tab.type("Open a backup", "kept.json")
-  tab.click("Replace it")
+  restore_backup(tab, file.body)
   expect tab.count(css(".schedule a")) == 13
 }
 
 test "a file that isn't a register changes nothing" {
   tab = open_tab("/backups")
-  tab.add_file("other.json", "application/json", `{"items": []}`.bytes)
-  tab.type("Open a backup", "other.json")
+  choose_backup(tab, `{"items": []}`)
   expect tab.is_visible("That file isn't a register, or it's damaged. Nothing was changed.")
   expect tab.is_disabled("Undo")
 }
@@ -52,9 +49,7 @@ test "a change that the browser couldn't keep isn't called saved" {
   tab = open_tab("/cases")
   is_full = each(false, true)
   tab.set_storage_full(is_full)
-  tab.click("Add a case")
-  tab.type("Name", "Drawer")
-  tab.click("Save")
+  add_a_case(tab, "Drawer")
   expect texts(tab, "tbody a").has("Drawer")
   expect tab.is_visible("Download a backup now.") == is_full
   expect tab.is_visible("The case is saved.") == not is_full
@@ -71,14 +66,11 @@ test "a first visit's offer doesn't erase a register that another tab has just s
 test "work that this tab hasn't heard of is never more than one Undo away" {
   set_time_limit(120s)
   tab = open_tab("/")
-
-  // `type` picks a file with no click, and the page drops a question that no click has led to.
   tab.click("Backups")
-  tab.add_file("kept.json", "application/json", json.encode(museum([])).bytes)
   unheard = json.encode(museum([heron()]))
   way = each("Start my own register", "Empty the register", "Load the sample", "Open a backup")
   tab.store(:unsent, "register", unheard, is_heard: false)
-  if way == "Open a backup" { tab.type(way, "kept.json") } else { tab.click(way) }
+  if way == "Open a backup" { choose_backup(tab, json.encode(museum([]))) } else { tab.click(way) }
   if way != "Start my own register" {
     tab.click("Replace it")
     expect tab.stored(:unsent, "register") != unheard
@@ -105,16 +97,9 @@ fn open_damaged(address: Str, text: Str = "not JSON") -> BrowserTab {
   tab
 }
 
-fn add_a_drawer(tab: BrowserTab) {
-  tab.click("Cases")
-  tab.click("Add a case")
-  tab.type("Name", "Drawer")
-  tab.click("Save")
-}
-
 test "a damaged save is kept, and can be downloaded, until the register is emptied" {
   tab = open_damaged("/")
-  add_a_drawer(tab)
+  add_a_case(tab, "Drawer")
   expect texts(tab, "dialog [role=alert]") == [why_not]
   tab.click("Cancel")
   expect tab.is_visible("Restore a backup.") and not texts(tab, "tbody a").has("Drawer")
@@ -125,7 +110,7 @@ test "a damaged save is kept, and can be downloaded, until the register is empti
   tab.click("Empty the register")
   tab.click("Replace it")
   expect not tab.is_visible("Restore a backup.")
-  add_a_drawer(tab)
+  add_a_case(tab, "Drawer")
   expect texts(tab, "tbody a") == ["Drawer"]
 }
 
@@ -159,7 +144,7 @@ test "nothing that was on offer before the damage saves over it" {
   if last_step == "Confirm" {
     for target in Edit.from_a_menu.clicks { tab.click(target) }
   } else if last_step != "Start my own register" {
-    add_a_drawer(tab)
+    add_a_case(tab, "Drawer")
     if last_step == "Redo" { tab.click("Undo") }
   }
 
@@ -172,15 +157,15 @@ test "each way of replacing a damaged save asks first, and Undo doesn't then bri
   set_time_limit(120s)
   tab = open_damaged("/")
   tab.click("Backups")
-  tab.add_file("kept.json", "application/json", json.encode(museum([heron()])).bytes)
+  backup = json.encode(museum([heron()]))
   (way, objects) = each(("Empty the register", 0), ("Load the sample", 13), ("Open a backup", 1))
-  if way == "Open a backup" { tab.type(way, "kept.json") } else { tab.click(way) }
+  if way == "Open a backup" { choose_backup(tab, backup) } else { tab.click(way) }
   expect tab.stored(:unsent, "register") == "not JSON"
   tab.click("Replace it")
   expect tab.is_disabled("Undo") and not tab.is_visible("Restore a backup.")
   expect json.decode<Register>(tab.stored(:unsent, "register") else "").items.size == objects
   expect tab.stored(:unsent, "register.unread") == "not JSON"
-  add_a_drawer(tab)
+  add_a_case(tab, "Drawer")
   tab.click("Undo")
   expect json.decode<Register>(tab.stored(:unsent, "register") else "").items.size == objects
   expect tab.is_disabled("Undo")
@@ -189,8 +174,7 @@ test "each way of replacing a damaged save asks first, and Undo doesn't then bri
 test "a replacement that the browser couldn't keep leaves the damaged text on offer" {
   tab = open_damaged("/backups")
   tab.set_storage_full(true)
-  tab.click("Empty the register")
-  tab.click("Replace it")
+  empty_the_register(tab)
   expect tab.stored(:unsent, "register") == "not JSON"
   expect texts(tab, ".alert")[0].trim() == "This browser couldn't save your last change."
   tab.click("Download the unread text")
@@ -210,15 +194,15 @@ test "the unread text is downloaded byte for byte" {
 test "changes that the browser couldn't keep build on each other" {
   tab = open_with(museum([]), "/")
   tab.set_storage_full(true)
-  add_a_drawer(tab)
-  add_a_drawer(tab)
+  add_a_case(tab, "Drawer")
+  add_a_case(tab, "Drawer")
   expect texts(tab, "tbody a").count(it => it == "Drawer") == 2
 }
 
 test "Undo and Redo go off as soon as the tab hears that the save is damaged" {
   tab = open_with(museum([]), "/")
-  add_a_drawer(tab)
-  add_a_drawer(tab)
+  add_a_case(tab, "Drawer")
+  add_a_case(tab, "Drawer")
   tab.click("Undo")
   expect tab.is_enabled("Undo") and tab.is_enabled("Redo")
   tab.store(:unsent, "register", "not JSON")
@@ -231,10 +215,9 @@ test "a damaged save can be replaced even if there's no room to keep a copy of i
 
   // Asking about layout moves this to Chromium, whose storage has a real limit.
   expect not tab.overflows_horizontally(css("html"))
-  tab.click("Empty the register")
-  tab.click("Replace it")
+  empty_the_register(tab)
   expect texts(tab, ".alert").is_empty()
-  add_a_drawer(tab)
+  add_a_case(tab, "Drawer")
   tab.reload()
   expect texts(tab, "tbody a") == ["Drawer"]
 }
@@ -245,16 +228,9 @@ test "no backup is given while the save is damaged, even if this tab hasn't hear
   tab.store(:unsent, "register", "not JSON", is_heard: is_heard)
   if not is_heard { tab.click("Download a backup") }
   expect tab.is_disabled("Download a backup") and tab.downloads().is_empty()
-  tab.click("Empty the register")
-  tab.click("Replace it")
+  empty_the_register(tab)
   tab.click("Backups")
   expect tab.is_enabled("Download a backup")
-}
-
-fn empty_the_register(tab: BrowserTab) {
-  tab.click("Backups")
-  tab.click("Empty the register")
-  tab.click("Replace it")
 }
 
 // The first tab has a drawer that it couldn't save, and a second has then saved Bright at 300 lux.
@@ -262,14 +238,11 @@ fn open_overtaken() -> BrowserTab {
   tab = open_with(museum([]), "/")
   second = open_tab("/cases/1")
   tab.set_storage_full(true)
-  add_a_drawer(tab)
+  add_a_case(tab, "Drawer")
   expect tab.is_enabled("Undo")
   expect not tab.has_text(css(".alert"), "Another tab has saved since")
   tab.set_storage_full(false)
-  second.click("Options for the reading of 1 Jan 2020")
-  second.click("Correct")
-  second.type("Brightness in lux", "300")
-  second.click("Save")
+  correct_reading(second, "1 Jan 2020", "300")
   tab
 }
 
@@ -305,11 +278,7 @@ test "a tab that has been overtaken can restore its own backup, and undo that" {
   set_time_limit(120s)
   tab = open_overtaken()
   theirs = tab.stored(:unsent, "register")
-  tab.click("Backups")
-  tab.click("Download a backup")
-  tab.add_file("kept.json", "application/json", tab.downloads()[0].body)
-  tab.type("Open a backup", "kept.json")
-  tab.click("Replace it")
+  restore_backup(tab, download_backup(tab).body)
   expect tab.stored(:unsent, "register")?.contains("Drawer") == true
   tab.click("Undo")
   expect tab.stored(:unsent, "register") == theirs
@@ -318,7 +287,7 @@ test "a tab that has been overtaken can restore its own backup, and undo that" {
 test "undoing a replacement keeps the unsaved changes, if no other tab has saved" {
   tab = open_with(museum([]), "/")
   tab.set_storage_full(true)
-  add_a_drawer(tab)
+  add_a_case(tab, "Drawer")
   tab.set_storage_full(false)
   empty_the_register(tab)
   tab.click("Undo")
@@ -331,7 +300,7 @@ type Step = change | replace | undo | redo
 
 fn Step.take_in(self, tab: BrowserTab) {
   match self {
-    :change => add_a_drawer(tab)
+    :change => add_a_case(tab, "Drawer")
     :replace => empty_the_register(tab)
     :undo => if tab.is_enabled("Undo") { tab.click("Undo") }
     :redo => if tab.is_enabled("Redo") { tab.click("Redo") }
@@ -367,7 +336,7 @@ test "whatever this tab failed to save or does next, Undo stops at what another 
 test "a save that's damaged after a failed one is kept from Undo, and set aside when it's replaced" {
   tab = open_with(museum([]), "/")
   tab.set_storage_full(true)
-  add_a_drawer(tab)
+  add_a_case(tab, "Drawer")
   tab.set_storage_full(false)
   tab.store(:unsent, "register", "not JSON", is_heard: each(true, false))
   Step.undo.take_in(tab)

@@ -3,7 +3,7 @@ import ../rules/backup { write_backup }
 import ../rules/fixtures { bright, heron, museum, reading, retired, showing, unmeasured }
 import ../rules/item { Showing }
 import ../rules/register { Register }
-import ../visits { open_with, texts }
+import ../visits { begin_booking, correct_reading, open_with, restore_backup, texts }
 
 with test_tabs
 
@@ -60,20 +60,15 @@ test "a replaced reading doesn't come back in a saved register" {
 
 test "a replaced reading doesn't come back in a restored backup" {
   tab = open_tab("/backups")
-  tab.add_file("kept.json", "application/json", write_backup(measured_twice([april])).bytes)
-  tab.click("Open a backup")
-  tab.type("Open a backup", "kept.json")
-  tab.click("Replace it")
+  restore_backup(tab, write_backup(measured_twice([april])))
   tab.visit("/objects/1")
   expect figures(tab) == ["32,000 lx·h", "10 days assumed", "107%"]
 }
 
 test "a booking that only fits by a replaced reading is refused" {
   tab = open_with(measured_twice([]), "/objects/1")
-  tab.click("Book a showing")
-  tab.type("In exhibition", "Spring")
+  begin_booking(tab, "Spring", "{Int(bright)}")
   tab.type("Last day", "2027-04-20")
-  tab.type("Display case", "{Int(bright)}")
   expect tab.is_disabled("Book it")
   expect texts(tab, ".what").first() == "Take it off early: 1 Apr – 19 Apr 2027 (19 days)"
 }
@@ -121,10 +116,7 @@ test "readings from the same day don't end each other" {
 
 test "a replaced reading can still be its case's highest" {
   tab = open_with(measured_twice([april]), "/cases/1")
-  tab.click("Options for the reading of 1 Jan 2026")
-  tab.click("Correct")
-  tab.type("Brightness in lux", "300")
-  tab.click("Save")
+  correct_reading(tab, "1 Jan 2026", "300")
   tab.click("Save, and resolve later")
   expect figures(tab) == ["42,000 lx·h", "10 days assumed", "140%"]
   expect tab.is_visible("Hatched days have no reading, and count as 300 lux.")

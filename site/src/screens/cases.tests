@@ -4,7 +4,7 @@ import ../rules/fixtures {
   bright, dim, herbal, heron, museum, reading, roses, separate_shows, showing, unmeasured,
   with_venues,
 }
-import ../visits { open_with, texts }
+import ../visits { add_a_case, correct_reading, open_with, texts }
 
 with test_tabs
 
@@ -32,10 +32,7 @@ test "today's reading is only said to hold until its case is next measured" {
 
 test "correcting a reading lists every object that was in the case" {
   tab = open_with(january, "/cases/1")
-  tab.click("Options for the reading of 1 Jan 2020")
-  tab.click("Correct")
-  tab.type("Brightness in lux", "110")
-  tab.click("Save")
+  correct_reading(tab, "1 Jan 2020", "110")
   expect texts(tab, ".review li strong") == ["Herbal", "Heron"]
   expect texts(tab, ".change") == [
     "Binding · Fullest span: 21,000 lx·h → 23,000 lx·h",
@@ -55,9 +52,7 @@ test "removing a reading adds light, and doesn't take it away" {
 
 test "a new case is assumed to be bright until it's measured, and again once that reading lapses" {
   tab = open_with(museum([]), "/cases")
-  tab.click("Add a case")
-  tab.type("Name", "Drawer")
-  tab.click("Save")
+  add_a_case(tab, "Drawer")
   tab.click("Drawer")
   expect tab.is_visible("200 lux assumed today")
   tab.click("Add a reading")

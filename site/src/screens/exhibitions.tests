@@ -5,7 +5,7 @@ import ../rules/fixtures {
 }
 import ../rules/item { ExhibitionId, Item, ItemId, Showing }
 import ../rules/register { Exhibition, Register }
-import ../visits { open_with, texts }
+import ../visits { open_with, redate, texts }
 
 with test_tabs
 
@@ -99,15 +99,6 @@ test "an exhibition gives the hours of each place that it uses, and its showings
   expect texts(tab, "hgroup p") == ["1 Apr – 30 Apr 2027 · {lit} Planned"]
   expect texts(tab, `td a[href^="/cases"]`).join(", ")
     == ["Pier at Harbor", "Vault at Harbor", "Dim"][..stops].join(", ")
-}
-
-fn redate(saved: Register, opens: Str, closes: Str) -> BrowserTab {
-  tab = open_with(saved, "/exhibitions/1")
-  tab.click("Extend or edit")
-  tab.type("Opens", opens)
-  tab.type("Closes", closes)
-  tab.click("Save")
-  tab
 }
 
 test "a moved showing is cut to the days when its case is still in use" {

@@ -1,12 +1,12 @@
 import test_tabs
 import ../rules/allowance { Allowance }
 import ../rules/fixtures {
-  bright, day, dim, herbal, heron, museum, period, roses, separate_shows, showing,
+  bright, day, dim, herbal, heron, museum, period, roses, separate_shows, showing, with_new_show,
 }
 import ../rules/hours { Hours, SpecialDays, Timetable }
 import ../rules/item { ExhibitionId, Item, ItemId }
 import ../rules/register { Exhibition, Register }
-import ../visits { open_with, texts }
+import ../visits { begin_booking, open_with, texts }
 
 with test_tabs
 
@@ -73,17 +73,9 @@ test "a closure changes no object's date or state" {
 test "a booking keeps the real hours, so it may fit sooner than the date that's listed" {
   var saved = four_birds()
   saved.lighting.hours.special_days = [special(1, "2027-04-01", "2027-06-30", 0)]
-  saved.exhibitions.push(Exhibition {
-    id: ExhibitionId(9),
-    title: "Spring",
-    period: period("2027-03-31", "2027-04-30"),
-  })
-
-  tab = open_with(saved, "/objects/2")
+  tab = open_with(with_new_show(saved, "2027-03-31", "2027-04-30"), "/objects/2")
   expect texts(tab, ".next") == ["29 Sep 2030"]
-  tab.click("Book a showing")
-  tab.type("In exhibition", "Spring")
-  tab.type("Display case", "Bright · 100 lux")
+  begin_booking(tab, "New", "Bright · 100 lux")
   tab.click("Book it")
   expect texts(tab, ".dose") == ["59,000 lx·h", "1,000 lx·h"]
 }
