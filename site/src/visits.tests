@@ -76,3 +76,10 @@ pub fn empty_the_register(tab: BrowserTab) {
   tab.click("Empty the register")
   tab.click("Replace it")
 }
+
+pub fn open_damaged(address: Str, text: Str = "not JSON") -> BrowserTab {
+  tab = open_tab(address)
+  tab.store(:unsent, "register", text)
+  tab.reload()
+  tab
+}

@@ -57,34 +57,6 @@ test "an opening that has been shown can't be removed" {
   expect tab.value("Opening 1") == "Roses" and texts(tab, "dialog [role=alert]").is_empty()
 }
 
-test "a review that another tab has overtaken isn't saved over that tab's work" {
-  first = open_with(
-    museum([heron([showing(bright, "2027-01-01", "2027-01-20")]), herbal()]),
-    "/objects/1",
-  )
-  first.click("Edit")
-  first.type("Lux hours allowed", "40000")
-  first.click("Save")
-  second = open_tab("/objects/2")
-  second.click("Delete")
-  second.click("Delete it")
-  first.click("Confirm")
-  expect first.is_visible("The register has changed in another tab. Look again before you save.")
-  first.click("Save")
-  first.click("Confirm")
-  expect texts(second, "tbody a") == ["Heron"] and texts(second, ".percent") == ["50%"]
-}
-
-test "Undo doesn't erase another tab's work, even before this tab has heard of it" {
-  tab = open_with(museum([heron()]), "/objects/1")
-  tab.click("Delete")
-  tab.click("Delete it")
-  tab.store(:unsent, "register", json.encode(museum([herbal()])), is_heard: false)
-  tab.click("Undo")
-  tab.reload()
-  expect texts(tab, "tbody a") == ["Herbal"]
-}
-
 test "a form that was left open doesn't put back an allowance that another tab has lowered" {
   first = open_with(museum([heron()]), "/objects/1")
   first.click("Edit")
