@@ -17,6 +17,14 @@ fn rename_the_case(tab: BrowserTab, name: Str) {
   tab.click("Save")
 }
 
+test "Undo goes back 50 steps" {
+  set_time_limit(120s)
+  tab = open_with(museum([]), "/")
+  for number in 1..=51 { rename_the_case(tab, "Name {number}") }
+  for _ in 0..50 { tab.click("Undo") }
+  expect texts(tab, "h1") == ["Name 1"] and tab.is_disabled("Undo")
+}
+
 test "Undo doesn't erase a showing that has begun since it was booked" {
   set_time_limit(120s)
   var march = museum([heron()])

@@ -25,6 +25,23 @@ test "changes that the browser couldn't keep build on each other" {
   expect texts(tab, "tbody a").count(it => it == "Drawer") == 2
 }
 
+test "once there's room, the next change saves the one that failed too, and both can be undone" {
+  tab = open_with(museum([]), "/")
+  tab.set_storage_full(true)
+  add_a_case(tab, "Drawer")
+  expect tab.is_visible("Download a backup now.")
+  tab.set_storage_full(false)
+  add_a_case(tab, "Shelf")
+  expect texts(tab, ".alert").is_empty()
+  expect json.decode<Register>(tab.stored(:unsent, "register") else "").lighting.cases
+      .map(it => it.name)
+    == ["Bright", "Dim", "Unmeasured", "Drawer", "Shelf"]
+  tab.click("Undo")
+  tab.click("Undo")
+  tab.reload()
+  expect texts(tab, "tbody a") == ["Dim", "Bright", "Unmeasured"]
+}
+
 test "a damaged save isn't passed off as the register" {
   tab = open_tab("/")
   tab.store(:unsent, "register", "not JSON")

@@ -2,7 +2,7 @@ import json
 import test_tabs { BrowserTab, css }
 import ../rules/fixtures {
   bright, dim, egret, herbal, heron, lender, museum, museum_around, period, pier, retired, roses,
-  showing, turned_monthly, unmeasured, vault, with_new_show, with_venues,
+  separate_shows, showing, turned_monthly, unmeasured, vault, with_new_show, with_venues,
 }
 import ../rules/item { Item }
 import ../visits { begin_booking, open_with, texts, try_booking }
@@ -419,6 +419,43 @@ test "a showing that fits but outlasts its case can be booked, and its remedy is
   expect tab.count(css(".offers")) == 0
   tab.click("Save")
   expect texts(tab, ".dose") == ["10,000 lx·h"] and texts(tab, ".attention li").is_empty()
+}
+
+test "a showing that's under way and outlasts its case is offered an earlier end, and stays whole" {
+  set_time_limit(120s)
+  on_show = separate_shows([heron([showing(bright, "2027-02-20", "2027-03-20")])])
+  tab = open_with(retired(on_show, bright, "2027-03-10"), "/")
+  tab.click("Find a remedy")
+  expect texts(tab, ".offers h3") == ["This would end by its case's last day"]
+  expect texts(tab, ".what") == ["Take it off early: 1 Mar – 10 Mar 2027 (10 days)"]
+  tab.click(css(".offer"))
+  tab.click("Save")
+  tab.visit("/objects/1")
+  expect texts(tab, ".dates") == ["20 Feb – 10 Mar 2027"] and texts(tab, ".dose") == ["19,000 lx·h"]
+  expect texts(tab, ".attention li").is_empty()
+}
+
+// The heron has no light left. Its companion is the herbal, which has had 15 days at its roses.
+const heron_and_herbal = separate_shows([
+  heron([showing(bright, "2027-01-01", "2027-01-30")]),
+  Item {
+    ..herbal([showing(bright, "2027-01-01", "2027-01-15", opening: roses)]),
+    companion_set: "Birds",
+  },
+])
+
+test "a companion that's a book is offered at the opening that has room" {
+  tab = try_booking(heron_and_herbal, "Bright · 100 lux", "2027-04-01", "2027-04-10")
+  expect texts(tab, ".what") == ["Rested companion: Herbal · Tulips"]
+}
+
+test "a book that's booked closed lights only its binding" {
+  tab = open_with(with_new_show(heron_and_herbal, "2027-04-01", "2027-04-10"), "/objects/2")
+  begin_booking(tab, "New", "Bright · 100 lux")
+  tab.type("Open at", "Closed, showing only its binding")
+  tab.click("Book it")
+  expect texts(tab, "tbody td:first-child small") == ["Roses", "Closed"]
+  expect texts(tab, "[role=tab]") == ["Binding 72%", "Roses 75%", "Tulips 0%"]
 }
 
 test "a book with 180 openings is refused and offered its remedies without a freeze" {

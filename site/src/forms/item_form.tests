@@ -220,6 +220,16 @@ test "a showing that another tab records while the form is open needs an answer 
   expect texts(tab, "[role=tab]") == ["Binding 12%", "Roses 80%"]
 }
 
+test "the form keeps its questions if another tab gives the book openings, and then won't save" {
+  tab = open_with(museum([without_openings([january])]), "/objects/2")
+  add_roses(tab)
+  tab.store(:unsent, "register", json.encode(museum([herbal([january])])))
+  tab.type(in_january, "Roses")
+  tab.click("Save")
+  expect texts(tab, "dialog [role=alert]")
+    == ["This has been changed or deleted in another tab. Cancel, and look at it again."]
+}
+
 test "a showing that's under way keeps its past days at a first opening, though they're over" {
   book = without_openings([showing(bright, "2027-02-09", "2027-03-10")])
   tab = open_with(museum([book]), "/objects/2")

@@ -1,13 +1,13 @@
 import test_tabs { BrowserTab, wait }
 import ../rules/fixtures {
-  bright, dim, heron, lender, museum, museum_around, period, separate_shows, showing, vault,
-  with_venues,
+  bright, dim, heron, lender, museum, museum_around, period, reading, separate_shows, showing,
+  vault, with_new_show, with_venues,
 }
 import ../rules/item { ExhibitionId }
 import ../rules/register { Exhibition, Register }
 import ../visits {
-  correct_reading, download_backup, empty_the_register, open_with, redate, restore_backup, texts,
-  try_booking,
+  begin_booking, correct_reading, download_backup, empty_the_register, open_with, redate,
+  restore_backup, texts, try_booking,
 }
 
 with test_tabs
@@ -240,4 +240,54 @@ test "a past loan is recorded even though it leaves too few days to come home" {
   expect texts(tab, ".review small.danger")[0].ends_with("has 1 day, and needs 3.")
   expect texts(tab, ".cut") == ["To fit: shorten its showing in Show 1 to 3 Mar – 10 Mar 2027."]
   expect texts(tab, ".review button") == ["Go back", "Save, and resolve later", "Shorten and save"]
+}
+
+test "a showing that's corrected to the same length has moved, and gives way to a later booking" {
+  var saved = separate_shows([heron([showing(bright, "2027-02-25", "2027-03-06"), april])])
+  saved.exhibitions[0].period = period("2027-02-01", "2027-03-31")
+  saved.lighting.cases[0].readings = [
+    reading(1, "2020-01-01", "2027-02-24", 200),
+    reading(2, "2027-02-25", "2039-12-31", 100),
+  ]
+  (last, excess, kept): (Str, Str, List<Text>) = each(
+    ("2027-03-04", "2,000", ["23 Feb – 2 Mar 2027", "1 Apr – 20 Apr 2027"]),
+    ("2027-03-05", "3,000", ["23 Feb – 5 Mar 2027", "1 Apr – 17 Apr 2027"]),
+  )
+  tab = open_with(saved, "/objects/1")
+  tab.click("Options for Heron from 25 Feb 2027")
+  tab.click("Change")
+  tab.click("Also correct the days that have passed")
+  tab.type("First day", "2027-02-23")
+  tab.type("Last day", last)
+  tab.click("Save")
+  expect texts(tab, ".review small.danger")
+    == ["{excess} lx·h over its allowance in the span 23 Feb 2027 – 23 Feb 2028"]
+  tab.click("Shorten and save")
+  expect texts(tab, ".dates") == kept
+}
+
+test "an extension that clashes on days that have passed can't be saved at all" {
+  both =
+    heron([showing(bright, "2027-01-01", "2027-01-10"), showing(dim, "2027-01-21", "2027-01-31")])
+  tab = redate(separate_shows([both]), "2027-01-01", "2027-01-25")
+  expect texts(tab, ".verdict")
+    == ["It can't be saved, since an object would be in two places at once."]
+  expect tab.is_visible("It would be in both Show 1 and Show 2 on 21 Jan 2027.")
+  expect texts(tab, ".review button") == ["Go back"]
+}
+
+test "an excess that has been received can only be recorded, and then leaves room for nothing" {
+  saved = separate_shows([heron([showing(bright, "2027-01-01", "2027-01-20")])])
+  tab = correct_in(with_new_show(saved, "2027-04-01", "2027-04-10"), "200")
+  expect texts(tab, ".review small.danger")
+    == ["10,000 lx·h over its allowance in the span 1 Jan 2027 – 1 Jan 2028"]
+  expect texts(tab, ".verdict")
+    == ["The excess is in light that has already been received, so it can only be recorded."]
+  tab.click("Confirm")
+  tab.visit("/objects/1")
+  begin_booking(tab, "New", "Dim · 25 lux")
+  expect texts(tab, ".verdict")
+    == ["This leaves it 12,500 lx·h over its allowance in the span 1 Jan 2027 – 1 Jan 2028."]
+  expect texts(tab, ".offers") == ["No shorter showing, dimmer case or companion would fit"]
+  expect tab.is_disabled("Book it")
 }

@@ -149,6 +149,14 @@ test "a book's booked days don't become new ones when it's said where it lies op
     == [showing(bright, "2027-04-01", "2027-04-20", opening: roses)]
 }
 
+test "a showing that has moved by itself can keep its booked days after its case's last" {
+  booked = showing(bright, "2027-04-01", "2027-04-20")
+  item = heron([showing(bright, "2027-04-06", "2027-04-25"), july])
+  lighting = retired(museum([]), bright, "2027-04-10").lighting
+  expect shortened(lighting, item, [booked, july], today).showings
+    == [showing(bright, "2027-04-06", "2027-04-15"), july]
+}
+
 test "an extension with room isn't cut for its case's last day, even if its booked days are over" {
   booked = showing(bright, "2027-04-01", "2027-04-20")
   item = heron([a_year_before, showing(bright, "2027-04-01", "2027-04-25")])

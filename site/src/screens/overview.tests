@@ -3,6 +3,7 @@ import ../rules/fixtures {
   bright, dim, herbal, heron, lender, museum, reading, retired, roses, separate_shows, showing,
   turned_monthly, unmeasured, vault,
 }
+import ../rules/item { Item, ItemId }
 import ../visits { open_with, texts }
 
 with test_tabs
@@ -67,6 +68,13 @@ test "the timeline shows the years that are asked for" {
   expect tab.count(css(".bar.received")) == 2 and tab.count(css(".bar.assumed")) == 1
   tab.click("2 years")
   expect tab.count(css(".bar")) == 0
+}
+
+test "the timeline has 25 objects at most, and links to the rest if there are more" {
+  (count, links): (Int, List<Text>) = each((25, []), (26, ["See all 26 objects"]))
+  tab = open_with(museum(List.filled_by(count, i => Item { ..heron(), id: ItemId(i) })), "/")
+  expect tab.count(css(".schedule a")) == 25
+  expect texts(tab, `main a[href="/objects"]`) == links
 }
 
 test "a short journey is flagged until its later showing has begun" {
