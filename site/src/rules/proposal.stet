@@ -1,8 +1,9 @@
 // A change that's waiting for the curator's decision, with the ways in which it could be saved.
+import ./booked_days { booked_showings }
 import ./calendar { Day }
 import ./impact { Impact, gains_past_light, impacts }
 import ./register { Register }
-import ./scheduling { carries_all_on, redating, settled_showings }
+import ./scheduling { carries_all_on, redating }
 import ./shortening { Cuts, is_cut_from, keeps_booked_days, keeps_to_its_cases, shortened }
 
 pub data Proposal {
@@ -34,7 +35,7 @@ pub fn Proposal.new(before: Register, after: Register, today: Day) -> Proposal {
 
   claim if result.cut_back is some(offered) and result.cuts == :new_days {
     every i, it in after.items {
-      keeps_booked_days(offered.items[i], it, settled_showings(before, after, it.id, today))
+      keeps_booked_days(offered.items[i], it, booked_showings(before, after, it.id, today))
     }
   }
 
@@ -44,7 +45,7 @@ pub fn Proposal.new(before: Register, after: Register, today: Day) -> Proposal {
         or keeps_to_its_cases(
           after.lighting,
           offered.items[i],
-          settled_showings(before, after, it.id, today),
+          booked_showings(before, after, it.id, today),
           today,
         )
     }
@@ -80,18 +81,13 @@ pub fn Proposal.new(before: Register, after: Register, today: Day) -> Proposal {
         or keeps_booked_days(
           cut.items[i],
           after.items[i],
-          settled_showings(before, after, after.items[i].id, today),
+          booked_showings(before, after, after.items[i].id, today),
         )
     }
 
     if affected.any(it => it.item.id == item.id and it.is_troubled()) {
-      item = shortened(
-        after.lighting,
-        item,
-        settled_showings(before, after, item.id, today),
-        today,
-        cuts,
-      )
+      item =
+        shortened(after.lighting, item, booked_showings(before, after, item.id, today), today, cuts)
     }
   }
 

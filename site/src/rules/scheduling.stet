@@ -1,9 +1,9 @@
 // Changes to exhibitions, and how their showings follow.
+import ./booked_days { carries_on }
 import ./calendar { Day, Period }
-import ./item { ExhibitionId, ItemId, Showing }
+import ./item { ExhibitionId, Showing }
 import ./objections { are_apart }
 import ./register { Exhibition, Refusal, Register }
-import ./shortening { carries_on }
 
 // No id is shared, and each showing is within its exhibition and apart from the others.
 spec fn is_in_order(register: Register) -> Bool {
@@ -140,7 +140,7 @@ pub fn redating(before: Register, after: Register) -> Redating? {
 
 // An exhibition moves if its length stays the same, or if it has yet to open and both its dates go
 // the same way.
-fn Redating.moves_showings(self, today: Day) -> Bool {
+pub fn Redating.moves_showings(self, today: Day) -> Bool {
   is_later = @now.first > @was.first and @now.last > @was.last
   is_earlier = @now.first < @was.first and @now.last < @was.last
   @now.days() == @was.days() or (@was.first >= today and (is_later or is_earlier))
@@ -154,19 +154,4 @@ pub fn Redating.only_adds_coming_days(self, today: Day) -> Bool {
   @now.includes(@was)
     and (@now.first == @was.first or @now.first >= today)
     and (@now.last == @was.last or @was.last + 1 >= today)
-}
-
-// The showings that an object had before a change, but for those that move with their exhibition.
-pub fn settled_showings(
-  before: Register,
-  after: Register,
-  id: ItemId,
-  today: Day,
-) -> List<Showing> {
-  booked = before.showings_of(id)
-  if redating(before, after) is some(dates) and dates.moves_showings(today) {
-    booked.filter(it => it.exhibition != dates.exhibition)
-  } else {
-    booked
-  }
 }

@@ -73,9 +73,9 @@ test "a later showing isn't cut for days that an earlier one loses" {
 
 test "opening earlier doesn't take a showing ahead of one that came before it" {
   march = in_summer(showing(bright, "2027-03-10", "2027-03-29"))
-  settled = [march, showing(bright, "2027-04-01", "2027-04-20")]
+  booked = [march, showing(bright, "2027-04-01", "2027-04-20")]
   item = heron([showing(bright, "2027-03-05", "2027-04-20"), march])
-  expect shortened(three_cases(), item, settled, today).showings
+  expect shortened(three_cases(), item, booked, today).showings
     == [march, showing(bright, "2027-04-01", "2027-04-10")]
 }
 
