@@ -3,7 +3,7 @@
 //
 // A showing that has moved counts as new, and it can move in two ways:
 // - With its exhibition. It may then change length, or land on another showing's old days, so only
-//   the exhibition's dates can tell. `booked_showings` leaves it out, and none of its days is booked.
+//   the exhibition's dates can tell. `booked_showings` leaves it out altogether.
 // - By itself, as when its dates are corrected. Then it has other dates and the same length, which
 //   `booked_part` looks for. It loses its turn, but `usable_part` still lets it have its old days.
 import ./calendar { Day, Period }
