@@ -5,10 +5,8 @@ import storage
 import extra/undo
 import ./rules/calendar { Day, day_of }
 import ./rules/register { Refusal, Register, changed_elsewhere }
-import ./rules/rest { Trial }
 import ./rules/sample { sample_register }
 import ./rules/saved_register { SavedRegister }
-import ./rules/summary { summarize }
 
 const storage_key = "register"
 
@@ -17,7 +15,6 @@ pub const unreadable = Refusal {
 }
 
 pub var today = current_day()
-pub var trial = Trial {}
 pub var history = undo.History<SavedRegister>.new(max_steps: 50)
 
 // Undo is forgotten when another tab saves, since it would erase that tab's work.
@@ -44,10 +41,6 @@ pub live is_first_visit = @saved.found is none and not @is_unreadable
 pub live register = @saved.value.register
 
 pub live bookings = @register.bookings()
-
-pub live summaries = Map.of(@register.items, it => {
-  (Int(it.id), summarize(@register.lighting, it, @trial, @today))
-})
 
 fn current_day() -> Day {
   date = locale.local_date(Clock.now()) else panic("the device has no date")
@@ -81,8 +74,6 @@ task follow_the_date {
     check_the_date()
   }
 }
-
-pub fn set_trial(wanted: Trial) { @trial = wanted }
 
 // `after` was made from `before`, so it would erase whatever another tab has saved since. It was
 // made on `day`, so on a later one it could erase light that has been received since.

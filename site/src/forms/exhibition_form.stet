@@ -1,5 +1,6 @@
 import ../changes
 import ../desk
+import ../readiness
 import ../rules/item { ExhibitionId }
 import ../rules/register { Exhibition }
 import ../rules/scheduling { save_exhibition }
@@ -10,7 +11,7 @@ pub view ExhibitionForm(saved: Exhibition?) {
   var id = saved?.id else ExhibitionId(changes.new_id())
   var title: Text = saved?.title else ""
   var days = saved.map(it => PeriodEntry.of(it.period))
-    else PeriodEntry.starting(desk.today, desk.trial.days())
+    else PeriodEntry.starting(desk.today, readiness.trial.days())
 
   fn save() {
     changes.propose("The exhibition is saved.", it => {

@@ -1,5 +1,6 @@
 import ../changes
 import ../desk
+import ../readiness
 import ../forms/booking_form { change_booking }
 import ../rules/concerns { Concern, concerns_about }
 import ../rules/item { Item }
@@ -10,7 +11,7 @@ import ./item_name { ItemName }
 data Notice { item: Item, concern: Concern }
 
 fn notices_for(item: Item) -> List<Notice> {
-  summary = desk.summaries.get(Int(item.id)) else return []
+  summary = readiness.summaries.get(Int(item.id)) else return []
   concerns_about(desk.register.lighting, item, summary.standing, desk.today)
     .map(concern => Notice { item, concern })
 }

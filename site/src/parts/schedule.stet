@@ -1,4 +1,5 @@
 import ../desk
+import ../readiness
 import ../rules/item { Item }
 import ./item_name { ItemName }
 import ./meter { Meter }
@@ -13,7 +14,7 @@ pub view Schedule(scale: Scale, items: [Item], names_ends: Bool = false) {
       <small class="used">"Allowance used"</small>
     </div>
     for object in items {
-      summary = desk.summaries.get(Int(object.id)) else continue
+      summary = readiness.summaries.get(Int(object.id)) else continue
       <div class="line">
         <ItemName item={object} detail={summary.state.label}/>
         <div class="days"><Lane scale={scale} item={object} showings={object.showings}/></div>

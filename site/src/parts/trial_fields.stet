@@ -1,4 +1,5 @@
 import ../desk
+import ../readiness
 import ../rules/calendar { Day }
 import ../rules/rest { Trial }
 import ../words
@@ -10,15 +11,15 @@ pub view TrialFields() {
     <input
       aria-label="Weeks on show"
       inputmode="numeric"
-      value={desk.trial.weeks}
-      on.change={desk.set_trial(Trial { ..desk.trial, weeks: value })}
+      value={readiness.trial.weeks}
+      on.change={readiness.set_trial(Trial { ..readiness.trial, weeks: value })}
     />
     "weeks at"
     <input
       aria-label="Lux on show"
       inputmode="numeric"
-      value={desk.trial.lux}
-      on.change={desk.set_trial(Trial { ..desk.trial, lux: value })}
+      value={readiness.trial.lux}
+      on.change={readiness.set_trial(Trial { ..readiness.trial, lux: value })}
     />
     if desk.register.lighting.venues.is_empty() { "lux" } else { "lux at the museum" }
   </p>

@@ -33,7 +33,9 @@ pub spec fn carries_on(wanted: Showing, had: Showing, booked: [Showing]) -> Bool
 
 // Whether two showings have a day together in one exhibition and case, at any opening.
 fn share_days(one: Showing, other: Showing) -> Bool {
-  one.exhibition == other.exhibition and one.case == other.case and one.period.overlaps(other.period)
+  one.exhibition == other.exhibition
+    and one.case == other.case
+    and one.period.overlaps(other.period)
 }
 
 // The days of a showing that come before any new ones. They have to have been booked at the same
@@ -62,7 +64,12 @@ pub spec fn is_usable(lighting: Lighting, like: Showing, booked: [Showing], day:
   }
 }
 
-pub spec fn is_usable_run(lighting: Lighting, like: Showing, booked: [Showing], run: Period?) -> Bool {
+pub spec fn is_usable_run(
+  lighting: Lighting,
+  like: Showing,
+  booked: [Showing],
+  run: Period?,
+) -> Bool {
   days = run else return true
   every day in days.first..=days.last { is_usable(lighting, like, booked, day) }
 }

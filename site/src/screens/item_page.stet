@@ -3,6 +3,7 @@ import widgets/tabs
 import ../app { Layout, NotFound }
 import ../changes
 import ../desk
+import ../readiness
 import ../forms/booking_form { BookingEntry }
 import ../parts/attention { Attention }
 import ../parts/item_name { Emblem, ItemName }
@@ -49,7 +50,7 @@ view Details(object: Item) {
         <h1>{object.title}</h1>
         <p>
           "{words.joined([object.medium.label, object.maker, object.number])} "
-          if desk.summaries.get(Int(object.id)) is some(summary) {
+          if readiness.summaries.get(Int(object.id)) is some(summary) {
             <span class="badge {summary.state.tone}">{summary.state.label}</span>
           }
         </p>
@@ -108,10 +109,10 @@ view Surfaces(item: Item) {
 view Exposure(item: Item, standing: Standing) {
   live lighting = desk.register.lighting
   live next = if standing.surface.opening is some(opening) {
-    next_showing_at(@lighting, item, opening, desk.trial, desk.today)
+    next_showing_at(@lighting, item, opening, readiness.trial, desk.today)
       .map(day => Start { day, opening })
   } else {
-    next_showing(@lighting, item, desk.trial, desk.today)
+    next_showing(@lighting, item, readiness.trial, desk.today)
   }
 
   live excess =
@@ -160,7 +161,7 @@ view Companions(item: Item) {
       <h2>"Companions in {item.companion_set}"</h2>
       <ul class="list">
         for other in @others {
-          summary = desk.summaries.get(Int(other.id)) else continue
+          summary = readiness.summaries.get(Int(other.id)) else continue
           <li>
             <div><ItemName item={other} detail={summary.state.label}/></div>
             <Meter standing={summary.standing}/>

@@ -13,7 +13,7 @@ fn peak(tab: BrowserTab, shape: Str) -> Text {
   (100.0 - (heights.min() else 100.0)).to_fixed(0)
 }
 
-fn readiness(tab: BrowserTab) -> Text { texts(tab, ".ready p")[0] }
+fn when_it_can_go(tab: BrowserTab) -> Text { texts(tab, ".ready p")[0] }
 
 test "an object's page totals its past and planned light, and says what's assumed" {
   item = heron([
@@ -102,9 +102,9 @@ test "each opening says when it can be shown" {
 
 test "the sample herbal's binding names the opening that can be shown soonest" {
   tab = open_tab("/objects/11")
-  expect readiness(tab) == "Can go on show: 26 Apr 2027, open at Poppy, 90v–91r"
+  expect when_it_can_go(tab) == "Can go on show: 26 Apr 2027, open at Poppy, 90v–91r"
   tab.click("Poppy, 90v–91r 0%")
-  expect readiness(tab) == "Can go on show: 26 Apr 2027"
+  expect when_it_can_go(tab) == "Can go on show: 26 Apr 2027"
 }
 
 test "of openings that tie, the binding names the first in the book's list" {
@@ -114,16 +114,16 @@ test "of openings that tie, the binding names the first in the book's list" {
   tab = open_with(museum([book]), "/objects/2")
   tab.type("Weeks on show", "2")
   tab.press("enter")
-  expect readiness(tab) == "Can go on show: Today, open at {first}"
+  expect when_it_can_go(tab) == "Can go on show: Today, open at {first}"
 }
 
 test "no opening is named if none could be shown, or the object has none" {
   tab = open_with(museum([heron(), herbal()]), "/objects/2")
-  expect readiness(tab) == "Can go on show: Only shorter or dimmer"
+  expect when_it_can_go(tab) == "Can go on show: Only shorter or dimmer"
   tab.visit("/objects/1")
   tab.type("Weeks on show", "2")
   tab.press("enter")
-  expect readiness(tab) == "Can go on show: Today"
+  expect when_it_can_go(tab) == "Can go on show: Today"
 }
 
 test "the keyboard can pick a day on the chart" {
@@ -153,7 +153,7 @@ test "an object on loan can go on show once it has had time to come home" {
   tab = open_with(lender([heron([showing(vault, "2027-02-20", "2027-03-10")])]), "/objects/1")
   tab.type("Weeks on show", "1")
   tab.press("enter")
-  expect readiness(tab) == "Can go on show: 14 Mar 2027"
+  expect when_it_can_go(tab) == "Can go on show: 14 Mar 2027"
 }
 
 test "the chart's vertical scale marks round amounts at their heights" {

@@ -4,6 +4,7 @@ import extra/data_table { DataTable, column }
 import ../app { Layout }
 import ../changes
 import ../desk
+import ../readiness
 import ../parts/item_name { ItemName }
 import ../parts/meter { Meter }
 import ../parts/trial_fields { TrialFields, when_ready }
@@ -24,7 +25,7 @@ data Row {
 Row is Fields
 
 fn row_for(object: Item) -> Row? {
-  summary = try desk.summaries.get(Int(object.id))
+  summary = try readiness.summaries.get(Int(object.id))
   Row {
     id: Int(object.id),
     title: object.title,
@@ -59,7 +60,7 @@ view Items() at "/objects" in Layout {
     view filters() { <TrialFields/> }
     view cell(row, field) {
       object = desk.register.item(ItemId(row.id)) else return
-      summary = desk.summaries.get(row.id) else return
+      summary = readiness.summaries.get(row.id) else return
       match field {
         "title" => <ItemName item={object} detail={row.detail}/>
         "state" => <span class="badge {summary.state.tone}">{row.state}</span>

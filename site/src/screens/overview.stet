@@ -1,6 +1,7 @@
 import ../app { Layout }
 import ../changes
 import ../desk
+import ../readiness
 import ../forms/booking_form { BookingEntry }
 import ../parts/attention { Attention }
 import ../parts/scale { Scale }
@@ -41,7 +42,7 @@ view Overview() at "/" in Layout {
 }
 
 view Counts() {
-  live states = desk.summaries.values().map(it => it.state)
+  live states = readiness.summaries.values().map(it => it.state)
 
   <dl class="stats">
     <div>
@@ -60,7 +61,7 @@ view Counts() {
 }
 
 fn percent_used(object: Item) -> Int {
-  desk.summaries.get(Int(object.id))?.standing.percent() else 0
+  readiness.summaries.get(Int(object.id))?.standing.percent() else 0
 }
 
 view Showings() {
