@@ -1,9 +1,9 @@
 // The page's state: the saved register, and what's worked out from it.
 import json
-import locale
 import storage
 import extra/undo
-import ./rules/calendar { Day, day_of }
+import ./clock { local_clock }
+import ./rules/calendar { Day }
 import ./rules/register { Refusal, Register, changed_elsewhere }
 import ./rules/sample { sample_register }
 import ./rules/saved_register { SavedRegister }
@@ -14,8 +14,11 @@ pub const unreadable = Refusal {
   reason: "The saved register can't be read, so nothing can be changed until it's replaced under Backups.",
 }
 
-pub var today = current_day()
 pub var history = undo.History<SavedRegister>.new(max_steps: 50)
+
+// An earlier day's steps are forgotten, since undoing one could erase light received since.
+live clock = local_clock(on.new_day: @history.clear())
+pub live today = @clock.today
 
 // Undo is forgotten when another tab saves, since it would erase that tab's work.
 live saved = storage.slot(
@@ -42,18 +45,6 @@ pub live register = @saved.value.register
 
 pub live bookings = @register.bookings()
 
-fn current_day() -> Day {
-  date = locale.local_date(Clock.now()) else panic("the device has no date")
-  day_of(date) else panic("the device's clock is centuries out")
-}
-
-// An earlier day's steps are forgotten, since undoing one could erase light received since.
-fn check_the_date() {
-  day = current_day()
-  if day != @today { @history.clear() }
-  @today = day
-}
-
 fn stored_text() -> Text? { Storage.get(:unsent, storage_key) }
 
 fn check_other_tabs() {
@@ -65,14 +56,6 @@ fn check_other_tabs() {
 
 fn note_the_save() {
   @last_save = if @has_failed { :failed(stored_text()) } else { :succeeded }
-}
-
-// A register may be left open overnight.
-task follow_the_date {
-  loop {
-    await sleep(1m)
-    check_the_date()
-  }
 }
 
 // `after` was made from `before`, so it would erase whatever another tab has saved since. It was
@@ -99,7 +82,7 @@ pub fn accept(before: Register, after: Register, day: Day) {
 // The computer may have only just woken, or another tab may have saved something that this one
 // hasn't yet heard of.
 pub fn catch_up() {
-  check_the_date()
+  @clock.catch_up()
   check_other_tabs()
   @saved.read_again()
   if @is_unreadable { @history.clear() }
