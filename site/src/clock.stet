@@ -1,5 +1,4 @@
-// Today's date on this device. A register may be left open overnight, so it's looked at each
-// minute.
+// Today's date on this device. It's checked each minute, since a page may be left open overnight.
 import locale
 import ./rules/calendar { Day, day_of }
 

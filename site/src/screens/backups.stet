@@ -9,6 +9,7 @@ import ../rules/backup { read_backup, write_backup }
 import ../rules/calendar { date_of }
 import ../rules/register { Register }
 import ../rules/sample { sample_register }
+import ../store { unread_text }
 
 // While the save is damaged, this would only give the sample.
 fn download() {
@@ -19,7 +20,7 @@ fn download() {
 
 fn download_unread() {
   desk.catch_up()
-  text = desk.unread_text() else return
+  text = unread_text() else return
   Files.download(File([text], "light-register-unread-{date_of(desk.today)}.txt"))
 }
 
