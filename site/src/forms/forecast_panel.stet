@@ -10,6 +10,8 @@ import ../words
 // Says whether a showing fits, and offers what would. Choosing an offer only fills in the form.
 pub view ForecastPanel(forecast: Forecast, on.choose: Booking) {
   live worst = tightest(forecast.standings)
+  live outlasted_day =
+    desk.register.lighting.outlasted_day(forecast.showing.case, forecast.showing.period)
   live tone: Literal = if not forecast.can_save {
     "danger"
   } else if @worst.is_over() or not forecast.too_near.is_empty() {
@@ -21,8 +23,7 @@ pub view ForecastPanel(forecast: Forecast, on.choose: Booking) {
   <div class="stack forecast" tabindex="-1">
     <p class="alert verdict {@tone}" role="status">{verdict(forecast)}</p>
     <p class="sum muted">{reckoning(forecast)}</p>
-    if desk.register.lighting.case(forecast.showing.case)?.last_day is some(last)
-        and last < forecast.showing.period.last {
+    if @outlasted_day is some(last) {
       <p class="warning">
         "This runs past its case's last day in use, {words.day(last)}, and that light is still counted."
       </p>

@@ -56,9 +56,7 @@ pub fn concerns_about(lighting: Lighting, item: Item, now: Standing, today: Day)
   found += short_journeys(lighting, item.showings, today).map(it => Concern.short_journey(it))
   for showing in item.showings {
     if showing.period.last < today { continue }
-    if not lighting.is_in_use(showing.case, showing.period.last) {
-      found.push(:outlasts_case(showing))
-    }
+    if lighting.is_outlasted(showing.case, showing.period) { found.push(:outlasts_case(showing)) }
 
     in_use = lighting.days_in_use(showing.case, showing.period) else continue
     days = lighting.unmeasured_days(showing.case, in_use)

@@ -71,7 +71,7 @@ pub fn earlier_end_for(register: Register, wanted: Booking, today: Day) -> Offer
     can_book(register, offer.booking, today) and offer.keeps_to_its_case(register.lighting)
   }
 
-  if ends_in_time(register.lighting, wanted.showing) { return none }
+  if not register.lighting.is_outlasted(wanted.showing.case, wanted.showing.period) { return none }
   item = try register.item(wanted.item)
   offer =
     offer_of(:leave_early, item, try leaving_early(register.lighting, item, wanted.showing, today))
@@ -79,12 +79,9 @@ pub fn earlier_end_for(register: Register, wanted: Booking, today: Day) -> Offer
 }
 
 fn is_sound(register: Register, offer: Offer, today: Day) -> Bool {
-  ends_in_time(register.lighting, offer.booking.showing)
+  showing = offer.booking.showing
+  not register.lighting.is_outlasted(showing.case, showing.period)
     and can_book(register, offer.booking, today)
-}
-
-fn ends_in_time(lighting: Lighting, showing: Showing) -> Bool {
-  lighting.is_in_use(showing.case, showing.period.last)
 }
 
 // The longest showing that fits, wherever it lies among the wanted days when its case is in use.

@@ -34,14 +34,9 @@ action delete(id: CaseId) {
 
 view Details(case: Case) {
   live bookings = desk.bookings.filter(it => it.showing.case == case.id)
-  live lux = desk.register.lighting.lux_on(case.id, desk.today)
-  live is_in_use = case.is_in_use(desk.today)
+  live brightness = desk.register.lighting.brightness_on(case.id, desk.today)
   live now = words.joined([
-    if @is_in_use {
-      "{words.brightness(@lux, case.reading_on(desk.today) is none)} today"
-    } else {
-      ""
-    },
+    @brightness.map(it => "{words.brightness(it.lux, it.is_assumed)} today") else "",
     words.retirement(case, desk.today),
   ])
 
@@ -56,7 +51,10 @@ view Details(case: Case) {
         <button class="ghost" on.click={delete(case.id)}>"Delete"</button>
       }
       <button on.click={changes.open(:case(case))}>"Edit"</button>
-      <button class.primary={@is_in_use} on.click={changes.open(:reading(case.id, none))}>
+      <button
+        class.primary={case.is_in_use(desk.today)}
+        on.click={changes.open(:reading(case.id, none))}
+      >
         "Add a reading"
       </button>
     </div>
@@ -65,7 +63,7 @@ view Details(case: Case) {
     <BrightnessChart case={case} showings={@bookings.map(it => it.showing)}/>
     <small class="muted">
       "Hatched days have no reading, and count as {desk.register.lighting.assumed_lux(case).with_commas()} lux."
-      if @bookings.any(it => not case.is_in_use(it.showing.period.last)) {
+      if @bookings.any(it => desk.register.lighting.is_outlasted(case.id, it.showing.period)) {
         " Showings still count their light after its last day."
       }
     </small>

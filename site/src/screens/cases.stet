@@ -15,6 +15,7 @@ data Row {
   name: Text,
   gallery: Text,
   lux: Int?,
+  is_assumed: Bool,
   until: time.Date?,
   retirement: Text,
   objects: Int,
@@ -23,13 +24,14 @@ data Row {
 Row is Fields
 
 fn row_for(case: Case) -> Row {
-  is_in_use = case.is_in_use(desk.today)
-  reading = if is_in_use { case.reading_on(desk.today) } else { none }
+  brightness = desk.register.lighting.brightness_on(case.id, desk.today)
+  reading = if brightness is none { none } else { case.reading_on(desk.today) }
   Row {
     id: Int(case.id),
     name: case.name,
     gallery: words.joined([desk.register.venue_name(case.place), case.gallery]),
-    lux: if is_in_use { desk.register.lighting.lux_on(case.id, desk.today) } else { none },
+    lux: brightness?.lux,
+    is_assumed: brightness?.is_assumed else false,
     until: reading.map(it => date_of(case.holds_until(it))),
     retirement: words.retirement(case, desk.today),
     objects: desk.bookings.count(
@@ -62,12 +64,12 @@ view Cases() at "/cases" in Layout {
       match field {
         "name" => <a class="row-link" href="/cases/{row.id}">{row.name}</a>
         "lux" => <span class="lines">
-          if row.lux is some(lux) { <span>{words.brightness(lux, row.until is none)}</span> }
+          if row.lux is some(lux) { <span>{words.brightness(lux, row.is_assumed)}</span> }
           if not row.retirement.is_empty() { <small>{row.retirement}</small> }
         </span>
         "until" => if row.until is some(date) {
           "{words.day(date.day_number())}"
-        } else if row.lux is not none {
+        } else if row.is_assumed {
           <span class="badge warning">"No reading"</span>
         }
         else => "{@table.cell_text(row, field)}"

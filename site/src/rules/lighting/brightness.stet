@@ -27,6 +27,20 @@ fn Lighting.lux_in(self, case: Case, day: Int) -> Lux {
   case.reading_on(day)?.lux else @assumed_lux(case)
 }
 
+pub data Brightness { lux: Lux, is_assumed: Bool }
+
+// How bright a case is said to be on a day. It's none once the case is retired, although a showing
+// there is still counted at `lux_on`.
+pub fn Lighting.brightness_on(self, id: CaseId, day: Int) -> Brightness? {
+  claim (result is not none) == @is_in_use(id, day)
+  claim if result is some(it) {
+    it.lux == @lux_on(id, day) and it.is_assumed == @is_unmeasured(id, day)
+  }
+
+  if not @is_in_use(id, day) { return none }
+  Brightness { lux: @lux_on(id, day), is_assumed: @case(id)?.reading_on(day) is none }
+}
+
 pub data Stretch { period: Period, lux: Lux, is_assumed: Bool }
 
 // No reading holds for the case on this day, so its light is assumed.

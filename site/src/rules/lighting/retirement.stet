@@ -23,3 +23,15 @@ pub fn Lighting.days_in_use(self, id: CaseId, period: Period) -> Period? {
   last = @case(id)?.last_day else return period
   Period.between(period.first, min(period.last, last))
 }
+
+// A case's last day, if a period runs past it.
+pub fn Lighting.outlasted_day(self, id: CaseId, period: Period) -> Day? {
+  claim (result is none) == every day in period.first..=period.last { @is_in_use(id, day) }
+  claim result is none or result == @case(id)?.last_day
+
+  if @is_in_use(id, period.last) { none } else { @case(id)?.last_day }
+}
+
+pub fn Lighting.is_outlasted(self, id: CaseId, period: Period) -> Bool {
+  @outlasted_day(id, period) is not none
+}
