@@ -4,7 +4,7 @@ import ./calendar { Day }
 import ./item { Item, Showing }
 import ./journeys { Absence, absences }
 import ./lighting { Lighting, Lux }
-import ./offers { Offer, Remedy, can_book, earlier_end_for, offers_for }
+import ./offers { Advice, Offer, Remedy, advice_on }
 import ./register { Booking, Register, changed_elsewhere }
 import ./standing { Standing, standings_around, tightest }
 
@@ -40,13 +40,7 @@ pub fn Forecast.new(saved: Register, cleared: Register, wanted: Booking, today: 
   after.book(wanted)
   item = after.item(wanted.item) else fail changed_elsewhere
   others = cleared.item(wanted.item) else fail changed_elsewhere
-  fits = can_book(cleared, wanted, today)
-  offers = if fits {
-    [earlier_end_for(cleared, wanted, today)].filter_map(it => it)
-  } else {
-    offers_for(cleared, wanted, today)
-  }
-
+  Advice { fits, offers } = advice_on(cleared, wanted, today)
   Forecast {
     item,
     showing: wanted.showing,

@@ -1,4 +1,4 @@
-// What can be done instead, when a showing doesn't fit.
+// What can be done instead, when a showing doesn't fit or outlasts its case.
 import unicode
 import ./calendar { Day, Period }
 import ./item { Item, Showing }
@@ -17,6 +17,9 @@ pub table Remedy | is_shorter: Bool {
 }
 
 pub data Offer { remedy: Remedy, booking: Booking }
+
+// Whether a showing fits as it was asked for, and what could be booked in its place.
+pub data Advice { fits: Bool, offers: List<Offer> = [] }
 
 // No day of it comes after its case's last.
 pub spec fn Offer.keeps_to_its_case(self, lighting: Lighting) -> Bool {
@@ -47,77 +50,71 @@ spec fn has_part_that_fits(lighting: Lighting, item: Item, wanted: Showing, toda
   }
 }
 
-pub fn offers_for(register: Register, wanted: Booking, today: Day) -> List<Offer> {
-  claim every offer in result { can_book(register, offer.booking, today) }
-  claim every offer in result { offer.keeps_to_its_case(register.lighting) }
+pub fn advice_on(register: Register, wanted: Booking, today: Day) -> Advice {
+  claim result.fits == can_book(register, wanted, today)
+  claim every offer in result.offers { can_book(register, offer.booking, today) }
+  claim every offer in result.offers { offer.keeps_to_its_case(register.lighting) }
+  claim every offer in result.offers { not result.fits or offer.remedy == :leave_early }
   claim if wanted.showing.period.first >= today
       and register.item(wanted.item) is some(item)
       and has_part_that_fits(register.lighting, item, wanted.showing, today) {
-    any offer in result { offer.remedy.is_shorter }
+    result.fits or any offer in result.offers { offer.remedy.is_shorter }
   }
 
-  found = ideas(register, wanted, today).filter(offer => is_sound(register, offer, today))
-  if found.any(offer => offer.remedy.is_shorter) { return found }
-
-  // Neither end of the showing can be kept, but there may be room between them.
-  item = register.item(wanted.item) else return found
-  showing = longest_anywhere(register.lighting, item, wanted.showing, today) else return found
-  found + [offer_of(:middle_part, item, showing)]
-}
-
-// A showing that fits only needs a remedy if it runs past its case's last day.
-pub fn earlier_end_for(register: Register, wanted: Booking, today: Day) -> Offer? {
-  claim if result is some(offer) {
-    can_book(register, offer.booking, today) and offer.keeps_to_its_case(register.lighting)
+  (lighting, showing) = (register.lighting, wanted.showing)
+  item = register.item(wanted.item) else return Advice { fits: false }
+  fits_as_asked = fits(lighting, item, showing, today)
+  if fits_as_asked and not lighting.is_outlasted(showing.case, showing.period) {
+    return Advice { fits: true }
   }
 
-  if not register.lighting.is_outlasted(wanted.showing.case, wanted.showing.period) { return none }
-  item = try register.item(wanted.item)
-  offer =
-    offer_of(:leave_early, item, try leaving_early(register.lighting, item, wanted.showing, today))
-  if is_sound(register, offer, today) { offer } else { none }
+  var tried = List<Offer>()
+  if leaving_early(lighting, item, showing, today) is some(part) {
+    tried.push(offer_of(:leave_early, item, part))
+  }
+
+  // A showing that fits needs no other remedy, and the others would change days that have passed.
+  tries_others = not fits_as_asked and showing.period.first >= today
+  if tries_others { tried += other_candidates(register, item, showing, today) }
+  var offers = tried.filter(offer => can_be_offered(register, offer.booking, today))
+
+  // If neither end of the showing can be kept, there may be room between them.
+  if tries_others
+      and not offers.any(offer => offer.remedy.is_shorter)
+      and longest_anywhere(lighting, item, showing, today) is some(part) {
+    offers.push(offer_of(:middle_part, item, part))
+  }
+
+  Advice { fits: fits_as_asked, offers }
 }
 
-fn is_sound(register: Register, offer: Offer, today: Day) -> Bool {
-  showing = offer.booking.showing
-  not register.lighting.is_outlasted(showing.case, showing.period)
-    and can_book(register, offer.booking, today)
+fn can_be_offered(register: Register, booking: Booking, today: Day) -> Bool {
+  not register.lighting.is_outlasted(booking.showing.case, booking.showing.period)
+    and can_book(register, booking, today)
 }
 
 // The longest showing that fits, wherever it lies among the wanted days when its case is in use.
 fn longest_anywhere(lighting: Lighting, item: Item, wanted: Showing, today: Day) -> Showing? {
+  proved require wanted.period.first >= today
   claim if result is some(part) {
     fits(lighting, item, part, today) and lighting.is_in_use(part.case, part.period.last)
   }
 
-  claim if result is none and wanted.period.first >= today {
-    not has_part_that_fits(lighting, item, wanted, today)
-  }
-
-  if wanted.period.first < today { return none }
+  claim if result is none { not has_part_that_fits(lighting, item, wanted, today) }
 
   in_use = wanted.during(try lighting.days_in_use(wanted.case, wanted.period))
   part = wanted.during(try longest_run(lighting, item, in_use, none, today))
   if fits(lighting, item, part, today) { part } else { none }
 }
 
-fn ideas(register: Register, wanted: Booking, today: Day) -> List<Offer> {
-  item = register.item(wanted.item) else return []
+// A later start, the dimmer cases and the stand-ins, whether or not they could be booked.
+fn other_candidates(register: Register, item: Item, wanted: Showing, today: Day) -> List<Offer> {
   var found = List<Offer>()
-  if leaving_early(register.lighting, item, wanted.showing, today) is some(showing) {
-    found.push(offer_of(:leave_early, item, showing))
+  if joining_late(register.lighting, item, wanted, today) is some(part) {
+    found.push(offer_of(:join_late, item, part))
   }
 
-  // The other remedies would change days that have already passed.
-  if wanted.showing.period.first < today { return found }
-
-  if joining_late(register.lighting, item, wanted.showing, today) is some(showing) {
-    found.push(offer_of(:join_late, item, showing))
-  }
-
-  found
-    + in_dimmer_cases(register.lighting, item, wanted.showing)
-    + stand_ins(register, item, wanted.showing)
+  found + in_dimmer_cases(register.lighting, item, wanted) + stand_ins(register, item, wanted)
 }
 
 fn offer_of(remedy: Remedy, item: Item, showing: Showing) -> Offer {
@@ -157,12 +154,18 @@ pub fn companions_of(register: Register, item: Item) -> List<Item> {
 // The longest showing that fits, begins when the wanted one does, and ends by its case's last day.
 pub fn leaving_early(lighting: Lighting, item: Item, wanted: Showing, today: Day) -> Showing? {
   in_use = try lighting.days_in_use(wanted.case, wanted.period)
-  longest_part(lighting, item, in_use, today, days => wanted.before(wanted.period.first + days))
+  longest_from_one_end(
+    lighting,
+    item,
+    in_use,
+    today,
+    days => wanted.before(wanted.period.first + days),
+  )
 }
 
 // The longest showing that fits and ends when the wanted one does.
 pub fn joining_late(lighting: Lighting, item: Item, wanted: Showing, today: Day) -> Showing? {
-  longest_part(
+  longest_from_one_end(
     lighting,
     item,
     wanted.period,
@@ -171,9 +174,11 @@ pub fn joining_late(lighting: Lighting, item: Item, wanted: Showing, today: Day)
   )
 }
 
-// Fewer days never give more light or take more of a journey, so this can search by halves. A part
-// in which its place never opens would fit, but is no use to anyone.
-fn longest_part(
+// `longest_run` only takes coming days, but a showing that begins in the past can be offered an
+// earlier end. So this puts each try through the booking's own check, which lets past days stand.
+// Fewer days never give more light or take more of a journey, so it can search by halves. A part in
+// which its place never opens would fit, but is no use to anyone.
+fn longest_from_one_end(
   lighting: Lighting,
   item: Item,
   whole: Period,

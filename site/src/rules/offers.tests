@@ -17,7 +17,7 @@ test "a tired object is offered fewer days, a dimmer case, and only a companion 
   also_tired = bird(6, "Birds", [showing(bright, "2027-12-01", "2027-12-01")])
   elsewhere = bird(7, "Birds", [showing(dim, "2027-04-30", "2027-04-30")])
   register = museum([tired, rested, also_tired, elsewhere, bird(8, "Fish", [])])
-  expect offers_for(register, Booking { item: tired.id, showing: april }, today) == [
+  expect advice_on(register, Booking { item: tired.id, showing: april }, today).offers == [
     offer_of(:leave_early, tired, showing(bright, "2027-04-01", "2027-04-10")),
     offer_of(:join_late, tired, showing(bright, "2027-04-21", "2027-04-30")),
     offer_of(:dimmer_case, tired, Showing { ..april, case: dim }),
@@ -30,7 +30,7 @@ test "an object with no light to spare at either end is offered the days between
     showing(bright, "2026-04-10", "2026-05-09"),
     showing(bright, "2028-03-22", "2028-04-20"),
   ])
-  expect offers_for(museum([tired]), Booking { item: tired.id, showing: april }, today)
+  expect advice_on(museum([tired]), Booking { item: tired.id, showing: april }, today).offers
       .filter(it => it.remedy.is_shorter)
     == [offer_of(:middle_part, tired, showing(bright, "2027-04-11", "2027-04-20"))]
 }
@@ -39,7 +39,7 @@ test "a book is offered another opening only if its binding can take it" {
   book = herbal([showing(bright, "2027-01-01", "2027-01-20", opening: roses)])
   (last, expected) = each(("2027-04-15", 1), ("2027-04-16", 0))
   wanted = Booking { item: book.id, showing: showing(bright, "2027-04-01", last, opening: roses) }
-  found = offers_for(museum([book]), wanted, today)
+  found = advice_on(museum([book]), wanted, today).offers
   expect found.size == expected
   expect found.all(it => it.remedy == :other_opening and it.booking.showing.opening == tulips)
 }
@@ -75,11 +75,12 @@ test "a later start is the earliest that fits" (ago: u8, shown: u8, asked: u8) {
 
 test "a loan is offered fewer days at its venue's hours, and a dimmer case only at that venue" {
   loan = Showing { ..april, case: pier }
-  expect offers_for(lender([heron()]), Booking { item: heron().id, showing: loan }, today) == [
-    offer_of(:leave_early, heron(), showing(pier, "2027-04-01", "2027-04-25")),
-    offer_of(:join_late, heron(), showing(pier, "2027-04-06", "2027-04-30")),
-    offer_of(:dimmer_case, heron(), Showing { ..loan, case: vault }),
-  ]
+  expect advice_on(lender([heron()]), Booking { item: heron().id, showing: loan }, today).offers
+    == [
+      offer_of(:leave_early, heron(), showing(pier, "2027-04-01", "2027-04-25")),
+      offer_of(:join_late, heron(), showing(pier, "2027-04-06", "2027-04-30")),
+      offer_of(:dimmer_case, heron(), Showing { ..loan, case: vault }),
+    ]
 }
 
 test "a loan's open days are its venue's, and not the museum's" {
@@ -104,7 +105,7 @@ test "offers and companions leave the days of a journey free" {
   on_its_way = bird(5, "Birds", [showing(vault, "2027-03-20", "2027-03-29")])
   back_in_time = bird(6, "Birds", [showing(vault, "2027-03-20", "2027-03-28")])
   wanted = Booking { item: between.id, showing: Showing { ..april, case: dim } }
-  expect offers_for(lender([between, on_its_way, back_in_time]), wanted, today) == [
+  expect advice_on(lender([between, on_its_way, back_in_time]), wanted, today).offers == [
     offer_of(:companion, back_in_time, wanted.showing),
     offer_of(:middle_part, between, showing(dim, "2027-04-03", "2027-04-27")),
   ]
@@ -119,7 +120,7 @@ test "a later start or a companion is only offered if its case is in use to the 
   )
   tired = heron([showing(bright, "2027-01-01", "2027-01-20")])
   register = retired(museum([tired, bird(5, "Birds", [])]), bright, last_day)
-  expect offers_for(register, Booking { item: tired.id, showing: april }, today)
+  expect advice_on(register, Booking { item: tired.id, showing: april }, today).offers
       .map(it => it.remedy)
     == remedies
 }
@@ -135,7 +136,7 @@ test "a run between a showing's ends is found among the days when its case is in
     ("2027-04-02", []),
   )
   register = retired(museum([busy]), bright, last_day)
-  expect offers_for(register, Booking { item: busy.id, showing: april }, today)
+  expect advice_on(register, Booking { item: busy.id, showing: april }, today).offers
       .map(it => it.booking.showing)
     == offered
 }
