@@ -68,9 +68,7 @@ pub fn lux_to_agree(lighting: Lighting, item: Item, showing: Showing) -> Lux? {
 fn hours_by_day(hours: OpeningHours, period: Period) -> Ledger {
   claim every day in period.first..=period.last { result.entry(day) == lit_for(hours, day) }
 
-  var lit = Ledger(period.first)
-  for day in period.first..=period.last { lit.enter_next_day(hours.on(day).units) }
-  lit
+  Ledger.of(period, day => hours.on(day).units)
 }
 
 spec fn has_room_at(

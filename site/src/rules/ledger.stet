@@ -1,5 +1,6 @@
-// A ledger has the light that one surface gets, day by day. It keeps running totals, so the light
-// in any span takes one subtraction.
+// A ledger has an amount for each day, such as a surface's light or a place's hours. It keeps
+// running totals, so the amount in any span takes one subtraction.
+import ./calendar { Period }
 
 pub type Ledger { pub readonly first: Int, totals: List<Int> }
   claim @totals.size >= 1
@@ -19,16 +20,24 @@ pub spec fn Ledger.total(self, first: Int, last: Int) -> Int {
 
 pub fn Ledger.new(first: Int) -> Ledger { Ledger { first, totals: [0] } }
 
-// The day after the last one that was entered. There's no light from then on.
+pub fn Ledger.of(period: Period, amount_on: pure fn(Int) -> Int) -> Ledger {
+  claim every day in period.first..=period.last { result.entry(day) == amount_on(day) }
+
+  var ledger = Ledger(period.first)
+  for day in period.first..=period.last { ledger.enter_next_day(amount_on(day)) }
+  ledger
+}
+
+// The day after the last one that was entered. Every amount from then on is 0.
 pub fn Ledger.end(self) -> Int { @first + @totals.size - 1 }
 
-pub fn Ledger.enter_next_day(edit self, light: Int) {
+pub fn Ledger.enter_next_day(edit self, amount: Int) {
   claim @first == old @first and @end() == old @end() + 1
   claim every day: Int {
-    @entry(day) == if day == old @end() { light } else { (old self).entry(day) }
+    @entry(day) == if day == old @end() { amount } else { (old self).entry(day) }
   }
 
-  @totals.push(@totals[@totals.size - 1] + light)
+  @totals.push(@totals[@totals.size - 1] + amount)
 }
 
 pub fn Ledger.on(self, day: Int) -> Int {

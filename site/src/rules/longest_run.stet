@@ -174,15 +174,5 @@ fn open_days_in(hours: OpeningHours, period: Period) -> Ledger {
     }
   }
 
-  var open = Ledger(period.first)
-  for day in period.first..=period.last {
-    invariant open.end() == day
-    invariant every done in period.first..day {
-      open.entry(done) == if hours.on(done) > 0 { 1 } else { 0 }
-    }
-
-    open.enter_next_day(if hours.on(day) > 0 { 1 } else { 0 })
-  }
-
-  open
+  Ledger.of(period, day => if hours.on(day) > 0 { 1 } else { 0 })
 }
