@@ -56,6 +56,9 @@ pub view ItemForm(saved: Item?) {
 
   live is_book = @draft.medium == :book
 
+  // Another tab may add a showing while the form is open, and that needs an answer too.
+  live recorded = saved.map(it => Item { ..it, showings: desk.register.showings_of(it.id) })
+
   // An allowance that the curator has saved or typed is left alone.
   fn choose(medium: Medium) {
     if saved is none and @limit == entry_of(@draft.medium.usual_allowance) {
@@ -100,12 +103,8 @@ pub view ItemForm(saved: Item?) {
     </div>
     if @is_book {
       <Openings entries={edit @openings}/>
-      if saved is some(was) and was.openings.is_empty() and not @openings.is_empty() {
-        <Questions
-          showings={desk.register.showings_of(was.id)}
-          openings={@openings}
-          answers={edit @answers}
-        />
+      if @recorded is some(book) and book.needs_answers(@openings.size) {
+        <Questions showings={book.showings} openings={@openings} answers={edit @answers}/>
       }
     }
   </FormDialog>
@@ -178,23 +177,21 @@ view Questions(showings: [Showing], openings: [OpeningEntry], edit answers: Answ
     if way is some(at) { @answers[showing] = @ways[at] } else { _ = @answers.swap_remove(showing) }
   }
 
-  if not showings.is_empty() {
-    <fieldset class="stack">
-      <legend>"Where it lay open, or will, in each showing"</legend>
-      for showing in showings key showing.period.first {
-        <label>
-          "{desk.register.exhibition_title(showing.exhibition)}, {words.period(showing.period)}"
-          <select value={chosen_for(showing)} on.change={choose(showing, value)}>
-            <option value="">"Choose…"</option>
-            for i, opening in openings key opening.id {
-              <option value="{i}">
-                if opening.label.is_blank() { "Opening {i + 1}" } else { {opening.label} }
-              </option>
-            }
-            <option value="{openings.size}">"Closed, showing only its binding"</option>
-          </select>
-        </label>
-      }
-    </fieldset>
-  }
+  <fieldset class="stack">
+    <legend>"Where it lay open, or will, in each showing"</legend>
+    for showing in showings key showing.period.first {
+      <label>
+        "{desk.register.exhibition_title(showing.exhibition)}, {words.period(showing.period)}"
+        <select value={chosen_for(showing)} on.change={choose(showing, value)}>
+          <option value="">"Choose…"</option>
+          for i, opening in openings key opening.id {
+            <option value="{i}">
+              if opening.label.is_blank() { "Opening {i + 1}" } else { {opening.label} }
+            </option>
+          }
+          <option value="{openings.size}">"Closed, showing only its binding"</option>
+        </select>
+      </label>
+    }
+  </fieldset>
 }

@@ -24,8 +24,7 @@ pub fn is_consistent(register: Register) -> Bool {
 fn is_placed(register: Register, item: Item, showing: Showing) -> Bool {
   exhibition = register.exhibition(showing.exhibition) else return false
   if showing.opening is some(id) and item.opening(id) is none { return false }
-  exhibition.period.shared_with(showing.period) == showing.period
-    and register.lighting.case(showing.case) is not none
+  exhibition.period.includes(showing.period) and register.lighting.case(showing.case) is not none
 }
 
 fn has_unique_ids(register: Register) -> Bool {

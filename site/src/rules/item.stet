@@ -70,6 +70,12 @@ pub fn Item.opening(self, id: OpeningId) -> read Opening? {
   @openings.first_where(it => it.id == id)
 }
 
+// Whether an object that has showings would be getting its first openings, if it had this many. The
+// record doesn't say where it lay open in those showings, so the curator has to.
+pub fn Item.needs_answers(self, opening_count: Int) -> Bool {
+  not @showings.is_empty() and @openings.is_empty() and opening_count > 0
+}
+
 // Whether this has its object on show on a day in the same exhibition and case as `like`, and at
 // the same opening.
 pub spec fn Showing.shows(self, like: Showing, day: Int) -> Bool {

@@ -52,11 +52,9 @@ pub fn Register.showings_of(self, id: ItemId) -> List<Showing> {
   @items.first_where(it => it.id == id)?.showings else []
 }
 
-// Whether an object that has showings and no openings is being given some. The record doesn't say
-// where it lay open in those showings, so the curator has to.
 pub fn Register.needs_answers(self, edited: Item) -> Bool {
   saved = @item(edited.id) else return false
-  not saved.showings.is_empty() and saved.openings.is_empty() and not edited.openings.is_empty()
+  saved.needs_answers(edited.openings.size)
 }
 
 // Every showing of every object, by its first day.
@@ -107,7 +105,7 @@ pub fn Register.book(edit self, booking: Booking) {
 
   showing = booking.showing
   run = @exhibition(showing.exhibition)?.period else fail changed_elsewhere
-  if run.shared_with(showing.period) != showing.period {
+  if not run.includes(showing.period) {
     fail Refusal { reason: "A showing has to be within its exhibition's dates." }
   }
 

@@ -1,6 +1,5 @@
 // The register as it's saved. A draft may break the rules, so that a review can say how, but this
 // can't, whether it comes from an edit, a backup, Undo or the browser's storage.
-import json { Json }
 import ./calendar { Day }
 import ./item { Item }
 import ./objections { are_apart, clash }

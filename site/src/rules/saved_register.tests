@@ -1,3 +1,4 @@
+import json
 import ./fixtures { bright, dim, heron, museum, showing, today, unmeasured }
 import ./register { Booking }
 
