@@ -1,11 +1,12 @@
 import json
-import test_tabs { css, open_tab }
+import test_tabs { css, open_tab, wait }
 import ./rules/backup { is_consistent }
-import ./rules/fixtures { today, turned_monthly, with_new_show }
+import ./rules/fixtures { day, today, turned_monthly, with_new_show }
 import ./rules/item { ExhibitionId, Item, ItemId }
 import ./rules/register { Exhibition, Register }
 import ./rules/sample { sample_register }
 import ./visits { begin_booking, correct_reading, open_with, texts }
+import ./words
 
 with test_tabs
 
@@ -75,4 +76,26 @@ test "no screen, form or review freezes on a book with 180 openings, whatever pa
   correct_reading(tab, "1 Jan 2000", "110")
   expect texts(tab, ".review li strong") == ["Herbal"]
   expect tab.is_visible("Shorten and save") == (excess != :past_opening)
+}
+
+test "the README's example runs as shown, on each day of the week and years from now" {
+  set_time_limit(120s)
+  wait(24h * each(0, 1, 2, 3, 4, 5, 6, 365, 3_650))
+  tab = open_tab("/")
+  tab.click("Objects")
+  tab.click("Boats Becalmed")
+  expect texts(tab, ".next") == ["Today"]
+  begin_booking(tab, "The Floating World", "Window bay · 110 lux")
+  expect texts(tab, ".sum") == ["84 days · 590 h lit · 64,900 lx·h"] and tab.is_disabled("Book it")
+  expect texts(tab, ".verdict")[0].starts_with("This leaves it 4,900 lx·h over its allowance")
+  first_day = day(tab.value("First day"))
+  offer = texts(tab, ".what")[0]
+  expect offer.starts_with("Take it off early: ") and offer.ends_with("(78 days)")
+  tab.click(css(".what", text: offer))
+  expect texts(tab, ".verdict") == ["This fits, with 160 lx·h to spare."]
+  tab.click("Book it")
+  expect texts(tab, ".dose") == ["59,840 lx·h"]
+
+  // The showing began on a closed Monday, so the span of 1,461 days runs from the day after.
+  expect texts(tab, ".next") == [words.day(first_day + 1 + 1_461)]
 }
